@@ -1,0 +1,3 @@
+module padtrim
+
+go 1.24

@@ -1,0 +1,222 @@
+// Package gosource type-checks a Go module that's held in memory, and answers questions about it.
+// It runs in a sandbox that can't start the go command, so it resolves imports by itself.
+package gosource
+
+import (
+	"bytes"
+	"errors"
+	"fmt"
+	"go/ast"
+	"go/build"
+	"go/parser"
+	"go/token"
+	"go/types"
+	"io"
+	"maps"
+	"path"
+	"slices"
+	"strings"
+)
+
+// A Loader loads modules for one target.
+type Loader struct {
+	fset    *token.FileSet
+	context build.Context
+	sizes   types.Sizes
+}
+
+// A Module has passed the type checker, along with its tests.
+type Module struct {
+	Fset  *token.FileSet
+	Sizes types.Sizes
+	Info  *types.Info
+	Files []*File // Sorted by path.
+}
+
+type File struct {
+	Path    string
+	Syntax  *ast.File
+	Package *types.Package
+}
+
+// A folder holds the source of each of its Go files, by path.
+type folder map[string][]byte
+
+// A load is one call of Load.
+type load struct {
+	*Loader
+	module   *Module
+	manifest manifest
+	folders  map[string]folder
+	own      map[string]*ownPackage // By folder.
+}
+
+type ownPackage struct {
+	types                *types.Package
+	checker              *types.Checker
+	tests, externalTests []*File
+}
+
+func NewLoader(goos, goarch string, tags []string) (*Loader, error) {
+	sizes := types.SizesFor("gc", goarch)
+	if sizes == nil {
+		return nil, fmt.Errorf("Go has no architecture named %q", goarch)
+	}
+	context := build.Default
+	context.GOOS, context.GOARCH, context.BuildTags, context.CgoEnabled = goos, goarch, tags, true
+	return &Loader{fset: token.NewFileSet(), context: context, sizes: sizes}, nil
+}
+
+// Load takes the module's go.mod and Go files, by their paths from its root.
+func (loader *Loader) Load(sources map[string][]byte) (*Module, error) {
+	manifest, err := parseManifest(sources["go.mod"])
+	if err != nil {
+		return nil, err
+	}
+	info := &types.Info{
+		Types:      map[ast.Expr]types.TypeAndValue{},
+		Defs:       map[*ast.Ident]types.Object{},
+		Uses:       map[*ast.Ident]types.Object{},
+		Instances:  map[*ast.Ident]types.Instance{},
+		Selections: map[*ast.SelectorExpr]*types.Selection{},
+	}
+	l := &load{
+		Loader:   loader,
+		module:   &Module{Fset: loader.fset, Sizes: loader.sizes, Info: info},
+		manifest: manifest,
+		folders:  map[string]folder{},
+		own:      map[string]*ownPackage{},
+	}
+	for name, source := range sources {
+		if dir := path.Dir(name); strings.HasSuffix(name, ".go") {
+			if l.folders[dir] == nil {
+				l.folders[dir] = folder{}
+			}
+			l.folders[dir][name] = source
+		}
+	}
+	if err := l.checkAll(); err != nil {
+		return nil, err
+	}
+	slices.SortFunc(l.module.Files, func(a, b *File) int { return strings.Compare(a.Path, b.Path) })
+	return l.module, nil
+}
+
+// Tests may import packages that import their own, so they're added once every package is whole.
+func (l *load) checkAll() error {
+	for _, dir := range slices.Sorted(maps.Keys(l.folders)) {
+		if _, err := l.checkOwn(dir); err != nil {
+			return err
+		}
+	}
+	dirs := slices.Sorted(maps.Keys(l.own))
+	for _, dir := range dirs {
+		if err := l.addFiles(l.own[dir], l.own[dir].tests); err != nil {
+			return err
+		}
+	}
+	for _, dir := range dirs {
+		external := l.newOwnPackage(l.own[dir].types.Path() + "_test")
+		if err := l.addFiles(external, l.own[dir].externalTests); err != nil {
+			return err
+		}
+	}
+	return nil
+}
+
+func (l *load) checkOwn(dir string) (*types.Package, error) {
+	if known := l.own[dir]; known != nil {
+		if !known.types.Complete() {
+			return nil, errors.New("import cycle")
+		}
+		return known.types, nil
+	}
+	files, err := l.parseFolder(l.context, l.folders[dir])
+	if err != nil {
+		return nil, err
+	}
+	own := l.newOwnPackage(path.Join(l.manifest.module, dir))
+	l.own[dir] = own
+	var code []*File
+	for _, file := range files {
+		switch {
+		case !strings.HasSuffix(file.Path, "_test.go"):
+			code = append(code, file)
+		case strings.HasSuffix(file.Syntax.Name.Name, "_test"):
+			own.externalTests = append(own.externalTests, file)
+		default:
+			own.tests = append(own.tests, file)
+		}
+	}
+	return own.types, l.addFiles(own, code)
+}
+
+func (l *load) newOwnPackage(importPath string) *ownPackage {
+	config := &types.Config{Importer: l, Sizes: l.sizes, FakeImportC: true}
+	pkg := types.NewPackage(importPath, "")
+	return &ownPackage{types: pkg, checker: types.NewChecker(config, l.fset, pkg, l.module.Info)}
+}
+
+func (l *load) addFiles(own *ownPackage, files []*File) error {
+	for _, file := range files {
+		file.Package = own.types
+	}
+	l.module.Files = append(l.module.Files, files...)
+	return own.checker.Files(syntaxOf(files))
+}
+
+// Import makes a load a types.Importer.
+func (l *load) Import(importPath string) (*types.Package, error) {
+	if importPath == "unsafe" {
+		return types.Unsafe, nil
+	}
+	if dir, ok := below(l.manifest.module, importPath); ok && l.folders[dir] != nil {
+		return l.checkOwn(dir)
+	}
+	return nil, errors.New("it isn't in this module")
+}
+
+// parseFolder parses the files that are built for the target.
+func (loader *Loader) parseFolder(context build.Context, sources folder) ([]*File, error) {
+	context.JoinPath = path.Join
+	context.OpenFile = func(name string) (io.ReadCloser, error) {
+		return io.NopCloser(bytes.NewReader(sources[name])), nil
+	}
+	var files []*File
+	for _, name := range slices.Sorted(maps.Keys(sources)) {
+		isBuilt, err := context.MatchFile(path.Split(name))
+		if err != nil {
+			return nil, err
+		}
+		if !isBuilt {
+			continue
+		}
+		syntax, err := parser.ParseFile(loader.fset, name, sources[name], parseMode)
+		if err != nil {
+			return nil, err
+		}
+		files = append(files, &File{Path: name, Syntax: syntax})
+	}
+	return files, nil
+}
+
+const parseMode = parser.ParseComments | parser.SkipObjectResolution
+
+func syntaxOf(files []*File) []*ast.File {
+	var syntax []*ast.File
+	for _, file := range files {
+		syntax = append(syntax, file.Syntax)
+	}
+	return syntax
+}
+
+// below returns the folder of a package within a module.
+func below(module, importPath string) (string, bool) {
+	if importPath == module {
+		return ".", true
+	}
+	return strings.CutPrefix(importPath, module+"/")
+}
+
+// Position ignores //line comments, since it has to point into the real file.
+func (m *Module) Position(pos token.Pos) token.Position { return m.Fset.PositionFor(pos, false) }

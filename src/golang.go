@@ -1,0 +1,140 @@
+// The Go side of golang.stet. stet adds its types and a main function to this package.
+package main
+
+import (
+	"fmt"
+	"go/token"
+	"go/types"
+	"slices"
+	"strings"
+
+	"padtrim/gosource"
+)
+
+// Go's compiler refuses a type of this size or more, though go/types doesn't.
+const tooLarge = 1 << 50
+
+type Checker struct{ loader *gosource.Loader }
+
+func CheckerOpen(target Target) (*Checker, error) {
+	loader, err := gosource.NewLoader(target.Os, target.Arch, target.Tags)
+	return &Checker{loader}, err
+}
+
+func (c *Checker) Survey(sources []Source) (Survey, error) {
+	byPath := map[string][]byte{}
+	for _, source := range sources {
+		byPath[source.Path] = source.Contents
+	}
+	module, err := c.loader.Load(byPath)
+	if err != nil {
+		return Survey{}, err
+	}
+	s := &surveyor{
+		Module:   module,
+		declared: map[*types.Struct]gosource.TypeDeclaration{},
+		indexes:  map[*types.Struct]*int{},
+	}
+	if err := s.addDeclaredTypes(); err != nil {
+		return Survey{}, err
+	}
+	return Survey{Structs: s.structs}, nil
+}
+
+type surveyor struct {
+	*gosource.Module
+	declared map[*types.Struct]gosource.TypeDeclaration
+	indexes  map[*types.Struct]*int // Holds nil for a struct that doesn't belong in the survey.
+	structs  []Struct
+}
+
+func (s *surveyor) addDeclaredTypes() error {
+	declarations := s.TypeDeclarations()
+	for _, d := range declarations {
+		if t, ok := d.Object.Type().Underlying().(*types.Struct); ok && d.Body() != nil {
+			s.declared[t] = d
+		}
+	}
+	for _, d := range declarations {
+		t, ok := d.Object.Type().Underlying().(*types.Struct)
+		if !ok || d.Spec.TypeParams != nil || !gosource.HasSize(t) {
+			continue
+		}
+		if size := s.Sizes.Sizeof(t); size < 0 || size >= tooLarge {
+			return fmt.Errorf("%s: %s is too large for Go to compile", s.Position(d.Spec.Pos()), d.Name)
+		}
+		if index := s.add(t); index != nil {
+			s.structs[*index].Names = append(s.structs[*index].Names, nameOf(d))
+		}
+	}
+	return nil
+}
+
+// add returns a struct's index, after adding it and the structs inside it if they're new.
+func (s *surveyor) add(t *types.Struct) *int {
+	if index, ok := s.indexes[t]; ok {
+		return index
+	}
+	fields := s.fieldsOf(t)
+	d, isDeclared := s.declared[t]
+	if !isDeclared && !slices.ContainsFunc(fields, func(f Field) bool { return f.Nested != nil }) {
+		s.indexes[t] = nil
+		return nil
+	}
+	added := Struct{Size: int(s.Sizes.Sizeof(t)), Fields: fields}
+	if isDeclared {
+		added.Declaration = s.declarationOf(d)
+		for at, group := range gosource.Groups(d.Body()) {
+			fields[at].Group = group
+		}
+	}
+	index := len(s.structs)
+	s.structs = append(s.structs, added)
+	s.indexes[t] = &index
+	return &index
+}
+
+func (s *surveyor) fieldsOf(t *types.Struct) []Field {
+	var fields []Field
+	var byName []int
+	for at := range t.NumFields() {
+		field := t.Field(at)
+		size, alignment := s.Sizes.Sizeof(field.Type()), s.Sizes.Alignof(field.Type())
+		fields = append(fields, Field{Name: field.Name(), Size: int(size), Alignment: int(alignment), Group: at})
+		byName = append(byName, at)
+	}
+
+	// Inner structs are added in an order that reordering the fields can't change.
+	slices.SortStableFunc(byName, func(a, b int) int { return strings.Compare(fields[a].Name, fields[b].Name) })
+	for _, at := range byName {
+		if inner, copies := gosource.StoredStruct(t.Field(at).Type()); inner != nil && fields[at].Size > 0 {
+			if index := s.add(inner); index != nil {
+				fields[at].Nested = &Nested{Index: *index, Copies: int(copies)}
+			}
+		}
+	}
+	return fields
+}
+
+func (s *surveyor) declarationOf(d gosource.TypeDeclaration) *Declaration {
+	declaration := &Declaration{
+		Name:      nameOf(d),
+		Place:     s.placeOf(d.Spec.Pos()),
+		BodyStart: s.Position(d.Body().Opening).Offset + 1,
+	}
+	for _, field := range d.Body().List {
+		for range gosource.FieldCount(field) {
+			declaration.FieldEnds = append(declaration.FieldEnds, s.Position(field.End()).Offset)
+		}
+	}
+	return declaration
+}
+
+func (s *surveyor) placeOf(pos token.Pos) Place {
+	position := s.Position(pos)
+	return Place{Path: position.Filename, Line: position.Line}
+}
+
+func nameOf(d gosource.TypeDeclaration) TypeName {
+	return TypeName{ImportPath: d.File.Package.Path(), PackageName: d.File.Package.Name(), Name: d.Name}
+}

@@ -1,0 +1,63 @@
+// What Go's own packages are asked to do. golang.go answers the port, with the help of gosource/.
+import glue
+import ./layout { Alignment }
+
+// A file of the module, with its path from the module's root.
+pub data Source { path: Text, contents: List<u8> }
+
+pub data Target { os: Text, arch: Text, tags: List<Text> }
+
+pub data Place { path: Text, line: Size }
+
+pub data TypeName { import_path: Text, package_name: Text, name: Text }
+
+// A field that stores another of the survey's structs, or an array of them.
+pub data Nested { index: Size, copies: Size }
+
+pub data Field {
+  name: Text,
+  size: Size,
+  alignment: Alignment,
+  group: Size,  // The position of the first field that this one has to stay with, or else its own.
+  nested: Nested?,
+}
+
+// Where a struct's fields are written. Offsets count bytes from the start of the file.
+pub data Declaration {
+  name: TypeName,
+  place: Place,
+  body_start: Size,        // Just after the opening brace.
+  field_ends: List<Size>,  // Fields that are declared together, as in `x, y int`, share an end.
+}
+
+pub data Struct {
+  names: List<TypeName>,  // After `type B A`, both name the same struct.
+  size: Size,
+  fields: List<Field>,
+  declaration: Declaration?,  // An unnamed struct or an instance of a generic one has none.
+}
+
+// The module's structs, and any others that store one of them. Reordering fields doesn't change
+// which struct is at which index.
+pub data Survey { structs: List<Struct> } where are_inner_first(structs)
+
+pub fn are_inner_first(structs: [Struct]) -> Bool {
+  every at in 0..structs.size {
+    structs[at].fields.all(field => field.nested is not some(nested) or nested.index < at)
+  }
+}
+
+pub foreign type Checker
+
+pub port Go {
+  Checker.open(target: Target) -> Checker fails glue.LibraryError
+
+  // Type-checks the module and its tests with go/types, and fails with the first error.
+  Checker.survey(edit self, sources: [Source]) -> Survey fails glue.LibraryError
+}
+
+pub fn TypeName.full(self) -> Text { "{@import_path}.{@name}" }
+
+pub fn TypeName.short(self) -> Text { "{@package_name}.{@name}" }
+
+pub fn Place.text(self) -> Text { "{@path}:{@line}" }

@@ -1,0 +1,70 @@
+import ./samples { error_of, index_of, module_of, module_with, struct_named, survey_of }
+
+test "fields have the sizes and alignments of the target" {
+  sources = module_with(`type T struct { a bool; b int64; c string; d [3]uint16; e complex64 }`)
+  wide = struct_named(survey_of(sources), "T")
+  expect wide.size == 48
+  expect wide.fields.map(f => (f.size, f.alignment)) == [(1, 1), (8, 8), (16, 8), (6, 2), (8, 4)]
+
+  narrow = struct_named(survey_of(sources, "386"), "T")
+  expect narrow.size == 36
+  expect narrow.fields.map(f => (f.size, f.alignment)) == [(1, 1), (8, 4), (8, 4), (6, 2), (8, 4)]
+}
+
+test "a struct that's stored in another comes first, even from another package" {
+  survey = survey_of(module_of([
+    ("a.go", `package game; import "game/z"; type Outer struct { one z.T; six [2][3]z.T; p *z.T }`),
+    ("z/z.go", `package z; type T struct { a bool }`),
+  ]))
+
+  expect survey.structs.map(each => each.names[0].full()) == ["game/z.T", "game.Outer"]
+  expect survey.structs[1].fields.map(field => field.nested)
+    == [some(Nested { index: 0, copies: 1 }), some(Nested { index: 0, copies: 6 }), none]
+}
+
+test "generic and unnamed structs are surveyed only for what they store" {
+  survey = survey_of(module_with(`
+    type T struct { a bool }
+    type Box[V any] struct { full bool; v V }
+    type Outer struct { a Box[T]; b Box[int]; c struct{ t T }; d struct{ n int } }
+    `))
+
+  expect survey.structs.map(each => each.declaration is not none) == [true, false, false, true]
+  expect struct_named(survey, "Outer").fields.map(field => field.nested is not none)
+    == [true, false, true, false]
+}
+
+test "a struct goes by each name that's declared for it" {
+  survey = survey_of(module_with(`
+    type A struct { x, y int; z bool }; type B A; type C = A
+    func spawn() { type A struct { n int } }
+    `))
+
+  expect survey.structs.map(each => each.names.map(name => name.short()).join(" "))
+    == ["game.A game.B game.C", "game.spawn.A"]
+  expect survey.structs[index_of(survey, "B")].fields.map(field => field.group) == [0, 0, 2]
+}
+
+test "tests are checked too, and files for other targets aren't" {
+  survey = survey_of(module_of([
+    ("a/a.go", `package a; type A struct{}`),
+    ("a/a_test.go", `package a; type Inside struct{}; func (A) Peek() {}`),
+    ("a/b_test.go", `package a_test; import "game/b"; type Outside struct{}; var _ = b.A.Peek`),
+    ("a/a_windows.go", `package a; type A int`),
+    ("b/b.go", `package b; import "game/a"; var A a.A`),
+  ]))
+
+  expect survey.structs.map(each => each.names[0].short()) == ["a.A", "a.Inside", "a_test.Outside"]
+}
+
+test "a module that doesn't compile is refused with Go's own words" {
+  expect error_of(module_with(`var x int = y`)) == "game.go:2:13: undefined: y"
+  expect error_of(module_with(`type`)).starts_with("game.go:2:6: expected")
+  expect error_of(module_with(`import _ "game"`)).contains("import cycle")
+  expect error_of(module_with(`type T struct { a [1 << 60]int }`)).contains("too large")
+  expect error_of([]) == "go.mod has no module line"
+}
+
+test "an unknown architecture is refused" {
+  expect samples.checker("z80") fails glue.LibraryError { .. }
+}
