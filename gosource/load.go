@@ -20,9 +20,11 @@ import (
 
 // A Loader loads modules for one target.
 type Loader struct {
-	fset    *token.FileSet
-	context build.Context
-	sizes   types.Sizes
+	fset      *token.FileSet
+	context   build.Context
+	sizes     types.Sizes
+	libraries Libraries
+	standard  map[string]*types.Package
 }
 
 // A Module has passed the type checker, along with its tests.
@@ -45,10 +47,12 @@ type folder map[string][]byte
 // A load is one call of Load.
 type load struct {
 	*Loader
-	module   *Module
-	manifest manifest
-	folders  map[string]folder
-	own      map[string]*ownPackage // By folder.
+	module       *Module
+	manifest     manifest
+	folders      map[string]folder
+	own          map[string]*ownPackage // By folder.
+	dependencies map[string]*types.Package
+	sources      map[string][]byte
 }
 
 type ownPackage struct {
@@ -57,17 +61,23 @@ type ownPackage struct {
 	tests, externalTests []*File
 }
 
-func NewLoader(goos, goarch string, tags []string) (*Loader, error) {
+func NewLoader(goos, goarch string, tags []string, libraries Libraries) (*Loader, error) {
 	sizes := types.SizesFor("gc", goarch)
 	if sizes == nil {
 		return nil, fmt.Errorf("Go has no architecture named %q", goarch)
 	}
 	context := build.Default
 	context.GOOS, context.GOARCH, context.BuildTags, context.CgoEnabled = goos, goarch, tags, true
-	return &Loader{fset: token.NewFileSet(), context: context, sizes: sizes}, nil
+	if goarch != build.Default.GOARCH {
+		// These tags describe this machine's processor, and would pick the wrong standard files.
+		context.ToolTags = slices.DeleteFunc(slices.Clone(context.ToolTags), func(tag string) bool {
+			return strings.HasPrefix(tag, "goexperiment.regabi") || strings.HasPrefix(tag, build.Default.GOARCH+".")
+		})
+	}
+	return &Loader{token.NewFileSet(), context, sizes, libraries, map[string]*types.Package{}}, nil
 }
 
-// Load takes the module's go.mod and Go files, by their paths from its root.
+// Load takes the module's go.mod files and Go files, by their paths from its root.
 func (loader *Loader) Load(sources map[string][]byte) (*Module, error) {
 	manifest, err := parseManifest(sources["go.mod"])
 	if err != nil {
@@ -81,11 +91,13 @@ func (loader *Loader) Load(sources map[string][]byte) (*Module, error) {
 		Selections: map[*ast.SelectorExpr]*types.Selection{},
 	}
 	l := &load{
-		Loader:   loader,
-		module:   &Module{Fset: loader.fset, Sizes: loader.sizes, Info: info},
-		manifest: manifest,
-		folders:  map[string]folder{},
-		own:      map[string]*ownPackage{},
+		Loader:       loader,
+		module:       &Module{Fset: loader.fset, Sizes: loader.sizes, Info: info},
+		manifest:     manifest,
+		folders:      map[string]folder{},
+		own:          map[string]*ownPackage{},
+		dependencies: map[string]*types.Package{},
+		sources:      sources,
 	}
 	for name, source := range sources {
 		if dir := path.Dir(name); strings.HasSuffix(name, ".go") {
@@ -105,6 +117,9 @@ func (loader *Loader) Load(sources map[string][]byte) (*Module, error) {
 // Tests may import packages that import their own, so they're added once every package is whole.
 func (l *load) checkAll() error {
 	for _, dir := range slices.Sorted(maps.Keys(l.folders)) {
+		if !l.isOwn(dir) || isHiddenFromPatterns(dir) {
+			continue
+		}
 		if _, err := l.checkOwn(dir); err != nil {
 			return err
 		}
@@ -122,6 +137,23 @@ func (l *load) checkAll() error {
 		}
 	}
 	return nil
+}
+
+// isOwn is false for a vendored folder, or one that belongs to a module inside this one.
+func (l *load) isOwn(dir string) bool {
+	for ; dir != "."; dir = path.Dir(dir) {
+		if _, hasManifest := l.sources[dir+"/go.mod"]; hasManifest || dir == "vendor" {
+			return false
+		}
+	}
+	return true
+}
+
+// The go command builds these folders only if they're imported.
+func isHiddenFromPatterns(dir string) bool {
+	return slices.ContainsFunc(strings.Split(dir, "/"), func(name string) bool {
+		return name == "testdata" || strings.HasPrefix(name, "_")
+	})
 }
 
 func (l *load) checkOwn(dir string) (*types.Package, error) {
@@ -167,13 +199,13 @@ func (l *load) addFiles(own *ownPackage, files []*File) error {
 
 // Import makes a load a types.Importer.
 func (l *load) Import(importPath string) (*types.Package, error) {
-	if importPath == "unsafe" {
-		return types.Unsafe, nil
-	}
-	if dir, ok := below(l.manifest.module, importPath); ok && l.folders[dir] != nil {
+	if dir, ok := below(l.manifest.module, importPath); ok && l.folders[dir] != nil && l.isOwn(dir) {
 		return l.checkOwn(dir)
 	}
-	return nil, errors.New("it isn't in this module")
+	if looksStandard(importPath) && len(l.manifest.providers(importPath)) == 0 {
+		return l.importStandard(importPath)
+	}
+	return l.importDependency(importPath)
 }
 
 // parseFolder parses the files that are built for the target.

@@ -16,8 +16,9 @@ const tooLarge = 1 << 50
 
 type Checker struct{ loader *gosource.Loader }
 
-func CheckerOpen(target Target) (*Checker, error) {
-	loader, err := gosource.NewLoader(target.Os, target.Arch, target.Tags)
+func CheckerOpen(target Target, goRoot, moduleCache string) (*Checker, error) {
+	libraries := gosource.Libraries{GoRoot: goRoot, ModuleCache: moduleCache}
+	loader, err := gosource.NewLoader(target.Os, target.Arch, target.Tags, libraries)
 	return &Checker{loader}, err
 }
 

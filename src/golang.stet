@@ -1,5 +1,6 @@
 // What Go's own packages are asked to do. golang.go answers the port, with the help of gosource/.
 import glue
+import grants
 import ./layout { Alignment }
 
 // A file of the module, with its path from the module's root.
@@ -50,7 +51,8 @@ pub fn are_inner_first(structs: [Struct]) -> Bool {
 pub foreign type Checker
 
 pub port Go {
-  Checker.open(target: Target) -> Checker fails glue.LibraryError
+  Checker.open(target: Target, go_root: grants.Readable, module_cache: grants.Readable) -> Checker
+    fails glue.LibraryError
 
   // Type-checks the module and its tests with go/types, and fails with the first error.
   Checker.survey(edit self, sources: [Source]) -> Survey fails glue.LibraryError

@@ -68,3 +68,49 @@ test "a module that doesn't compile is refused with Go's own words" {
 test "an unknown architecture is refused" {
   expect samples.checker("z80") fails glue.LibraryError { .. }
 }
+
+test "a standard type has the alignment that the compiler gives it" {
+  survey = survey_of(module_with(`import "sync/atomic"; type T struct { n atomic.Int64 }`), "386")
+  expect survey.structs.map(each => each.fields[0].alignment) == [8]
+}
+
+// Returns the size of a struct that holds a vector from another module.
+fn vector_size(manifest: Str, more: [(Str, Str)] = []) -> Int {
+  user = `package game; import "example.com/Maths/vec"; type T struct { v vec.Vec }`
+  survey = survey_of(module_of([("go.mod", manifest), ("game.go", user)] + more))
+  expect survey.structs.size == 1
+  survey.structs[0].size
+}
+
+test "a dependency is found in the module cache, in vendor/ or where it's replaced" {
+  required = "module game // ours\nrequire (\n\texample.com/Maths v1.2.0 // indirect\n)\n"
+  flat = "package vec; type Vec struct \{ X, Y float32 }"
+  expect vector_size(required) == 12
+  expect vector_size(required, [("vendor/example.com/Maths/vec/vec.go", flat)]) == 8
+  expect vector_size("{required}replace example.com/Maths => ./fork\n", [
+    ("fork/go.mod", "module example.com/Maths"),
+    ("fork/vec/vec.go", flat),
+  ]) == 8
+  expect vector_size(`
+    module game
+    require example.com/Maths v1.0.0
+    replace example.com/Maths v1.0.0 => example.com/Maths v1.2.0
+    `)
+    == 12
+}
+
+test "an import that can't be found says where to look" {
+  expect error_of(module_with(`import _ "example.com/gone"`)).contains("go mod vendor")
+  expect error_of(module_with(`import _ "gone"`)).contains("GOROOT")
+}
+
+test "testdata and folders that begin with _ are checked only if they're imported" {
+  survey = survey_of(module_of([
+    ("game.go", `package game; import _ "game/_used"`),
+    ("_used/a.go", `package used; type T struct{}`),
+    ("_old/a.go", `package old; type T struct{}`),
+    ("testdata/broken.go", `not Go`),
+  ]))
+
+  expect survey.structs.map(each => each.names[0].short()) == ["used.T"]
+}

@@ -1,14 +1,24 @@
 // Helpers for tests that work on small Go modules.
+import grants
 import ./golang { Checker, Source, Struct, Survey, Target }
 
+// The folders in testdata/ stand in for Go's library and module cache. The scripts use the real
+// ones.
 pub fn checker(arch: Str = "amd64") -> Checker {
-  Checker.open(Target { os: "linux", arch, tags: [] })
+  Checker.open(
+    Target { os: "linux", arch, tags: [] },
+    grants.readable("testdata/goroot"),
+    grants.readable("testdata/modcache"),
+  )
 }
 
 // Makes the module "game" from its files' paths and text.
 pub fn module_of(files: [(Str, Str)]) -> List<Source> {
-  var sources: List<Source> = [Source { path: "go.mod", contents: "module game\n".bytes }]
-  for (path, text) in files { sources.push(Source { path, contents: text.bytes }) }
+  var sources = files.map(((path, text)) => Source { path, contents: text.bytes })
+  if not files.any(((path, _)) => path == "go.mod") {
+    sources.push(Source { path: "go.mod", contents: "module game\n".bytes })
+  }
+
   sources
 }
 

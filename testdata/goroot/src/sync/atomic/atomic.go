@@ -1,0 +1,9 @@
+// A stand-in for the standard package.
+package atomic
+
+type align64 struct{}
+
+type Int64 struct {
+	_ align64
+	v int64
+}

@@ -1,0 +1,3 @@
+package vec
+
+type Vec struct{ X, Y, Z float32 }
