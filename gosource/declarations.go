@@ -79,15 +79,3 @@ func HasSize(t types.Type) bool {
 
 // FieldCount returns how many fields one line of a struct declares. An embedded field has no name.
 func FieldCount(field *ast.Field) int { return max(len(field.Names), 1) }
-
-// Groups returns, for each field, the position of the first one that it has to stay with.
-func Groups(body *ast.FieldList) []int {
-	var groups []int
-	for _, field := range body.List {
-		group := len(groups)
-		for range FieldCount(field) {
-			groups = append(groups, group)
-		}
-	}
-	return groups
-}

@@ -31,8 +31,13 @@ func (c *Checker) Survey(sources []Source) (Survey, error) {
 	if err != nil {
 		return Survey{}, err
 	}
+	markers, err := module.ReadMarkers()
+	if err != nil {
+		return Survey{}, err
+	}
 	s := &surveyor{
 		Module:   module,
+		markers:  markers,
 		declared: map[*types.Struct]gosource.TypeDeclaration{},
 		indexes:  map[*types.Struct]*int{},
 	}
@@ -44,6 +49,8 @@ func (c *Checker) Survey(sources []Source) (Survey, error) {
 
 type surveyor struct {
 	*gosource.Module
+	markers  gosource.Markers
+	pins     gosource.Pins
 	declared map[*types.Struct]gosource.TypeDeclaration
 	indexes  map[*types.Struct]*int // Holds nil for a struct that doesn't belong in the survey.
 	structs  []Struct
@@ -56,6 +63,7 @@ func (s *surveyor) addDeclaredTypes() error {
 			s.declared[t] = d
 		}
 	}
+	s.pins = s.FindPins(s.declared, s.markers)
 	for _, d := range declarations {
 		t, ok := d.Object.Type().Underlying().(*types.Struct)
 		if !ok || d.Spec.TypeParams != nil || !gosource.HasSize(t) {
@@ -82,10 +90,10 @@ func (s *surveyor) add(t *types.Struct) *int {
 		s.indexes[t] = nil
 		return nil
 	}
-	added := Struct{Size: int(s.Sizes.Sizeof(t)), Fields: fields}
+	added := Struct{Size: int(s.Sizes.Sizeof(t)), Fields: fields, Pins: s.pinsOf(t)}
 	if isDeclared {
 		added.Declaration = s.declarationOf(d)
-		for at, group := range gosource.Groups(d.Body()) {
+		for at, group := range s.markers.Groups(d.Body()) {
 			fields[at].Group = group
 		}
 	}
@@ -115,6 +123,16 @@ func (s *surveyor) fieldsOf(t *types.Struct) []Field {
 		}
 	}
 	return fields
+}
+
+func (s *surveyor) pinsOf(t *types.Struct) []Pin {
+	var pins []Pin
+	for reason, pos := range s.pins[t] {
+		pins = append(pins, Pin{Reason: Reason(reason), Place: s.placeOf(pos)})
+	}
+	reasons := ReasonCases()
+	slices.SortFunc(pins, func(a, b Pin) int { return slices.Index(reasons, a.Reason) - slices.Index(reasons, b.Reason) })
+	return pins
 }
 
 func (s *surveyor) declarationOf(d gosource.TypeDeclaration) *Declaration {

@@ -31,10 +31,19 @@ pub data Declaration {
   field_ends: List<Size>,  // Fields that are declared together, as in `x, y int`, share an end.
 }
 
+// Why a struct can't be reordered. Where its bytes matter, and not just the order of its own
+// fields, the structs that it stores can't be either.
+pub table Reason | fixes_contents: Bool | description: Str {
+  marked         | true                 | "marked as fixed"
+}
+
+pub data Pin { reason: Reason, place: Place }
+
 pub data Struct {
   names: List<TypeName>,  // After `type B A`, both name the same struct.
   size: Size,
   fields: List<Field>,
+  pins: List<Pin>,            // In the order of their reasons.
   declaration: Declaration?,  // An unnamed struct or an instance of a generic one has none.
 }
 

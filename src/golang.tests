@@ -114,3 +114,77 @@ test "testdata and folders that begin with _ are checked only if they're importe
 
   expect survey.structs.map(each => each.names[0].short()) == ["used.T"]
 }
+
+// Returns the names of the structs that are pinned for this reason.
+fn pinned(reason: Reason, sources: [Source], arch: Str = "amd64") -> Text {
+  structs = survey_of(sources, arch).structs
+  structs
+    .filter(each => each.pins.any(pin => pin.reason == reason))
+    .filter_map(each => each.declaration?.name.name)
+    .sorted()
+    .join(" ")
+}
+
+test "a type is marked as fixed above it, after it or above its block" {
+  expect pinned(:marked, module_with(`
+    // A is sent as it is.
+    //
+    //padtrim:fixed because clients read it
+    type A struct{ n int }
+    type B struct{ n int } // padtrim:fixed
+    //padtrim:fixed
+    type (
+      C struct{ n int }
+      D struct{ n int }
+    )
+    type (
+      //padtrim:fixed
+      E struct{ n int }
+      Free struct{ n int }
+    )
+    `))
+    == "A B C D E"
+}
+
+test "a mark on an array, a second name or a generic type reaches the structs in it" {
+  expect pinned(:marked, module_with(`
+    type (A struct{ n int }; B struct{ n int }; C struct{ n int }; D struct{ n int })
+    type Free struct{ n int }
+    //padtrim:fixed
+    type (
+      Row [4]A
+      Wire B
+      Packet[T any] struct { head C; body T; next *Free }
+    )
+    var _ Packet[D]
+    `))
+    == "A B C D"
+}
+
+test "fields that are marked with the same name form a group" {
+  survey = survey_of(module_with(`
+    type T struct {
+      a bool //padtrim:together hot
+      b int  //padtrim:together cold
+      //padtrim:together hot
+      c, d int
+      e bool
+    }
+    `))
+
+  expect survey.structs[0].fields.map(field => field.group) == [0, 1, 0, 0, 4]
+}
+
+test "a marker that's misspelled or misplaced is an error" {
+  code = each(
+    "//padtrim:fxed\ntype T struct\{}",
+    "//padtrim:fixed\n\ntype T struct\{}",
+    "type T struct \{ //padtrim:fixed\n}",
+    "//padtrim:together hot\ntype T struct\{}",
+    "type T struct \{ a int //padtrim:together\n}",
+    "type T struct \{ a int /*padtrim:together x*/ //padtrim:together y\n}",
+  )
+
+  expect error_of(module_with(code)).starts_with("game.go:2:")
+  expect error_of(module_with(code)).contains("expected //padtrim:fixed")
+}

@@ -1,0 +1,103 @@
+package gosource
+
+import (
+	"fmt"
+	"go/ast"
+	"go/types"
+	"strings"
+)
+
+// Markers holds what the module's //padtrim: comments say.
+type Markers struct {
+	Fixed    []types.Object
+	together map[*ast.Field]string
+}
+
+// ReadMarkers fails on a marker that's misspelled or misplaced, which would protect nothing.
+func (m *Module) ReadMarkers() (Markers, error) {
+	markers := Markers{together: map[*ast.Field]string{}}
+	understood := map[*ast.Comment]bool{}
+	for _, file := range m.Files {
+		ast.Inspect(file.Syntax, func(node ast.Node) bool {
+			switch node := node.(type) {
+			case *ast.GenDecl:
+				for _, spec := range node.Specs {
+					if spec, ok := spec.(*ast.TypeSpec); ok {
+						markers.readType(m.Info.Defs[spec.Name], comments(node.Doc, spec.Doc, spec.Comment), understood)
+					}
+				}
+			case *ast.StructType:
+				for _, field := range node.Fields.List {
+					markers.readField(field, understood)
+				}
+			}
+			return true
+		})
+		for _, comment := range comments(file.Syntax.Comments...) {
+			if _, isMarker := markerWords(comment); isMarker && !understood[comment] {
+				return markers, fmt.Errorf(
+					"%s: expected //padtrim:fixed above a type, or one //padtrim:together NAME on a field",
+					m.Position(comment.Pos()))
+			}
+		}
+	}
+	return markers, nil
+}
+
+func (markers *Markers) readType(object types.Object, attached []*ast.Comment, understood map[*ast.Comment]bool) {
+	for _, comment := range attached {
+		if words, _ := markerWords(comment); len(words) >= 1 && words[0] == "fixed" && object != nil {
+			markers.Fixed = append(markers.Fixed, object)
+			understood[comment] = true
+		}
+	}
+}
+
+func (markers *Markers) readField(field *ast.Field, understood map[*ast.Comment]bool) {
+	for _, comment := range comments(field.Doc, field.Comment) {
+		if words, _ := markerWords(comment); len(words) >= 2 && words[0] == "together" {
+			markers.together[field] = words[1]
+			understood[comment] = true
+			return
+		}
+	}
+}
+
+// markerWords returns the words after "padtrim:". A marker may end with a remark of its own.
+func markerWords(comment *ast.Comment) ([]string, bool) {
+	text := strings.TrimSpace(strings.TrimSuffix(comment.Text[len("//"):], "*/"))
+	rest, isMarker := strings.CutPrefix(text, "padtrim:")
+	if !isMarker {
+		return nil, false
+	}
+	return strings.Fields(rest), true
+}
+
+func comments(groups ...*ast.CommentGroup) []*ast.Comment {
+	var all []*ast.Comment
+	for _, group := range groups {
+		if group != nil {
+			all = append(all, group.List...)
+		}
+	}
+	return all
+}
+
+// Groups returns, for each field, the position of the first one that it has to stay with.
+func (markers Markers) Groups(body *ast.FieldList) []int {
+	var groups []int
+	firsts := map[string]int{}
+	for _, field := range body.List {
+		group := len(groups)
+		if name, isMarked := markers.together[field]; isMarked {
+			if first, ok := firsts[name]; ok {
+				group = first
+			}
+			firsts[name] = group
+		}
+		for range FieldCount(field) {
+			groups = append(groups, group)
+		}
+	}
+	return groups
+}
