@@ -1,0 +1,131 @@
+// Decides what happens to each struct, working outward so that each sees the new sizes of the
+// structs that it stores.
+import ./golang { Field, Pin, Struct, Survey }
+import ./layout { Slot }
+import ./order { has_each_field_once, keeps_groups, tighter_order }
+
+pub type Decision =
+  | already_tight
+  | pinned(pin: Pin, size_if_reordered: Size)
+  | reordered(List<Size>)
+
+// What happens to one struct. Its slots are its fields as they're declared, with their new sizes.
+pub type Outcome {
+  pub readonly slots: List<Slot>,
+  pub readonly decision: Decision,
+  pub readonly size: Size,
+}
+  claim if @decision is :reordered(new_order) {
+    has_each_field_once(new_order, @slots.size) and keeps_groups(@slots, new_order)
+  }
+
+// Returns an outcome for each of the survey's structs.
+pub fn plan(survey: Survey) -> List<Outcome> {
+  claim result.size == survey.structs.size
+  claim every at, outcome in result { are_slots_of(survey.structs[at], outcome.slots) }
+  claim every at, outcome in result {
+    if outcome.decision is :reordered(_) {
+      survey.structs[at].pins.is_empty() and fixing_pins(survey)[at] is none
+    }
+  }
+
+  fixed = fixing_pins(survey)
+  var outcomes = List<Outcome>(), sizes = List<Size>()
+  for at, each in survey.structs {
+    outcome = decide(each, slots_of(each, sizes), each.pins.first() else fixed[at])
+    sizes.push(outcome.size)
+    outcomes.push(outcome)
+  }
+
+  outcomes
+}
+
+fn decide(subject: Struct, take slots: List<Slot>, pin: Pin?) -> Outcome {
+  claim result.slots == old slots
+  claim if result.decision is :reordered(_) {
+    pin is none and result.size < layout.size_of(result.slots)
+  } else {
+    result.size == layout.size_of(result.slots)
+  }
+
+  size = layout.size_of(slots)
+  found = if subject.declaration is none { none } else { tighter_order(slots) }
+  new_order = found else return Outcome { slots, decision: :already_tight, size }
+  new_size = layout.size_in_order(slots, new_order)
+  if pin is some(reason) {
+    return Outcome { slots, decision: :pinned(reason, new_size), size }
+  }
+
+  Outcome { slots, decision: :reordered(new_order), size: new_size }
+}
+
+// Returns, for each struct whose bytes have to stay where they are, the pin that says so. That may
+// be the pin of a struct that stores it.
+fn fixing_pins(survey: Survey) -> List<Pin?> {
+  claim result.size == survey.structs.size
+  claim every at, each in survey.structs {
+    if each.pins.any(pin => pin.reason.fixes_contents) { result[at] is not none }
+  }
+
+  claim every at, each in survey.structs {
+    if result[at] is not none { are_contents_fixed(each.fields, result) }
+  }
+
+  var fixed = survey.structs.map(each => own_fixing_pin(each))
+  for at, each in reverse survey.structs {
+    invariant every done in at..fixed.size {
+      if fixed[done] is not none { are_contents_fixed(survey.structs[done].fields, fixed) }
+    }
+
+    if copy fixed[at] is some(pin) { fix_contents(each.fields, pin, edit fixed) }
+  }
+
+  fixed
+}
+
+fn fix_contents(fields: [Field], pin: Pin, edit fixed: List<Pin?>) {
+  claim fixed.size == (old fixed).size and are_contents_fixed(fields, fixed)
+  claim every at in 0..fixed.size {
+    fixed[at] == (old fixed)[at] or fixed[at] is not none and is_stored_in(fields, at)
+  }
+
+  for field in fields {
+    if field.nested is some(nested) and fixed[nested.index] is none { fixed[nested.index] = pin }
+  }
+}
+
+spec fn is_stored_in(fields: [Field], index: Int) -> Bool {
+  any field in fields { field.nested is some(nested) and nested.index == index }
+}
+
+fn own_fixing_pin(subject: Struct) -> Pin? {
+  subject.pins.first_where(pin => pin.reason.fixes_contents)
+}
+
+spec fn are_contents_fixed(fields: [Field], fixed: [Pin?]) -> Bool {
+  every field in fields {
+    if field.nested is some(nested) {
+      nested.index < fixed.size and fixed[nested.index] is not none
+    }
+  }
+}
+
+// Returns a struct's slots, given the sizes of the structs that come before it in the survey.
+pub fn slots_of(subject: Struct, sizes: [Size]) -> List<Slot> {
+  claim are_slots_of(subject, result)
+
+  subject.fields.map(field => {
+    size = if field.nested is some(nested) {
+      sizes[nested.index] * nested.copies
+    } else {
+      field.size
+    }
+
+    Slot { size, alignment: field.alignment, group: field.group }
+  })
+}
+
+spec fn are_slots_of(subject: Struct, slots: [Slot]) -> Bool {
+  slots.size == subject.fields.size
+    and every at, field in subject.fields { slots[at].group == field.group }
+}
