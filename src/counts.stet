@@ -1,0 +1,63 @@
+// Reads the table of how many objects of each type are alive.
+import csv
+import ./golang { Survey }
+
+pub type Count = Int where it >= 0, "can't be negative"
+
+data Row { name: Text, count: Count }
+Row is csv.Csv { name as "type" }
+
+pub data Census {
+  live: List<Count>,  // For each of the survey's structs, without the copies inside other structs.
+  unknown_names: List<Text>,
+}
+
+pub data BadTable { message: Text }
+
+// Rows for the same type add up, so the rows of a whole fleet can go in one table. The bytes of all
+// the live objects are checked here to fit in an Int, and no saving can be more than that.
+pub fn census_of(text: Str, survey: Survey) -> Census {
+  rows = csv.decode<Row>(text, ',') catch e { fail BadTable { message: "{e}" } }
+  names = Names.of(survey)
+  var live = List.filled(survey.structs.size, Count(0)), unknown = Set<Text>(), total_bytes = 0
+  for row in rows {
+    name = row.name.trim()
+    at = names.find(name) else {
+      _ = unknown.add(name)
+      continue
+    }
+
+    bytes = row.count.checked_mul(survey.structs[at].size) else fail too_many(name)
+    total_bytes = total_bytes.checked_add(bytes) else fail too_many(name)
+    live[at] = live[at].checked_add(row.count) else fail too_many(name)
+  }
+
+  Census { live, unknown_names: unknown.keys() }
+}
+
+fn too_many(name: Str) -> BadTable {
+  BadTable { message: "with {name}, the counts come to more than 2^63 objects or bytes" }
+}
+
+// For each spelling, the structs that it may mean, with their full names.
+type Names { full: Map<Text, Map<Size, Text>>, short: Map<Text, Map<Size, Text>> }
+
+fn Names.of(survey: Survey) -> Names {
+  var names = Names { full: Map(), short: Map() }
+  for at, each in survey.structs {
+    for name in each.names {
+      names.full.get_or_insert(name.full(), Map()).put(at, name.full())
+      names.short.get_or_insert(name.short(), Map()).put(at, name.full())
+    }
+  }
+
+  names
+}
+
+fn Names.find(self, name: Str) -> Size? {
+  meanings = try (@full.get(name) else @short.get(name))
+  [only] = meanings.keys()
+    else fail BadTable { message: "{name} could be {meanings.values().join(" or ")}" }
+
+  only
+}
