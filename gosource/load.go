@@ -66,6 +66,9 @@ func NewLoader(goos, goarch string, tags []string, libraries Libraries) (*Loader
 	if sizes == nil {
 		return nil, fmt.Errorf("Go has no architecture named %q", goarch)
 	}
+	if !isKnownOS(goos) {
+		return nil, fmt.Errorf("Go has no operating system named %q", goos)
+	}
 	context := build.Default
 	context.GOOS, context.GOARCH, context.BuildTags, context.CgoEnabled = goos, goarch, tags, true
 	if goarch != build.Default.GOARCH {
@@ -75,6 +78,16 @@ func NewLoader(goos, goarch string, tags []string, libraries Libraries) (*Loader
 		})
 	}
 	return &Loader{token.NewFileSet(), context, sizes, libraries, map[string]*types.Package{}}, nil
+}
+
+// go/build keeps its list of systems private, but skips a file that's named for one of them.
+func isKnownOS(goos string) bool {
+	context := build.Context{GOOS: "none", GOARCH: "none"}
+	context.OpenFile = func(string) (io.ReadCloser, error) {
+		return io.NopCloser(strings.NewReader("package p")), nil
+	}
+	isBuilt, _ := context.MatchFile(".", "p_"+goos+".go")
+	return !isBuilt && types.SizesFor("gc", goos) == nil
 }
 
 // Load takes the module's go.mod files and Go files, by their paths from its root.

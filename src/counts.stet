@@ -55,7 +55,8 @@ fn Names.of(survey: Survey) -> Names {
 }
 
 fn Names.find(self, name: Str) -> Size? {
-  meanings = try (@full.get(name) else @short.get(name))
+  by_name = if @full.has(name) { @full } else { @short }
+  meanings = try by_name.get(name)
   [only] = meanings.keys()
     else fail BadTable { message: "{name} could be {meanings.values().join(" or ")}" }
 

@@ -1,1 +1,74 @@
-fn main() {}
+// padtrim MODULE COUNTS
+import cli
+import glue
+import grants
+import io
+import settings
+import ./counts
+import ./golang { Checker, Target }
+import ./plan
+import ./report
+import ./savings
+import ./workspace
+
+// Reorders the fields of a Go module's structs to save memory. MODULE is the folder that has
+// go.mod, and COUNTS is a CSV file of live objects, with the columns "type" and "count".
+data Options {
+  module: cli.File,
+  counts: cli.File,
+  os: Text = "linux",    // the GOOS that the module is built for
+  arch: Text = "amd64",  // the GOARCH that it's built for
+  tags: Text = "",       // build tags, with commas between them
+}
+
+Options is cli.Cli {
+  module as "MODULE",
+  counts as "COUNTS",
+  os as "--os OS",
+  arch as "--arch ARCH",
+  tags as "--tags TAGS"
+}
+
+fn open_checker(options: Options) -> Checker {
+  go_root = settings.path("GOROOT") else "/usr/local/go"
+  module_cache = settings.path("GOMODCACHE")
+    else settings.path("GOPATH/pkg/mod")
+    else settings.path("HOME/go/pkg/mod")
+    else fail settings.invalid("GOMODCACHE", "it isn't set, and nor is GOPATH or HOME")
+
+  tags = options.tags.split(',').map(tag => copy tag.trim())
+  target = Target { os: options.os, arch: options.arch, tags }
+  Checker.open(target, grants.readable(go_root), grants.readable(module_cache))
+}
+
+fn run(options: Options) {
+  var checker = open_checker(options)
+  counts_text = io.read_text(options.counts.path())
+  folder = io.Folder.open_to_read(options.module.path())
+  sources = workspace.read_sources(folder)
+
+  survey = checker.survey(sources)
+  census = counts.census_of(counts_text, survey)
+  outcomes = plan.plan(survey)
+  saved = savings.savings_of(survey, outcomes, census.live)
+  io.write_stdout(report.report(survey, outcomes, saved, census.unknown_names))
+}
+
+fn report_error(exit_code: u8, message: Str) -> u8 {
+  io.print_error("padtrim: {message}")
+  exit_code
+}
+
+fn main() -> u8 {
+  options = cli.read<Options>("padtrim") catch e { return cli.report(e) }
+  run(options) catch failure {
+    return match failure {
+      glue.LibraryError(e) => report_error(1, e.message)
+      counts.BadTable(e) => report_error(1, "{options.counts}: {e.message}")
+      settings.Invalid(e) => report_error(2, "{e}")
+      io.Error(e) => report_error(2, e.unquoted())
+    }
+  }
+
+  0
+}

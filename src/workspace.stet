@@ -1,0 +1,21 @@
+// The module's files on disk.
+import io
+import ./golang { Source }
+
+// Reads each go.mod and Go file below the folder. It fails on one that's a symbolic link, since a
+// literal in a file that was skipped would go unrepaired.
+pub fn read_sources(folder: io.Folder) -> List<Source> {
+  if not folder.exists("go.mod") { fail folder.error("go.mod", :missing) }
+  folder
+    .walk(enter: path => not file_name(path).starts_with("."))
+    .filter(entry => entry.stat.kind is not :folder and is_source(file_name(entry.name)))
+    .map(entry => Source { path: entry.name, contents: folder.read(entry.name) })
+}
+
+fn file_name(path: Str) -> Str { path.cut_last('/').1 else path }
+
+// Go ignores files whose names begin with a dot or an underscore.
+fn is_source(name: Str) -> Bool {
+  name == "go.mod"
+    or name.ends_with(".go") and not name.starts_with(".") and not name.starts_with("_")
+}
