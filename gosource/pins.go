@@ -9,7 +9,14 @@ import (
 type Reason string
 
 const (
-	Marked Reason = "marked"
+	Marked       Reason = "marked"
+	HostLayout   Reason = "host_layout"
+	PaddedByHand Reason = "padded_by_hand"
+	Unsafe       Reason = "unsafe_access"
+	Measured     Reason = "measured"
+	Encoded      Reason = "encoded"
+	Assembly     Reason = "assembly"
+	Atomic       Reason = "atomic_counter"
 )
 
 // Pins holds the reasons to leave each struct as it is, with the first place where each applies.
@@ -19,13 +26,18 @@ type pinner struct {
 	*Module
 	declared map[*types.Struct]TypeDeclaration
 	pins     Pins
+	counters map[*types.Struct]token.Pos // The structs that have a field for a 64-bit atomic operation.
 }
 
 func (m *Module) FindPins(declared map[*types.Struct]TypeDeclaration, markers Markers) Pins {
-	p := &pinner{m, declared, Pins{}}
+	p := &pinner{m, declared, Pins{}, map[*types.Struct]token.Pos{}}
 	for _, object := range markers.Fixed {
 		p.pinLayout(object.Type(), Marked, object.Pos())
 	}
+	for _, file := range m.Files {
+		p.pinByteUses(file)
+	}
+	p.pinCounterHolders()
 	p.pinInstances()
 	return p.pins
 }

@@ -35,6 +35,13 @@ pub data Declaration {
 // fields, the structs that it stores can't be either.
 pub table Reason | fixes_contents: Bool | description: Str {
   marked         | true                 | "marked as fixed"
+  host_layout    | true                 | "marked with structs.HostLayout"
+  padded_by_hand | true                 | "padded by hand"
+  unsafe_access  | true                 | "reached through package unsafe"
+  measured       | true                 | "measured for a constant or a global"
+  encoded        | true                 | "encoded in the order of its fields"
+  assembly       | true                 | "passed to a function with no Go body"
+  atomic_counter | true                 | "laid out for a 64-bit atomic operation"
 }
 
 pub data Pin { reason: Reason, place: Place }

@@ -188,3 +188,72 @@ test "a marker that's misspelled or misplaced is an error" {
   expect error_of(module_with(code)).starts_with("game.go:2:")
   expect error_of(module_with(code)).contains("expected //padtrim:fixed")
 }
+
+// Makes a module that has the structs A, B and C as well as `code`. Only C stores another.
+fn module_using(imported: Str, code: Str) -> List<Source> {
+  structs = `type (A struct{ n int64 }; B struct{ n int64 }; C struct{ A; b *B; row [2]int64 })`
+  module_with("import \"{imported}\"\n{structs}\n{code}")
+}
+
+test "a struct that's laid out by hand is pinned" {
+  sources = module_using(
+    "structs",
+    `
+      type Host struct { _ structs.HostLayout; n int }
+      type Padded struct { n int; _ [56]byte }
+      type Unkeyable struct { _ [0]func(); n int }
+      `,
+  )
+
+  expect pinned(:host_layout, sources) == "Host"
+  expect pinned(:padded_by_hand, sources) == "Padded"
+}
+
+test "a struct that's reached through package unsafe is pinned" {
+  (use, names) = each(
+    ("unsafe.Pointer(&B\{})", "B"),
+    ("(*[2]B)(unsafe.Pointer(nil))", "B"),
+    ("unsafe.Pointer(&c.row[1])", "C"),
+    ("unsafe.Pointer(&c.n)", "A C"),
+    ("unsafe.Pointer(&c.b.n)", "B"),
+    ("unsafe.Offsetof(c.b)", "C"),
+    ("unsafe.Slice(&c.b.n, 2)", "B"),
+    ("unsafe.Alignof(c)", ""),
+  )
+
+  expect pinned(:unsafe_access, module_using("unsafe", "func f(c C) \{ _ = {use} }")) == names
+}
+
+test "a struct is pinned if its size goes into a constant or a type, but not just into a value" {
+  expect pinned(
+    :measured,
+    module_using(
+      "unsafe",
+      `
+        const size = unsafe.Sizeof(A{})
+        func f(b B, c C) { var _ [unsafe.Sizeof(b)]byte; println(unsafe.Sizeof(c)) }
+        `,
+    ),
+  ) == "A B"
+}
+
+test "what an encoder or assembly code reads is pinned" {
+  sources = module_using(
+    "encoding/binary",
+    `
+      type Order struct{ n int }
+      func (Order) String() string { return "" }
+      func f(all []C) { binary.Append(nil, Order{}, &all) }
+      func dot(a []A) *B
+      `,
+  )
+
+  expect pinned(:encoded, sources) == "A B C"
+  expect pinned(:assembly, sources) == "A B"
+}
+
+test "a 64-bit atomic operation pins its struct and the holders, on 32-bit targets only" {
+  sources = module_using("sync/atomic", `func f(a *A) { atomic.AddInt64(&a.n, 1) }`)
+  expect pinned(:atomic_counter, sources, "arm") == "A C"
+  expect pinned(:atomic_counter, sources, "arm64") == ""
+}

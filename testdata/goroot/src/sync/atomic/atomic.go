@@ -7,3 +7,5 @@ type Int64 struct {
 	_ align64
 	v int64
 }
+
+func AddInt64(addr *int64, delta int64) int64

@@ -1,0 +1,236 @@
+package gosource
+
+// This file finds the structs whose bytes the program depends on.
+
+import (
+	"go/ast"
+	"go/token"
+	"go/types"
+	"slices"
+	"strings"
+)
+
+// These functions read and write a struct's fields in their order.
+var encoders = []string{
+	"encoding/binary.Append", "encoding/binary.Decode", "encoding/binary.Encode",
+	"encoding/binary.Read", "encoding/binary.Write",
+	"encoding/asn1.Marshal", "encoding/asn1.MarshalWithParams",
+	"encoding/asn1.Unmarshal", "encoding/asn1.UnmarshalWithParams",
+}
+
+func (p *pinner) pinByteUses(file *File) {
+	for _, top := range file.Syntax.Decls {
+		if function, ok := top.(*ast.FuncDecl); !ok {
+			p.pinMeasured(top)
+		} else if function.Body == nil {
+			p.pinAssemblyArguments(function)
+		}
+	}
+	ast.Inspect(file.Syntax, func(node ast.Node) bool {
+		switch node := node.(type) {
+		case *ast.StructType:
+			p.pinHandLaid(node)
+		case *ast.CallExpr:
+			p.pinCall(node)
+		case *ast.ArrayType:
+			p.pinMeasured(node)
+		case *ast.GenDecl:
+			if node.Tok == token.CONST {
+				p.pinMeasured(node)
+			}
+		}
+		return true
+	})
+}
+
+// pinHandLaid pins a struct whose author has chosen where its fields fall.
+func (p *pinner) pinHandLaid(syntax *ast.StructType) {
+	t, ok := p.Info.TypeOf(syntax).(*types.Struct)
+	if !ok {
+		return
+	}
+	for field := range t.Fields() {
+		named, _ := types.Unalias(field.Type()).(*types.Named)
+		if named != nil && qualifiedName(named.Obj()) == "structs.HostLayout" {
+			p.pinLayout(t, HostLayout, field.Pos())
+		} else if field.Name() == "_" && (!HasSize(field.Type()) || p.Sizes.Sizeof(field.Type()) != 0) {
+			p.pinLayout(t, PaddedByHand, field.Pos())
+		}
+	}
+}
+
+func (p *pinner) pinCall(call *ast.CallExpr) {
+	if len(call.Args) == 0 {
+		return
+	}
+	first := call.Args[0]
+	callee := p.callee(call)
+	switch name := qualifiedName(callee); {
+	case p.Info.Types[call.Fun].IsType():
+		from, to := p.Info.TypeOf(first), p.Info.TypeOf(call.Fun)
+		if isUnsafePointer(to) {
+			p.pinReached(from, Unsafe, call.Pos())
+			p.pinContainers(first, Unsafe)
+		} else if isUnsafePointer(from) {
+			p.pinReached(to, Unsafe, call.Pos())
+		}
+	case name == "unsafe.Offsetof", name == "unsafe.Slice", name == "unsafe.String":
+		p.pinContainers(first, Unsafe)
+	case strings.HasPrefix(name, "sync/atomic.") && strings.HasSuffix(name, "64"):
+		for _, container := range p.containers(first) {
+			p.counters[container] = call.Pos()
+		}
+	case slices.Contains(encoders, name):
+		signature := callee.Type().(*types.Signature)
+		for at, argument := range call.Args {
+			if isAny(signature.Params().At(at).Type()) {
+				p.pinEncoded(p.Info.TypeOf(argument), call.Pos(), map[types.Type]bool{})
+			}
+		}
+	}
+}
+
+// pinMeasured pins the structs whose sizes are taken under node. Such a size may set an array's
+// length or be asserted, and either would upset the predictions.
+func (p *pinner) pinMeasured(node ast.Node) {
+	ast.Inspect(node, func(node ast.Node) bool {
+		if call, ok := node.(*ast.CallExpr); ok && qualifiedName(p.callee(call)) == "unsafe.Sizeof" {
+			p.pinLayout(p.Info.TypeOf(call.Args[0]), Measured, call.Pos())
+		}
+		return true
+	})
+}
+
+func (p *pinner) pinAssemblyArguments(function *ast.FuncDecl) {
+	signature := p.Info.Defs[function.Name].Type().(*types.Signature)
+	for _, list := range []*types.Tuple{signature.Params(), signature.Results()} {
+		for variable := range list.Variables() {
+			p.pinReached(variable.Type(), Assembly, function.Pos())
+		}
+	}
+}
+
+// On a 32-bit target, atomic.AddInt64(&s.n, 1) panics unless its author has put n at a multiple of
+// 8 bytes, in s and in whatever stores s.
+func (p *pinner) pinCounterHolders() {
+	if p.Sizes.Alignof(types.Typ[types.Int64]) == 8 {
+		return
+	}
+	for t := range p.declared {
+		if pos, ok := p.counterIn(t); ok {
+			p.pinLayout(t, Atomic, pos)
+		}
+	}
+}
+
+func (p *pinner) counterIn(t types.Type) (token.Pos, bool) {
+	stored, _ := StoredStruct(t)
+	if pos, ok := p.counters[stored]; ok || stored == nil {
+		return pos, ok
+	}
+	for field := range stored.Fields() {
+		if pos, ok := p.counterIn(field.Type()); ok {
+			return pos, true
+		}
+	}
+	return token.NoPos, false
+}
+
+// pinReached pins the struct that t stores, points to or is a slice of.
+func (p *pinner) pinReached(t types.Type, reason Reason, pos token.Pos) {
+	if t == nil {
+		return
+	}
+	switch outer := t.Underlying().(type) {
+	case *types.Pointer:
+		t = outer.Elem()
+	case *types.Slice:
+		t = outer.Elem()
+	}
+	p.pinLayout(t, reason, pos)
+}
+
+// pinEncoded pins every struct that an encoder would come to, starting from a value of type t.
+func (p *pinner) pinEncoded(t types.Type, pos token.Pos, seen map[types.Type]bool) {
+	if t == nil || seen[t] {
+		return
+	}
+	seen[t] = true
+	switch t := t.Underlying().(type) {
+	case interface{ Elem() types.Type }:
+		p.pinEncoded(t.Elem(), pos, seen)
+	case *types.Struct:
+		p.pinLayout(t, Encoded, pos)
+		for field := range t.Fields() {
+			p.pinEncoded(field.Type(), pos, seen)
+		}
+	}
+}
+
+// pinContainers pins a and a.b, given &a.b.c, since the address may be used to reach c's neighbors.
+func (p *pinner) pinContainers(address ast.Expr, reason Reason) {
+	for _, container := range p.containers(address) {
+		p.pinLayout(container, reason, address.Pos())
+	}
+}
+
+// containers returns the structs in whose own bytes an expression such as &a.b[2].c lies.
+func (p *pinner) containers(expr ast.Expr) []*types.Struct {
+	switch expr := ast.Unparen(expr).(type) {
+	case *ast.UnaryExpr:
+		return p.containers(expr.X)
+	case *ast.IndexExpr:
+		if t := p.Info.TypeOf(expr.X); t != nil && is[*types.Array](t.Underlying()) {
+			return p.containers(expr.X)
+		}
+	case *ast.SelectorExpr:
+		selection := p.Info.Selections[expr]
+		if selection == nil || selection.Kind() != types.FieldVal {
+			return nil
+		}
+		found, t := p.containers(expr.X), selection.Recv()
+		for _, index := range selection.Index() {
+			if pointer, ok := t.Underlying().(*types.Pointer); ok {
+				found, t = nil, pointer.Elem()
+			}
+			container := t.Underlying().(*types.Struct)
+			found, t = append(found, container), container.Field(index).Type()
+		}
+		return found
+	}
+	return nil
+}
+
+// callee returns the function that a call names, or nil.
+func (p *pinner) callee(call *ast.CallExpr) types.Object {
+	switch function := ast.Unparen(call.Fun).(type) {
+	case *ast.Ident:
+		return p.Info.Uses[function]
+	case *ast.SelectorExpr:
+		if p.Info.Selections[function] == nil {
+			return p.Info.Uses[function.Sel]
+		}
+	}
+	return nil
+}
+
+func qualifiedName(object types.Object) string {
+	if object == nil || object.Pkg() == nil {
+		return ""
+	}
+	return object.Pkg().Path() + "." + object.Name()
+}
+
+func isUnsafePointer(t types.Type) bool {
+	return t != nil && t.Underlying() == types.Typ[types.UnsafePointer]
+}
+
+func isAny(t types.Type) bool {
+	methods, ok := t.Underlying().(*types.Interface)
+	return ok && methods.Empty()
+}
+
+func is[T any](value any) bool {
+	_, ok := value.(T)
+	return ok
+}
