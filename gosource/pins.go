@@ -17,6 +17,10 @@ const (
 	Encoded      Reason = "encoded"
 	Assembly     Reason = "assembly"
 	Atomic       Reason = "atomic_counter"
+	Generated    Reason = "generated"
+	Converted    Reason = "converted"
+	Twinned      Reason = "twinned"
+	BlankValue   Reason = "blank_value"
 )
 
 // Pins holds the reasons to leave each struct as it is, with the first place where each applies.
@@ -39,6 +43,7 @@ func (m *Module) FindPins(declared map[*types.Struct]TypeDeclaration, markers Ma
 	}
 	p.pinCounterHolders()
 	p.pinInstances()
+	p.pinOrderUses()
 	return p.pins
 }
 

@@ -42,6 +42,10 @@ pub table Reason | fixes_contents: Bool | description: Str {
   encoded        | true                 | "encoded in the order of its fields"
   assembly       | true                 | "passed to a function with no Go body"
   atomic_counter | true                 | "laid out for a 64-bit atomic operation"
+  generated      | false                | "declared, or built by position, in generated code"
+  converted      | false                | "converted to or from another struct"
+  twinned        | false                | "interchangeable with another struct"
+  blank_value    | false                | "built by position, with a value for a blank field"
 }
 
 pub data Pin { reason: Reason, place: Place }

@@ -257,3 +257,44 @@ test "a 64-bit atomic operation pins its struct and the holders, on 32-bit targe
   expect pinned(:atomic_counter, sources, "arm") == "A C"
   expect pinned(:atomic_counter, sources, "arm64") == ""
 }
+
+const twins = `type (A struct{ x, y int }; B struct{ x, y int }; SameAsA A)`
+
+test "both sides of a conversion are pinned, unless they're one struct" {
+  (code, names) = each(
+    (`var _ = B(A{})`, "A B"),
+    (`var _ = (*B)(&SameAsA{})`, "A B"),
+    (`func f[T A | B](v T) A { return A(v) }`, "A B"),
+    (`var _, _ = SameAsA(A{}), any(B{})`, ""),
+  )
+
+  expect pinned(:converted, module_with("{twins}\n{code}")) == names
+}
+
+test "a struct is pinned if another can stand in for it" {
+  (code, names) = each(
+    (`var _ A = struct{ x, y int }{1, 2}`, "A B"),
+    (`type Alias = struct{ x, y int }`, "A B"),
+    (`func f[T A | B]() T { return T{x: 1} }`, "A B"),
+    (`func f[T A | SameAsA]() T { return T{1, 2} }`, ""),
+    (`var _ struct{ y, x int }`, ""),
+  )
+
+  expect pinned(:twinned, module_with("{twins}\n{code}")) == names
+}
+
+test "generated code is never edited" {
+  header = "// Code generated by a tool. DO NOT EDIT.\n\npackage game\n"
+  expect pinned(:generated, module_of([
+    ("game.go", "package game\n{twins}"),
+    ("gen.go", header + `type G struct{ n int }; var _, _ = A{1, 2}, B{x: 1}`),
+  ])) == "A G"
+}
+
+test "a value for a blank field can't be given a name" {
+  expect pinned(:blank_value, module_with(`
+    type (A struct{ _ struct{}; n int }; B struct{ _ struct{}; n int })
+    var _, _ = A{struct{}{}, 1}, B{n: 1}
+    `))
+    == "A"
+}

@@ -68,3 +68,12 @@ test "a struct that stores a fixed one can still be reordered" {
     `)
     == ["Wire 24 pinned at line 2, not 16", "Holder 32 reordered w a c"]
 }
+
+test "a struct whose order is pinned still shrinks with what it stores" {
+  expect planned(`
+    type In struct { a bool; b int64; c bool }
+    type A struct { a bool; in In; c bool }
+    var _ A = struct { a bool; in In; c bool }{}
+    `)
+    == ["In 16 reordered b a c", "A 32 pinned at line 4, not 24"]
+}

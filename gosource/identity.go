@@ -1,0 +1,125 @@
+package gosource
+
+// This file finds the structs that can't be reordered without breaking other code, though the
+// structs inside them can.
+
+import (
+	"go/ast"
+	"go/token"
+	"go/types"
+	"slices"
+	"strings"
+)
+
+// pinOrder pins only t's own order, which can change only if t is declared in the module.
+func (p *pinner) pinOrder(t *types.Struct, reason Reason, pos token.Pos) {
+	if _, isDeclared := p.declared[t]; isDeclared {
+		p.record(t, reason, pos)
+	}
+}
+
+func (p *pinner) pinOrderUses() {
+	unnamed := map[string]token.Pos{}
+	for _, file := range p.Files {
+		isGenerated := ast.IsGenerated(file.Syntax)
+		named := map[ast.Expr]bool{}
+		ast.Inspect(file.Syntax, func(node ast.Node) bool {
+			switch node := node.(type) {
+			case *ast.TypeSpec:
+				named[ast.Unparen(node.Type)] = !node.Assign.IsValid()
+			case *ast.StructType:
+				t, _ := p.Info.TypeOf(node).(*types.Struct)
+				if t != nil && !named[node] {
+					unnamed[fieldNames(t)] = node.Pos()
+				} else if isGenerated {
+					p.pinOrder(t, Generated, node.Pos())
+				}
+			case *ast.CallExpr:
+				p.pinConverted(node)
+			case *ast.CompositeLit:
+				p.pinUnrepairable(node, isGenerated)
+			}
+			return true
+		})
+	}
+
+	// A value of an unnamed struct type can be assigned to its twin with no conversion in sight.
+	for t := range p.declared {
+		if pos, ok := unnamed[fieldNames(t)]; ok {
+			p.pinOrder(t, Twinned, pos)
+		}
+	}
+}
+
+// Go converts between two structs only if their fields are in the same order.
+func (p *pinner) pinConverted(call *ast.CallExpr) {
+	if !p.Info.Types[call.Fun].IsType() || len(call.Args) != 1 {
+		return
+	}
+	for _, from := range possibleStructs(p.Info.TypeOf(call.Args[0])) {
+		for _, to := range possibleStructs(p.Info.TypeOf(call.Fun)) {
+			if from != to {
+				p.pinOrder(from, Converted, call.Pos())
+				p.pinOrder(to, Converted, call.Pos())
+			}
+		}
+	}
+}
+
+// A literal is repaired by adding its fields' names, which isn't always possible or lasting.
+func (p *pinner) pinUnrepairable(literal *ast.CompositeLit, isGenerated bool) {
+	structs := possibleStructs(p.Info.TypeOf(literal))
+	for _, t := range structs {
+		switch {
+		case len(structs) > 1:
+			p.pinOrder(t, Twinned, literal.Pos())
+		case !IsPositional(literal):
+		case isGenerated:
+			p.pinOrder(t, Generated, literal.Pos())
+		case slices.ContainsFunc(slices.Collect(t.Fields()), func(f *types.Var) bool { return f.Name() == "_" }):
+			p.pinOrder(t, BlankValue, literal.Pos())
+		}
+	}
+}
+
+// IsPositional is true for a struct literal that has values but no field names.
+func IsPositional(literal *ast.CompositeLit) bool {
+	return len(literal.Elts) > 0 && !is[*ast.KeyValueExpr](literal.Elts[0])
+}
+
+// possibleStructs returns the struct that t is or points to. A type parameter may allow several.
+func possibleStructs(t types.Type) []*types.Struct {
+	var found []*types.Struct
+	seen := map[types.Type]bool{}
+	var visit func(t types.Type)
+	visit = func(t types.Type) {
+		if t == nil || seen[t.Underlying()] {
+			return
+		}
+		seen[t.Underlying()] = true
+		switch t := t.Underlying().(type) {
+		case *types.Struct:
+			found = append(found, t)
+		case *types.Pointer:
+			visit(t.Elem())
+		case *types.Interface:
+			for embedded := range t.EmbeddedTypes() {
+				visit(embedded)
+			}
+		case *types.Union:
+			for term := range t.Terms() {
+				visit(term.Type())
+			}
+		}
+	}
+	visit(t)
+	return found
+}
+
+func fieldNames(t *types.Struct) string {
+	var names []string
+	for field := range t.Fields() {
+		names = append(names, field.Name())
+	}
+	return strings.Join(names, " ")
+}
