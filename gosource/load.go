@@ -33,6 +33,10 @@ type Module struct {
 	Sizes types.Sizes
 	Info  *types.Info
 	Files []*File // Sorted by path.
+
+	// The files that aren't built for the target, and those that import "C", which are in Files too
+	// but are only partly checked.
+	Unchecked []*File
 }
 
 type File struct {
@@ -124,7 +128,25 @@ func (loader *Loader) Load(sources map[string][]byte) (*Module, error) {
 		return nil, err
 	}
 	slices.SortFunc(l.module.Files, func(a, b *File) int { return strings.Compare(a.Path, b.Path) })
+	l.addUnchecked()
 	return l.module, nil
+}
+
+func (l *load) addUnchecked() {
+	checked := map[string]bool{}
+	for _, file := range l.module.Files {
+		checked[file.Path] = true
+		if usesC(file.Syntax) {
+			l.module.Unchecked = append(l.module.Unchecked, file)
+		}
+	}
+	for _, name := range slices.Sorted(maps.Keys(l.sources)) {
+		if strings.HasSuffix(name, ".go") && !checked[name] && !strings.HasPrefix(name, "vendor/") {
+			// A template or a test's input needn't be valid Go, and gives what can be parsed of it.
+			syntax, _ := parser.ParseFile(l.fset, name, l.sources[name], parseMode|parser.AllErrors)
+			l.module.Unchecked = append(l.module.Unchecked, &File{Path: name, Syntax: syntax})
+		}
+	}
 }
 
 // Tests may import packages that import their own, so they're added once every package is whole.

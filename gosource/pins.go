@@ -17,6 +17,7 @@ const (
 	Encoded      Reason = "encoded"
 	Assembly     Reason = "assembly"
 	Atomic       Reason = "atomic_counter"
+	Unchecked    Reason = "unchecked"
 	Generated    Reason = "generated"
 	Converted    Reason = "converted"
 	Twinned      Reason = "twinned"
@@ -42,6 +43,7 @@ func (m *Module) FindPins(declared map[*types.Struct]TypeDeclaration, markers Ma
 		p.pinByteUses(file)
 	}
 	p.pinCounterHolders()
+	p.pinUncheckedUses()
 	p.pinInstances()
 	p.pinOrderUses()
 	return p.pins

@@ -42,6 +42,7 @@ pub table Reason | fixes_contents: Bool | description: Str {
   encoded        | true                 | "encoded in the order of its fields"
   assembly       | true                 | "passed to a function with no Go body"
   atomic_counter | true                 | "laid out for a 64-bit atomic operation"
+  unchecked      | true                 | "named in a file that uses C or isn't in this build"
   generated      | false                | "declared, or built by position, in generated code"
   converted      | false                | "converted to or from another struct"
   twinned        | false                | "interchangeable with another struct"

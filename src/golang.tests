@@ -298,3 +298,27 @@ test "a value for a blank field can't be given a name" {
     `))
     == "A"
 }
+
+test "a struct is pinned if code that isn't checked could build it" {
+  (path, code, names) = each(
+    ("x_windows.go", `package game; var _ = A{1, 2}`, "A"),
+    ("x_windows.go", `package game; var _ = Index{{1, 2}: {{3, 4}}}`, "A B"),
+    ("x_windows.go", `package game; func (a *A) f(b B) A { return *a }`, ""),
+    ("x_windows.go", `package game; import "unsafe"; func f(b *B) { _ = unsafe.Pointer(b) }`, "B"),
+    ("x.go", "//go:build debug\npackage game; func f[T A]() T \{ return T\{1, 2} }", "A"),
+    ("x.go", `package game; import "C"; func f() { C.draw(B{1, 2}) }`, "B"),
+    ("inner/x.go", `package inner; import g "game"; var _ = g.B{1, 2}`, "B"),
+    ("other/x_windows.go", `package other; type A struct{ n int }`, ""),
+  )
+
+  expect pinned(:unchecked, module_of([
+    ("game.go", "package game; {twins}; type Index map[A][]*B"),
+    ("inner/go.mod", "module inner"),
+    (path, code),
+  ])) == names
+}
+
+test "a struct with a field from C has no known size, so it isn't surveyed" {
+  survey = survey_of(module_with(`import "C"; type T struct { a bool; n C.long; c bool }`))
+  expect survey.structs.is_empty()
+}
