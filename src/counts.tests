@@ -43,5 +43,8 @@ test "a count has to be a whole number of objects that could exist" {
 }
 
 test "the table needs its header" {
-  expect census_of(each("", "world.Player,1\n"), Survey { structs: [] }) fails BadTable { .. }
+  expect census_of(each("", "world.Player,1\n"), Survey {
+    structs: [],
+    literals: [],
+  }) fails BadTable { .. }
 }

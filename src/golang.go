@@ -3,6 +3,7 @@ package main
 
 import (
 	"fmt"
+	"go/format"
 	"go/token"
 	"go/types"
 	"slices"
@@ -44,8 +45,10 @@ func (c *Checker) Survey(sources []Source) (Survey, error) {
 	if err := s.addDeclaredTypes(); err != nil {
 		return Survey{}, err
 	}
-	return Survey{Structs: s.structs}, nil
+	return Survey{Structs: s.structs, Literals: s.literals()}, nil
 }
+
+func Format(source []byte) ([]byte, error) { return format.Source(source) }
 
 type surveyor struct {
 	*gosource.Module
@@ -147,6 +150,26 @@ func (s *surveyor) declarationOf(d gosource.TypeDeclaration) *Declaration {
 		}
 	}
 	return declaration
+}
+
+func (s *surveyor) literals() []StructLiteral {
+	var literals []StructLiteral
+	for _, found := range s.Literals() {
+		index := s.indexes[found.Struct]
+		if index == nil {
+			continue
+		}
+		literal := StructLiteral{Index: *index, Place: s.placeOf(found.Syntax.Pos())}
+		for at := range found.Syntax.Elts {
+			field, value := found.Value(at)
+			literal.Values = append(literal.Values, Value{Field: field, Fingerprint: s.Fingerprint(value)})
+			if gosource.IsPositional(found.Syntax) {
+				literal.UnkeyedStarts = append(literal.UnkeyedStarts, s.Position(value.Pos()).Offset)
+			}
+		}
+		literals = append(literals, literal)
+	}
+	return literals
 }
 
 func (s *surveyor) placeOf(pos token.Pos) Place {

@@ -59,9 +59,20 @@ pub data Struct {
   declaration: Declaration?,  // An unnamed struct or an instance of a generic one has none.
 }
 
+// The field that the type checker gives a value to, and a hash of the value's expression.
+pub data Value { field: Text, fingerprint: u64 }
+
+pub data StructLiteral {
+  index: Size,
+  place: Place,
+  values: List<Value>,
+  unkeyed_starts: List<Size>,  // Each value's offset, or nothing if the literal names its fields.
+}
+
 // The module's structs, and any others that store one of them. Reordering fields doesn't change
-// which struct is at which index.
-pub data Survey { structs: List<Struct> } where are_inner_first(structs)
+// which struct or literal is at which index.
+pub data Survey { structs: List<Struct>, literals: List<StructLiteral> }
+  where are_inner_first(structs)
 
 pub fn are_inner_first(structs: [Struct]) -> Bool {
   every at in 0..structs.size {
@@ -77,6 +88,9 @@ pub port Go {
 
   // Type-checks the module and its tests with go/types, and fails with the first error.
   Checker.survey(edit self, sources: [Source]) -> Survey fails glue.LibraryError
+
+  // Passes a file through go/format.
+  format(source: [u8]) readonly -> List<u8> fails glue.LibraryError
 }
 
 pub fn TypeName.full(self) -> Text { "{@import_path}.{@name}" }
