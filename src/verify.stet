@@ -1,0 +1,87 @@
+// Compares what the type checker says of the rewritten module with what was promised.
+import ./golang { Field, Struct, StructLiteral, Survey }
+import ./plan { Outcome }
+
+pub data BrokenPromise { message: Text }
+
+pub fn check_literals(before: Survey, after: Survey) {
+  claim succeeds == have_same_values(before.literals, after.literals)
+
+  if after.literals.size != before.literals.size {
+    fail BrokenPromise { message: "the number of struct literals would change" }
+  }
+
+  for at, literal in before.literals {
+    if after.literals[at].index != literal.index or after.literals[at].values != literal.values {
+      fail BrokenPromise {
+        message: "the literal at {literal.place.text()} would change its values",
+      }
+    }
+  }
+}
+
+spec fn have_same_values(before: [StructLiteral], after: [StructLiteral]) -> Bool {
+  after.size == before.size and every at, literal in before {
+    after[at].index == literal.index and after[at].values == literal.values
+  }
+}
+
+pub fn check_structs(before: Survey, outcomes: [Outcome], after: Survey) {
+  require outcomes.size == before.structs.size
+  claim if succeeds {
+    after.structs.size == outcomes.size
+      and every at, outcome in outcomes { after.structs[at].size == outcome.size }
+  }
+
+  claim if succeeds {
+    every at, was in before.structs { is_harmless(was, after.structs[at]) }
+  }
+
+  if after.structs.size != before.structs.size {
+    fail BrokenPromise { message: "the number of structs would change" }
+  }
+
+  for at, was in before.structs {
+    if fault_in(was, outcomes[at], after.structs[at]) is some(fault) {
+      name = was.names.first()?.full() else "an unnamed struct"
+      fail BrokenPromise { message: "{name} {fault}" }
+    }
+  }
+}
+
+// This doesn't look at the plan, so it holds even if the plan is wrong.
+spec fn is_harmless(was: Struct, now: Struct) -> Bool {
+  (names_of(now.fields) == names_of(was.fields) or now.size < was.size and was.pins.is_empty())
+    and if was.pins.any(pin => pin.reason.fixes_contents) {
+      now.size == was.size and sizes_of(now.fields) == sizes_of(was.fields)
+    }
+}
+
+fn fault_in(was: Struct, outcome: Outcome, now: Struct) -> Text? {
+  claim if result is none { now.size == outcome.size and is_harmless(was, now) }
+
+  if now.size != outcome.size { return "would have {now.size} bytes, and not {outcome.size}" }
+
+  old_names = names_of(was.fields)
+  new_names = names_of(now.fields)
+  planned_names = if outcome.decision is :reordered(order) {
+    order.map(at => copy old_names[at])
+  } else {
+    copy old_names
+  }
+
+  if new_names != planned_names { return "wouldn't have its fields in the planned order" }
+  if new_names != old_names and now.size >= was.size { return "would change without shrinking" }
+
+  is_resized = now.size != was.size or sizes_of(now.fields) != sizes_of(was.fields)
+  if new_names != old_names and not was.pins.is_empty()
+      or is_resized and was.pins.any(pin => pin.reason.fixes_contents) {
+    return "would change, though its layout has to stay"
+  }
+
+  none
+}
+
+fn names_of(fields: [Field]) -> List<Text> { fields.map(field => copy field.name) }
+
+fn sizes_of(fields: [Field]) -> List<Size> { fields.map(field => field.size) }

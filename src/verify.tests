@@ -1,0 +1,48 @@
+import ./plan
+import ./samples { module_with, survey_of }
+
+const loose = `type T struct { a bool; b int; c bool }`
+const tight = `type T struct { b int; a bool; c bool }`
+
+// Returns the complaint about a module that was rewritten from `before` to `after`, or "".
+fn complaint(before: Str, after: Str, planned_for: Str? = none) -> Text {
+  was = survey_of(module_with(before))
+  now = survey_of(module_with(after))
+  outcomes = plan.plan(survey_of(module_with(planned_for else before)))
+  check_structs(was, outcomes, now) catch e { return e.message }
+  check_literals(was, now) catch e { return e.message }
+  ""
+}
+
+test "a right rewrite passes, even if go/format respells a value" {
+  expect complaint(
+    "{loose}; var _ = T\{true, 0XF, false}",
+    "{tight}; var _ = T\{a: true, b: 0xF, c: false}",
+  ) == ""
+}
+
+test "a wrong size or order is caught" {
+  expect complaint(loose, loose) == "game.T would have 24 bytes, and not 16"
+  expect complaint(
+    loose,
+    each(`type T struct { b int; c, a bool }`, `type T struct { b int; a bool }`),
+  ) == "game.T wouldn't have its fields in the planned order"
+  expect complaint(loose, "") == "the number of structs would change"
+}
+
+test "a change to a fixed struct is caught, even if it was planned" {
+  expect complaint("{loose} //padtrim:fixed", tight, loose)
+    == "game.T would change, though its layout has to stay"
+
+  wire = "\ntype Wire struct \{ t T }"
+  expect complaint("{loose}{wire} //padtrim:fixed", "{tight}{wire}", "{loose}{wire}")
+    == "game.Wire would change, though its layout has to stay"
+}
+
+test "a literal that still compiles, but swaps its values, is caught" {
+  before = `type T struct { a int8; b int; c int8 }; var _ = T{1, 2, 3}`
+  after = `type T struct { b int; a int8; c int8 }`
+  expect complaint(before, "{after}; var _ = {each("T\{1, 2, 3}", "T\{a: 1, b: 3, c: 2}")}")
+    == "the literal at game.go:2 would change its values"
+  expect complaint(before, after) == "the number of struct literals would change"
+}
