@@ -8,7 +8,9 @@ import ./counts
 import ./golang { Checker, Target }
 import ./plan
 import ./report
+import ./rewrite
 import ./savings
+import ./verify
 import ./workspace
 
 // Reorders the fields of a Go module's structs to save memory. MODULE is the folder that has
@@ -50,6 +52,7 @@ fn run(options: Options) {
   survey = checker.survey(sources)
   census = counts.census_of(counts_text, survey)
   outcomes = plan.plan(survey)
+  _ = rewrite.prepare(edit checker, sources, survey, outcomes)
   saved = savings.savings_of(survey, outcomes, census.live)
   io.write_stdout(report.report(survey, outcomes, saved, census.unknown_names))
 }
@@ -65,6 +68,7 @@ fn main() -> u8 {
     return match failure {
       glue.LibraryError(e) => report_error(1, e.message)
       counts.BadTable(e) => report_error(1, "{options.counts}: {e.message}")
+      verify.BrokenPromise(e) => report_error(3, "nothing was changed, because {e.message}")
       settings.Invalid(e) => report_error(2, "{e}")
       io.Error(e) => report_error(2, e.unquoted())
     }
