@@ -1,4 +1,4 @@
-// padtrim MODULE COUNTS
+// padtrim [--write] MODULE COUNTS
 import cli
 import glue
 import grants
@@ -18,6 +18,7 @@ import ./workspace
 data Options {
   module: cli.File,
   counts: cli.File,
+  write: Bool,           // save the changes, and don't just report them
   os: Text = "linux",    // the GOOS that the module is built for
   arch: Text = "amd64",  // the GOARCH that it's built for
   tags: Text = "",       // build tags, with commas between them
@@ -26,6 +27,7 @@ data Options {
 Options is cli.Cli {
   module as "MODULE",
   counts as "COUNTS",
+  write as "-w --write",
   os as "--os OS",
   arch as "--arch ARCH",
   tags as "--tags TAGS"
@@ -44,17 +46,31 @@ fn open_checker(options: Options) -> Checker {
 }
 
 fn run(options: Options) {
+  claim if not options.write { workspace.save never called }
+  claim before workspace.save(_, _, _) { rewrite.prepare returned _ }
+  claim never uses files except [files.read, io.Folder.open_to_edit, io.Folder.lock, workspace.save]
+
   var checker = open_checker(options)
   counts_text = io.read_text(options.counts.path())
-  folder = io.Folder.open_to_read(options.module.path())
-  sources = workspace.read_sources(folder)
+  folder = if options.write {
+    io.Folder.open_to_edit(options.module.path())
+  } else {
+    io.Folder.open_to_read(options.module.path())
+  }
 
+  _lock = folder.lock(shared: not options.write)
+  sources = workspace.read_sources(folder)
   survey = checker.survey(sources)
   census = counts.census_of(counts_text, survey)
   outcomes = plan.plan(survey)
-  _ = rewrite.prepare(edit checker, sources, survey, outcomes)
+  changes = rewrite.prepare(edit checker, sources, survey, outcomes)
+  if options.write { workspace.save(folder, sources, changes) }
+
   saved = savings.savings_of(survey, outcomes, census.live)
-  io.write_stdout(report.report(survey, outcomes, saved, census.unknown_names))
+  io.write_stdout(
+    report.report(survey, outcomes, saved, census.unknown_names)
+      + report.file_summary(survey, outcomes, changes, options.write)
+  )
 }
 
 fn report_error(exit_code: u8, message: Str) -> u8 {

@@ -1,5 +1,5 @@
 // These tests run the real main, and Go's real type checker, on a simulated machine.
-import server/scenarios { CommandResult, run_command, write_file }
+import server/scenarios { CommandResult, check_concurrent, read_file, run_command, write_file }
 
 const types = `
   package game
@@ -74,8 +74,71 @@ const full_report = `
 
 test "the report ranks the changes, and says what's left alone" with scenarios {
   with_game(() => {
-    expect run_command("m live.csv") == CommandResult { stdout: "{full_report}\n" }
+    ending = "Nothing was saved. With --write, this rewrites 2 files and repairs 2 literals."
+    expect run_command("m live.csv") == CommandResult { stdout: "{full_report}\n{ending}\n" }
+    expect read_file("m/game.go") == types and read_file("m/spawn/spawn.go") == spawn
   })
+}
+
+const new_types = `
+  package game
+
+  type Item struct {
+    Weight float64
+    Cursed bool
+    Worn   bool
+  }
+
+  type Bag struct{ Items [4]Item }
+
+  type Player struct {
+    Bag   Bag
+    Alive bool
+    Level uint8
+  }
+
+  //padtrim:fixed
+  type Packet struct{ Head Header }
+
+  type Header struct {
+    Kind  uint8
+    Tick  uint32
+    Flags uint8
+  }
+
+  var Sword = Item{Cursed: true, Weight: 3.5, Worn: false}
+  `
+
+test "--write saves the new source, and leaves nothing for a second run" with scenarios {
+  with_game(() => {
+    ending = "Rewrote 2 files, and repaired 2 literals."
+    expect run_command("m live.csv --write")
+      == CommandResult { stdout: "{full_report}\n{ending}\n" }
+    expect read_file("m/game.go") == new_types.replace("\n  ", "\n\t") + "\n"
+    expect read_file("m/spawn/spawn.go")
+      == spawn.replace("true, game.Bag\{}, 7", "Alive: true, Bag: game.Bag\{}, Level: 7") + "\n"
+    expect run_command("m live.csv -w").stdout.ends_with("There's nothing to reorder.\n")
+  })
+}
+
+test "nothing is saved if the new source fails a check" with scenarios {
+  with_game(() => {
+    write_file(
+      "m/odd.go",
+      `package game; import "unsafe"; func f(a [1]int) { _ = a[unsafe.Sizeof(Sword)-24] }`,
+    )
+    result = run_command("m live.csv --write")
+    expect result.exit_code == 3 and result.stdout == ""
+    expect result.stderr.starts_with(
+      "padtrim: nothing was changed, because the module would no longer compile: odd.go:1:"
+    )
+    expect read_file("m/game.go") == types and read_file("m/spawn/spawn.go") == spawn
+  })
+}
+
+test "two runs at once act as if one ran after the other" with scenarios {
+  set_time_limit(120s)
+  with_game(() => check_concurrent("m live.csv --write", each("m live.csv --write", "m live.csv")))
 }
 
 test "the target decides the sizes, and which files count" with scenarios {

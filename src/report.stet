@@ -1,7 +1,9 @@
 // Words the savings report.
 import unicode
 import ./golang { Declaration, Struct, Survey }
+import ./literals
 import ./plan { Outcome }
+import ./rewrite { Rewrite }
 import ./savings { Change, Savings }
 
 pub fn report(
@@ -106,4 +108,17 @@ fn total(savings: Savings) -> Text {
   structs = savings.ranked.size.with_noun("struct", "structs")
   saved = (savings.bytes_before - savings.bytes_after).with_commas()
   "Reordering {structs} saves {saved} of {savings.bytes_before.with_commas()} live bytes.\n"
+}
+
+pub fn file_summary(survey: Survey, outcomes: [Outcome], changes: Rewrite, is_saved: Bool) -> Text {
+  if changes.reordered.is_empty() { return "" }
+  paths = Set.of((changes.repaired + changes.reordered).map(file => copy file.path))
+  files = paths.size.with_noun("file", "files")
+  repaired = survey.literals.count(literal => literals.needs_repair(literal, outcomes))
+  repairs = repaired.with_noun("literal", "literals")
+  if is_saved {
+    "Rewrote {files}, and repaired {repairs}.\n"
+  } else {
+    "Nothing was saved. With --write, this rewrites {files} and repairs {repairs}.\n"
+  }
 }

@@ -1,6 +1,7 @@
 // The module's files on disk.
 import io
 import ./golang { Source }
+import ./rewrite { Rewrite }
 
 // Reads each go.mod and Go file below the folder. It fails on one that's a symbolic link, since a
 // literal in a file that was skipped would go unrepaired.
@@ -10,6 +11,24 @@ pub fn read_sources(folder: io.Folder) -> List<Source> {
     .walk(enter: path => not file_name(path).starts_with("."))
     .filter(entry => entry.stat.kind is not :folder and is_source(file_name(entry.name)))
     .map(entry => Source { path: entry.name, contents: folder.read(entry.name) })
+}
+
+// `sources` is what the rewrite was made from. Checking a large module takes a while, and an edit
+// in that time might be overwritten or add a positional literal, so any edit cancels the save.
+pub fn save(folder: io.Folder, sources: [Source], changes: Rewrite) {
+  claim before save_moves(_, _) { save_repairs returned _ }
+
+  if read_sources(folder) != sources { fail folder.error("", :changed) }
+  save_repairs(folder, changes)
+  save_moves(folder, changes)
+}
+
+fn save_repairs(folder: io.Folder, changes: Rewrite) {
+  for file in changes.repaired { folder.save(file.path, file.contents) }
+}
+
+fn save_moves(folder: io.Folder, changes: Rewrite) {
+  for file in changes.reordered { folder.save(file.path, file.contents) }
 }
 
 fn file_name(path: Str) -> Str { path.cut_last('/').1 else path }
