@@ -24,16 +24,25 @@ pub fn moves(sources: [Source], survey: Survey, outcomes: [Outcome]) -> List<Edi
 fn reordered_body(contents: [u8], declaration: Declaration, order: [Size]) -> Edit {
   // Field n's text is from bounds[n] to bounds[n + 1]. In `x, y int`, x has all of it and y none.
   bounds = ([declaration.body_start] + declaration.field_ends).map(at => line_end(contents, at))
-  var text = List<u8>()
+  var text = List<u8>(), last_end = bounds[0], was_commented = false
   for at in order {
     lines = contents[bounds[at]..bounds[at + 1]]
     if lines.is_empty() { continue }
     first = lines.skip(0, separators_and_newlines)
+    is_commented = lines[first] == '/'
 
-    // A blank line that set off a comment still does. Others marked groups that are now mixed.
-    is_set_off = lines[first] == '/' and lines[..first].count(byte => byte == '\n') > 1
-    text.extend(if is_set_off and not text.is_empty() { "\n\n" } else { "\n" })
+    // Old neighbors keep their spacing. New ones are set apart if a comment could seem to cover
+    // both.
+    is_set_apart = if bounds[at] == last_end {
+      lines[..first].count(byte => byte == '\n') > 1
+    } else {
+      is_commented or was_commented
+    }
+
+    text.extend(if is_set_apart and not text.is_empty() { "\n\n" } else { "\n" })
     text.extend(lines[first..])
+    last_end = bounds[at + 1]
+    was_commented = is_commented
   }
 
   end = bounds[bounds.size - 1]

@@ -32,8 +32,10 @@ test "comments and tags go with their fields" {
 
       /* Above b. */
       b int64 /* One. */ // Two.
+
       // Above a.
-      a    bool "json:\"a\"" // After a, é.
+      a bool "json:\"a\"" // After a, é.
+
       c, d bool
       // The end.
     }
@@ -79,9 +81,15 @@ test "embedded fields, fields of several lines and local structs move too" {
           y int
           z bool
         }
+
         ok   bool
         done bool
       }
     }
     `
+}
+
+test "fields that are still neighbors keep the blank line between them" {
+  expect moved("type T struct \{\na bool\nb int\n\nc int\nd bool\n}")
+    == "type T struct \{\n  b int\n\n  c int\n  a bool\n  d bool\n}"
 }
