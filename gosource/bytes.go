@@ -156,11 +156,11 @@ func (p *pinner) pinEncoded(t types.Type, pos token.Pos, seen map[types.Type]boo
 		return
 	}
 	seen[t] = true
+	p.pinLayout(t, Encoded, pos)
 	switch t := t.Underlying().(type) {
 	case interface{ Elem() types.Type }:
 		p.pinEncoded(t.Elem(), pos, seen)
 	case *types.Struct:
-		p.pinLayout(t, Encoded, pos)
 		for field := range t.Fields() {
 			p.pinEncoded(field.Type(), pos, seen)
 		}

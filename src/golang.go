@@ -62,7 +62,7 @@ type surveyor struct {
 func (s *surveyor) addDeclaredTypes() error {
 	declarations := s.TypeDeclarations()
 	for _, d := range declarations {
-		if t, ok := d.Object.Type().Underlying().(*types.Struct); ok && d.Body() != nil {
+		if t, ok := d.Object.Type().Underlying().(*types.Struct); ok && d.Body() != nil && gosource.HasSize(t) {
 			s.declared[t] = d
 		}
 	}

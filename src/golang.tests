@@ -322,3 +322,34 @@ test "a struct with a field from C has no known size, so it isn't surveyed" {
   survey = survey_of(module_with(`import "C"; type T struct { a bool; n C.long; c bool }`))
   expect survey.structs.is_empty()
 }
+
+test "a pin on a type parameter reaches whatever is passed for it" {
+  sources = module_using(
+    "encoding/binary",
+    `
+      //padtrim:fixed
+      type Packet[T any] struct { body [2]T }
+      type Link[T, U any] struct { next *Packet[T]; other U }
+      var _ Link[A, B]
+
+      type Sender[T any] struct{}
+      func (Sender[V]) Send(v V) { binary.Append(nil, nil, v) }
+      func send[T any](v T) { Sender[T]{}.Send(v) }
+      func f() { send(&B{}) }
+      `,
+  )
+
+  expect pinned(:marked, sources) == "A"
+  expect pinned(:encoded, sources) == "B"
+}
+
+test "a fixed struct of unknown size still pins what it stores" {
+  expect pinned(:marked, module_with(`
+    type (A struct{ n int }; B struct{ n int })
+    func f[T any]() {
+      type Wire struct { a A; v T } //padtrim:fixed
+    }
+    var _ = f[B]
+    `))
+    == "A B"
+}
