@@ -29,6 +29,10 @@ pub fn plan(survey: Survey) -> List<Outcome> {
     }
   }
 
+  claim every outcome in result {
+    if outcome.decision is :reordered(_) { outcome.size < layout.size_of(outcome.slots) }
+  }
+
   fixed = fixing_pins(survey)
   var outcomes = List<Outcome>(), sizes = List<Size>()
   for at, each in survey.structs {
