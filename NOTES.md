@@ -6,11 +6,31 @@ SPEC.md is a brief, so these were decided here.
 - **Does a live count include the copies inside other structs?** No. The table counts the objects that stand alone or in slices and maps, and the copies inside them are worked out from the types.
 - **What does "ranking by live object counts" order by?** By the bytes that a change saves over all the live objects, and then by their number.
 - **Is a struct with no live objects reordered?** Yes, if it shrinks. It ranks last.
+- **Is a change in the order of JSON keys or XML elements acceptable?** It's taken to be. Only encoding/binary and encoding/asn1 keep a struct from moving.
 
 ## Rules that must always hold
-1. Every size in the report is the size that Go's type checker gives the rewritten struct.
+1. Every new size in the report is the size that Go's type checker gives the rewritten struct.
 2. A struct that's marked as fixed never changes, and nor does a struct that's stored inside it.
 3. A struct that wouldn't shrink is left as it is.
 4. Every literal still gives each field its original value, even if a run is killed halfway through writing.
 5. No field is lost or repeated, and fields that are marked to stay together end up side by side, in their old order.
 6. No file changes without `--write`, or before the rewritten module has passed the type checker.
+
+## Other rules
+- Whether a struct would shrink is judged after the structs inside it have shrunk.
+- Generic structs, unnamed structs and structs with a field from C are never reordered.
+- Fields that are declared together, as in `x, y int`, stay together.
+- With groups, the search for the smallest order stops after 200,000 steps of backtracking, and uses the best so far.
+- A marker that's misspelled or misplaced is an error, and so is a second group for one field. A remark may follow a marker.
+- A `structs.HostLayout` field, or a blank field that takes up space, counts as a mark of fixed layout. The table `Reason` in src/golang.stet lists every reason to leave a struct alone.
+- The report lists a struct as left alone only if it could have shrunk.
+- Savings are in bytes of `unsafe.Sizeof`. Go's allocator rounds each separate object up to a size class, so the heap may shrink by more or less.
+- A change is credited with the bytes that disappear when it's made, from the inside out, so the credits add up to the total.
+- Rows of the table for the same type add up. A name that fits two structs is an error, and one that fits none is listed in the report. A type that's declared in a function is named `package.Function.Type`.
+- The counts have to come to less than 2^63 bytes.
+- A literal is repaired by naming its fields, and its values stay in their order.
+- A file that's edited is formatted as a whole. Other files aren't touched.
+- The module and its tests have to compile for the target. go.work is ignored, and a `replace` that points outside the module needs `go mod vendor`.
+- vendor/, modules inside this one, and folders that begin with a dot are never edited. Nor are testdata and folders that begin with `_`, unless they're imported.
+- A Go file that's a symbolic link is an error.
+- If a Go file is edited or added while the checks run, nothing is saved.
