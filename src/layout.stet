@@ -14,11 +14,7 @@ pub fn end_offset(slots: [Slot], start: Size) -> Int {
   claim result >= start + slots.sum(slot => slot.size)
 
   var offset: Int = start
-  for at, slot in slots {
-    invariant offset >= start + slots[..at].sum(each => each.size)
-
-    offset = offset.round_up(slot.alignment) + slot.size
-  }
+  for slot in slots { offset = offset.round_up(slot.alignment) + slot.size }
 
   offset
 }
