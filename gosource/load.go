@@ -107,9 +107,10 @@ func (loader *Loader) Load(sources map[string][]byte) (*Module, error) {
 		Instances:  map[*ast.Ident]types.Instance{},
 		Selections: map[*ast.SelectorExpr]*types.Selection{},
 	}
+	sizes := rememberingSizes{loader.sizes, map[*types.Struct]types.Type{}}
 	l := &load{
 		Loader:       loader,
-		module:       &Module{Fset: loader.fset, Sizes: loader.sizes, Info: info},
+		module:       &Module{Fset: loader.fset, Sizes: sizes, Info: info},
 		manifest:     manifest,
 		folders:      map[string]folder{},
 		own:          map[string]*ownPackage{},

@@ -353,3 +353,12 @@ test "a fixed struct of unknown size still pins what it stores" {
     `))
     == "A B"
 }
+
+test "deeply nested structs are measured in good time" {
+  var code = "import \"sync/atomic\"\ntype T0 struct \{ n atomic.Int64 }\n"
+  for depth in 1..=200 {
+    code.add("type T{depth} struct \{ a bool; inner T{depth - 1} }\n")
+  }
+
+  expect struct_named(survey_of(module_with(code), "386"), "T200").size == 8 * 201
+}
