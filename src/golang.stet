@@ -49,6 +49,8 @@ pub table Reason | fixes_contents: Bool | description: Str {
   blank_value    | false                | "built by position, with a value for a blank field"
 }
 
+claim Reason.marked.fixes_contents
+
 pub data Pin { reason: Reason, place: Place }
 
 pub data Struct {
