@@ -3,6 +3,7 @@
 ## Open questions
 SPEC.md is a brief, so these were decided here.
 - **How is a struct or a field marked?** By the comments `//padtrim:fixed` and `//padtrim:together NAME`.
+- **Is a group of one field an error?** No, so a slip in a group's name isn't noticed. It makes a group of its own.
 - **Does a live count include the copies inside other structs?** No. The table counts the objects that stand alone or in slices and maps, and the copies inside them are worked out from the types.
 - **What does "ranking by live object counts" order by?** By the bytes that a change saves over all the live objects, and then by their number.
 - **Is a struct with no live objects reordered?** Yes, if it shrinks. It ranks last.
@@ -21,7 +22,8 @@ SPEC.md is a brief, so these were decided here.
 - Generic structs, unnamed structs and structs with a field from C are never reordered.
 - Fields that are declared together, as in `x, y int`, stay together.
 - With groups, the search for the smallest order stops after 200,000 steps of backtracking, and uses the best so far.
-- A marker that's misspelled or misplaced is an error, and so is a second group for one field. A remark may follow a marker.
+- A marker that's misspelled or misplaced is an error, and so is a second group for one field. A remark may follow a marker, and the punctuation before it isn't part of a group's name.
+- A line of a comment counts as a misspelled marker if it begins like one, but for its case, its punctuation or a wrong letter. On a type or a field, a marker that comes after other words counts as misplaced. To mention a marker there, put it in double quotes or backticks.
 - A `structs.HostLayout` field, or a blank field that takes up space, counts as a mark of fixed layout. The table `Reason` in src/golang.stet lists every reason to leave a struct alone.
 - The report lists a struct as left alone only if it could have shrunk.
 - Savings are in bytes of `unsafe.Sizeof`. Go's allocator rounds each separate object up to a size class, so the heap may shrink by more or less.

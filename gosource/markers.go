@@ -16,7 +16,7 @@ type Markers struct {
 // ReadMarkers fails on a marker that's misspelled or misplaced, which would protect nothing.
 func (m *Module) ReadMarkers() (Markers, error) {
 	markers := Markers{together: map[*ast.Field]string{}}
-	understood := map[*ast.Comment]bool{}
+	understood := map[*ast.Comment]bool{} // It has a key for each comment on a type or a field.
 	for _, file := range m.Files {
 		ast.Inspect(file.Syntax, func(node ast.Node) bool {
 			switch node := node.(type) {
@@ -34,7 +34,7 @@ func (m *Module) ReadMarkers() (Markers, error) {
 			return true
 		})
 		for _, comment := range comments(file.Syntax.Comments...) {
-			if _, isMarker := markerWords(comment); isMarker && !understood[comment] {
+			if hasUnreadMarker(comment, understood) {
 				return markers, fmt.Errorf(
 					"%s: expected //padtrim:fixed above a type, or one //padtrim:together NAME on a field",
 					m.Position(comment.Pos()))
@@ -44,33 +44,52 @@ func (m *Module) ReadMarkers() (Markers, error) {
 	return markers, nil
 }
 
+// Away from types and fields, a sentence is free to mention a marker.
+func hasUnreadMarker(comment *ast.Comment, understood map[*ast.Comment]bool) bool {
+	isUnderstood, isAttached := understood[comment]
+	if isUnderstood {
+		return markerCount(comment.Text) > 1
+	}
+	return resemblesMarker(comment.Text) || isAttached && markerCount(comment.Text) > 0
+}
+
 func (markers *Markers) readType(object types.Object, attached []*ast.Comment, understood map[*ast.Comment]bool) {
 	for _, comment := range attached {
-		if words, _ := markerWords(comment); len(words) >= 1 && words[0] == "fixed" && object != nil {
+		words := markerWords(comment)
+		understood[comment] = len(words) >= 1 && words[0] == "fixed" && object != nil
+		if understood[comment] {
 			markers.Fixed = append(markers.Fixed, object)
-			understood[comment] = true
 		}
 	}
 }
 
 func (markers *Markers) readField(field *ast.Field, understood map[*ast.Comment]bool) {
 	for _, comment := range comments(field.Doc, field.Comment) {
-		if words, _ := markerWords(comment); len(words) >= 2 && words[0] == "together" {
-			markers.together[field] = words[1]
-			understood[comment] = true
-			return
+		name := groupName(markerWords(comment))
+		understood[comment] = name != "" && markers.together[field] == ""
+		if understood[comment] {
+			markers.together[field] = name
 		}
 	}
 }
 
-// markerWords returns the words after "padtrim:". A marker may end with a remark of its own.
-func markerWords(comment *ast.Comment) ([]string, bool) {
+// markerWords returns the words after "padtrim:", if a comment begins with that. A marker may end
+// with a remark of its own.
+func markerWords(comment *ast.Comment) []string {
 	text := strings.TrimSpace(strings.TrimSuffix(comment.Text[len("//"):], "*/"))
-	rest, isMarker := strings.CutPrefix(text, "padtrim:")
-	if !isMarker {
-		return nil, false
+	if rest, isMarker := strings.CutPrefix(text, "padtrim:"); isMarker {
+		return strings.Fields(rest)
 	}
-	return strings.Fields(rest), true
+	return nil
+}
+
+// groupName returns "" if there's none. The punctuation before a remark isn't part of a name.
+func groupName(words []string) string {
+	if len(words) < 2 || words[0] != "together" {
+		return ""
+	}
+	name, _, _ := strings.Cut(words[1], "//")
+	return strings.TrimRight(name, ".,:;")
 }
 
 func comments(groups ...*ast.CommentGroup) []*ast.Comment {

@@ -189,6 +189,87 @@ test "a marker that's misspelled or misplaced is an error" {
   expect error_of(module_with(code)).contains("expected //padtrim:fixed")
 }
 
+test "a slip anywhere in a marker is an error" {
+  marker = each("padtrim:fixed", "padtrim:together")
+  var slips = List<Text>()
+  for at in 0..marker.size {
+    (before, letter, after) = (marker[..at], marker[at..at + 1], marker[at + 1..])
+    for wrong in ["", "q", "{letter}{letter}", letter.upper_ascii()] {
+      slips.push("{before}{wrong}{after}")
+    }
+
+    if not after.is_empty() { slips.push("{before}{after[..1]}{letter}{after[1..]}") }
+  }
+
+  accepted = slips.filter(slip => {
+    on_type = error_of(module_with("//{slip}\ntype T struct\{}"))
+    on_field = error_of(module_with("type T struct \{ a int //{slip} hot\n}"))
+    slip != marker and (on_type == "" or on_field == "")
+  })
+
+  expect accepted == []
+}
+
+test "a marker with the wrong punctuation, or after other words, is an error" {
+  comment = each(
+    "//padtrim fixed",
+    "//Padtrim:fixed",
+    "// PADTRIM FIXED",
+    "// padtrim : fixed",
+    "//padtrim-fixed",
+    "//padtrim_fixed",
+    "//pad-trim:fixed",
+    "// pad trim: fixed",
+    "//pdtrm:fixd",
+    "//padtrim fxed",
+    "//padtirm:keep",
+    "///padtrim:fixed",
+    "// +padtrim=fixed",
+    "/** padtrim:fixed */",
+    "/* T is sent.\n * padtrim fixed\n */",
+    "//go:padtrim:fixed",
+    "//nolint:govet //padtrim:fixed",
+    "// T is sent. padtrim:fixed",
+  )
+
+  expect error_of(module_with("{comment}\ntype T struct \{ A uint8; B int64; C uint8 }"))
+    .starts_with("game.go:2:1: expected //padtrim:fixed")
+}
+
+test "a remark can't stand in for a group's name, or hide a second group" {
+  comment = each("//padtrim:together // for speed", "//padtrim:together x //padtrim:together y")
+  expect error_of(module_with("type T struct \{ a int {comment}\n}"))
+    .starts_with("game.go:2:23: expected //padtrim:fixed")
+}
+
+test "the punctuation before a remark isn't part of a group's name" {
+  name = each("hot, for speed", "hot: for speed", "hot.", "hot// for speed", "hot // for speed")
+  survey = survey_of(
+    module_with(
+      "type T struct \{\na bool //padtrim:together {name}\nb int //padtrim:together hot\n}"
+    )
+  )
+
+  expect survey.structs[0].fields.map(field => field.group) == [0, 0]
+}
+
+test "prose and other tools' directives aren't taken for markers" {
+  comment = each(
+    "// padtrim may reorder this.",
+    "// Padtrim fixes the order.",
+    "// padtrim",
+    "// Pad this fixed-size buffer.",
+    "// padding: fixed",
+    "// Patrik: ask me first.",
+    "//go:generate padtrim --write . live.csv",
+    `// T needs no "//padtrim:fixed".`,
+    "// T needs no\n// `padtrim:fixed`.",
+    "// Mark what's sent with //padtrim:fixed.\n",
+  )
+
+  expect pinned(:marked, module_with("{comment}\ntype T struct\{ n int }")) == ""
+}
+
 // Makes a module that has the structs A, B and C as well as `code`. Only C stores another.
 fn module_using(imported: Str, code: Str) -> List<Source> {
   structs = `type (A struct{ n int64 }; B struct{ n int64 }; C struct{ A; b *B; row [2]int64 })`

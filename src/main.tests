@@ -165,6 +165,16 @@ fn refusal(exit_code: u8, message: Str) -> CommandResult {
   CommandResult { exit_code, stderr: "padtrim: {message}\n" }
 }
 
+test "a misspelled marker stops --write" with scenarios {
+  with_game(() => {
+    misspelled = types.replace("//padtrim:fixed", each("//padtrim fixed", "//Padtrim:fixed"))
+    write_file("m/game.go", misspelled)
+    hint = "expected //padtrim:fixed above a type, or one //padtrim:together NAME on a field"
+    expect run_command("m live.csv --write") == refusal(1, "game.go:17:1: {hint}")
+    expect read_file("m/game.go") == misspelled and read_file("m/spawn/spawn.go") == spawn
+  })
+}
+
 test "bad input is refused with a reason" with scenarios {
   with_game(() => {
     expect run_command("m/spawn live.csv") == refusal(2, "m/spawn/go.mod: no such file or folder")
