@@ -49,7 +49,11 @@ pub table Reason | fixes_contents: Bool | description: Str {
   blank_value    | false                | "built by position, with a value for a blank field"
 }
 
-claim Reason.marked.fixes_contents
+// Only these four are about how a struct is written. Any other reason, even one that's added later,
+// means that something reads its bytes, which would move if a struct inside it changed.
+claim every reason: Reason {
+  reason.fixes_contents == (reason is not :generated | :converted | :twinned | :blank_value)
+}
 
 pub data Pin { reason: Reason, place: Place }
 

@@ -1,4 +1,5 @@
-import ./samples { module_with, survey_of }
+import ./golang { Reason }
+import ./samples { index_of, module_of, module_with, survey_of }
 
 // Describes what happens to each named struct, as in "T 16 reordered b a c".
 fn planned(code: Str) -> List<Text> {
@@ -76,4 +77,52 @@ test "a struct whose order is pinned still shrinks with what it stores" {
     var _ A = struct { a bool; in In; c bool }{}
     `)
     == ["In 16 reordered b a c", "A 32 pinned at line 4, not 24"]
+}
+
+// A field for Outer, and a line of another file, that between them pin Outer for this reason alone.
+table cause_of(reason: Reason) -> (Str, Str) {
+  :marked         => ("", `type Wire Outer //padtrim:fixed`)
+  :host_layout    => ("_ structs.HostLayout", "")
+  :padded_by_hand => ("_ byte", "")
+  :unsafe_access  => ("", `import "unsafe"; var _ = unsafe.Pointer(&o)`)
+  :measured       => ("", `import "unsafe"; const _ = unsafe.Sizeof(o)`)
+  :encoded        => ("", `import "encoding/binary"; var _, _ = binary.Append(nil, nil, o)`)
+  :assembly       => ("", `func f(*Outer)`)
+  :atomic_counter => ("", `import "sync/atomic"; var _ = atomic.AddInt64(&o.n, 1)`)
+  :unchecked      => ("", `import "C"; var _ Outer`)
+  :generated      => ("", `var _ = Outer{1, 2, o.m, 3}`)
+  :converted      => ("", `type B struct { a byte; n int64; m Middle; z byte }; var _ = B(o)`)
+  :twinned        => ("", `var _ struct { a byte; n int64; m Middle; z byte }`)
+  :blank_value    => ("_ [0]int", `var _ = Outer{[0]int{}, 1, 2, o.m, 3}`)
+}
+
+// Says whether the struct that's stored two levels down in a pinned one gets reordered.
+fn do_contents_move(reason: Reason) -> Bool {
+  (field, line) = cause_of(reason)
+  header = if reason is :generated { "// Code generated by a tool. DO NOT EDIT.\n" } else { "" }
+  types = `
+    package game
+    import "structs"
+    type Inner struct { a bool; b int64; c bool }
+    type Middle struct { row [2]Inner }
+    type Outer struct {
+      FIELD
+      a byte; n int64; m Middle; z byte
+    }
+    var (o Outer; _ structs.HostLayout)
+    `
+
+  sources =
+    module_of([("a.go", types.replace("FIELD", field)), ("b.go", "{header}package game; {line}")])
+  survey = survey_of(sources, "386")
+  outcomes = plan(survey)
+  outer = index_of(survey, "Outer")
+  expect survey.structs[outer].pins.map(pin => pin.reason) == [reason]
+  expect outcomes[outer].decision is :pinned(_, _)
+  outcomes[index_of(survey, "Inner")].decision is :reordered(_)
+}
+
+test "a struct whose bytes are read keeps its contents too, whatever reads them" {
+  reason = each(Reason.all)
+  expect do_contents_move(reason) == (reason is :generated | :converted | :twinned | :blank_value)
 }
