@@ -34,5 +34,6 @@ SPEC.md is a brief, so these were decided here.
 - A file that's edited is formatted as a whole. Other files aren't touched.
 - The module and its tests have to compile for the target. go.work is ignored, and a `replace` that points outside the module needs `go mod vendor`.
 - vendor/, modules inside this one, and folders that begin with a dot are never edited. Nor are testdata and folders that begin with `_`, unless they're imported.
+- A struct is also left alone if vendored code names it, or if it's in an array or a literal whose type depends on C.
 - A Go file that's a symbolic link is an error.
 - If a Go file is edited or added while the checks run, nothing is saved.

@@ -82,12 +82,23 @@ func (p *pinner) pinCall(call *ast.CallExpr) {
 		}
 	case slices.Contains(encoders, name):
 		signature := callee.Type().(*types.Signature)
-		for at, argument := range call.Args {
+		for at := range signature.Params().Len() {
 			if isAny(signature.Params().At(at).Type()) {
-				p.pinEncoded(p.Info.TypeOf(argument), call.Pos(), map[types.Type]bool{})
+				p.pinEncoded(p.argumentType(call, at), call.Pos(), map[types.Type]bool{})
 			}
 		}
 	}
+}
+
+// argumentType allows for f(g()), where g's results are the arguments. It's nil if g comes from C.
+func (p *pinner) argumentType(call *ast.CallExpr, at int) types.Type {
+	if results, ok := p.Info.TypeOf(call.Args[0]).(*types.Tuple); ok {
+		return results.At(at).Type()
+	}
+	if at >= len(call.Args) {
+		return nil
+	}
+	return p.Info.TypeOf(call.Args[at])
 }
 
 // pinMeasured pins the structs whose sizes are taken under node. Such a size may set an array's

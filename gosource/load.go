@@ -142,7 +142,9 @@ func (l *load) addUnchecked() {
 		}
 	}
 	for _, name := range slices.Sorted(maps.Keys(l.sources)) {
-		if strings.HasSuffix(name, ".go") && !checked[name] && !strings.HasPrefix(name, "vendor/") {
+		// Modules may depend on each other, but most of vendor/ never mentions this one.
+		isUnrelated := strings.HasPrefix(name, "vendor/") && !bytes.Contains(l.sources[name], []byte(`"`+l.manifest.module))
+		if strings.HasSuffix(name, ".go") && !checked[name] && !isUnrelated {
 			// A template or a test's input needn't be valid Go, and gives what can be parsed of it.
 			syntax, _ := parser.ParseFile(l.fset, name, l.sources[name], parseMode|parser.AllErrors)
 			l.module.Unchecked = append(l.module.Unchecked, &File{Path: name, Syntax: syntax})

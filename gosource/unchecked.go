@@ -1,14 +1,15 @@
 package gosource
 
 // This file protects the code that the type checker doesn't see: files for other targets, modules
-// inside this one, examples in testdata, and whatever touches C. Nothing there can be repaired, so
-// it goes by names, and errs toward leaving a struct alone.
+// inside this one, vendored code that imports it, examples in testdata, and whatever touches C.
+// Nothing there can be repaired, so it goes by names, and errs toward leaving a struct alone.
 
 import (
 	"go/ast"
 	"go/token"
 	"go/types"
 	"path"
+	"slices"
 	"strconv"
 	"strings"
 )
@@ -21,62 +22,122 @@ func (p *pinner) pinUncheckedUses() {
 			byFolder[path.Dir(file.Path)] = append(byFolder[path.Dir(file.Path)], file.Package)
 		}
 	}
-	for _, file := range p.Unchecked {
-		visible := append([]*types.Package{}, byFolder[path.Dir(file.Path)]...)
-		readsBytes := false
-		for _, spec := range file.Syntax.Imports {
-			importPath, _ := strconv.Unquote(spec.Path.Value)
+	pinNames := func(file *File, nodes []ast.Node, readsBytes bool) {
+		visible := slices.Clone(byFolder[path.Dir(file.Path)])
+		for _, importPath := range importPaths(file.Syntax) {
 			if imported := byImportPath[importPath]; imported != nil {
 				visible = append(visible, imported)
 			}
-			readsBytes = readsBytes || importPath == "C" || importPath == "unsafe" || strings.HasPrefix(importPath, "encoding/")
 		}
-		for _, name := range namesUsed(file.Syntax, readsBytes) {
+		for _, name := range namesUsed(nodes, readsBytes) {
 			for _, pkg := range visible {
 				if object := pkg.Scope().Lookup(name.Name); is[*types.TypeName](object) || object != nil && readsBytes {
 					p.pinBuildable(object.Type(), name.Pos(), map[types.Type]bool{})
 				}
 			}
+			if local, ok := p.Info.Uses[name].(*types.TypeName); ok {
+				p.pinBuildable(local.Type(), name.Pos(), map[types.Type]bool{})
+			}
 		}
+	}
+	for _, file := range p.Unchecked {
+		pinNames(file, []ast.Node{file.Syntax}, slices.ContainsFunc(importPaths(file.Syntax), canReadBytes))
+	}
+	for _, file := range p.Files {
+		pinNames(file, p.untyped(file), false)
 	}
 }
 
-// namesUsed leaves out the names in a function's signature, as a literal has to name its type
-// again. That doesn't hold for a file that may get at a parameter's bytes.
-func namesUsed(file *ast.File, readsBytes bool) []*ast.Ident {
-	var names []*ast.Ident
-	signatures := map[*ast.FieldList]bool{}
-	ast.Inspect(file, func(node ast.Node) bool {
-		switch node := node.(type) {
-		case *ast.FuncDecl:
-			signatures[node.Recv] = true
-			signatures[node.Type.Params], signatures[node.Type.Results] = node.Body != nil, node.Body != nil
-		case *ast.FieldList:
-			return readsBytes || !signatures[node]
-		case *ast.Ident:
-			names = append(names, node)
+func importPaths(file *ast.File) []string {
+	var paths []string
+	for _, spec := range file.Imports {
+		importPath, _ := strconv.Unquote(spec.Path.Value)
+		paths = append(paths, importPath)
+	}
+	return paths
+}
+
+func canReadBytes(importPath string) bool {
+	return importPath == "C" || importPath == "unsafe" || strings.HasPrefix(importPath, "encoding/")
+}
+
+// untyped returns the arrays and literals that the type checker gave up on in silence. It does so
+// with [N]T if N comes from C, even in a file that doesn't import "C".
+func (m *Module) untyped(file *File) []ast.Node {
+	var found []ast.Node
+	ast.Inspect(file.Syntax, func(node ast.Node) bool {
+		switch node.(type) {
+		case *ast.ArrayType, *ast.CompositeLit:
+			if t := m.Info.TypeOf(node.(ast.Expr)); t == nil || t.Underlying() == types.Typ[types.Invalid] {
+				found = append(found, node)
+				return false
+			}
 		}
 		return true
 	})
+	return found
+}
+
+// namesUsed leaves out the names in a function's signature, as a literal has to name its type
+// again. That doesn't hold for a file that may get at a parameter's bytes, or for a generic
+// receiver, which gives new names to its type parameters.
+func namesUsed(nodes []ast.Node, readsBytes bool) []*ast.Ident {
+	var names []*ast.Ident
+	signatures := map[*ast.FieldList]bool{}
+	for _, top := range nodes {
+		ast.Inspect(top, func(node ast.Node) bool {
+			switch node := node.(type) {
+			case *ast.FuncDecl:
+				signatures[node.Recv] = node.Recv != nil && !has[*ast.IndexExpr](node.Recv) && !has[*ast.IndexListExpr](node.Recv)
+				signatures[node.Type.Params], signatures[node.Type.Results] = node.Body != nil, node.Body != nil
+			case *ast.FieldList:
+				return readsBytes || !signatures[node] || has[*ast.CompositeLit](node)
+			case *ast.Ident:
+				names = append(names, node)
+			}
+			return true
+		})
+	}
 	return names
 }
 
+// has is true if there's a T at or below the node.
+func has[T ast.Node](top ast.Node) bool {
+	for node := range ast.Preorder(top) {
+		if is[T](node) {
+			return true
+		}
+	}
+	return false
+}
+
 // pinBuildable pins the structs that a literal of type t can build without naming them, as
-// Players{{1, 2}} does.
+// Players{{1, 2}} does. A constraint stands for every type that it allows.
 func (p *pinner) pinBuildable(t types.Type, pos token.Pos, seen map[types.Type]bool) {
 	if seen[t] {
 		return
 	}
 	seen[t] = true
+	if generic, ok := t.(*types.Named); ok {
+		for parameter := range generic.TypeParams().TypeParams() {
+			p.pinBuildable(parameter, pos, seen)
+		}
+	}
 	switch t := t.Underlying().(type) {
+	case *types.Struct:
+		p.pinLayout(t, Unchecked, pos)
 	case *types.Map:
 		p.pinBuildable(t.Key(), pos, seen)
 		p.pinBuildable(t.Elem(), pos, seen)
 	case interface{ Elem() types.Type }:
 		p.pinBuildable(t.Elem(), pos, seen)
-	default:
-		for _, each := range possibleStructs(t) {
-			p.pinLayout(each, Unchecked, pos)
+	case *types.Interface:
+		for embedded := range t.EmbeddedTypes() {
+			p.pinBuildable(embedded, pos, seen)
+		}
+	case *types.Union:
+		for term := range t.Terms() {
+			p.pinBuildable(term.Type(), pos, seen)
 		}
 	}
 }

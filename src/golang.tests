@@ -333,6 +333,11 @@ test "what an encoder or assembly code reads is pinned" {
   expect pinned(:assembly, sources) == "A B"
 }
 
+test "an encoder's arguments may all come from one call" {
+  code = `func f(args func() ([]byte, binary.ByteOrder, *B)) { binary.Append(args()) }`
+  expect pinned(:encoded, module_using("encoding/binary", code)) == "B"
+}
+
 test "a 64-bit atomic operation pins its struct and the holders, on 32-bit targets only" {
   sources = module_using("sync/atomic", `func f(a *A) { atomic.AddInt64(&a.n, 1) }`)
   expect pinned(:atomic_counter, sources, "arm") == "A C"
@@ -397,6 +402,43 @@ test "a struct is pinned if code that isn't checked could build it" {
     ("inner/go.mod", "module inner"),
     (path, code),
   ])) == names
+}
+
+test "unchecked code can build a struct through a constraint, in a signature or from vendor/" {
+  (path, code, names) = each(
+    ("x_windows.go", `package game; func f[S Rows]() S { return S{{1, 2}} }`, "A"),
+    ("x_windows.go", `package game; func (*Pool[P]) f() P { return P{1, 2} }`, "B"),
+    ("x_windows.go", `package game; func f([len([1]A{{1, 2}})]int) {}`, "A"),
+    ("vendor/example.com/mod/x.go", `package mod; import "game"; var V = game.B{1, 2}`, "B"),
+    ("vendor/example.com/mod/x.go", `package mod; type B struct{ n int }; var _ = "game"`, ""),
+  )
+
+  generics = `type Rows interface{ ~[]A }; type Pool[T B] struct{}`
+  sources = module_of([("game.go", "package game; {twins}; {generics}"), (path, code)])
+  expect pinned(:unchecked, sources) == names
+}
+
+fn module_beside_c(code: Str) -> List<Source> {
+  module_of([
+    ("game.go", "package game; {twins}; {code}"),
+    ("c.go", `package game; import "C"; const N = C.N; type Table = C.table`),
+  ])
+}
+
+test "a literal whose type is hidden by C is an error" {
+  code = each(`var _ = [N]A{{1, 2}}`, `type Row [N]A; var _ = Row{{1, 2}}`)
+  expect error_of(module_beside_c(code)).ends_with("missing type in composite literal")
+}
+
+test "a struct is pinned where something from C leaves it unchecked in a plain Go file" {
+  (code, names) = each(
+    (`func f() { type Local struct{ n int }; var _ [N]Local }`, "f.Local"),
+    (`type Wire struct{ all [N]B } //padtrim:fixed`, "B"),
+    (`var _ = Table{B{1, 2}.x: 1}`, "B"),
+    (`var _, _, _ = [N]int{}, [...]A{{1, 2}}, []*B{{1, 2}}`, ""),
+  )
+
+  expect pinned(:unchecked, module_beside_c(code)) == names
 }
 
 test "a struct with a field from C has no known size, so it isn't surveyed" {
