@@ -5,10 +5,10 @@ import grants
 import io
 import settings
 import ./counts
-import ./golang { Checker, Target }
-import ./plan
+import ./golang { Checker, Source, Survey, Target }
+import ./plan { Outcome }
 import ./report
-import ./rewrite
+import ./rewrite { Rewrite }
 import ./savings
 import ./verify
 import ./workspace
@@ -45,11 +45,36 @@ fn open_checker(options: Options) -> Checker {
   Checker.open(target, grants.readable(go_root), grants.readable(module_cache))
 }
 
-fn run(options: Options) {
-  claim if not options.write { workspace.save never called }
-  claim before workspace.save(_, _, _) { rewrite.prepare returned _ }
-  claim never uses files except [files.read, io.Folder.open_to_edit, io.Folder.lock, workspace.save]
+// Nothing is saved without --write.
+claim before workspace.save(_, _, _) {
+  any cli.read<Options>(_, _, _, _, _) returned options { options.write }
+}
 
+// The files that are saved are the ones that were checked, against the ones that they replace.
+claim before workspace.save(_, sources, changes) {
+  any plan.plan(survey) returned outcomes { is_checked(sources, survey, outcomes, changes) }
+}
+
+// So are the sizes that are reported, with or without --write.
+claim before report.report(survey, outcomes, _, _) {
+  any rewrite.prepare(_, sources, _, _) returned changes {
+    is_checked(sources, survey, outcomes, changes)
+  }
+}
+
+claim never uses files except [files.read, io.Folder.open_to_edit, io.Folder.lock, workspace.save]
+
+spec fn is_checked(
+  sources: [Source],
+  survey: Survey,
+  outcomes: [Outcome],
+  changes: Rewrite,
+) -> Bool {
+  is_surveyed = any Checker.survey(_, files) returned found { files == sources and found == survey }
+  is_surveyed and changes.is_confirmed(sources, survey, outcomes)
+}
+
+fn run(options: Options) {
   var checker = open_checker(options)
   counts_text = io.read_text(options.counts.path())
   folder = if options.write {

@@ -78,3 +78,14 @@ test "Go confirms every prediction for random modules, and a second run changes 
     expect rewritten(once, arch) == once
   }
 }
+
+test "a literal that goes unrepaired is caught, even though it compiles" {
+  sources = module_with(`type T struct { a int8; b int; c int8 }; var _ = T{1, 2, 3}`)
+  var checker = samples.checker(), survey = checker.survey(sources)
+
+  // The literal is right until the fields move, so only the last survey can show this.
+  survey.literals[0].unkeyed_starts = []
+  expect prepare(edit checker, sources, survey, plan.plan(survey)) fails BrokenPromise {
+    message: "the literal at game.go:2 would change its values",
+  }
+}

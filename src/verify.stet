@@ -4,6 +4,11 @@ import ./plan { Outcome }
 
 pub data BrokenPromise { message: Text }
 
+// All that's promised of the rewritten module, in terms of what the type checker says of it.
+pub spec fn keeps_promises(before: Survey, outcomes: [Outcome], after: Survey) -> Bool {
+  have_same_values(before.literals, after.literals) and are_as_promised(before, outcomes, after)
+}
+
 pub fn check_literals(before: Survey, after: Survey) {
   claim succeeds == have_same_values(before.literals, after.literals)
 
@@ -20,7 +25,7 @@ pub fn check_literals(before: Survey, after: Survey) {
   }
 }
 
-spec fn have_same_values(before: [StructLiteral], after: [StructLiteral]) -> Bool {
+pub spec fn have_same_values(before: [StructLiteral], after: [StructLiteral]) -> Bool {
   after.size == before.size and every at, literal in before {
     after[at].index == literal.index and after[at].values == literal.values
   }
@@ -28,14 +33,7 @@ spec fn have_same_values(before: [StructLiteral], after: [StructLiteral]) -> Boo
 
 pub fn check_structs(before: Survey, outcomes: [Outcome], after: Survey) {
   require outcomes.size == before.structs.size
-  claim if succeeds {
-    after.structs.size == outcomes.size
-      and every at, outcome in outcomes { after.structs[at].size == outcome.size }
-  }
-
-  claim if succeeds {
-    every at, was in before.structs { is_harmless(was, after.structs[at]) }
-  }
+  claim succeeds == are_as_promised(before, outcomes, after)
 
   if after.structs.size != before.structs.size {
     fail BrokenPromise { message: "the number of structs would change" }
@@ -49,6 +47,25 @@ pub fn check_structs(before: Survey, outcomes: [Outcome], after: Survey) {
   }
 }
 
+spec fn are_as_promised(before: Survey, outcomes: [Outcome], after: Survey) -> Bool {
+  outcomes.size == before.structs.size
+    and after.structs.size == before.structs.size
+    and every at, was in before.structs {
+      is_as_planned(was, outcomes[at], after.structs[at]) and is_harmless(was, after.structs[at])
+    }
+}
+
+spec fn is_as_planned(was: Struct, outcome: Outcome, now: Struct) -> Bool {
+  now.size == outcome.size
+    and if outcome.decision is :reordered(order) {
+      now.fields.size == order.size and every at, old_at in order {
+        old_at < was.fields.size and now.fields[at].name == was.fields[old_at].name
+      }
+    } else {
+      names_of(now.fields) == names_of(was.fields)
+    }
+}
+
 // This doesn't look at the plan, so it holds even if the plan is wrong.
 spec fn is_harmless(was: Struct, now: Struct) -> Bool {
   (names_of(now.fields) == names_of(was.fields) or now.size < was.size and was.pins.is_empty())
@@ -58,7 +75,7 @@ spec fn is_harmless(was: Struct, now: Struct) -> Bool {
 }
 
 fn fault_in(was: Struct, outcome: Outcome, now: Struct) -> Text? {
-  claim if result is none { now.size == outcome.size and is_harmless(was, now) }
+  claim (result is none) == (is_as_planned(was, outcome, now) and is_harmless(was, now))
 
   if now.size != outcome.size { return "would have {now.size} bytes, and not {outcome.size}" }
 

@@ -18,9 +18,33 @@ pub fn read_sources(folder: io.Folder) -> List<Source> {
 pub fn save(folder: io.Folder, sources: [Source], changes: Rewrite) {
   claim before save_moves(_, _) { save_repairs returned _ }
 
+  // Only the rewrite's own files are written, and no field moves until every repair is on disk.
+  claim before io.Folder.save(_, path, contents, _, is_durable) {
+    is_durable
+      and (has_file(changes.repaired, path, contents)
+        or has_file(changes.reordered, path, contents) and are_saved(changes.repaired))
+  }
+
+  claim before io.Folder.save(_, _, _, _, _) {
+    last read_sources returned found and found == sources
+  }
+
+  claim if succeeds { are_saved(changes.repaired) and are_saved(changes.reordered) }
+  claim never uses files except [files.read, io.Folder.save]
+
   if read_sources(folder) != sources { fail folder.error("", :changed) }
   save_repairs(folder, changes)
   save_moves(folder, changes)
+}
+
+spec fn has_file(files: [Source], path: Str, contents: [u8]) -> Bool {
+  any file in files { file.path == path and file.contents == contents }
+}
+
+spec fn are_saved(files: [Source]) -> Bool {
+  every file in files {
+    io.Folder.save(path: file.path, data: file.contents) returned _
+  }
 }
 
 fn save_repairs(folder: io.Folder, changes: Rewrite) {
