@@ -33,6 +33,8 @@ pub fn plan(survey: Survey) -> List<Outcome> {
     if outcome.decision is :reordered(_) { outcome.size < layout.size_of(outcome.slots) }
   }
 
+  claim are_resized_by_rule(survey, result)
+
   fixed = fixing_pins(survey)
   var outcomes = List<Outcome>(), sizes = List<Size>()
   for at, each in survey.structs {
@@ -117,6 +119,7 @@ spec fn are_contents_fixed(fields: [Field], fixed: [Pin?]) -> Bool {
 // Returns a struct's slots, given the sizes of the structs that come before it in the survey.
 pub fn slots_of(subject: Struct, sizes: [Size]) -> List<Slot> {
   claim are_slots_of(subject, result)
+  claim result == slots_by_rule(subject, sizes)
 
   subject.fields.map(field => {
     size = if field.nested is some(nested) {
@@ -132,4 +135,35 @@ pub fn slots_of(subject: Struct, sizes: [Size]) -> List<Slot> {
 spec fn are_slots_of(subject: Struct, slots: [Slot]) -> Bool {
   slots.size == subject.fields.size
     and every at, field in subject.fields { slots[at].group == field.group }
+}
+
+spec fn slots_by_rule(subject: Struct, sizes: [Size]) -> [Slot] {
+  subject.fields.map(field => {
+    Slot { size: field_size(field, sizes), alignment: field.alignment, group: field.group }
+  })
+}
+
+// It's 0 where the code would panic.
+spec fn field_size(field: Field, sizes: [Size]) -> Size {
+  nested = field.nested else return field.size
+  Size.of((sizes.get(nested.index) else 0) * nested.copies) else 0
+}
+
+// A struct's size with its fields as they're declared, if the survey's structs have these sizes.
+pub spec fn size_given(subject: Struct, sizes: [Size]) -> Int {
+  layout.size_by_rule(slots_by_rule(subject, sizes))
+}
+
+// Each struct is judged by the new sizes of those before it, and one that isn't reordered changes
+// only as they do.
+pub spec fn are_resized_by_rule(survey: Survey, outcomes: [Outcome]) -> Bool {
+  sizes = outcomes.map(outcome => outcome.size)
+  outcomes.size == survey.structs.size and every at, outcome in outcomes {
+    as_declared = size_given(survey.structs[at], sizes[..at])
+    if outcome.decision is :reordered(_) {
+      outcome.size < as_declared
+    } else {
+      outcome.size == as_declared
+    }
+  }
 }
