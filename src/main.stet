@@ -62,6 +62,12 @@ claim before report.report(survey, outcomes, _, _) {
   }
 }
 
+// The savings that are reported come from those sizes and the table, and add up.
+claim before report.report(survey, outcomes, saved, _) {
+  saved.ranks(outcomes)
+    and any counts.census_of(_, _) returned census { saved.adds_up(survey, outcomes, census.live) }
+}
+
 claim never uses files except [files.read, io.Folder.open_to_edit, io.Folder.lock, workspace.save]
 
 spec fn is_checked(
@@ -86,6 +92,7 @@ fn run(options: Options) {
   _lock = folder.lock(shared: not options.write)
   sources = workspace.read_sources(folder)
   survey = checker.survey(sources)
+  verify.check_old_sizes(survey)
   census = counts.census_of(counts_text, survey)
   outcomes = plan.plan(survey)
   changes = rewrite.prepare(edit checker, sources, survey, outcomes)

@@ -154,6 +154,14 @@ pub spec fn size_given(subject: Struct, sizes: [Size]) -> Int {
   layout.size_by_rule(slots_by_rule(subject, sizes))
 }
 
+pub proof fn size_follows_contents(subject: Struct, sizes: [Size], others: [Size]) {
+  claim if subject.fields.all(
+    field => field.nested is not some(nested) or sizes.get(nested.index) == others.get(nested.index)
+  ) {
+    size_given(subject, sizes) == size_given(subject, others)
+  }
+}
+
 // Each struct is judged by the new sizes of those before it, and one that isn't reordered changes
 // only as they do.
 pub spec fn are_resized_by_rule(survey: Survey, outcomes: [Outcome]) -> Bool {

@@ -1,6 +1,6 @@
 import random
 import ./plan
-import ./samples { module_with }
+import ./samples { module_with, random_code }
 
 fn rewritten(sources: [Source], arch: Str = "amd64") -> List<Source> {
   var checker = samples.checker(arch)
@@ -22,50 +22,6 @@ test "a rewrite that breaks the module in a way that nobody foresaw is refused" 
     `
 
   expect rewritten(module_with(code)) fails BrokenPromise { .. }
-}
-
-const plain_types: List<Text> = [
-  "bool",
-  "int16",
-  "int32",
-  "int64",
-  "string",
-  "*int",
-  "complex64",
-  "[3]byte",
-  "struct\{}",
-  "[0]int64",
-]
-
-// Makes structs that store earlier ones, with marks here and there and a positional literal of
-// each.
-fn random_code(edit rng: random.Rng) -> Text {
-  var code = "type Box[T any] struct \{ full bool; v T }\n"
-  for number in 0..8 {
-    var values = List<Text>()
-    if rng.below(8) == 0 { code.add("//padtrim:fixed\n") }
-    code.add("type S{number} struct \{\n")
-    for field in 0..rng.below(8) {
-      kind = random_type(edit rng, number)
-      mark = if rng.below(3) == 0 { "//padtrim:together g{rng.below(2)}" } else { "" }
-      code.add("f{field} {kind} {mark}\n")
-      values.push("value[{kind}]({field})")
-    }
-
-    code.add("}\nvar _ = S{number}\{{values.join(", ")}}\n")
-  }
-
-  code + "func value[T any](int) (v T) \{ return }"
-}
-
-fn random_type(edit rng: random.Rng, earlier: Int) -> Text {
-  if earlier == 0 or rng.below(4) > 0 { return plain_types[rng.below(plain_types.size)] }
-  inner = "S{rng.below(earlier)}"
-  match rng.below(4) {
-    0 => "[{rng.below(3)}]{inner}"
-    1 => "Box[{inner}]"
-    else => inner
-  }
 }
 
 test "Go confirms every prediction for random modules, and a second run changes nothing" {

@@ -1,5 +1,6 @@
 // Helpers for tests that work on small Go modules.
 import grants
+import random
 import ./golang { Checker, Source, Struct, Survey, Target }
 
 // The folders in testdata/ stand in for Go's library and module cache. The scripts use the real
@@ -42,3 +43,47 @@ pub fn index_of(survey: Survey, name: Str) -> Size {
 }
 
 pub fn struct_named(survey: Survey, name: Str) -> Struct { survey.structs[index_of(survey, name)] }
+
+const plain_types: List<Text> = [
+  "bool",
+  "int16",
+  "int32",
+  "int64",
+  "string",
+  "*int",
+  "complex64",
+  "[3]byte",
+  "struct\{}",
+  "[0]int64",
+]
+
+// Makes structs that store earlier ones, with marks here and there and a positional literal of
+// each.
+pub fn random_code(edit rng: random.Rng) -> Text {
+  var code = "type Box[T any] struct \{ full bool; v T }\n"
+  for number in 0..8 {
+    var values = List<Text>()
+    if rng.below(8) == 0 { code.add("//padtrim:fixed\n") }
+    code.add("type S{number} struct \{\n")
+    for field in 0..rng.below(8) {
+      kind = random_type(edit rng, number)
+      mark = if rng.below(3) == 0 { "//padtrim:together g{rng.below(2)}" } else { "" }
+      code.add("f{field} {kind} {mark}\n")
+      values.push("value[{kind}]({field})")
+    }
+
+    code.add("}\nvar _ = S{number}\{{values.join(", ")}}\n")
+  }
+
+  code + "func value[T any](int) (v T) \{ return }"
+}
+
+fn random_type(edit rng: random.Rng, earlier: Int) -> Text {
+  if earlier == 0 or rng.below(4) > 0 { return plain_types[rng.below(plain_types.size)] }
+  inner = "S{rng.below(earlier)}"
+  match rng.below(4) {
+    0 => "[{rng.below(3)}]{inner}"
+    1 => "Box[{inner}]"
+    else => inner
+  }
+}

@@ -1,6 +1,7 @@
+import random
 import ./counts
 import ./plan
-import ./samples { module_with, survey_of }
+import ./samples { module_with, random_code, survey_of }
 
 // Returns a line for each change, with its live objects and its saving, and then one for the total.
 fn ranking(code: Str, rows: Str) -> List<Text> {
@@ -42,4 +43,48 @@ test "an inner struct is credited with what it saves in the structs that store i
 test "a saving that only turns into padding isn't counted" {
   code = `type In struct { a bool; b int16; c bool }; type Out struct { p *int; in In }`
   expect ranking(code, "game.Out,100") == ["In 100 0", "1600 to 1600"]
+}
+
+// A struct's size when only the reorderings before `turn` have been made.
+fn size_at_turn(survey: Survey, outcomes: [Outcome], index: Size, turn: Size) -> Int {
+  slots = survey.structs[index].fields.map(field => {
+    size = if field.nested is some(nested) {
+      nested.copies * size_at_turn(survey, outcomes, nested.index, turn)
+    } else {
+      field.size
+    }
+
+    layout.Slot { size, alignment: field.alignment, group: 0 }
+  })
+
+  if index < turn and outcomes[index].decision is :reordered(order) {
+    layout.size_in_order(slots, order)
+  } else {
+    layout.size_of(slots)
+  }
+}
+
+fn copies_in(survey: Survey, outer: Size, inner: Size) -> Int {
+  if outer == inner { return 1 }
+  stored = survey.structs[outer].fields.filter_map(field => field.nested)
+  stored.sum(nested => nested.copies * copies_in(survey, nested.index, inner))
+}
+
+test "each credit and count matches a plain model's, and no change costs memory" {
+  var rng = random.new(4)
+  for _ in 0..100 {
+    survey = survey_of(module_with(random_code(edit rng)))
+    outcomes = plan.plan(survey)
+    live = List.filled_by(outcomes.size, _ => Count(rng.below(1000)))
+    for change in savings_of(survey, outcomes, live).ranked {
+      var expected = Change { index: change.index, live: 0, saved: 0 }
+      for at, count in live {
+        before = size_at_turn(survey, outcomes, at, change.index)
+        expected.saved += count * (before - size_at_turn(survey, outcomes, at, change.index + 1))
+        expected.live += count * copies_in(survey, at, change.index)
+      }
+
+      expect change == expected and change.saved >= 0
+    }
+  }
 }

@@ -1,5 +1,6 @@
 // Compares what the type checker says of the rewritten module with what was promised.
 import ./golang { Field, Struct, StructLiteral, Survey }
+import ./layout
 import ./plan { Outcome }
 
 pub data BrokenPromise { message: Text }
@@ -7,6 +8,25 @@ pub data BrokenPromise { message: Text }
 // All that's promised of the rewritten module, in terms of what the type checker says of it.
 pub spec fn keeps_promises(before: Survey, outcomes: [Outcome], after: Survey) -> Bool {
   have_same_values(before.literals, after.literals) and are_as_promised(before, outcomes, after)
+}
+
+// The savings are worked out by the layout rule, starting from Go's sizes, so the two have to
+// agree.
+pub fn check_old_sizes(survey: Survey) {
+  claim succeeds == is_sized_by_rule(survey)
+
+  sizes = survey.structs.map(each => each.size)
+  for each in survey.structs {
+    expected = layout.size_of(plan.slots_of(each, sizes))
+    if each.size != expected {
+      fail BrokenPromise { message: "{name_of(each)} has {each.size} bytes, and not {expected}" }
+    }
+  }
+}
+
+pub spec fn is_sized_by_rule(survey: Survey) -> Bool {
+  sizes = survey.structs.map(each => each.size)
+  every each in survey.structs { each.size == plan.size_given(each, sizes) }
 }
 
 pub fn check_literals(before: Survey, after: Survey) {
@@ -41,8 +61,7 @@ pub fn check_structs(before: Survey, outcomes: [Outcome], after: Survey) {
 
   for at, was in before.structs {
     if fault_in(was, outcomes[at], after.structs[at]) is some(fault) {
-      name = was.names.first()?.full() else "an unnamed struct"
-      fail BrokenPromise { message: "{name} {fault}" }
+      fail BrokenPromise { message: "{name_of(was)} {fault}" }
     }
   }
 }
@@ -98,6 +117,8 @@ fn fault_in(was: Struct, outcome: Outcome, now: Struct) -> Text? {
 
   none
 }
+
+fn name_of(subject: Struct) -> Text { subject.names.first()?.full() else "an unnamed struct" }
 
 fn names_of(fields: [Field]) -> List<Text> { fields.map(field => copy field.name) }
 

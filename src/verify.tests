@@ -46,3 +46,11 @@ test "a literal that still compiles, but swaps its values, is caught" {
     == "the literal at game.go:2 would change its values"
   expect complaint(before, after) == "the number of struct literals would change"
 }
+
+test "a size from Go that the layout rule doesn't give is caught" {
+  var survey = survey_of(module_with(loose))
+  expect check_old_sizes(survey) succeeds
+
+  survey.structs[0].size = 32
+  expect check_old_sizes(survey) fails BrokenPromise { message: "game.T has 32 bytes, and not 24" }
+}
