@@ -35,6 +35,16 @@ pub fn plan(survey: Survey) -> List<Outcome> {
 
   claim are_resized_by_rule(survey, result)
 
+  // A plan that left everything alone would meet the claims above.
+  claim every at, outcome in result {
+    is_free = survey.structs[at].pins.is_empty() and fixing_pins(survey)[at] is none
+    if is_free
+        and survey.structs[at].declaration is not none
+        and tighter_order(outcome.slots) is not none {
+      outcome.decision is :reordered(_)
+    }
+  }
+
   fixed = fixing_pins(survey)
   var outcomes = List<Outcome>(), sizes = List<Size>()
   for at, each in survey.structs {
@@ -77,6 +87,13 @@ fn fixing_pins(survey: Survey) -> List<Pin?> {
     if result[at] is not none { are_contents_fixed(each.fields, result) }
   }
 
+  // No other struct is fixed.
+  claim every at, each in survey.structs {
+    if result[at] is not none {
+      each.pins.any(pin => pin.reason.fixes_contents) or has_fixed_holder(survey, result, at)
+    }
+  }
+
   var fixed = survey.structs.map(each => own_fixing_pin(each))
   for at, each in reverse survey.structs {
     invariant every done in at..fixed.size {
@@ -97,6 +114,12 @@ fn fix_contents(fields: [Field], pin: Pin, edit fixed: List<Pin?>) {
 
   for field in fields {
     if field.nested is some(nested) and fixed[nested.index] is none { fixed[nested.index] = pin }
+  }
+}
+
+spec fn has_fixed_holder(survey: Survey, fixed: [Pin?], index: Int) -> Bool {
+  any at, holder in survey.structs {
+    at < fixed.size and fixed[at] is not none and is_stored_in(holder.fields, index)
   }
 }
 
