@@ -81,16 +81,22 @@ spec fn is_as_planned(was: Struct, outcome: Outcome, now: Struct) -> Bool {
         old_at < was.fields.size and now.fields[at].name == was.fields[old_at].name
       }
     } else {
-      names_of(now.fields) == names_of(was.fields)
+      keeps_names(was, now)
     }
 }
 
 // This doesn't look at the plan, so it holds even if the plan is wrong.
 spec fn is_harmless(was: Struct, now: Struct) -> Bool {
-  (names_of(now.fields) == names_of(was.fields) or now.size < was.size and was.pins.is_empty())
+  (keeps_names(was, now) or now.size < was.size and was.pins.is_empty())
     and if was.pins.any(pin => pin.reason.fixes_contents) {
-      now.size == was.size and sizes_of(now.fields) == sizes_of(was.fields)
+      now.size == was.size
+        and now.fields.map(field => field.size) == was.fields.map(field => field.size)
     }
+}
+
+spec fn keeps_names(was: Struct, now: Struct) -> Bool {
+  now.fields.size == was.fields.size
+    and every at, field in was.fields { now.fields[at].name == field.name }
 }
 
 fn fault_in(was: Struct, outcome: Outcome, now: Struct) -> Text? {

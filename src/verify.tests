@@ -54,3 +54,18 @@ test "a size from Go that the layout rule doesn't give is caught" {
   survey.structs[0].size = 32
   expect check_old_sizes(survey) fails BrokenPromise { message: "game.T has 32 bytes, and not 24" }
 }
+
+test "a value is told from another by its names, its operators and the literals inside it" {
+  (was, now) = each(
+    ("x", "y"),
+    ("x + y", "x - y"),
+    ("-x", "^x"),
+    (`"1"`, "1"),
+    ("P\{1, 2}", "P\{2, 1}"),
+    ("[]int\{0: 1}", "[]int\{1: 1}"),
+  )
+
+  code = `type T struct { v any }; type P = struct { m, n int }; var x, y int; var _ = T{VALUE}`
+  expect complaint(code.replace("VALUE", was), code.replace("VALUE", now))
+    == "the literal at game.go:2 would change its values"
+}
