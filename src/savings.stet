@@ -1,6 +1,4 @@
 // Works out how many bytes each reordering saves, over all the live objects.
-part proofs/savings
-
 import ./counts { Count }
 import ./golang { Survey }
 import ./layout
@@ -102,7 +100,6 @@ fn resize(edit sizes: List<Size>, live: [Count], index: Size, new_size: Size) ->
   claim sizes == (old sizes).with_item_at(index, new_size)
   claim result == bytes_of(old sizes, live) - bytes_of(sizes, live)
 
-  proof bytes_change_by(sizes, live, index, new_size)
   live[index] * (replace(edit sizes[index], new_size) - new_size)
 }
 
@@ -223,4 +220,18 @@ fn all_holders(index: Size, holders: [List<Size>]) -> List<Size> {
   }
 
   found.keys().sorted()
+}
+
+proof fn only_holders_change(
+  survey: Survey,
+  holders: [List<Size>],
+  sizes: [Size],
+  index: Size,
+  size: Size,
+) {
+  require are_holders(survey, holders) and sizes.size == holders.size and index < sizes.size
+  claim every at, each in survey.structs {
+    holders[index].has(at)
+      or size_given(each, sizes.with_item_at(index, size)) == size_given(each, sizes)
+  }
 }
