@@ -15,7 +15,8 @@ SPEC.md is a brief, so these were decided here.
 3. A struct that wouldn't shrink is left as it is.
 4. Every literal still gives each field its original value, even if a run is killed halfway through writing.
 5. No field is lost or repeated, and fields that are marked to stay together end up side by side, in their old order.
-6. No file changes without `--write`, or before the rewritten module has passed the type checker.
+6. No file changes without `--write`, or before the rewritten module has passed the type checker. What's saved is exactly what was checked.
+7. The bytes that are credited to the changes add up to the total.
 
 ## Other rules
 - Whether a struct would shrink is judged after the structs inside it have shrunk.
@@ -25,9 +26,10 @@ SPEC.md is a brief, so these were decided here.
 - A marker that's misspelled or misplaced is an error, and so is a second group for one field. A remark may follow a marker, and the punctuation before it isn't part of a group's name.
 - A line of a comment counts as a misspelled marker if it begins like one, but for its case, its punctuation or a wrong letter. On a type or a field, a marker that comes after other words counts as misplaced. To mention a marker there, put it in double quotes or backticks.
 - A `structs.HostLayout` field, or a blank field that takes up space, counts as a mark of fixed layout. The table `Reason` in src/golang.stet lists every reason to leave a struct alone.
+- The structs inside one that's left alone are left alone too, unless the only reason is generated code, a conversion, an interchangeable struct or a value for a blank field.
 - The report lists a struct as left alone only if it could have shrunk.
 - Savings are in bytes of `unsafe.Sizeof`. Go's allocator rounds each separate object up to a size class, so the heap may shrink by more or less.
-- A change is credited with the bytes that disappear when it's made, from the inside out, so the credits add up to the total.
+- A change is credited with the bytes that disappear when it's made, from the inside out.
 - Rows of the table for the same type add up. A name that fits two structs is an error, and one that fits none is listed in the report. A type that's declared in a function is named `package.Function.Type`.
 - The counts have to come to less than 2^63 bytes.
 - A literal is repaired by naming its fields, and its values stay in their order.
