@@ -161,6 +161,17 @@ test "files that Go ignores are ignored" with scenarios {
   })
 }
 
+test "a literal in a folder whose name begins with a dot keeps its values" with scenarios {
+  with_game(() => {
+    write_file("m/.tools/loot.go", `package tools; import "game"; var _ = game.Item{true, 1, true}`)
+    expect run_command("m live.csv").stdout.contains("isn't in this build (.tools/loot.go:1)")
+
+    write_file("m/spawn/loot.go", `package spawn; import _ "game/.tools"`)
+    expect run_command("m live.csv --write").exit_code == 0
+    expect read_file("m/.tools/loot.go")?.contains("Cursed: true, Weight: 1, Worn: true") == true
+  })
+}
+
 fn refusal(exit_code: u8, message: Str) -> CommandResult {
   CommandResult { exit_code, stderr: "padtrim: {message}\n" }
 }
