@@ -142,14 +142,23 @@ func (l *load) addUnchecked() {
 		}
 	}
 	for _, name := range slices.Sorted(maps.Keys(l.sources)) {
-		// Modules may depend on each other, but most of vendor/ never mentions this one.
-		isUnrelated := strings.HasPrefix(name, "vendor/") && !bytes.Contains(l.sources[name], []byte(`"`+l.manifest.module))
-		if strings.HasSuffix(name, ".go") && !checked[name] && !isUnrelated {
+		if strings.HasSuffix(name, ".go") && !checked[name] && l.mayUseModule(name) {
 			// A template or a test's input needn't be valid Go, and gives what can be parsed of it.
 			syntax, _ := parser.ParseFile(l.fset, name, l.sources[name], parseMode|parser.AllErrors)
 			l.module.Unchecked = append(l.module.Unchecked, &File{Path: name, Syntax: syntax})
 		}
 	}
+}
+
+// mayUseModule is false for most of vendor/ or of a cache, which never mention this module, and for
+// another checkout of it, as in .worktrees/, whose imports mean its own packages.
+func (l *load) mayUseModule(name string) bool {
+	for dir := path.Dir(name); dir != "."; dir = path.Dir(dir) {
+		if inner, _ := parseManifest(l.sources[dir+"/go.mod"]); inner.module == l.manifest.module {
+			return false
+		}
+	}
+	return l.own[path.Dir(name)] != nil || bytes.Contains(l.sources[name], []byte(l.manifest.module))
 }
 
 // Tests may import packages that import their own, so they're added once every package is whole.
@@ -190,7 +199,7 @@ func (l *load) isOwn(dir string) bool {
 // The go command builds these folders only if they're imported.
 func isHiddenFromPatterns(dir string) bool {
 	return slices.ContainsFunc(strings.Split(dir, "/"), func(name string) bool {
-		return name == "testdata" || strings.HasPrefix(name, "_")
+		return name == "testdata" || strings.HasPrefix(name, "_") || strings.HasPrefix(name, ".") && name != "."
 	})
 }
 

@@ -418,6 +418,14 @@ test "unchecked code can build a struct through a constraint, in a signature or 
   expect pinned(:unchecked, sources) == names
 }
 
+test "another checkout of the module pins nothing" {
+  expect pinned(:unchecked, module_of([
+    ("game.go", "package game; {twins}"),
+    (".worktrees/next/go.mod", "module game"),
+    (".worktrees/next/spawn/x.go", `package spawn; import "game"; var _ = game.A{1, 2}`),
+  ])) == ""
+}
+
 fn module_beside_c(code: Str) -> List<Source> {
   module_of([
     ("game.go", "package game; {twins}; {code}"),

@@ -8,9 +8,15 @@ import ./rewrite { Rewrite }
 pub fn read_sources(folder: io.Folder) -> List<Source> {
   if not folder.exists("go.mod") { fail folder.error("go.mod", :missing) }
   folder
-    .walk(enter: path => not file_name(path).starts_with("."))
+    .walk(enter: path => file_name(path) != ".git", on_failure: (path, e) => skip_private(path, e))
     .filter(entry => entry.stat.kind is not :folder and is_source(file_name(entry.name)))
     .map(entry => Source { path: entry.name, contents: folder.read(entry.name) })
+}
+
+// A folder such as .cache may be another user's, and then this user can't build what's in it.
+fn skip_private(path: Str, failure: io.Error) {
+  is_hidden = path.split('/').any(name => name.starts_with("."))
+  if not is_hidden or failure.reason is not :denied { fail failure }
 }
 
 // `sources` is what the rewrite was made from. Checking a large module takes a while, and an edit

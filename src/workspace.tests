@@ -1,3 +1,4 @@
+import file_details
 import system { FakeDisk }
 import ./plan
 import ./rewrite
@@ -52,4 +53,15 @@ test "nothing is saved if a file was edited or added since the module was read" 
   edited = on_disk()
   expect save_rewrite_of(sources) fails io.Error { reason: :changed, .. }
   expect on_disk() == edited
+}
+
+test "a folder that can't be read is an error, unless it's hidden by a dot" {
+  sources = on_disk()
+  Fs.files["m/.cache/x.go"] = []
+  file_details.chmod("m/.cache", 0)
+  expect on_disk() == sources
+
+  Fs.files["m/shut/x.go"] = []
+  file_details.chmod("m/shut", 0)
+  expect on_disk() fails io.Error { reason: :denied, .. }
 }
