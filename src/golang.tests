@@ -115,6 +115,11 @@ test "testdata and folders that begin with _ are checked only if they're importe
   expect survey.structs.map(each => each.names[0].short()) == ["used.T"]
 }
 
+test "a folder that go.mod ignores needn't compile, and nor need an inner vendor folder" {
+  broken = (each("scratch/a.go", "web/vendor/a/a.go"), "package a; var x = y")
+  expect error_of(module_of([("go.mod", "module game\nignore ./scratch"), broken])) == ""
+}
+
 // Returns the names of the structs that are pinned for this reason.
 fn pinned(reason: Reason, sources: [Source], arch: Str = "amd64") -> Text {
   structs = survey_of(sources, arch).structs
