@@ -1,5 +1,6 @@
 #!/bin/sh
-# Has the go command judge which folders count. A literal keeps its values wherever Go can build it.
+# Has the go command judge which folders count. A literal keeps its values wherever Go can build it,
+# and a module is refused only where Go refuses it.
 set -eu
 export GOROOT="$(go env GOROOT)" GOCACHE="$PWD/cache"
 
@@ -43,5 +44,24 @@ judge_literals() {
   test "$(grep -c ' B, A, C$' report)" -eq "$2"
 }
 
+# Go and the program each look at modules that have one broken folder.
+judge_refusals() {
+  others='topmost plain/anywhere2 plain/vendor/plain'
+  for path in $(paths plain .dot _under testdata vendor top anywhere) $others; do
+    new_module
+    (cd game && go mod edit -ignore ./top -ignore anywhere) 2> /dev/null || true  # New in Go 1.25.
+    mkdir -p "game/$path"
+    echo 'package p; var x = y' > "game/$path/p.go"
+    go_code=0 our_code=0
+    (cd game && go build ./...) 2> /dev/null || go_code=$?
+    "$PROGRAM" game live.csv > /dev/null 2>&1 || our_code=$?
+    echo "$path $go_code" >> by_go
+    echo "$path $our_code" >> by_us
+  done
+
+  diff by_go by_us
+}
+
 judge_literals _script 6
 judge_literals server 30
+judge_refusals
