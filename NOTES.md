@@ -35,7 +35,7 @@ SPEC.md is a brief, so these were decided here.
 - A literal is repaired by naming its fields, and its values stay in their order.
 - A file that's edited is formatted as a whole. Other files aren't touched.
 - The module and its tests have to compile for the target. go.work is ignored, and a `replace` that points outside the module needs `go mod vendor`.
-- vendor/ and modules inside this one are never edited. Nor are testdata and folders that begin with a dot or `_`, unless they're imported.
+- vendor/ and modules inside this one are never edited. Nor are the folders that `go build ./...` skips, unless they're imported: testdata, those that begin with a dot or `_`, and those that go.mod ignores.
 - These are passed over altogether: .git, another checkout of the module, a dot folder that the user may not read, and files that begin with a dot or `_`, which Go never builds.
 - A struct is also left alone if code that's never edited names it, or if it's in an array or a literal whose type depends on C.
 - A Go file that's a symbolic link is an error.

@@ -164,7 +164,7 @@ func (l *load) mayUseModule(name string) bool {
 // Tests may import packages that import their own, so they're added once every package is whole.
 func (l *load) checkAll() error {
 	for _, dir := range slices.Sorted(maps.Keys(l.folders)) {
-		if !l.isOwn(dir) || isHiddenFromPatterns(dir) {
+		if !l.isOwn(dir) || l.isHiddenFromPatterns(dir) {
 			continue
 		}
 		if _, err := l.checkOwn(dir); err != nil {
@@ -189,7 +189,7 @@ func (l *load) checkAll() error {
 // isOwn is false for a vendored folder, or one that belongs to a module inside this one.
 func (l *load) isOwn(dir string) bool {
 	for ; dir != "."; dir = path.Dir(dir) {
-		if _, hasManifest := l.sources[dir+"/go.mod"]; hasManifest || dir == "vendor" {
+		if _, hasManifest := l.sources[dir+"/go.mod"]; hasManifest || path.Dir(dir) == "vendor" {
 			return false
 		}
 	}
@@ -197,7 +197,10 @@ func (l *load) isOwn(dir string) bool {
 }
 
 // The go command builds these folders only if they're imported.
-func isHiddenFromPatterns(dir string) bool {
+func (l *load) isHiddenFromPatterns(dir string) bool {
+	if l.manifest.ignores(dir) || strings.Contains(dir, "/vendor/") {
+		return true
+	}
 	return slices.ContainsFunc(strings.Split(dir, "/"), func(name string) bool {
 		return name == "testdata" || strings.HasPrefix(name, "_") || strings.HasPrefix(name, ".") && name != "."
 	})

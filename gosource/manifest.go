@@ -2,6 +2,7 @@ package gosource
 
 import (
 	"errors"
+	"path"
 	"slices"
 	"strings"
 )
@@ -11,6 +12,7 @@ type manifest struct {
 	module       string
 	required     []moduleVersion
 	replacements map[moduleVersion]moduleVersion // A key with no version stands for any.
+	ignored      []string
 }
 
 // A moduleVersion with no version is a folder, by its path from the module's root.
@@ -30,6 +32,8 @@ func parseManifest(source []byte) (manifest, error) {
 			m.module = words[1]
 		case words[0] == "require" && len(words) == 3:
 			m.required = append(m.required, versionOf(words[1:]))
+		case words[0] == "ignore" && len(words) == 2:
+			m.ignored = append(m.ignored, words[1])
 		case words[0] == "replace" && 1 < arrow && arrow < len(words)-1:
 			m.replacements[versionOf(words[1:arrow])] = versionOf(words[arrow+1:])
 		}
@@ -42,6 +46,14 @@ func parseManifest(source []byte) (manifest, error) {
 
 func versionOf(words []string) moduleVersion {
 	return moduleVersion{words[0], strings.Join(words[1:], " ")}
+}
+
+// An ignored path is from the module's root if it begins with ./, and otherwise at any depth.
+func (m manifest) ignores(dir string) bool {
+	return slices.ContainsFunc(m.ignored, func(ignored string) bool {
+		at := strings.Index("/"+dir+"/", "/"+path.Clean(ignored)+"/")
+		return at == 0 || at > 0 && !strings.HasPrefix(ignored, "./")
+	})
 }
 
 // providers returns a place for each required module whose path begins the package's.
