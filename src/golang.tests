@@ -310,6 +310,11 @@ test "a struct that's reached through package unsafe is pinned" {
   expect pinned(:unsafe_access, module_using("unsafe", "func f(c C) \{ _ = {use} }")) == names
 }
 
+test "a slice that's cast to another kind of slice pins both kinds of item" {
+  code = `func f(all []A) []B { return *(*[]B)(unsafe.Pointer(&all)) }`
+  expect pinned(:unsafe_access, module_using("unsafe", code)) == "A B"
+}
+
 test "a struct is pinned if its size goes into a constant or a type, but not just into a value" {
   expect pinned(
     :measured,
