@@ -130,6 +130,13 @@ fn pinned(reason: Reason, sources: [Source], arch: Str = "amd64") -> Text {
     .join(" ")
 }
 
+// Returns each type that's made by putting `inner` in one or two other kinds of type.
+fn types_around(inner: Str) -> List<Text> {
+  layers = ["*#", "[]#", "[2]#", "map[int]#", "map[*#]int", "chan #"]
+  once = layers.map(layer => layer.replace("#", inner))
+  once + once.flat_map(wrapped => layers.map(layer => layer.replace("#", wrapped)))
+}
+
 test "a type is marked as fixed above it, after it or above its block" {
   expect pinned(:marked, module_with(`
     // A is sent as it is.
@@ -313,6 +320,69 @@ test "a struct that's reached through package unsafe is pinned" {
 test "a slice that's cast to another kind of slice pins both kinds of item" {
   code = `func f(all []A) []B { return *(*[]B)(unsafe.Pointer(&all)) }`
   expect pinned(:unsafe_access, module_using("unsafe", code)) == "A B"
+}
+
+// Returns the types around Wire that hide it from a statement in the file `path`.
+fn types_that_hide(path: Str, reason: Reason, statement: Str) -> List<Text> {
+  declarations = `
+    package game
+    type (Wire struct{ n int }; Inner struct{ held # }; Conn struct{ *Inner })
+    var (conn Conn; peeker interface{ peek() *# })
+    func get() *# { return nil }
+    func (*Conn) peek() *# { return nil }
+    `
+
+  user = `
+    package game
+    import ("syscall"; "unsafe")
+    var _ = syscall.Syscall
+    func address[E any, P ~*E](p P) unsafe.Pointer { return unsafe.Pointer(p) }
+    func f() { # }
+    `
+
+  types_around("Wire").filter(held => {
+    (declared, used) = (declarations.replace("#", held), user.replace("#", statement))
+    not pinned(reason, module_of([("game.go", declared), (path, used)])).contains("Wire")
+  })
+}
+
+test "an unsafe pointer pins a struct, whichever types lie between them" {
+  (path, reason) = each(("x.go", Reason.unsafe_access), ("x_windows.go", Reason.unchecked))
+  pointer = each(
+    `unsafe.Pointer(get())`,
+    `unsafe.Pointer(&conn.held)`,
+    `unsafe.Pointer(conn.peek())`,
+    `unsafe.Pointer(peeker.peek())`,
+    `address(get())`,
+  )
+
+  expect types_that_hide(path, reason, "_ = {pointer}") == []
+}
+
+test "a system call can follow any pointer, and so can a cast to a type that has pointers" {
+  statement = each(
+    `_ = (*struct{ raw *[8]byte })(unsafe.Pointer(conn.Inner))`,
+    `syscall.Syscall(0, uintptr(unsafe.Pointer(&conn)), 0, 0)`,
+  )
+
+  expect types_that_hide("x.go", :unsafe_access, statement) == []
+}
+
+test "assembly code can follow any pointer" {
+  missed = types_around("C").filter(held => {
+    pinned(:assembly, module_using("unsafe", "func f({held}, unsafe.Pointer)")) != "A B C"
+  })
+
+  expect missed == []
+}
+
+test "taking a struct's address or bytes doesn't pin what it points to" {
+  (path, reason) = each(("x.go", Reason.unsafe_access), ("x_windows.go", Reason.unchecked))
+  use = each(`uintptr(unsafe.Pointer(p))`, `(*[8]byte)(unsafe.Pointer(p))`)
+  expect pinned(reason, module_of([
+    ("game.go", `package game; type (Player struct{ in *World }; World struct{ n int })`),
+    (path, "package game; import \"unsafe\"; func f(p *Player) \{ println({use}) }"),
+  ])) == "Player"
 }
 
 test "a struct is pinned if its size goes into a constant or a type, but not just into a value" {
