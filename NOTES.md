@@ -27,6 +27,8 @@ SPEC.md is a brief, so these were decided here.
 - A line of a comment counts as a misspelled marker if it begins like one, but for its case, its punctuation or a wrong letter. On a type or a field, a marker that comes after other words counts as misplaced. To mention a marker there, put it in double quotes or backticks.
 - A `structs.HostLayout` field, or a blank field that takes up space, counts as a mark of fixed layout. The table `Reason` in src/golang.stet lists every reason to leave a struct alone.
 - The structs inside one that's left alone are left alone too, unless the only reason is generated code, a conversion, an interchangeable struct or a value for a blank field.
+- An unsafe pointer protects the first struct that it leads to, through any pointers, slices, maps and channels. The pointers in that struct are followed only if it goes straight to a system call, or is cast straight to another type that has pointers. Encoders and assembly code protect all that they can reach.
+- A file outside the build that imports C, unsafe or an encoding package protects the structs that it names, and those that it can get by the functions, fields and methods that it names.
 - The report lists a struct as left alone only if it could have shrunk.
 - Savings are in bytes of `unsafe.Sizeof`. Go's allocator rounds each separate object up to a size class, so the heap may shrink by more or less.
 - A change is credited with the bytes that disappear when it's made, from the inside out.

@@ -52,9 +52,9 @@ func (p *pinner) pinHandLaid(syntax *ast.StructType) {
 	for field := range t.Fields() {
 		named, _ := types.Unalias(field.Type()).(*types.Named)
 		if named != nil && qualifiedName(named.Obj()) == "structs.HostLayout" {
-			p.pinLayout(t, HostLayout, field.Pos())
+			p.pinLayout(t, stored, HostLayout, field.Pos())
 		} else if field.Name() == "_" && (!HasSize(field.Type()) || p.Sizes.Sizeof(field.Type()) != 0) {
-			p.pinLayout(t, PaddedByHand, field.Pos())
+			p.pinLayout(t, stored, PaddedByHand, field.Pos())
 		}
 	}
 }
@@ -67,12 +67,12 @@ func (p *pinner) pinCall(call *ast.CallExpr) {
 	callee := p.callee(call)
 	switch name := qualifiedName(callee); {
 	case p.Info.Types[call.Fun].IsType():
-		from, to := p.Info.TypeOf(first), p.Info.TypeOf(call.Fun)
-		if isUnsafePointer(to) {
-			p.pinReached(from, Unsafe, call.Pos())
-			p.pinContainers(first, Unsafe)
-		} else if isUnsafePointer(from) {
-			p.pinReached(to, Unsafe, call.Pos())
+		p.pinCast(call)
+	case strings.HasPrefix(name, "syscall."), strings.HasPrefix(name, "golang.org/x/sys/"):
+		for _, argument := range call.Args {
+			if pointer, isUnsafe := p.unconverted(argument); isUnsafe {
+				p.pinLayout(p.Info.TypeOf(pointer), everything, Unsafe, argument.Pos())
+			}
 		}
 	case name == "unsafe.Offsetof", name == "unsafe.Slice", name == "unsafe.String":
 		p.pinContainers(first, Unsafe)
@@ -84,10 +84,54 @@ func (p *pinner) pinCall(call *ast.CallExpr) {
 		signature := callee.Type().(*types.Signature)
 		for at := range signature.Params().Len() {
 			if isAny(signature.Params().At(at).Type()) {
-				p.pinEncoded(p.argumentType(call, at), call.Pos(), map[types.Type]bool{})
+				p.pinLayout(p.argumentType(call, at), everything, Encoded, call.Pos())
 			}
 		}
 	}
+}
+
+func (p *pinner) pinCast(call *ast.CallExpr) {
+	from, to := p.Info.TypeOf(call.Args[0]), p.Info.TypeOf(call.Fun)
+	if isUnsafePointer(to) {
+		p.pinLayout(from, nearest, Unsafe, call.Pos())
+		p.pinContainers(call.Args[0], Unsafe)
+	} else if isUnsafePointer(from) {
+		p.pinLayout(to, nearest, Unsafe, call.Pos())
+
+		// (*B)(unsafe.Pointer(a)) also casts each pointer in a to the one at that place in B.
+		source, _ := p.unconverted(call)
+		if from := p.Info.TypeOf(source); leadsOn(from) && leadsOn(to) && !types.Identical(from, to) {
+			p.pinLayout(from, everything, Unsafe, call.Pos())
+			p.pinLayout(to, everything, Unsafe, call.Pos())
+		}
+	}
+}
+
+// unconverted returns the x in A(B(x)), and whether one of the conversions is to unsafe.Pointer.
+func (p *pinner) unconverted(expr ast.Expr) (ast.Expr, bool) {
+	call, ok := ast.Unparen(expr).(*ast.CallExpr)
+	if !ok || !p.Info.Types[call.Fun].IsType() {
+		return ast.Unparen(expr), false
+	}
+	inner, isUnsafe := p.unconverted(call.Args[0])
+	return inner, isUnsafe || isUnsafePointer(p.Info.TypeOf(call.Fun))
+}
+
+// leadsOn is true of a pointer to something that may have pointers of its own.
+func leadsOn(pointer types.Type) bool {
+	return pointer != nil && slices.ContainsFunc(elements(pointer), mayHavePointers)
+}
+
+func mayHavePointers(t types.Type) bool {
+	switch t := t.Underlying().(type) {
+	case *types.Basic:
+		return false
+	case *types.Array:
+		return mayHavePointers(t.Elem())
+	case *types.Struct:
+		return slices.ContainsFunc(fieldTypes(t), mayHavePointers)
+	}
+	return true
 }
 
 // argumentType allows for f(g()), where g's results are the arguments. It's nil if g comes from C.
@@ -106,7 +150,7 @@ func (p *pinner) argumentType(call *ast.CallExpr, at int) types.Type {
 func (p *pinner) pinMeasured(node ast.Node) {
 	ast.Inspect(node, func(node ast.Node) bool {
 		if call, ok := node.(*ast.CallExpr); ok && qualifiedName(p.callee(call)) == "unsafe.Sizeof" {
-			p.pinLayout(p.Info.TypeOf(call.Args[0]), Measured, call.Pos())
+			p.pinLayout(p.Info.TypeOf(call.Args[0]), stored, Measured, call.Pos())
 		}
 		return true
 	})
@@ -116,7 +160,7 @@ func (p *pinner) pinAssemblyArguments(function *ast.FuncDecl) {
 	signature := p.Info.Defs[function.Name].Type().(*types.Signature)
 	for _, list := range []*types.Tuple{signature.Params(), signature.Results()} {
 		for variable := range list.Variables() {
-			p.pinReached(variable.Type(), Assembly, function.Pos())
+			p.pinLayout(variable.Type(), everything, Assembly, function.Pos())
 		}
 	}
 }
@@ -129,7 +173,7 @@ func (p *pinner) pinCounterHolders() {
 	}
 	for t := range p.declared {
 		if pos, ok := p.counterIn(t); ok {
-			p.pinLayout(t, Atomic, pos)
+			p.pinLayout(t, stored, Atomic, pos)
 		}
 	}
 }
@@ -147,41 +191,10 @@ func (p *pinner) counterIn(t types.Type) (token.Pos, bool) {
 	return token.NoPos, false
 }
 
-// pinReached pins the struct that t stores, points to or is a slice of.
-func (p *pinner) pinReached(t types.Type, reason Reason, pos token.Pos) {
-	if t == nil {
-		return
-	}
-	switch outer := t.Underlying().(type) {
-	case *types.Pointer:
-		t = outer.Elem()
-	case *types.Slice:
-		t = outer.Elem()
-	}
-	p.pinLayout(t, reason, pos)
-}
-
-// pinEncoded pins every struct that an encoder would come to, starting from a value of type t.
-func (p *pinner) pinEncoded(t types.Type, pos token.Pos, seen map[types.Type]bool) {
-	if t == nil || seen[t] {
-		return
-	}
-	seen[t] = true
-	p.pinLayout(t, Encoded, pos)
-	switch t := t.Underlying().(type) {
-	case interface{ Elem() types.Type }:
-		p.pinEncoded(t.Elem(), pos, seen)
-	case *types.Struct:
-		for field := range t.Fields() {
-			p.pinEncoded(field.Type(), pos, seen)
-		}
-	}
-}
-
 // pinContainers pins a and a.b, given &a.b.c, since the address may be used to reach c's neighbors.
 func (p *pinner) pinContainers(address ast.Expr, reason Reason) {
 	for _, container := range p.containers(address) {
-		p.pinLayout(container, reason, address.Pos())
+		p.pinLayout(container, stored, reason, address.Pos())
 	}
 }
 

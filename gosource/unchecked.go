@@ -8,6 +8,7 @@ import (
 	"go/ast"
 	"go/token"
 	"go/types"
+	"iter"
 	"path"
 	"slices"
 	"strconv"
@@ -29,15 +30,20 @@ func (p *pinner) pinUncheckedUses() {
 				visible = append(visible, imported)
 			}
 		}
-		for _, name := range namesUsed(nodes, readsBytes) {
+		names := namesUsed(nodes, readsBytes)
+		trail := trail{names: map[string]bool{}, seen: map[types.Type]bool{}}
+		for _, name := range names {
+			trail.names[name.Name] = true
+		}
+		for _, name := range names {
 			for _, pkg := range visible {
-				if object := pkg.Scope().Lookup(name.Name); is[*types.TypeName](object) || object != nil && readsBytes {
-					p.pinBuildable(object.Type(), name.Pos(), map[types.Type]bool{})
+				object := pkg.Scope().Lookup(name.Name)
+				p.pinBuildable(object, name.Pos())
+				if object != nil && readsBytes {
+					p.pinObtainable(object.Type(), name.Pos(), trail)
 				}
 			}
-			if local, ok := p.Info.Uses[name].(*types.TypeName); ok {
-				p.pinBuildable(local.Type(), name.Pos(), map[types.Type]bool{})
-			}
+			p.pinBuildable(p.Info.Uses[name], name.Pos())
 		}
 	}
 	for _, file := range p.Unchecked {
@@ -111,33 +117,60 @@ func has[T ast.Node](top ast.Node) bool {
 	return false
 }
 
-// pinBuildable pins the structs that a literal of type t can build without naming them, as
+// pinBuildable pins the structs that a literal of a type can build without naming them, as
 // Players{{1, 2}} does. A constraint stands for every type that it allows.
-func (p *pinner) pinBuildable(t types.Type, pos token.Pos, seen map[types.Type]bool) {
-	if seen[t] {
+func (p *pinner) pinBuildable(object types.Object, pos token.Pos) {
+	if !is[*types.TypeName](object) {
 		return
 	}
-	seen[t] = true
-	if generic, ok := t.(*types.Named); ok {
+	p.pinLayout(object.Type(), nearest, Unchecked, pos)
+	if generic, ok := object.Type().(*types.Named); ok {
 		for parameter := range generic.TypeParams().TypeParams() {
-			p.pinBuildable(parameter, pos, seen)
+			p.pinLayout(parameter.Constraint(), nearest, Unchecked, pos)
 		}
 	}
+}
+
+// A trail has the names that one file uses, and the types that they've led to.
+type trail struct {
+	names map[string]bool
+	seen  map[types.Type]bool
+}
+
+// pinObtainable pins the structs that a file can get from a t, by calling it or through the fields
+// and methods that the file names, as in open().header.
+func (p *pinner) pinObtainable(t types.Type, pos token.Pos, trail trail) {
+	if trail.seen[t] {
+		return
+	}
+	trail.seen[t] = true
+	if !is[*types.TypeParam](t) { // Its argument is named too, or comes from something that is.
+		p.pinLayout(t, stored, Unchecked, pos)
+	}
+
+	next := elements(t)
 	switch t := t.Underlying().(type) {
 	case *types.Struct:
-		p.pinLayout(t, Unchecked, pos)
-	case *types.Map:
-		p.pinBuildable(t.Key(), pos, seen)
-		p.pinBuildable(t.Elem(), pos, seen)
-	case interface{ Elem() types.Type }:
-		p.pinBuildable(t.Elem(), pos, seen)
-	case *types.Interface:
-		for embedded := range t.EmbeddedTypes() {
-			p.pinBuildable(embedded, pos, seen)
+		for field := range t.Fields() {
+			if field.Embedded() || trail.names[field.Name()] {
+				next = append(next, field.Type())
+			}
 		}
-	case *types.Union:
-		for term := range t.Terms() {
-			p.pinBuildable(term.Type(), pos, seen)
+	case *types.Signature:
+		for result := range t.Results().Variables() {
+			next = append(next, result.Type())
 		}
+	}
+	for _, owner := range []types.Type{types.Unalias(t), t.Underlying()} {
+		if owner, ok := owner.(interface{ Methods() iter.Seq[*types.Func] }); ok {
+			for method := range owner.Methods() {
+				if trail.names[method.Name()] {
+					next = append(next, method.Type())
+				}
+			}
+		}
+	}
+	for _, inner := range next {
+		p.pinObtainable(inner, pos, trail)
 	}
 }

@@ -1,3 +1,4 @@
+import ./plan
 import ./samples { error_of, index_of, module_of, module_with, struct_named, survey_of }
 
 test "fields have the sizes and alignments of the target" {
@@ -128,6 +129,13 @@ fn pinned(reason: Reason, sources: [Source], arch: Str = "amd64") -> Text {
     .filter_map(each => each.declaration?.name.name)
     .sorted()
     .join(" ")
+}
+
+// Unlike `pinned`, this allows for the pin of a struct that stores this one.
+fn why_left_alone(name: Str, sources: [Source]) -> Reason? {
+  survey = survey_of(sources)
+  :pinned(pin, _) = plan.plan(survey)[index_of(survey, name)].decision else return none
+  pin.reason
 }
 
 // Returns each type that's made by putting `inner` in one or two other kinds of type.
@@ -326,7 +334,7 @@ test "a slice that's cast to another kind of slice pins both kinds of item" {
 fn types_that_hide(path: Str, reason: Reason, statement: Str) -> List<Text> {
   declarations = `
     package game
-    type (Wire struct{ n int }; Inner struct{ held # }; Conn struct{ *Inner })
+    type (Wire struct{ a bool; n int; b bool }; Inner struct{ held # }; Conn struct{ *Inner })
     var (conn Conn; peeker interface{ peek() *# })
     func get() *# { return nil }
     func (*Conn) peek() *# { return nil }
@@ -342,7 +350,7 @@ fn types_that_hide(path: Str, reason: Reason, statement: Str) -> List<Text> {
 
   types_around("Wire").filter(held => {
     (declared, used) = (declarations.replace("#", held), user.replace("#", statement))
-    not pinned(reason, module_of([("game.go", declared), (path, used)])).contains("Wire")
+    why_left_alone("Wire", module_of([("game.go", declared), (path, used)])) != reason
   })
 }
 
