@@ -181,6 +181,11 @@ test "a mark on an array, a second name or a generic type reaches the structs in
     == "A B C D"
 }
 
+test "a mark on a slice fixes its items" {
+  code = "type Frame struct\{ n int }\ntype Frames []Frame //padtrim:fixed"
+  expect pinned(:marked, module_with(code)) == "Frame"
+}
+
 test "fields that are marked with the same name form a group" {
   survey = survey_of(module_with(`
     type T struct {
