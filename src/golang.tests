@@ -186,6 +186,18 @@ test "a mark on a slice fixes its items" {
   expect pinned(:marked, module_with(code)) == "Frame"
 }
 
+test "a mark on any type around a struct either fixes it or is an error" {
+  code = "type Wire struct\{ a bool; n int; b bool }\n//padtrim:fixed\ntype Marked {each("", "=")}"
+  unprotected = types_around("Wire").filter(marked => {
+    why_left_alone("Wire", module_with("{code} {marked}")) != Reason.marked
+  })
+
+  expect unprotected == []
+  for marked in [`func() Wire`, `interface{ Get() Wire }`, `any`] {
+    expect error_of(module_with("{code} {marked}")).starts_with("game.go:3:1: expected")
+  }
+}
+
 test "fields that are marked with the same name form a group" {
   survey = survey_of(module_with(`
     type T struct {
