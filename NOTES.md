@@ -24,6 +24,7 @@ SPEC.md is a brief, so these were decided here.
 - Fields that are declared together, as in `x, y int`, stay together.
 - With groups, the search for the smallest order stops after 200,000 steps of backtracking, and uses the best so far.
 - A marker that's misspelled or misplaced is an error, and so is a second group for one field. A remark may follow a marker, and the punctuation before it isn't part of a group's name.
+- `//padtrim:fixed` on a pointer, slice, map or channel type fixes the struct that it leads to. On an interface or a func type it's an error.
 - A line of a comment counts as a misspelled marker if it begins like one, but for its case, its punctuation or a wrong letter. On a type or a field, a marker that comes after other words counts as misplaced. To mention a marker there, put it in double quotes or backticks.
 - A `structs.HostLayout` field, or a blank field that takes up space, counts as a mark of fixed layout. The table `Reason` in src/golang.stet lists every reason to leave a struct alone.
 - The structs inside one that's left alone are left alone too, unless the only reason is generated code, a conversion, an interchangeable struct or a value for a blank field.

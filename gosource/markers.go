@@ -36,7 +36,8 @@ func (m *Module) ReadMarkers() (Markers, error) {
 		for _, comment := range comments(file.Syntax.Comments...) {
 			if hasUnreadMarker(comment, understood) {
 				return markers, fmt.Errorf(
-					"%s: expected //padtrim:fixed above a type, or one //padtrim:together NAME on a field",
+					"%s: expected //padtrim:fixed above a type (not an interface or a func), "+
+						"or one //padtrim:together NAME on a field",
 					m.Position(comment.Pos()))
 			}
 		}
@@ -53,14 +54,21 @@ func hasUnreadMarker(comment *ast.Comment, understood map[*ast.Comment]bool) boo
 	return resemblesMarker(comment.Text) || isAttached && markerCount(comment.Text) > 0
 }
 
+// A comment above a block of types is understood if it fixes any of them.
 func (markers *Markers) readType(object types.Object, attached []*ast.Comment, understood map[*ast.Comment]bool) {
 	for _, comment := range attached {
 		words := markerWords(comment)
-		understood[comment] = len(words) >= 1 && words[0] == "fixed" && object != nil
-		if understood[comment] {
+		isFixed := len(words) >= 1 && words[0] == "fixed" && object != nil && hasLayout(object.Type())
+		understood[comment] = understood[comment] || isFixed
+		if isFixed {
 			markers.Fixed = append(markers.Fixed, object)
 		}
 	}
+}
+
+// A mark on an interface might be thought to fix the structs that implement it.
+func hasLayout(t types.Type) bool {
+	return !is[*types.Interface](t.Underlying()) && !is[*types.Signature](t.Underlying())
 }
 
 func (markers *Markers) readField(field *ast.Field, understood map[*ast.Comment]bool) {

@@ -46,7 +46,7 @@ func (m *Module) FindPins(declared map[*types.Struct]TypeDeclaration, markers Ma
 		counters:  map[*types.Struct]token.Pos{},
 	}
 	for _, object := range markers.Fixed {
-		p.pinLayout(object.Type(), stored, Marked, object.Pos())
+		p.pinLayout(object.Type(), nearest, Marked, object.Pos())
 	}
 	for _, file := range m.Files {
 		p.pinByteUses(file)

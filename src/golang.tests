@@ -156,6 +156,7 @@ test "a type is marked as fixed above it, after it or above its block" {
     type (
       C struct{ n int }
       D struct{ n int }
+      Message interface{}
     )
     type (
       //padtrim:fixed

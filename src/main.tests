@@ -180,7 +180,8 @@ test "a misspelled marker stops --write" with scenarios {
   with_game(() => {
     misspelled = types.replace("//padtrim:fixed", each("//padtrim fixed", "//Padtrim:fixed"))
     write_file("m/game.go", misspelled)
-    hint = "expected //padtrim:fixed above a type, or one //padtrim:together NAME on a field"
+    hint = "expected //padtrim:fixed above a type (not an interface or a func), "
+      + "or one //padtrim:together NAME on a field"
     expect run_command("m live.csv --write") == refusal(1, "game.go:17:1: {hint}")
     expect read_file("m/game.go") == misspelled and read_file("m/spawn/spawn.go") == spawn
   })
