@@ -524,6 +524,13 @@ test "unchecked code can build a struct through a constraint, in a signature or 
   expect pinned(:unchecked, sources) == names
 }
 
+test "a struct is pinned if a file for another target converts it" {
+  expect pinned(:twinned, module_of([
+    ("game.go", `package game; type A struct{ x, y int }`),
+    ("x_windows.go", `package game; type W struct{ x, y int }; func f(a A) W { return W(a) }`),
+  ])) == "A"
+}
+
 test "another checkout of the module pins nothing" {
   expect pinned(:unchecked, module_of([
     ("game.go", "package game; {twins}"),
