@@ -45,3 +45,27 @@ test "a literal that goes unrepaired is caught, even though it compiles" {
     message: "the literal at game.go:2 would change its values",
   }
 }
+
+test "another target still compiles, however it gets a struct and whatever it turns it into" {
+  common = `
+    package game
+    type (T struct{ a bool; *E; c, d bool }; Twin struct{ a bool; *E; c, d bool }; E struct{})
+    type (Holder struct{ t *T }; Free struct{ x bool; y int; z bool })
+    var global T
+    func get() T { return global }
+    `
+
+  value = each("t", "global", "get()", "*holder.t")
+  use = each(
+    `_ = Twin(#)`,
+    `type Own struct{ a bool; *E; c, d bool }; _ = Own(#)`,
+    `type Own[P any] struct{ a P; *E; c, d P }; v := #; _ = (*Own[bool])(&v)`,
+    `var _ struct{ a bool; *E; c bool; d bool } = #`,
+  )
+
+  other = "package game; func f(t T, holder Holder) \{ {use.replace("#", value)} }"
+  sources = samples.module_of([("game.go", common), ("x_windows.go", other)])
+  var windows = samples.checker(os: "windows")
+  expect samples.struct_named(windows.survey(sources), "Free").size == 24
+  expect samples.struct_named(windows.survey(rewritten(sources)), "Free").size == 16
+}
