@@ -19,7 +19,7 @@ func (p *pinner) pinOrder(t *types.Struct, reason Reason, pos token.Pos) {
 }
 
 func (p *pinner) pinOrderUses() {
-	unnamed := map[string]token.Pos{}
+	twins := p.uncheckedTwins()
 	for _, file := range p.Files {
 		isGenerated := ast.IsGenerated(file.Syntax)
 		named := map[ast.Expr]bool{}
@@ -30,7 +30,7 @@ func (p *pinner) pinOrderUses() {
 			case *ast.StructType:
 				t, _ := p.Info.TypeOf(node).(*types.Struct)
 				if t != nil && !named[node] {
-					unnamed[fieldNames(t)] = node.Pos()
+					twins[fieldNames(t)] = node.Pos()
 				} else if isGenerated {
 					p.pinOrder(t, Generated, node.Pos())
 				}
@@ -45,7 +45,7 @@ func (p *pinner) pinOrderUses() {
 
 	// A value of an unnamed struct type can be assigned to its twin with no conversion in sight.
 	for t := range p.declared {
-		if pos, ok := unnamed[fieldNames(t)]; ok {
+		if pos, ok := twins[fieldNames(t)]; ok && pos != p.pins[t][Unchecked] { // It isn't its own twin.
 			p.pinOrder(t, Twinned, pos)
 		}
 	}

@@ -54,6 +54,45 @@ func (p *pinner) pinUncheckedUses() {
 	}
 }
 
+// uncheckedTwins returns the fieldNames of each struct that unchecked code declares or names. The
+// code may convert a value to one of them, without ever naming the value's own type.
+func (p *pinner) uncheckedTwins() map[string]token.Pos {
+	twins := map[string]token.Pos{}
+	add := func(names string, pos token.Pos) {
+		if first, ok := twins[names]; !ok || pos < first {
+			twins[names] = pos
+		}
+	}
+	for t, pins := range p.pins {
+		if pos, ok := pins[Unchecked]; ok {
+			add(fieldNames(t), pos)
+		}
+	}
+	for _, file := range p.Unchecked {
+		for node := range ast.Preorder(file.Syntax) {
+			if syntax, ok := node.(*ast.StructType); ok {
+				add(writtenFieldNames(syntax), syntax.Pos())
+			}
+		}
+	}
+	return twins
+}
+
+// writtenFieldNames is fieldNames for a struct that hasn't been type-checked.
+func writtenFieldNames(syntax *ast.StructType) string {
+	var names []string
+	for _, field := range syntax.Fields.List {
+		for _, name := range field.Names {
+			names = append(names, name.Name)
+		}
+		if field.Names == nil { // An embedded *p.T[A] is named T.
+			embedded, _, _ := strings.Cut(types.ExprString(field.Type), "[")
+			names = append(names, embedded[strings.LastIndexAny(embedded, "*.")+1:])
+		}
+	}
+	return strings.Join(names, " ")
+}
+
 func importPaths(file *ast.File) []string {
 	var paths []string
 	for _, spec := range file.Imports {
