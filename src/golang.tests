@@ -450,6 +450,15 @@ test "a 64-bit atomic operation pins its struct and the holders, on 32-bit targe
   expect pinned(:atomic_counter, sources, "arm64") == ""
 }
 
+test "a 64-bit atomic operation is seen through a conversion" {
+  code = `
+    type (Ticks int64; T struct{ n Ticks })
+    func f(t *T) { atomic.AddInt64((*int64)(&t.n), 1) }
+    `
+
+  expect pinned(:atomic_counter, module_using("sync/atomic", code), "386") == "T"
+}
+
 const twins = `type (A struct{ x, y int }; B struct{ x, y int }; SameAsA A)`
 
 test "both sides of a conversion are pinned, unless they're one struct" {
