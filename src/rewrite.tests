@@ -69,3 +69,35 @@ test "another target still compiles, however it gets a struct and whatever it tu
   expect samples.struct_named(windows.survey(sources), "Free").size == 24
   expect samples.struct_named(windows.survey(rewritten(sources)), "Free").size == 16
 }
+
+test "on a 32-bit target, an atomic counter stays aligned wherever it's stored" {
+  (kind, functions) = each(
+    (`int64`, `func f() { atomic.AddInt64(&v.n, 1) }`),
+    (`Ticks`, `func f() { atomic.AddInt64((*int64)(&v.n), 1) }`),
+    (`Ticks`, `func f() { v.n.add() }; func (n *Ticks) add() { atomic.AddInt64((*int64)(n), 1) }`),
+    (`int64`, `func f() { add(&v.n) }; func add(n *int64) { atomic.AddInt64(n, 1) }`),
+    (`[2]int64`, `func f() { n := &v.n[1]; atomic.AddInt64(n, 1) }`),
+    (`[2]int64`, `func f() { all := v.n[:]; atomic.AddInt64(&all[0], 1) }`),
+    (`Tally[int]`, `func f() { v.n.add() }; func (t *Tally[E]) add() { atomic.AddInt64(&t.n, 1) }`),
+  )
+
+  holder = each(
+    `type Holder struct{ a bool; x int32; n #; b bool }; var v Holder`,
+    `type Holder struct{ head Loose; n # }; var v Holder`,
+    `var v struct{ head Loose; n # }`,
+    `type Holder[N any] struct{ head Loose; n N }; var v Holder[#]`,
+  )
+
+  common = `
+    import ("sync/atomic"; "unsafe")
+    type (Ticks int64; Tally[E any] struct{ n int64; last [2]E })
+    type (Loose struct{ a bool; x, y int32; b bool }; Free struct{ a bool; n int64; c bool })
+    var _ unsafe.Pointer
+    `
+
+  var sources = rewritten(module_with("{common}\n{holder.replace("#", kind)}\n{functions}"), "386")
+
+  // This comes afterward, since it would pin the holder.
+  sources[0].contents.extend(`var _ [0]int = [unsafe.Offsetof(v.n) % 8]int{}`)
+  expect samples.struct_named(samples.survey_of(sources, "386"), "Free").size == 12
+}
