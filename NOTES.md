@@ -31,6 +31,7 @@ SPEC.md is a brief, so these were decided here.
 - An unsafe pointer protects the first struct that it leads to, through any pointers, slices, maps and channels. The pointers in that struct are followed only if it goes straight to a system call, or is cast straight to another type that has pointers. Encoders and assembly code protect all that they can reach.
 - A file outside the build that imports C, unsafe or an encoding package protects the structs that it names, and those that it can get by the functions, fields and methods that it names.
 - A struct counts as interchangeable if its fields have the same names, in order, as those of an unnamed struct, or of one that a file outside the build declares or names.
+- On a 32-bit target, whatever stores the operand of a 64-bit atomic operation is left alone. If any such operation is handed its pointer, that covers every 64-bit field whose address is taken.
 - The report lists a struct as left alone only if it could have shrunk.
 - Savings are in bytes of `unsafe.Sizeof`. Go's allocator rounds each separate object up to a size class, so the heap may shrink by more or less.
 - A change is credited with the bytes that disappear when it's made, from the inside out.

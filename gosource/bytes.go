@@ -76,10 +76,6 @@ func (p *pinner) pinCall(call *ast.CallExpr) {
 		}
 	case name == "unsafe.Offsetof", name == "unsafe.Slice", name == "unsafe.String":
 		p.pinContainers(first, Unsafe)
-	case strings.HasPrefix(name, "sync/atomic.") && strings.HasSuffix(name, "64"):
-		for _, container := range p.containers(first) {
-			p.counters[container] = call.Pos()
-		}
 	case slices.Contains(encoders, name):
 		signature := callee.Type().(*types.Signature)
 		for at := range signature.Params().Len() {
@@ -163,32 +159,6 @@ func (p *pinner) pinAssemblyArguments(function *ast.FuncDecl) {
 			p.pinLayout(variable.Type(), everything, Assembly, function.Pos())
 		}
 	}
-}
-
-// On a 32-bit target, atomic.AddInt64(&s.n, 1) panics unless its author has put n at a multiple of
-// 8 bytes, in s and in whatever stores s.
-func (p *pinner) pinCounterHolders() {
-	if p.Sizes.Alignof(types.Typ[types.Int64]) == 8 {
-		return
-	}
-	for t := range p.declared {
-		if pos, ok := p.counterIn(t); ok {
-			p.pinLayout(t, stored, Atomic, pos)
-		}
-	}
-}
-
-func (p *pinner) counterIn(t types.Type) (token.Pos, bool) {
-	stored, _ := StoredStruct(t)
-	if pos, ok := p.counters[stored]; ok || stored == nil {
-		return pos, ok
-	}
-	for field := range stored.Fields() {
-		if pos, ok := p.counterIn(field.Type()); ok {
-			return pos, true
-		}
-	}
-	return token.NoPos, false
 }
 
 // pinContainers pins a and a.b, given &a.b.c, since the address may be used to reach c's neighbors.

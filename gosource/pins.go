@@ -33,7 +33,6 @@ type pinner struct {
 	arguments map[types.Type][]types.Type // What each type parameter may stand for.
 	pins      Pins
 	visited   map[visit]token.Pos
-	counters  map[*types.Struct]token.Pos // The structs that have a field for a 64-bit atomic operation.
 }
 
 func (m *Module) FindPins(declared map[*types.Struct]TypeDeclaration, markers Markers) Pins {
@@ -43,7 +42,6 @@ func (m *Module) FindPins(declared map[*types.Struct]TypeDeclaration, markers Ma
 		arguments: m.typeArguments(),
 		pins:      Pins{},
 		visited:   map[visit]token.Pos{},
-		counters:  map[*types.Struct]token.Pos{},
 	}
 	for _, object := range markers.Fixed {
 		p.pinLayout(object.Type(), nearest, Marked, object.Pos())

@@ -1,0 +1,108 @@
+package gosource
+
+// This file follows a pin from the type that the code names to the structs that it applies to.
+
+import (
+	"go/token"
+	"go/types"
+	"slices"
+)
+
+// A reach says how far a pin goes. Each includes the one before.
+type reach int
+
+const (
+	stored     reach = iota // The structs in a value's own bytes.
+	nearest                 // Through pointers, slices, maps and channels, as far as the first struct.
+	everything              // Through the pointers in structs too.
+)
+
+type visit struct {
+	t      types.Type
+	reach  reach
+	reason Reason
+}
+
+// pinLayout pins the structs within reach of t. A type parameter stands for its arguments, so if
+// Packet[T] has a fixed layout, so does the Body in a Packet[Body].
+func (p *pinner) pinLayout(t types.Type, reach reach, reason Reason, pos token.Pos) {
+	if t == nil {
+		return // The type comes from C.
+	}
+	if first, ok := p.visited[visit{t, reach, reason}]; ok && first <= pos {
+		return
+	}
+	p.visited[visit{t, reach, reason}] = pos
+
+	var next []types.Type
+	switch t := t.Underlying().(type) {
+	case *types.Struct:
+		p.record(t, reason, pos)
+
+		// The planner pins what's stored in a declared struct, but it may never hear of any other.
+		if _, isDeclared := p.declared[t]; reach == everything {
+			next = fieldTypes(t)
+		} else if !isDeclared {
+			next, reach = fieldTypes(t), stored
+		}
+	default:
+		if reach != stored || is[*types.Array](t) {
+			next = elements(t)
+		}
+	}
+	for _, inner := range append(next, p.arguments[types.Unalias(t)]...) {
+		p.pinLayout(inner, reach, reason, pos)
+	}
+}
+
+// elements returns what t points to or is a collection of, or the types that a constraint allows.
+func elements(t types.Type) []types.Type {
+	var found []types.Type
+	switch t := t.Underlying().(type) {
+	case *types.Map:
+		found = append(found, t.Key(), t.Elem())
+	case interface{ Elem() types.Type }:
+		found = append(found, t.Elem())
+	case *types.Interface:
+		found = slices.Collect(t.EmbeddedTypes())
+	case *types.Union:
+		for term := range t.Terms() {
+			found = append(found, term.Type())
+		}
+	}
+	return found
+}
+
+func fieldTypes(t *types.Struct) []types.Type {
+	var found []types.Type
+	for field := range t.Fields() {
+		found = append(found, field.Type())
+	}
+	return found
+}
+
+// typeArguments returns what each type parameter may stand for.
+func (m *Module) typeArguments() map[types.Type][]types.Type {
+	arguments := map[types.Type][]types.Type{}
+	for name, instance := range m.Info.Instances {
+		if generic, ok := m.Info.Uses[name].Type().(interface{ TypeParams() *types.TypeParamList }); ok {
+			for at := range generic.TypeParams().Len() {
+				parameter := generic.TypeParams().At(at)
+				arguments[parameter] = append(arguments[parameter], instance.TypeArgs.At(at))
+			}
+		}
+	}
+
+	// A method has parameters of its own, which stand for those of its receiver's type.
+	for _, object := range m.Info.Defs {
+		if name, ok := object.(*types.TypeName); ok && is[*types.Named](name.Type()) {
+			receiver := name.Type().(*types.Named)
+			for method := range receiver.Methods() {
+				for parameter := range method.Signature().RecvTypeParams().TypeParams() {
+					arguments[parameter] = append(arguments[parameter], receiver.TypeParams().At(parameter.Index()))
+				}
+			}
+		}
+	}
+	return arguments
+}
