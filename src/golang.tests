@@ -444,6 +444,11 @@ test "an encoder's arguments may all come from one call" {
   expect pinned(:encoded, module_using("encoding/binary", code)) == "B"
 }
 
+test "an encoder is seen through a function that takes any value" {
+  code = `func send(v any) { binary.Append(nil, nil, v) }; func f() { send(B{}) }`
+  expect pinned(:encoded, module_using("encoding/binary", code)) == "B"
+}
+
 test "a 64-bit atomic operation pins its struct and the holders, on 32-bit targets only" {
   sources = module_using("sync/atomic", `func f(a *A) { atomic.AddInt64(&a.n, 1) }`)
   expect pinned(:atomic_counter, sources, "arm") == "A C"
