@@ -449,6 +449,40 @@ test "an encoder is seen through a function that takes any value" {
   expect pinned(:encoded, module_using("encoding/binary", code)) == "B"
 }
 
+// Each passes v on to the function NEXT.
+const handovers: List<Text> = [
+  `NEXT(v)`,
+  `NEXT(any(v))`,
+  `w := v; NEXT(&w)`,
+  `var _, w = 0, v; NEXT(w)`,
+  `var w any; w = v; w = w; NEXT(w)`,
+  `NEXT(v.(interface{ Kind() int }))`,
+  `for _, w := range []any{1, v} { NEXT(w) }`,
+  `var s struct{ w any }; s.w = v; NEXT(s.w)`,
+  `s := struct{ w any }{w: v}; NEXT(s.w)`,
+  `s := struct{ n int; w any }{1, v}; NEXT(s.w)`,
+  `Conn[int]{}.NEXT(1, 2, v)`,
+  `all := []any{1, v}; Conn[int]{}.NEXT(1, all...)`,
+]
+
+test "an encoder is seen through any two handovers of an interface value" {
+  (outer, inner) = (each(handovers), each(handovers))
+  code = `
+    type Conn[T any] struct{}
+    func (Conn[T]) relay(_ T, all ...any) { relay(all[1]) }
+    func (Conn[T]) encode(_ T, all ...any) { encode(all[1]) }
+    func encode(v any) { binary.Append(nil, nil, v) }
+    func relay(v any) { INNER }
+    func send(v any) { OUTER }
+    func log(v any) {}
+    func f() { send(&B{}); log(&A{}) }
+    `
+    .replace("OUTER", outer.replace("NEXT", "relay"))
+    .replace("INNER", inner.replace("NEXT", "encode"))
+
+  expect pinned(:encoded, module_using("encoding/binary", code)) == "B"
+}
+
 test "a 64-bit atomic operation pins its struct and the holders, on 32-bit targets only" {
   sources = module_using("sync/atomic", `func f(a *A) { atomic.AddInt64(&a.n, 1) }`)
   expect pinned(:atomic_counter, sources, "arm") == "A C"
