@@ -10,14 +10,6 @@ import (
 	"strings"
 )
 
-// These functions read and write a struct's fields in their order.
-var encoders = []string{
-	"encoding/binary.Append", "encoding/binary.Decode", "encoding/binary.Encode",
-	"encoding/binary.Read", "encoding/binary.Write",
-	"encoding/asn1.Marshal", "encoding/asn1.MarshalWithParams",
-	"encoding/asn1.Unmarshal", "encoding/asn1.UnmarshalWithParams",
-}
-
 func (p *pinner) pinByteUses(file *File) {
 	for _, top := range file.Syntax.Decls {
 		if function, ok := top.(*ast.FuncDecl); !ok {
@@ -76,13 +68,6 @@ func (p *pinner) pinCall(call *ast.CallExpr) {
 		}
 	case name == "unsafe.Offsetof", name == "unsafe.Slice", name == "unsafe.String":
 		p.pinContainers(first, Unsafe)
-	case slices.Contains(encoders, name):
-		signature := callee.Type().(*types.Signature)
-		for at := range signature.Params().Len() {
-			if isAny(signature.Params().At(at).Type()) {
-				p.pinLayout(p.argumentType(call, at), everything, Encoded, call.Pos())
-			}
-		}
 	}
 }
 
@@ -128,17 +113,6 @@ func mayHavePointers(t types.Type) bool {
 		return slices.ContainsFunc(fieldTypes(t), mayHavePointers)
 	}
 	return true
-}
-
-// argumentType allows for f(g()), where g's results are the arguments. It's nil if g comes from C.
-func (p *pinner) argumentType(call *ast.CallExpr, at int) types.Type {
-	if results, ok := p.Info.TypeOf(call.Args[0]).(*types.Tuple); ok {
-		return results.At(at).Type()
-	}
-	if at >= len(call.Args) {
-		return nil
-	}
-	return p.Info.TypeOf(call.Args[at])
 }
 
 // pinMeasured pins the structs whose sizes are taken under node. Such a size may set an array's
@@ -217,11 +191,6 @@ func qualifiedName(object types.Object) string {
 
 func isUnsafePointer(t types.Type) bool {
 	return t != nil && t.Underlying() == types.Typ[types.UnsafePointer]
-}
-
-func isAny(t types.Type) bool {
-	methods, ok := t.Underlying().(*types.Interface)
-	return ok && methods.Empty()
 }
 
 func is[T any](value any) bool {

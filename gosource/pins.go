@@ -49,6 +49,7 @@ func (m *Module) FindPins(declared map[*types.Struct]TypeDeclaration, markers Ma
 	for _, file := range m.Files {
 		p.pinByteUses(file)
 	}
+	p.pinEncoderArguments()
 	p.pinCounterHolders()
 	p.pinUncheckedUses()
 	p.pinOrderUses()
