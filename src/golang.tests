@@ -274,6 +274,12 @@ test "a marker with the wrong punctuation, or after other words, is an error" {
     .starts_with("game.go:2:1: expected //padtrim:fixed")
 }
 
+test "a group's name has to be on two lines of its struct" {
+  code = "type T struct \{\na bool //padtrim:together hot\nb int //padtrim:together Hot\n}"
+  expect error_of(module_with(code))
+    == "game.go:3:1: no other line of this struct is marked //padtrim:together hot"
+}
+
 test "a remark can't stand in for a group's name, or hide a second group" {
   comment = each("//padtrim:together // for speed", "//padtrim:together x //padtrim:together y")
   expect error_of(module_with("type T struct \{ a int {comment}\n}"))
