@@ -280,6 +280,17 @@ test "a group's name has to be on two lines of its struct" {
     == "game.go:3:1: no other line of this struct is marked //padtrim:together hot"
 }
 
+test "a wrong name on any one line of a group is an error" {
+  count = each(2..=4)
+  (wrong_line, wrong_name) = (each(0..count), each("Hot", "ho", "hott", "for speed"))
+  lines = List.filled_by(count, at => {
+    field = ["a bool", "b, c int", "error", "d struct\{ e int }"][at]
+    "{field} //padtrim:together {if at == wrong_line { wrong_name } else { "hot" }}\n"
+  })
+
+  expect error_of(module_with("type T struct \{\n{lines.join("")}}")).contains("no other line")
+}
+
 test "a remark can't stand in for a group's name, or hide a second group" {
   comment = each("//padtrim:together // for speed", "//padtrim:together x //padtrim:together y")
   expect error_of(module_with("type T struct \{ a int {comment}\n}"))
