@@ -3,7 +3,7 @@
 ## Open questions
 SPEC.md is a brief, so these were decided here.
 - **How is a struct or a field marked?** By the comments `//padtrim:fixed` and `//padtrim:together NAME`.
-- **Is a group of one field an error?** No, so a slip in a group's name isn't noticed. It makes a group of its own.
+- **Is a group's name on just one line an error?** Yes, even on `x, y int`, since it protects nothing and is probably a slip. The same slip on two lines still makes a group of its own.
 - **Does a live count include the copies inside other structs?** No. The table counts the objects that stand alone or in slices and maps, and the copies inside them are worked out from the types.
 - **What does "ranking by live object counts" order by?** By the bytes that a change saves over all the live objects, and then by their number.
 - **Is a struct with no live objects reordered?** Yes, if it shrinks. It ranks last.

@@ -41,8 +41,30 @@ func (m *Module) ReadMarkers() (Markers, error) {
 					m.Position(comment.Pos()))
 			}
 		}
+		if field := markers.loneField(file); field != nil {
+			return markers, fmt.Errorf("%s: no other line of this struct is marked //padtrim:together %s",
+				m.Position(field.Pos()), markers.together[field])
+		}
 	}
 	return markers, nil
+}
+
+// loneField returns a field that's alone in its group, as it is after a slip in the name, or nil.
+func (markers Markers) loneField(file *File) *ast.Field {
+	for node := range ast.Preorder(file.Syntax) {
+		if syntax, ok := node.(*ast.StructType); ok {
+			lines := map[string]int{}
+			for _, field := range syntax.Fields.List {
+				lines[markers.together[field]]++
+			}
+			for _, field := range syntax.Fields.List {
+				if name, isMarked := markers.together[field]; isMarked && lines[name] == 1 {
+					return field
+				}
+			}
+		}
+	}
+	return nil
 }
 
 // Away from types and fields, a sentence is free to mention a marker.

@@ -207,10 +207,11 @@ test "fields that are marked with the same name form a group" {
       //padtrim:together hot
       c, d int
       e bool
+      f bool //padtrim:together cold
     }
     `))
 
-  expect survey.structs[0].fields.map(field => field.group) == [0, 1, 0, 0, 4]
+  expect survey.structs[0].fields.map(field => field.group) == [0, 1, 0, 0, 4, 1]
 }
 
 test "a marker that's misspelled or misplaced is an error" {
@@ -241,7 +242,7 @@ test "a slip anywhere in a marker is an error" {
 
   accepted = slips.filter(slip => {
     on_type = error_of(module_with("//{slip}\ntype T struct\{}"))
-    on_field = error_of(module_with("type T struct \{ a int //{slip} hot\n}"))
+    on_field = error_of(module_with("type T struct \{ a int //{slip} hot\nb int //{slip} hot\n}"))
     slip != marker and (on_type == "" or on_field == "")
   })
 

@@ -62,17 +62,20 @@ const plain_types: List<Text> = [
 pub fn random_code(edit rng: random.Rng) -> Text {
   var code = "type Box[T any] struct \{ full bool; v T }\n"
   for number in 0..8 {
-    var values = List<Text>()
+    var values = List<Text>(), body = ""
     if rng.below(8) == 0 { code.add("//padtrim:fixed\n") }
-    code.add("type S{number} struct \{\n")
     for field in 0..rng.below(8) {
       kind = random_type(edit rng, number)
       mark = if rng.below(3) == 0 { "//padtrim:together g{rng.below(2)}" } else { "" }
-      code.add("f{field} {kind} {mark}\n")
+      body.add("f{field} {kind} {mark}\n")
       values.push("value[{kind}]({field})")
     }
 
-    code.add("}\nvar _ = S{number}\{{values.join(", ")}}\n")
+    for mark in ["//padtrim:together g0", "//padtrim:together g1"] {
+      if body.count(mark) == 1 { body = body.replace(mark, "") }  // A group needs two lines.
+    }
+
+    code.add("type S{number} struct \{\n{body}}\nvar _ = S{number}\{{values.join(", ")}}\n")
   }
 
   code + "func value[T any](int) (v T) \{ return }"

@@ -86,6 +86,11 @@ func randomStruct(name string, inner []declared) (body string, d declared) {
 			positional, keyed = append(positional, k.value), append(keyed, field+": "+k.value)
 		}
 	}
+	for _, mark := range []string{"//padtrim:together g0", "//padtrim:together g1"} {
+		if strings.Count(body, mark) == 1 { // A group needs two lines.
+			body = strings.Replace(body, mark, "", 1)
+		}
+	}
 	return body, declared{name, "{" + strings.Join(positional, ", ") + "}", "{" + strings.Join(keyed, ", ") + "}"}
 }
 
