@@ -19,6 +19,11 @@ pub type Outcome {
     has_each_field_once(new_order, @slots.size) and keeps_groups(@slots, new_order)
   }
 
+  // The size is that of the order that will be written, and not of some other.
+  claim if @decision is :reordered(new_order) {
+    @size == layout.size_by_rule(new_order.map(at => @slots[at]))
+  }
+
 // Returns an outcome for each of the survey's structs.
 pub fn plan(survey: Survey) -> List<Outcome> {
   claim result.size == survey.structs.size
