@@ -8,13 +8,17 @@ SPEC.md is a brief, so these were decided here.
 - **What does "ranking by live object counts" order by?** By the bytes that a change saves over all the live objects, and then by their number.
 - **Is a struct with no live objects reordered?** Yes, if it shrinks. It ranks last.
 - **Is a change in the order of JSON keys or XML elements acceptable?** It's taken to be. Only encoding/binary and encoding/asn1 keep a struct from moving.
+- **Does a fixed struct fix what it points to,** such as the items of a slice field? No, only what's stored in its own bytes.
+- **Should a run for a 64-bit target keep atomic counters aligned for 32-bit builds too?** It doesn't, since that would give up savings on the servers. Such a build can panic after the rewrite.
+- **Should type errors that come from C be overlooked?** They aren't, so some valid cgo modules are refused. Overlooking them would weaken rule 6.
+- **Should a row for a generic type, such as `Slot[Item]`, count toward the structs inside it?** It doesn't, so Item ranks too low unless its own row includes those copies.
 
 ## Rules that must always hold
 1. Every new size in the report is the size that Go's type checker gives the rewritten struct.
 2. A struct that's marked as fixed never changes, and nor does a struct that's stored inside it.
 3. A struct that wouldn't shrink is left as it is.
 4. Every literal still gives each field its original value, even if a run is killed halfway through writing.
-5. No field is lost or repeated, and fields that are marked to stay together end up side by side, in their old order.
+5. No field is lost or repeated, and in a struct that's reordered, fields that are marked to stay together end up side by side, in their old order.
 6. No file changes without `--write`, or before the rewritten module has passed the type checker. What's saved is exactly what was checked.
 7. The bytes that are credited to the changes add up to the total.
 
@@ -25,6 +29,7 @@ SPEC.md is a brief, so these were decided here.
 - With groups, the search for the smallest order stops after 200,000 steps of backtracking, and uses the best so far.
 - A marker that's misspelled or misplaced is an error, and so is a second group for one field. A remark may follow a marker, and the punctuation before it isn't part of a group's name.
 - `//padtrim:fixed` on a pointer, slice, map or channel type fixes the struct that it leads to. On an interface or a func type it's an error.
+- Markers are read only in this module, and not in its dependencies.
 - A line of a comment counts as a misspelled marker if it begins like one, but for its case, its punctuation or a wrong letter. On a type or a field, a marker that comes after other words counts as misplaced. To mention a marker there, put it in double quotes or backticks.
 - A `structs.HostLayout` field, or a blank field that takes up space, counts as a mark of fixed layout. The table `Reason` in src/golang.stet lists every reason to leave a struct alone.
 - The structs inside one that's left alone are left alone too, unless the only reason is generated code, a conversion, an interchangeable struct or a value for a blank field.
