@@ -31,7 +31,7 @@ judge_literals() {
   for path in $(paths plain .dot _under testdata node_modules); do
     n=$((n + 1))
     mkdir -p "game/$path"
-    echo "type T$n struct { A int8; B int64; C int8 }" >> game/game.go
+    echo "type T$n struct { A int8; B int64; C$n int8 }" >> game/game.go
     echo "package p; import \"game\"; var V = game.T$n{1, 2, 3}" > "game/$path/p.go"
     echo "package main; import \"game/$path\"; func init() { println(\"$path\", p.V.A, p.V.B) }" \
       > "game/$1/print$n.go"
@@ -41,7 +41,7 @@ judge_literals() {
   "$PROGRAM" --write game live.csv > report
   (cd game && go run "./$1") 2> after
   diff before after
-  test "$(grep -c ' B, A, C$' report)" -eq "$2"
+  test "$(grep -c ' B, A, C[0-9]*$' report)" -eq "$2"
 }
 
 # Go and the program each look at modules that have one broken folder.
