@@ -201,3 +201,237 @@ test "bad input is refused with a reason" with scenarios {
     expect run_command("m live.csv") == refusal(1, "bad.go:2:9: undefined: y")
   })
 }
+
+// Runs a scene on the module "m", with testdata/goroot for Go's library.
+fn with_module(sources: [(Str, Str)], rows: Str, scene: fn()) {
+  scenarios.run(main, autostart: false, settings: ["HOME=home", "GOROOT=testdata/goroot"], () => {
+    write_file("live.csv", "type,count\n{rows}")
+    write_file("m/go.mod", "module m\n\ngo 1.24\n")
+    for (path, text) in sources { write_file(path, text) }
+    scene()
+  })
+}
+
+test "a message that's queued for an encoder keeps its layout" with scenarios {
+  code = `
+    package main
+
+    import (
+      "encoding/binary"
+      "fmt"
+      "os"
+    )
+
+    type Move struct {
+      Kind uint8
+      Tick int64
+      Dir  uint8
+    }
+
+    type Item struct {
+      Cursed bool
+      Weight int64
+      Count  uint8
+    }
+
+    type Player struct {
+      Online bool
+      Name   string
+      Team   uint8
+    }
+
+    var loot = Item{true, 5, 6}
+
+    func main() {
+      queue := make(chan any, 1)
+      queue <- Move{1, 2, 3}
+      binary.Write(os.Stdout, binary.BigEndian, <-queue)
+      fmt.Println(loot.Weight, Player{Name: "ann"})
+    }
+    `
+
+  expected = `
+    Rank  Struct       Live  Size  New size  Bytes saved  Declared at
+       1  main.Item     500    24        16        4,000  main.go:15
+       2  main.Player   200    32        24        1,600  main.go:21
+
+    Reordered    New order
+    main.Item    Weight, Cursed, Count
+    main.Player  Name, Online, Team
+
+    Left alone  Size  Could be  Why
+    main.Move     24        16  possibly encoded in the order of its fields (main.go:32)
+
+    Reordering 2 structs saves 5,600 of 42,400 live bytes.
+    Rewrote 1 file, and repaired 1 literal.
+    `
+
+  with_module([("m/main.go", code)], "main.Move,1000\nmain.Item,500\nmain.Player,200\n", () => {
+    expect run_command("m live.csv --write") == CommandResult { stdout: "{expected}\n" }
+    expect read_file("m/main.go")?.contains("Kind uint8\n\tTick int64\n\tDir  uint8") == true
+  })
+}
+
+test "a message that's sent through an interface's method keeps its contents" with scenarios {
+  code = `
+    package main
+
+    import (
+      "encoding/binary"
+      "os"
+    )
+
+    type Move struct {
+      Kind uint8
+      Tick int64
+      Dir  uint8
+    }
+
+    type Frame struct {
+      Seq  int64
+      Last Move
+    }
+
+    type Item struct {
+      Cursed bool
+      Weight int64
+      Count  uint8
+    }
+
+    type Sender interface{ Send(message any) }
+
+    type conn int
+
+    func (conn) Send(message any) { binary.Write(os.Stdout, binary.BigEndian, message) }
+
+    func main() {
+      var out Sender = conn(0)
+      out.Send(&Frame{7, Move{1, 2, 3}})
+    }
+    `
+
+  expected = `
+    Rank  Struct     Live  Size  New size  Bytes saved  Declared at
+       1  main.Item   500    24        16        4,000  main.go:19
+
+    Reordered  New order
+    main.Item  Weight, Cursed, Count
+
+    Left alone  Size  Could be  Why
+    main.Move     24        16  stored in a struct that's possibly encoded in the order of its fields (main.go:29)
+
+    Reordering 1 struct saves 4,000 of 15,200 live bytes.
+    Nothing was saved. With --write, this rewrites 1 file and repairs 0 literals.
+    `
+
+  with_module([("m/main.go", code)], "main.Frame,100\nmain.Item,500\n", () => {
+    expect run_command("m live.csv") == CommandResult { stdout: "{expected}\n" }
+  })
+}
+
+test "a batch of messages pins whatever else could be in it" with scenarios {
+  code = `
+    package main
+
+    import (
+      "encoding/binary"
+      "fmt"
+      "os"
+    )
+
+    type Move struct {
+      Kind uint8
+      Tick int64
+      Dir  uint8
+    }
+
+    type Item struct {
+      Cursed bool
+      Weight int64
+      Count  uint8
+    }
+
+    type Stats struct {
+      Ready bool
+      Kills int
+      Team  uint8
+    }
+
+    func main() {
+      var batch []any
+      batch = append(batch, []Move{{1, 2, 3}})
+      for _, message := range batch {
+        binary.Write(os.Stdout, binary.BigEndian, message)
+      }
+      fmt.Println(Item{true, 5, 6}, Stats{true, 8, 9})
+    }
+    `
+
+  expected = `
+    Rank  Struct      Live  Size  New size  Bytes saved  Declared at
+       1  main.Stats    30    24        16          240  main.go:21
+
+    Reordered   New order
+    main.Stats  Kills, Ready, Team
+
+    Left alone  Size  Could be  Why
+    main.Move     24        16  possibly encoded in the order of its fields (main.go:31)
+    main.Item     24        16  possibly encoded in the order of its fields (main.go:31)
+
+    Reordering 1 struct saves 240 of 12,720 live bytes.
+    Nothing was saved. With --write, this rewrites 1 file and repairs 1 literal.
+    `
+
+  with_module([("m/main.go", code)], "main.Item,500\nmain.Stats,30\n", () => {
+    expect run_command("m live.csv") == CommandResult { stdout: "{expected}\n" }
+  })
+}
+
+test "a message that can be traced pins nothing else" with scenarios {
+  code = `
+    package main
+
+    import (
+      "encoding/binary"
+      "fmt"
+      "os"
+    )
+
+    type Move struct {
+      Kind uint8
+      Tick int64
+      Dir  uint8
+    }
+
+    type Item struct {
+      Cursed bool
+      Weight int64
+      Count  uint8
+    }
+
+    func send(message any) { binary.Write(os.Stdout, binary.BigEndian, message) }
+
+    func main() {
+      send(Move{1, 2, 3})
+      fmt.Println(Item{true, 5, 6})
+    }
+    `
+
+  expected = `
+    Rank  Struct     Live  Size  New size  Bytes saved  Declared at
+       1  main.Item   500    24        16        4,000  main.go:15
+
+    Reordered  New order
+    main.Item  Weight, Cursed, Count
+
+    Left alone  Size  Could be  Why
+    main.Move     24        16  encoded in the order of its fields (main.go:21)
+
+    Reordering 1 struct saves 4,000 of 36,000 live bytes.
+    Nothing was saved. With --write, this rewrites 1 file and repairs 1 literal.
+    `
+
+  with_module([("m/main.go", code)], "main.Move,1000\nmain.Item,500\n", () => {
+    expect run_command("m live.csv") == CommandResult { stdout: "{expected}\n" }
+  })
+}
