@@ -1,0 +1,156 @@
+// What's left alone when a value reaches encoding/binary or encoding/asn1 inside an interface.
+import ./golang { Source }
+import ./plan
+import ./samples { index_of, module_with, survey_of }
+
+// Returns the name of the reason for which each struct is left alone, or "moved".
+fn fates(names: [Str], sources: [Source]) -> Text {
+  survey = survey_of(sources)
+  outcomes = plan.plan(survey)
+  names
+    .map(name => match outcomes[index_of(survey, name)].decision {
+      :pinned(pin, _) => pin.reason.name
+      :reordered(_) => "moved"
+      :already_tight => "tight"
+    })
+    .join(" ")
+}
+
+// Each of these structs could shrink. Shown is in an interface, and Kept never is.
+const common = `
+  import ("encoding/binary"; "fmt")
+  type Move struct { kind uint8; tick int64; dir uint8 }
+  type Shown struct { s uint8; n int64; t uint8 }
+  type Kept struct { k uint8; n int64; l uint8 }
+  func (Move) Kind() int { return 0 }
+  var _, _ = fmt.Println(Shown{}, Kept{}.n)
+  func encode(v any) { binary.Append(nil, nil, v) }
+  `
+
+// Each has some declarations, and statements that carry m to encode by a way that isn't followed.
+const detours: List<(Text, Text)> = [
+  ("", `c := make(chan any, 1); c <- m; encode(<-c)`),
+  ("", `c := make(chan any, 1); c <- m; v, _ := <-c; encode(v)`),
+  ("", `c := make(chan any, 1); c <- m; for v := range c { encode(v) }`),
+  ("", `c := make(chan any, 1); select { case c <- m: case v := <-c: encode(v) }`),
+  ("", `c := make(chan Move, 1); c <- m; var v any; for v = range c { encode(v) }`),
+  ("", `encode(map[int]any{1: m}[1])`),
+  ("", `all := map[int]any{}; all[1] = m; for _, v := range all { encode(v) }`),
+  ("", `all := map[any]int{}; all[m]++; for v := range all { encode(v) }`),
+  ("", `var all []any; all = append(all, m); encode(all[0])`),
+  ("", `encode([]any{0: m}[0])`),
+  ("", `encode([]any{1, m}[1:][0])`),
+  ("", `encode([][]any{{m}}[0][0])`),
+  ("", `all := []any{nil}; all[0] = m; encode(all[0])`),
+  ("", `all := []any{nil}; same := all; same[0] = m; encode(all[0])`),
+  ("", `all := []any{nil}; _ = append(all[:0], m); encode(all[0])`),
+  ("", `var all [1]any; copy(all[:], []any{m}); encode(all[0])`),
+  ("", `var all [1]any; p := &all; p[0] = m; encode(all[0])`),
+  ("", `all := []any{nil}; var v any = all; v.([]any)[0] = m; encode(v.([]any)[0])`),
+  ("", `var v any; p := &v; *p = m; encode(v)`),
+  ("", `var v any = m; p := &v; encode(*p)`),
+  ("", `var s struct{ v any }; p := &s.v; *p = m; encode(s.v)`),
+  ("", `v, _ := any(m).(interface{ Kind() int }); encode(v)`),
+  ("", `switch v := any(m).(type) { case int: default: encode(v) }`),
+  ("", `defer func() { encode(recover()) }(); panic(m)`),
+  ("", `encode(func() any { return m }())`),
+  ("", `_ = func() (v any) { defer func() { encode(v) }(); return m }`),
+  ("", `var send func(any) = encode; send(m)`),
+  ("", `var send func(any) = func(v any) { encode(v) }; send(m)`),
+  ("", `write := binary.Append; write(nil, nil, m)`),
+  (`func fill(all []any, m Move) { all[0] = m }`, `all := []any{1}; fill(all, m); encode(all[0])`),
+  (`func two(m Move) (int, Move) { return 1, m }`, `var v any; _, v = two(m); encode(v)`),
+  (`func two(m Move) (int, any) { return 1, m }`, `var _, v = two(m); encode(v)`),
+  (
+    `func two(m Move) (int, Move) { return 1, m }; func send(_ int, v any) { encode(v) }`,
+    `send(two(m))`,
+  ),
+  (
+    `func args(m Move) ([]byte, binary.ByteOrder, any) { return nil, nil, m }`,
+    `binary.Append(args(m))`,
+  ),
+  (`func all(yield func(int, Move) bool) {}`, `var v any; for _, v = range all { encode(v) }`),
+  (`type Batch []any; func (b Batch) flush() { encode(b[0]) }`, `Batch{m}.flush()`),
+  (
+    `type Batch [1]any; func (b *Batch) set(m Move) { b[0] = m }`,
+    `var b Batch; b.set(m); encode(b[0])`,
+  ),
+  (`type (A struct{ v any }; B struct{ v any })`, `encode(B(A{m}).v)`),
+  (`type A struct{ v any }`, `var a A = struct{ v any }{m}; encode(a.v)`),
+  (`type (A struct{ v any }; B struct{ v any })`, `var b B; *(*A)(&b) = A{m}; encode(b.v)`),
+  (`func first[T any](c chan T) { encode(<-c) }`, `c := make(chan any, 1); c <- m; first(c)`),
+  (
+    `func push[C ~chan any, T any](c C, v T) { c <- v }`,
+    `c := make(chan any, 1); push(c, m); encode(<-c)`,
+  ),
+  (`func (Conn) Send(v any) { encode(v) }`, `Sender(Conn{}).Send(m)`),
+  (`func (Conn) Send(v any) { encode(v) }`, `send := (func(any))(Conn{}.Send); send(m)`),
+  (`func (*Conn) Send(v any) { encode(v) }`, `any(&struct{ Conn }{}).(Sender).Send(m)`),
+  (
+    `func (Conn) Send(v any) { encode(v) }; func via[S Sender](s S, v any) { s.Send(v) }`,
+    `via(Conn{}, m)`,
+  ),
+]
+
+fn module_that_runs(declarations: Str, statements: Str) -> List<Source> {
+  connection = `type (Conn struct{}; Sender interface{ Send(any) })`
+  module_with("{common}\n{connection}\n{declarations}\nfunc run(m Move) \{ {statements} }")
+}
+
+test "by whatever way a struct gets to an encoder, it's left alone" {
+  missed = detours.filter(((declarations, statements)) => {
+    fates(["Move", "Shown", "Kept"], module_that_runs(declarations, statements))
+      != "possibly_encoded possibly_encoded moved"
+  })
+
+  expect missed == []
+}
+
+// Each puts the value #, whose type is T, in an interface.
+const ways_to_box: List<Text> = [
+  `_ = any(#)`,
+  `var _ any = #`,
+  `var v any; _, v = 1, #; _ = v`,
+  `var v any; v, _ = map[int]T{1: #}[1]; _ = v`,
+  `var v any; for _, v = range []T{#} {}; _ = v`,
+  `func(int, any) {}(1, #)`,
+  `func(...any) {}(1, #)`,
+  `func(int, any) {}(func() (int, T) { return 1, # }())`,
+  `_ = func() (int, any) { _ = func() {}; return 1, # }`,
+  `_ = func(g func() (int, T)) (int, any) { return g() }`,
+  `make(chan any) <- #`,
+  `_ = append([]any{}, #)`,
+  `_ = [...]any{3: #}`,
+  `_ = map[int]any{1: #}`,
+  `_ = map[any]int{#: 1}`,
+  `map[any]int{}[#] = 1`,
+  `_ = []*struct{ n int; v any }{{1, #}}`,
+  `_ = struct{ n int; v any }{v: #}`,
+  `box(#)`,
+  `Boxer[T]{}.box(#)`,
+]
+
+test "once an argument is lost, a struct is left alone however it's put in an interface" {
+  (kind, value) = each(
+    ("Move", "m"),
+    ("*Move", "&m"),
+    ("[]Move", "[]Move\{m}"),
+    ("*[][2]Move", "&[][2]Move\{}"),
+    ("struct\{ m [2]Move }", "struct\{ m [2]Move }\{}"),
+  )
+
+  declarations = `
+    type Boxer[V any] struct{}
+    func (Boxer[V]) box(v V) any { return v }
+    func box[V any](v V) any { return v }
+    func drain(queue chan any) { encode(<-queue) }
+    type T =
+    `
+
+  missed = ways_to_box.filter(way => {
+    sources = module_that_runs("{declarations} {kind}", way.replace("#", "({value})"))
+    fates(["Move", "Kept"], sources) != "possibly_encoded moved"
+  })
+
+  expect missed == []
+}
