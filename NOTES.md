@@ -21,6 +21,7 @@ SPEC.md is a brief, so these were decided here.
 5. No field is lost or repeated, and in a struct that's reordered, fields that are marked to stay together end up side by side, in their old order.
 6. No file changes without `--write`, or before the rewritten module has passed the type checker. What's saved is exactly what was checked.
 7. The bytes that are credited to the changes add up to the total.
+8. No struct whose bytes the module hands to encoding/binary changes its layout, whichever interface value carries it there.
 
 ## Other rules
 - Whether a struct would shrink is judged after the structs inside it have shrunk.
@@ -34,6 +35,8 @@ SPEC.md is a brief, so these were decided here.
 - A `structs.HostLayout` field, or a blank field that takes up space, counts as a mark of fixed layout. The table `Reason` in src/golang.stet lists every reason to leave a struct alone.
 - The structs inside one that's left alone are left alone too, unless the only reason is generated code, a conversion, an interchangeable struct or a value for a blank field.
 - An unsafe pointer protects the first struct that it leads to, through any pointers, slices, maps and channels. The pointers in that struct are followed only if it goes straight to a system call, or is cast straight to another type that has pointers. Encoders and assembly code protect all that they can reach.
+- An encoder's argument is lost if a value could come by a way that isn't followed, even if none does. So it's lost once its slice or its address is handed to other code, apart from fmt and log.
+- An encoder that's used as a func value is lost where it's named. For encoding/asn1, so is a struct that has an interface in it, and the items of a possibly encoded struct's slices are left alone too.
 - A file outside the build that imports C, unsafe or an encoding package protects the structs that it names, and those that it can get by the functions, fields and methods that it names.
 - A struct counts as interchangeable if its fields have the same names, in order, as those of an unnamed struct, or of one that a file outside the build declares or names.
 - On a 32-bit target, whatever stores the operand of a 64-bit atomic operation is left alone. If any such operation is handed its pointer, that covers every 64-bit field whose address is taken.

@@ -13,6 +13,9 @@ import (
 
 // pinOrder pins only t's own order, which can change only if t is declared in the module.
 func (p *pinner) pinOrder(t *types.Struct, reason Reason, pos token.Pos) {
+	if reason == Converted || reason == Twinned {
+		p.interchanged[fieldNames(t)] = true
+	}
 	if _, isDeclared := p.declared[t]; isDeclared {
 		p.record(t, reason, pos)
 	}
@@ -41,6 +44,10 @@ func (p *pinner) pinOrderUses() {
 			}
 			return true
 		})
+	}
+
+	for names := range twins {
+		p.interchanged[names] = true
 	}
 
 	// A value of an unnamed struct type can be assigned to its twin with no conversion in sight.

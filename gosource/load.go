@@ -302,3 +302,21 @@ func below(module, importPath string) (string, bool) {
 
 // Position ignores //line comments, since it has to point into the real file.
 func (m *Module) Position(pos token.Pos) token.Position { return m.Fset.PositionFor(pos, false) }
+
+// packages returns the module's own, and all that they import at any depth, by their import paths.
+func (m *Module) packages() map[string]*types.Package {
+	found := map[string]*types.Package{}
+	var add func(pkg *types.Package)
+	add = func(pkg *types.Package) {
+		if found[pkg.Path()] == nil {
+			found[pkg.Path()] = pkg
+			for _, imported := range pkg.Imports() {
+				add(imported)
+			}
+		}
+	}
+	for _, file := range m.Files {
+		add(file.Package)
+	}
+	return found
+}

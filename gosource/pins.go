@@ -3,25 +3,27 @@ package gosource
 import (
 	"go/token"
 	"go/types"
+	"sync"
 )
 
 // A Reason is the name of a case of Reason in src/golang.stet, which describes it.
 type Reason string
 
 const (
-	Marked       Reason = "marked"
-	HostLayout   Reason = "host_layout"
-	PaddedByHand Reason = "padded_by_hand"
-	Unsafe       Reason = "unsafe_access"
-	Measured     Reason = "measured"
-	Encoded      Reason = "encoded"
-	Assembly     Reason = "assembly"
-	Atomic       Reason = "atomic_counter"
-	Unchecked    Reason = "unchecked"
-	Generated    Reason = "generated"
-	Converted    Reason = "converted"
-	Twinned      Reason = "twinned"
-	BlankValue   Reason = "blank_value"
+	Marked          Reason = "marked"
+	HostLayout      Reason = "host_layout"
+	PaddedByHand    Reason = "padded_by_hand"
+	Unsafe          Reason = "unsafe_access"
+	Measured        Reason = "measured"
+	Encoded         Reason = "encoded"
+	Assembly        Reason = "assembly"
+	Atomic          Reason = "atomic_counter"
+	Unchecked       Reason = "unchecked"
+	Generated       Reason = "generated"
+	Converted       Reason = "converted"
+	Twinned         Reason = "twinned"
+	BlankValue      Reason = "blank_value"
+	PossiblyEncoded Reason = "possibly_encoded"
 )
 
 // Pins holds the reasons to leave each struct as it is, with the first place where each applies.
@@ -29,30 +31,36 @@ type Pins map[*types.Struct]map[Reason]token.Pos
 
 type pinner struct {
 	*Module
-	declared  map[*types.Struct]TypeDeclaration
-	arguments map[types.Type][]types.Type // What each type parameter may stand for.
-	pins      Pins
-	visited   map[visit]token.Pos
+	declared     map[*types.Struct]TypeDeclaration
+	arguments    map[types.Type][]types.Type // What each type parameter may stand for.
+	pins         Pins
+	visited      map[visit]token.Pos
+	interchanged map[string]bool // The fieldNames of the structs that may turn into others.
+	fixedSizes   map[types.Type]bool
+	boxed        func() []types.Type // findBoxed's answer, which most modules never need.
 }
 
 func (m *Module) FindPins(declared map[*types.Struct]TypeDeclaration, markers Markers) Pins {
 	p := &pinner{
-		Module:    m,
-		declared:  declared,
-		arguments: m.typeArguments(),
-		pins:      Pins{},
-		visited:   map[visit]token.Pos{},
+		Module:       m,
+		declared:     declared,
+		arguments:    m.typeArguments(),
+		pins:         Pins{},
+		visited:      map[visit]token.Pos{},
+		interchanged: map[string]bool{},
+		fixedSizes:   map[types.Type]bool{},
 	}
+	p.boxed = sync.OnceValue(p.findBoxed)
 	for _, object := range markers.Fixed {
 		p.pinLayout(object.Type(), nearest, Marked, object.Pos())
 	}
 	for _, file := range m.Files {
 		p.pinByteUses(file)
 	}
-	p.pinEncoderArguments()
 	p.pinCounterHolders()
 	p.pinUncheckedUses()
 	p.pinOrderUses()
+	p.pinEncoderArguments() // This needs p.interchanged.
 	return p.pins
 }
 

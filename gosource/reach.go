@@ -55,6 +55,31 @@ func (p *pinner) pinLayout(t types.Type, reach reach, reason Reason, pos token.P
 	}
 }
 
+// reachable returns the starts and the types that next leads to from them, at any depth. In place of
+// a type parameter, it returns what that may stand for.
+func (p *pinner) reachable(next func(types.Type) []types.Type, starts ...types.Type) []types.Type {
+	var found []types.Type
+	seen := map[types.Type]bool{nil: true} // A type that comes from C is nil.
+	for pending := slices.Clone(starts); len(pending) > 0; pending = pending[1:] {
+		t := types.Unalias(pending[0])
+		if seen[t] {
+			continue
+		}
+		seen[t] = true
+		if is[*types.TypeParam](t) {
+			pending = append(pending, p.arguments[t]...)
+		} else {
+			found, pending = append(found, t), append(pending, next(t)...)
+		}
+	}
+	return found
+}
+
+// actual returns the types, with what each type parameter may stand for in its place.
+func (p *pinner) actual(all ...types.Type) []types.Type {
+	return p.reachable(func(types.Type) []types.Type { return nil }, all...)
+}
+
 // elements returns what t points to or is a collection of, or the types that a constraint allows.
 func elements(t types.Type) []types.Type {
 	var found []types.Type
@@ -77,6 +102,30 @@ func fieldTypes(t *types.Struct) []types.Type {
 	var found []types.Type
 	for field := range t.Fields() {
 		found = append(found, field.Type())
+	}
+	return found
+}
+
+// contents returns what a value of type t stores or leads to.
+func contents(t types.Type) []types.Type {
+	if t, ok := t.Underlying().(*types.Struct); ok {
+		return fieldTypes(t)
+	}
+	return elements(t)
+}
+
+// components returns the types that t is made from, apart from its methods.
+func components(t types.Type) []types.Type {
+	if t, ok := t.Underlying().(*types.Signature); ok {
+		return append(typesOf(t.Params()), typesOf(t.Results())...)
+	}
+	return contents(t)
+}
+
+func typesOf(list *types.Tuple) []types.Type {
+	var found []types.Type
+	for variable := range list.Variables() {
+		found = append(found, variable.Type())
 	}
 	return found
 }

@@ -106,6 +106,40 @@ test "by whatever way a struct gets to an encoder, it's left alone" {
   expect missed == []
 }
 
+// Each carries m to an encoder only by ways that are followed.
+const direct_ways: List<(Text, Text)> = [
+  ("", `encode(m); encode(nil); encode(1)`),
+  ("", `c := make(chan Move, 1); c <- m; encode(<-c)`),
+  ("", `c := make(chan any, 1); c <- m; encode((<-c).(Move))`),
+  ("", `c := make(chan any, 1); c <- m; switch v := (<-c).(type) { case Move: encode(v) }`),
+  (
+    "",
+    `encode(func() Move { return m }()); encode(map[int]Move{}[0]); encode(append([]Move{}, m))`,
+  ),
+  ("", `go func(v any) { encode(v) }(m)`),
+  ("", `var v any = m; if v != nil { fmt.Println(v); _ = append([]any{}, v); encode(v) }`),
+  ("", `var all [2]any; all[1] = m; encode(all[1])`),
+  ("", `var v any; for _, v = range []Move{m} { encode(v) }`),
+  ("", `encode(m); binary.Append(nil, nil, struct{ v any }{Shown{}}.v.(int))`),
+  (
+    `func send(all ...any) { fmt.Println(all...); for i := range len(all) { encode(all[i]) } }`,
+    `send(m); other := append([]any{}, 1); other[0] = 2`,
+  ),
+  (`type (A struct{ v any }; B struct{ v any })`, `a := &A{v: m}; encode(a.v); _ = B{Shown{}}`),
+  (`func first[T any](c chan T) { encode(<-c) }`, `first(make(chan Move))`),
+  (`func send[T any](v T) { encode(v) }`, `send[any](m)`),
+  (`func (Conn) Send(v any) { encode(v) }`, `Conn{}.Send(m); Conn.Send(Conn{}, m)`),
+  (`func (Conn) Post(v any) { encode(v) }`, `Conn{}.Post(m); fmt.Println(Conn{})`),
+]
+
+test "where nothing is lost, only what's encoded is left alone" {
+  wrong = direct_ways.filter(((declarations, statements)) => {
+    fates(["Move", "Shown"], module_that_runs(declarations, statements)) != "encoded moved"
+  })
+
+  expect wrong == []
+}
+
 // Each puts the value #, whose type is T, in an interface.
 const ways_to_box: List<Text> = [
   `_ = any(#)`,
@@ -153,4 +187,67 @@ test "once an argument is lost, a struct is left alone however it's put in an in
   })
 
   expect missed == []
+}
+
+test "encoding/binary accepts only the structs of fixed size, and encoding/asn1 accepts all" {
+  fixed: List<Text> = ["bool", "int8", "uint64", "float32", "complex128", "[2]rune", "Box[Tick]"]
+  others: List<Text> = [
+    "int", "uint", "uintptr", "string", "*int8", "[]byte", "any", "[0]int", "Box[int]", "func()",
+  ]
+
+  code = `
+    import ("encoding/asn1"; "encoding/binary")
+    type (Tick int64; Box[V any] struct{ v V }; T struct{ a bool; n int64; b bool; last KIND; c bool })
+    var _, _ = asn1.Marshal(1)
+    var _, _ = binary.Append(nil, nil, 1)
+    func f(c chan any) { c <- T{}; CALL }
+    `
+
+  (call, expected) =
+    each(("binary.Append(nil, nil, <-c)", fixed), ("asn1.Marshal(<-c)", fixed + others))
+  accepted = (fixed + others).filter(kind => {
+    fates(["T"], module_with(code.replace("KIND", kind).replace("CALL", call))) != "moved"
+  })
+
+  expect accepted == expected
+}
+
+test "what the encoder couldn't get at is still reordered" {
+  statement = each(
+    `_ = any(map[int]Kept{})`,
+    `_ = any(make(chan Kept))`,
+    `_ = any(func(Kept) {})`,
+    `_ = any(struct{ name string; kept Kept }{})`,
+    `_ = any(m) == Kept{}`,
+    `same(Kept{})`,
+  )
+
+  declarations = `func drain(c chan any) { encode(<-c) }; func same[T any](v T) T { return v }`
+  expect fates(["Shown", "Kept"], module_that_runs(declarations, statement))
+    == "possibly_encoded moved"
+}
+
+test "encoding/asn1 looks into a struct's interfaces and slices" {
+  code = `
+    import "encoding/asn1"
+    type (Envelope struct{ Body any }; Bag struct{ Items []Item; Owner *Player })
+    type (Item struct{ A bool; N int; B bool }; Player struct{ C bool; N int; D bool })
+    var _, _ = asn1.Marshal(Envelope{Bag{}})
+    `
+
+  expect fates(["Item", "Player"], module_with(code)) == "possibly_encoded moved"
+}
+
+test "the place is the first lost call of an encoder that accepts the struct" {
+  survey = survey_of(module_with(`
+    import ("encoding/asn1"; "encoding/binary")
+    type (Fixed struct{ n int64 }; Named struct{ name string })
+    var c, _ = make(chan any), []any{Fixed{}, Named{}}
+    func known(v any) { binary.Append(nil, nil, v) }
+    func first(v any) { binary.Append(nil, nil, v) }
+    func second() { binary.Append(nil, nil, <-c); known(1); first(<-c) }
+    func third() { asn1.Marshal(<-c) }
+    `))
+
+  expect survey.structs.map(each => each.pins.map(pin => pin.place.line)) == [[6], [8]]
 }

@@ -33,20 +33,21 @@ pub data Declaration {
 
 // Why a struct can't be reordered. Where its bytes matter, and not just the order of its own
 // fields, the structs that it stores can't be either.
-pub table Reason | fixes_contents: Bool | description: Str {
-  marked         | true                 | "marked as fixed"
-  host_layout    | true                 | "marked with structs.HostLayout"
-  padded_by_hand | true                 | "padded by hand"
-  unsafe_access  | true                 | "reached through package unsafe"
-  measured       | true                 | "measured for a constant or a global"
-  encoded        | true                 | "encoded in the order of its fields"
-  assembly       | true                 | "passed to a function with no Go body"
-  atomic_counter | true                 | "laid out for a 64-bit atomic operation"
-  unchecked      | true                 | "named in a file that uses C or isn't in this build"
-  generated      | false                | "declared, or built by position, in generated code"
-  converted      | false                | "converted to or from another struct"
-  twinned        | false                | "interchangeable with another struct"
-  blank_value    | false                | "built by position, with a value for a blank field"
+pub table Reason   | fixes_contents: Bool | description: Str {
+  marked           | true                 | "marked as fixed"
+  host_layout      | true                 | "marked with structs.HostLayout"
+  padded_by_hand   | true                 | "padded by hand"
+  unsafe_access    | true                 | "reached through package unsafe"
+  measured         | true                 | "measured for a constant or a global"
+  encoded          | true                 | "encoded in the order of its fields"
+  assembly         | true                 | "passed to a function with no Go body"
+  atomic_counter   | true                 | "laid out for a 64-bit atomic operation"
+  unchecked        | true                 | "named in a file that uses C or isn't in this build"
+  generated        | false                | "declared, or built by position, in generated code"
+  converted        | false                | "converted to or from another struct"
+  twinned          | false                | "interchangeable with another struct"
+  blank_value      | false                | "built by position, with a value for a blank field"
+  possibly_encoded | true                 | "possibly encoded in the order of its fields"
 }
 
 // Only these four are about how a struct is written. Any other reason, even one that's added later,

@@ -499,6 +499,7 @@ test "an encoder is seen through any two handovers of an interface value" {
     .replace("INNER", inner.replace("NEXT", "encode"))
 
   expect pinned(:encoded, module_using("encoding/binary", code)) == "B"
+  expect pinned(:possibly_encoded, module_using("encoding/binary", code)) == ""
 }
 
 test "a 64-bit atomic operation pins its struct and the holders, on 32-bit targets only" {

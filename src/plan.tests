@@ -81,19 +81,20 @@ test "a struct whose order is pinned still shrinks with what it stores" {
 
 // A field for Outer, and a line of another file, that between them pin Outer for this reason alone.
 table cause_of(reason: Reason) -> (Str, Str) {
-  :marked         => ("", `type Wire Outer //padtrim:fixed`)
-  :host_layout    => ("_ structs.HostLayout", "")
-  :padded_by_hand => ("_ byte", "")
-  :unsafe_access  => ("", `import "unsafe"; var _ = unsafe.Pointer(&o)`)
-  :measured       => ("", `import "unsafe"; const _ = unsafe.Sizeof(o)`)
-  :encoded        => ("", `import "encoding/binary"; var _, _ = binary.Append(nil, nil, o)`)
-  :assembly       => ("", `func f(*Outer)`)
-  :atomic_counter => ("", `import "sync/atomic"; var _ = atomic.AddInt64(&o.n, 1)`)
-  :unchecked      => ("", `import "C"; var _ Outer`)
-  :generated      => ("", `var _ = Outer{1, 2, o.m, 3}`)
-  :converted      => ("", `type B struct { a byte; n int64; m Middle; z byte }; var _ = B(o)`)
-  :twinned        => ("", `var _ struct { a byte; n int64; m Middle; z byte }`)
-  :blank_value    => ("_ [0]int", `var _ = Outer{[0]int{}, 1, 2, o.m, 3}`)
+  :marked           => ("", `type Wire Outer //padtrim:fixed`)
+  :host_layout      => ("_ structs.HostLayout", "")
+  :padded_by_hand   => ("_ byte", "")
+  :unsafe_access    => ("", `import "unsafe"; var _ = unsafe.Pointer(&o)`)
+  :measured         => ("", `import "unsafe"; const _ = unsafe.Sizeof(o)`)
+  :encoded          => ("", `import "encoding/binary"; var _, _ = binary.Append(nil, nil, o)`)
+  :assembly         => ("", `func f(*Outer)`)
+  :atomic_counter   => ("", `import "sync/atomic"; var _ = atomic.AddInt64(&o.n, 1)`)
+  :unchecked        => ("", `import "C"; var _ Outer`)
+  :generated        => ("", `var _ = Outer{1, 2, o.m, 3}`)
+  :converted        => ("", `type B struct { a byte; n int64; m Middle; z byte }; var _ = B(o)`)
+  :twinned          => ("", `var _ struct { a byte; n int64; m Middle; z byte }`)
+  :blank_value      => ("_ [0]int", `var _ = Outer{[0]int{}, 1, 2, o.m, 3}`)
+  :possibly_encoded => ("", `import "encoding/binary"; func f(c chan any) { c <- o; binary.Append(nil, nil, <-c) }`)
 }
 
 // Says whether the struct that's stored two levels down in a pinned one gets reordered.

@@ -1,0 +1,154 @@
+package gosource
+
+// This file finds the values that the module puts in an interface. Go does that wherever a value is
+// assigned, passed, returned, sent or stored, and go/types keeps no record of it.
+
+import (
+	"go/ast"
+	"go/token"
+	"go/types"
+	"slices"
+)
+
+type boxFinder struct {
+	*pinner
+	found []types.Type
+}
+
+// findBoxed returns the types of those values.
+func (p *pinner) findBoxed() []types.Type {
+	b := &boxFinder{pinner: p}
+	for _, file := range p.Files {
+		for node := range ast.Preorder(file.Syntax) {
+			b.visit(node)
+		}
+	}
+	return b.found
+}
+
+func (b *boxFinder) put(target types.Type, values ...types.Type) {
+	if target != nil && types.IsInterface(target) && !is[*types.TypeParam](types.Unalias(target)) {
+		b.found = append(b.found, values...)
+	}
+}
+
+func (b *boxFinder) putEach(targets []types.Type, values []ast.Expr) {
+	for at, value := range b.valueTypes(values) {
+		if at < len(targets) { // Code that uses C is only partly checked.
+			b.put(targets[at], value)
+		}
+	}
+}
+
+// valueTypes returns the type of each value, or of each result if there's one call that has several.
+func (m *Module) valueTypes(values []ast.Expr) []types.Type {
+	var found []types.Type
+	for _, value := range values {
+		if results, ok := m.Info.TypeOf(value).(*types.Tuple); ok {
+			return typesOf(results)
+		}
+		found = append(found, m.Info.TypeOf(value))
+	}
+	return found
+}
+
+func (b *boxFinder) visit(node ast.Node) {
+	typeOf := b.Info.TypeOf
+	switch node := node.(type) {
+	case *ast.AssignStmt:
+		b.putEach(b.valueTypes(node.Lhs), node.Rhs)
+	case *ast.ValueSpec:
+		b.put(typeOf(node.Type), b.valueTypes(node.Values)...)
+	case *ast.RangeStmt:
+		if node.Tok == token.ASSIGN {
+			b.visitRange(node)
+		}
+	case *ast.SendStmt:
+		for _, channel := range b.actual(typeOf(node.Chan)) {
+			if channel, ok := channel.Underlying().(*types.Chan); ok {
+				b.put(channel.Elem(), typeOf(node.Value))
+			}
+		}
+	case *ast.IndexExpr:
+		for _, table := range b.actual(typeOf(node.X)) {
+			if table, ok := table.Underlying().(*types.Map); ok {
+				b.put(table.Key(), typeOf(node.Index))
+			}
+		}
+	case *ast.CompositeLit:
+		for _, t := range b.actual(typeOf(node)) {
+			b.visitLiteral(node, t)
+		}
+	case *ast.CallExpr:
+		b.visitCall(node)
+	case *ast.FuncDecl:
+		if node.Body != nil {
+			b.visitReturns(node.Body, typeOf(node.Name))
+		}
+	case *ast.FuncLit:
+		b.visitReturns(node.Body, typeOf(node))
+	}
+}
+
+func (b *boxFinder) visitRange(loop *ast.RangeStmt) {
+	for _, t := range b.actual(b.Info.TypeOf(loop.X)) {
+		items := elements(t)
+		if iterator, ok := t.Underlying().(*types.Signature); ok {
+			items = typesOf(iterator.Params().At(0).Type().Underlying().(*types.Signature).Params())
+		}
+		b.put(b.Info.TypeOf(loop.Key), items...)
+		b.put(b.Info.TypeOf(loop.Value), items...)
+	}
+}
+
+func (b *boxFinder) visitLiteral(literal *ast.CompositeLit, t types.Type) {
+	if pointer, ok := t.Underlying().(*types.Pointer); ok { // As in []*T{{1, 2}}.
+		t = pointer.Elem()
+	}
+	for at, value := range literal.Elts {
+		var key ast.Expr
+		if keyed, ok := value.(*ast.KeyValueExpr); ok {
+			key, value = keyed.Key, keyed.Value
+		}
+		var target types.Type
+		switch t := t.Underlying().(type) {
+		case *types.Struct:
+			if target = b.Info.TypeOf(key); key == nil {
+				target = t.Field(at).Type()
+			}
+		case *types.Map:
+			b.put(t.Key(), b.Info.TypeOf(key))
+			target = t.Elem()
+		case interface{ Elem() types.Type }:
+			target = t.Elem()
+		}
+		b.put(target, b.Info.TypeOf(value))
+	}
+}
+
+// go/types gives a call of a builtin, such as append, a signature of its own.
+func (b *boxFinder) visitCall(call *ast.CallExpr) {
+	if b.Info.Types[call.Fun].IsType() {
+		b.put(b.Info.TypeOf(call.Fun), b.valueTypes(call.Args)...)
+		return
+	}
+	for _, function := range b.actual(b.Info.TypeOf(call.Fun)) {
+		if signature, ok := function.Underlying().(*types.Signature); ok {
+			targets := typesOf(signature.Params())
+			if last := len(targets) - 1; signature.Variadic() && !call.Ellipsis.IsValid() {
+				targets = append(targets[:last], slices.Repeat(elements(targets[last]), len(b.valueTypes(call.Args)))...)
+			}
+			b.putEach(targets, call.Args)
+		}
+	}
+}
+
+func (b *boxFinder) visitReturns(body *ast.BlockStmt, function types.Type) {
+	signature, ok := function.(*types.Signature)
+	ast.Inspect(body, func(node ast.Node) bool {
+		if statement, isReturn := node.(*ast.ReturnStmt); isReturn && ok {
+			b.putEach(typesOf(signature.Results()), statement.Results)
+		}
+		return !is[*ast.FuncLit](node)
+	})
+}

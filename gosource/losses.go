@@ -1,0 +1,292 @@
+package gosource
+
+// This file judges whether the trace in encoders.go finds all that an encoder's argument can be. It
+// lists what's known to be followed, so any way that nobody thought of counts as a loss.
+
+import (
+	"go/ast"
+	"go/token"
+	"go/types"
+	"maps"
+	"slices"
+	"sync"
+)
+
+// A trace has what one encoder's arguments are traced to.
+type trace struct {
+	*pinner
+	encoder   string
+	given     sources
+	values    map[ast.Expr]bool
+	variables map[*types.Var]token.Pos // With the first call that each leads to.
+	defined   map[types.Object]bool    // Those of them that the module declares by name.
+	firstLost token.Pos
+
+	// These are found once, if they're needed.
+	interfaceMethods func() map[string][]*types.Signature
+	dynamicTypes     func() []types.Type
+}
+
+// firstLoss returns the first call of the encoder whose argument is lost, or NoPos.
+func (p *pinner) firstLoss(encoder string, encodings []encoding, given sources) token.Pos {
+	t := &trace{
+		pinner:           p,
+		encoder:          encoder,
+		given:            given,
+		values:           map[ast.Expr]bool{},
+		variables:        map[*types.Var]token.Pos{},
+		defined:          map[types.Object]bool{},
+		interfaceMethods: sync.OnceValue(p.findInterfaceMethods),
+		dynamicTypes:     sync.OnceValue(p.findDynamicTypes),
+	}
+	byCall := func(a, b encoding) int { return int(a.call - b.call) }
+	for _, e := range slices.SortedFunc(slices.Values(encodings), byCall) {
+		if e.encoder == encoder && t.hidesType(e.t) {
+			t.follow(e.value, e.call)
+		}
+	}
+	for _, file := range p.Files {
+		inspectPaths(file.Syntax, t.check)
+	}
+	for variable := range t.variables {
+		// It's a library's or a type switch's, or its own methods may change it.
+		named, _ := types.Unalias(variable.Type()).(*types.Named)
+		if !t.defined[variable] || named != nil && named.NumMethods() > 0 {
+			t.lose(variable)
+		}
+	}
+	if slices.ContainsFunc(slices.Collect(maps.Keys(t.variables)), (*types.Var).IsField) {
+		t.checkTwins()
+	}
+	return t.firstLost
+}
+
+func (t *trace) loseCall(call token.Pos) {
+	if !t.firstLost.IsValid() || call < t.firstLost {
+		t.firstLost = call
+	}
+}
+
+// lose is for variables that may get a value unseen, whether or not the trace came to them.
+func (t *trace) lose(variables ...*types.Var) {
+	for _, variable := range variables {
+		if call, ok := t.variables[variable.Origin()]; ok {
+			t.loseCall(call)
+		}
+	}
+}
+
+func (t *trace) loseAll(list *types.Tuple) { t.lose(slices.Collect(list.Variables())...) }
+
+// hidesType is true if a value's type doesn't say what's encoded. Only asn1 accepts an interface
+// that's in a struct.
+func (t *trace) hidesType(value types.Type) bool {
+	next := elements
+	if t.encoder == asn1Encoder {
+		next = contents
+	}
+	return slices.ContainsFunc(t.reachable(next, value), types.IsInterface)
+}
+
+// isShared is true of a slice or a pointer through which an interface may be changed.
+func (t *trace) isShared(value ast.Expr) bool {
+	return slices.ContainsFunc(t.actual(t.Info.TypeOf(value)), func(actual types.Type) bool {
+		return (is[*types.Slice](actual.Underlying()) || is[*types.Pointer](actual.Underlying())) && t.hidesType(actual)
+	})
+}
+
+func (t *trace) isList(value ast.Expr) bool {
+	return !slices.ContainsFunc(t.actual(t.Info.TypeOf(value)), func(actual types.Type) bool {
+		return !is[*types.Slice](actual.Underlying()) && !is[*types.Array](actual.Underlying())
+	})
+}
+
+func (t *trace) follow(value ast.Expr, call token.Pos) {
+	t.values[value] = true
+	earlier, variable := t.stepBack(value)
+	if !isTraced(t.Info.TypeOf(value)) || variable == nil && !t.isFollowed(value) {
+		t.loseCall(call)
+		return
+	}
+	if _, isKnown := t.variables[variable]; variable != nil && !isKnown {
+		t.variables[variable], earlier = call, t.given[variable]
+	}
+	for _, source := range earlier {
+		if t.hidesType(t.Info.TypeOf(source)) {
+			t.follow(source, call)
+		}
+	}
+}
+
+// isFollowed is true if all of a value comes from the expressions that stepBack gives.
+func (t *trace) isFollowed(value ast.Expr) bool {
+	switch value := ast.Unparen(value).(type) {
+	case *ast.CallExpr:
+		return t.Info.Types[value.Fun].IsType()
+	case *ast.UnaryExpr:
+		return value.Op == token.AND
+	case *ast.IndexExpr:
+		return t.isList(value.X)
+	case *ast.TypeAssertExpr:
+		return !t.isShared(value)
+	case *ast.CompositeLit:
+		return !slices.ContainsFunc(value.Elts, func(item ast.Expr) bool { return is[*ast.KeyValueExpr](item) })
+	}
+	return false
+}
+
+// check looks for a value that gets into a variable and isn't among its sources.
+func (t *trace) check(path nodePath) {
+	switch node := path.node().(type) {
+	case *ast.Ident:
+		switch object := t.Info.ObjectOf(node).(type) {
+		case *types.Var:
+			if _, ok := t.variables[object.Origin()]; ok {
+				t.defined[t.Info.Defs[node]] = true
+				if !t.isFollowedUse(path) {
+					t.lose(object)
+				}
+			}
+		case *types.Func:
+			if t.Info.Uses[node] != nil && !path.isCalled() {
+				t.loseAll(object.Signature().Params())
+				if encoderOf(object) == t.encoder {
+					t.loseCall(node.Pos())
+				}
+			}
+		}
+	case *ast.FuncDecl:
+		if function, ok := t.Info.Defs[node.Name].(*types.Func); ok {
+			t.loseAll(function.Signature().Results())
+			if function.Signature().Recv() != nil {
+				t.checkMethod(function)
+			}
+		}
+	case *ast.FuncLit:
+		if signature, ok := t.Info.TypeOf(node).(*types.Signature); ok {
+			t.loseAll(signature.Results())
+			if !path.isCalled() {
+				t.loseAll(signature.Params())
+			}
+		}
+	case *ast.CallExpr:
+		if signature, ok := t.Info.TypeOf(node.Fun).(*types.Signature); ok && len(t.valueTypes(node.Args)) > len(node.Args) {
+			t.loseAll(signature.Params())
+		}
+	}
+}
+
+// isFollowedUse is true if one mention of a variable only reads it, or gives it one of its sources.
+func (t *trace) isFollowedUse(path nodePath) bool {
+	path = path.outermost()
+	use := path.node().(ast.Expr)
+	switch parent := path.parent().node().(type) {
+	case *ast.Field:
+		return true
+	case *ast.ValueSpec:
+		if slices.ContainsFunc(parent.Names, func(name *ast.Ident) bool { return name == use }) {
+			return len(parent.Values) == 0 || len(parent.Values) == len(parent.Names)
+		}
+	case *ast.AssignStmt:
+		if slices.Contains(parent.Lhs, use) {
+			return len(parent.Rhs) == len(parent.Lhs) && t.variableAt(use) != nil
+		}
+	case *ast.RangeStmt:
+		return use == parent.X || use == parent.Value && t.variableAt(use) != nil && t.isList(parent.X)
+	case *ast.KeyValueExpr:
+		if use == parent.Key && is[*ast.Ident](use) && t.variableAt(use).IsField() {
+			return true
+		}
+	case *ast.BinaryExpr:
+		return true
+	case *ast.CallExpr:
+		if t.onlyReads(parent, use) {
+			return true
+		}
+	}
+	return t.values[use] || !t.isShared(use)
+}
+
+func (t *trace) onlyReads(call *ast.CallExpr, argument ast.Expr) bool {
+	callee := t.callee(call)
+	if is[*types.Builtin](callee) {
+		return callee.Name() == "len" || callee.Name() == "cap" || argument != call.Args[0]
+	}
+	return callee != nil && callee.Pkg() != nil && (callee.Pkg().Path() == "fmt" || callee.Pkg().Path() == "log")
+}
+
+// A method may be called through an interface, even by a library, if some interface has a method
+// like it, and its receiver is put in one or is a type argument.
+func (t *trace) checkMethod(method *types.Func) {
+	t.lose(method.Signature().Recv())
+	hasMethod := func(receiver types.Type) bool {
+		found, _, _ := types.LookupFieldOrMethod(receiver, true, method.Pkg(), method.Name())
+		return is[*types.Func](found) && found.(*types.Func).Origin() == method
+	}
+	for at, parameter := range slices.Collect(method.Signature().Params().Variables()) {
+		isAlike := func(other *types.Signature) bool {
+			return at < other.Params().Len() && isTraced(other.Params().At(at).Type())
+		}
+		if t.variables[parameter].IsValid() && slices.ContainsFunc(t.interfaceMethods()[method.Id()], isAlike) &&
+			slices.ContainsFunc(t.dynamicTypes(), hasMethod) {
+			t.lose(parameter)
+		}
+	}
+}
+
+// findInterfaceMethods returns those of the module and of its libraries, by their ids.
+func (p *pinner) findInterfaceMethods() map[string][]*types.Signature {
+	known := p.expressionTypes()
+	for _, pkg := range p.packages() {
+		for _, name := range pkg.Scope().Names() {
+			known = append(known, pkg.Scope().Lookup(name).Type())
+		}
+	}
+	methods := map[string][]*types.Signature{}
+	for _, t := range p.reachable(components, known...) {
+		if t, ok := t.Underlying().(*types.Interface); ok {
+			for method := range t.Methods() {
+				methods[method.Id()] = append(methods[method.Id()], method.Signature())
+			}
+		}
+	}
+	return methods
+}
+
+func (p *pinner) findDynamicTypes() []types.Type {
+	found := slices.Clone(p.boxed())
+	for _, arguments := range p.arguments {
+		found = append(found, arguments...)
+	}
+	return p.actual(found...)
+}
+
+// A field may have got its value as a field of its struct's twin, which is a variable of its own.
+func (t *trace) checkTwins() {
+	type place struct {
+		fieldNames string
+		at         int
+	}
+	twins := map[place][]*types.Var{}
+	for _, known := range t.reachable(components, t.expressionTypes()...) {
+		if holder, ok := known.Underlying().(*types.Struct); ok && t.interchanged[fieldNames(holder)] {
+			names := fieldNames(holder)
+			for at := range holder.NumFields() {
+				twins[place{names, at}] = append(twins[place{names, at}], holder.Field(at).Origin())
+			}
+		}
+	}
+	for _, fields := range twins {
+		if slices.ContainsFunc(fields, func(field *types.Var) bool { return !t.variables[field].IsValid() }) {
+			t.lose(fields...)
+		}
+	}
+}
+
+func (m *Module) expressionTypes() []types.Type {
+	found := map[types.Type]bool{}
+	for _, expr := range m.Info.Types {
+		found[expr.Type] = true
+	}
+	return slices.Collect(maps.Keys(found))
+}
