@@ -32,7 +32,8 @@ pub data Declaration {
 }
 
 // Why a struct can't be reordered. Where its bytes matter, and not just the order of its own
-// fields, the structs that it stores can't be either.
+// fields, the structs that it stores can't be either. possibly_encoded is only a precaution, so it
+// comes last.
 pub table Reason   | fixes_contents: Bool | description: Str {
   marked           | true                 | "marked as fixed"
   host_layout      | true                 | "marked with structs.HostLayout"

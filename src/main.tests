@@ -435,3 +435,33 @@ test "a message that can be traced pins nothing else" with scenarios {
     expect run_command("m live.csv") == CommandResult { stdout: "{expected}\n" }
   })
 }
+
+test "any other reason is shown before the possibility of being encoded" with scenarios {
+  code = `
+    package main
+    import "encoding/binary"
+    type Deep struct{ a bool; n int64; b bool }
+    type Middle struct{ c bool; deep Deep; d bool }
+    type Wire struct{ middle Middle } //padtrim:fixed
+    type Frame struct{ middle Middle }
+    type Inner struct{ e bool; n int64; f bool }
+    type Twin struct{ g bool; inner Inner; h bool }
+    var _ struct{ g bool; inner Inner; h bool }
+    var queue, _ = make(chan any), []any{Deep{}, Middle{}, Frame{}, Twin{}}
+    func main() { binary.Append(nil, nil, <-queue) }
+    `
+
+  expected = `
+    Left alone   Size  Could be  Why
+    main.Deep      24        16  stored in a struct that's marked as fixed (main.go:5)
+    main.Middle    40        32  stored in a struct that's marked as fixed (main.go:5)
+    main.Inner     24        16  stored in a struct that's possibly encoded in the order of its fields (main.go:11)
+    main.Twin      40        32  interchangeable with another struct (main.go:9)
+
+    There's nothing to reorder.
+    `
+
+  with_module([("m/main.go", code)], "", () => {
+    expect run_command("m live.csv") == CommandResult { stdout: "{expected}\n" }
+  })
+}

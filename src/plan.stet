@@ -53,12 +53,22 @@ pub fn plan(survey: Survey) -> List<Outcome> {
   fixed = fixing_pins(survey)
   var outcomes = List<Outcome>(), sizes = List<Size>()
   for at, each in survey.structs {
-    outcome = decide(each, slots_of(each, sizes), each.pins.first() else fixed[at])
+    outcome = decide(each, slots_of(each, sizes), pin_to_show(each, fixed[at]))
     sizes.push(outcome.size)
     outcomes.push(outcome)
   }
 
   outcomes
+}
+
+// A struct's own pin comes before one that it gets from a holder, unless it's only a precaution.
+fn pin_to_show(subject: Struct, fixing: Pin?) -> Pin? {
+  own = subject.pins.first() else return fixing
+  if fixing is some(other) and is_surer(other, own) { other } else { own }
+}
+
+fn is_surer(pin: Pin, other: Pin) -> Bool {
+  pin.reason is not :possibly_encoded and other.reason is :possibly_encoded
 }
 
 fn decide(subject: Struct, take slots: List<Slot>, pin: Pin?) -> Outcome {
@@ -118,7 +128,10 @@ fn fix_contents(fields: [Field], pin: Pin, edit fixed: List<Pin?>) {
   }
 
   for field in fields {
-    if field.nested is some(nested) and fixed[nested.index] is none { fixed[nested.index] = pin }
+    nested = field.nested else continue
+    if fixed[nested.index] is not some(earlier) or is_surer(pin, earlier) {
+      fixed[nested.index] = pin
+    }
   }
 }
 

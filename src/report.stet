@@ -91,7 +91,7 @@ fn left_alone(survey: Survey, outcomes: [Outcome]) -> Text {
   var rows = List<List<Text>>()
   for at, subject in survey.structs {
     :pinned(pin, possible_size) = outcomes[at].decision else continue
-    whose = if subject.pins.is_empty() { "stored in a struct that's " } else { "" }
+    whose = if subject.pins.has(pin) { "" } else { "stored in a struct that's " }
     rows.push([
       declaration_of(subject).name.short(),
       outcomes[at].size.with_commas(),
