@@ -1,7 +1,7 @@
 // What's left alone when a value reaches encoding/binary or encoding/asn1 inside an interface.
 import ./golang { Source }
 import ./plan
-import ./samples { index_of, module_with, survey_of }
+import ./samples { index_of, module_of, module_with, survey_of }
 
 // Returns the name of the reason for which each struct is left alone, or "moved".
 fn fates(names: [Str], sources: [Source]) -> Text {
@@ -250,4 +250,77 @@ test "the place is the first lost call of an encoder that accepts the struct" {
     `))
 
   expect survey.structs.map(each => each.pins.map(pin => pin.place.line)) == [[6], [8]]
+}
+
+// Makes a module of `common`, a second file and a vendored package.
+fn module_beside(declarations: Str, path: Str, other: Str) -> List<Source> {
+  dependency = `
+    package dep
+    func Box[T any](v T) any { return v }
+    func Serve(peer interface{ Deliver(any) }, v any) { peer.Deliver(v) }
+    var Last any
+    `
+
+  module_of([
+    ("go.mod", "module game\nrequire example.com/dep v1.0.0"),
+    ("vendor/example.com/dep/dep.go", dependency),
+    ("game.go", "package game\n{common}\nvar m Move\n{declarations}"),
+    (path, "package game; {other}"),
+  ])
+}
+
+test "a library can't carry a struct to an encoder unnoticed" {
+  ways: List<Text> = [
+    `import "example.com/dep"; func f() { encode(dep.Box(m)) }`,
+    `import "example.com/dep"; var _ = any(m); func f() { encode(dep.Last) }`,
+    `import "example.com/dep"; func (Kept) Deliver(v any) { encode(v) }; func f() { dep.Serve(Kept{}, m) }`,
+    `import "reflect"; func f() { encode(reflect.Zero(reflect.TypeFor[Move]()).Interface()) }`,
+    `import "reflect"; func f(p struct{ N int; M Move }) { encode(reflect.ValueOf(p).Field(1).Interface()) }`,
+    `import "encoding/gob"; func f(d *gob.Decoder, e struct{ V any }) { gob.Register(m); d.Decode(&e); encode(e.V) }`,
+  ]
+
+  expect ways.filter(way => fates(["Move"], module_beside("", "x.go", way)) != "possibly_encoded")
+    == []
+}
+
+test "nor can a file for another target, even if it never names the struct" {
+  ways: List<(Text, Text)> = [
+    ("", `func f() { encode(m) }`),
+    (`var c chan any; func f() { encode(<-c) }`, `func g() { c <- m }`),
+    (`var last any; func f() { encode(last) }`, `func g() { last = m }`),
+    (`var s struct{ v any }; func f() { encode(s.v) }`, `func g() { s.v = m }`),
+    (`type Job struct{ v any }; func f(j Job) { encode(j.v) }`, `func g() { f(Job{m}) }`),
+    (
+      `var c chan any; func f() { c <- m }`,
+      `import bin "encoding/binary"; func g() { bin.Append(nil, nil, <-c) }`,
+    ),
+    (
+      `var _ = any(m)`,
+      `import . "encoding/binary"; func send(v interface{}) { Append(nil, nil, v) }`,
+    ),
+  ]
+
+  missed = ways.filter(((declarations, other)) => {
+    fates(["Move"], module_beside(declarations, "x_windows.go", other)) != "possibly_encoded"
+  })
+
+  expect missed == []
+}
+
+test "code that's out of sight loses nothing unless it could carry an interface" {
+  (path, other) = each(
+    ("x_windows.go", `func g(v any) { println(m.kind, v) }`),
+    ("x_windows.go", `import "encoding/binary"; func g(n uint8) { binary.Append(nil, nil, n) }`),
+    (
+      "x_windows.go",
+      `import "encoding/binary"; func g(n uint8, _ any) { binary.Append(nil, nil, &n) }`,
+    ),
+    (
+      "vendor/a/a.go",
+      `import "encoding/binary"; func encode(v any) { binary.Append(nil, nil, v) }`,
+    ),
+    ("x.go", `import _ "reflect"; func f(e struct{ V any }) { encode(e.V) }`),
+  )
+
+  expect fates(["Shown"], module_beside("", path, other)) == "moved"
 }
