@@ -23,7 +23,7 @@ func (p *pinner) findBoxed() []types.Type {
 			b.visit(node)
 		}
 	}
-	return b.found
+	return p.withUnseenBoxes(b.found)
 }
 
 func (b *boxFinder) put(target types.Type, values ...types.Type) {

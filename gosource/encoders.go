@@ -57,7 +57,7 @@ func (p *pinner) pinEncoderArguments() {
 		p.pinEncoded(e.value, e.call, untraced)
 	}
 	for encoder := range encoders {
-		if !slices.ContainsFunc(p.Files, func(file *File) bool { return slices.Contains(importPaths(file.Syntax), encoder) }) {
+		if !p.imports(encoder) {
 			continue
 		}
 		if call := p.firstLoss(encoder, encodings, given); call.IsValid() {

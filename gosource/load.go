@@ -37,6 +37,8 @@ type Module struct {
 	// The files that aren't built for the target, and those that import "C", which are in Files too
 	// but are only partly checked.
 	Unchecked []*File
+
+	dependencies map[string]*types.Package // The imports that are neither its own nor standard.
 }
 
 type File struct {
@@ -130,6 +132,7 @@ func (loader *Loader) Load(sources map[string][]byte) (*Module, error) {
 	}
 	slices.SortFunc(l.module.Files, func(a, b *File) int { return strings.Compare(a.Path, b.Path) })
 	l.addUnchecked()
+	l.module.dependencies = l.dependencies
 	return l.module, nil
 }
 
@@ -319,4 +322,11 @@ func (m *Module) packages() map[string]*types.Package {
 		add(file.Package)
 	}
 	return found
+}
+
+// imports is true if any of the module's files imports the package, even one that isn't checked.
+func (m *Module) imports(importPath string) bool {
+	return slices.ContainsFunc(slices.Concat(m.Files, m.Unchecked), func(file *File) bool {
+		return slices.Contains(importPaths(file.Syntax), importPath)
+	})
 }

@@ -57,7 +57,9 @@ func (p *pinner) firstLoss(encoder string, encodings []encoding, given sources) 
 	}
 	if slices.ContainsFunc(slices.Collect(maps.Keys(t.variables)), (*types.Var).IsField) {
 		t.checkTwins()
+		t.checkReflection()
 	}
+	t.checkUnbuilt()
 	return t.firstLost
 }
 
@@ -158,6 +160,9 @@ func (t *trace) check(path nodePath) {
 	case *ast.FuncDecl:
 		if function, ok := t.Info.Defs[node.Name].(*types.Func); ok {
 			t.loseAll(function.Signature().Results())
+			if t.isNamedUnseen(function) {
+				t.loseAll(function.Signature().Params())
+			}
 			if function.Signature().Recv() != nil {
 				t.checkMethod(function)
 			}

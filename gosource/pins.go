@@ -37,7 +37,10 @@ type pinner struct {
 	visited      map[visit]token.Pos
 	interchanged map[string]bool // The fieldNames of the structs that may turn into others.
 	fixedSizes   map[types.Type]bool
-	boxed        func() []types.Type // findBoxed's answer, which most modules never need.
+
+	// These are found once, if they're needed.
+	boxed   func() []types.Type
+	unbuilt func() []unbuiltFile
 }
 
 func (m *Module) FindPins(declared map[*types.Struct]TypeDeclaration, markers Markers) Pins {
@@ -50,7 +53,7 @@ func (m *Module) FindPins(declared map[*types.Struct]TypeDeclaration, markers Ma
 		interchanged: map[string]bool{},
 		fixedSizes:   map[types.Type]bool{},
 	}
-	p.boxed = sync.OnceValue(p.findBoxed)
+	p.boxed, p.unbuilt = sync.OnceValue(p.findBoxed), sync.OnceValue(p.findUnbuilt)
 	for _, object := range markers.Fixed {
 		p.pinLayout(object.Type(), nearest, Marked, object.Pos())
 	}

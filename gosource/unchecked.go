@@ -15,32 +15,37 @@ import (
 	"strings"
 )
 
-func (p *pinner) pinUncheckedUses() {
+// visiblePackages returns a function that gives those of the module's packages that a file can name.
+func (m *Module) visiblePackages() func(*File) []*types.Package {
 	byFolder, byImportPath := map[string][]*types.Package{}, map[string]*types.Package{}
-	for _, file := range p.Files {
+	for _, file := range m.Files {
 		if byImportPath[file.Package.Path()] == nil {
 			byImportPath[file.Package.Path()] = file.Package
 			byFolder[path.Dir(file.Path)] = append(byFolder[path.Dir(file.Path)], file.Package)
 		}
 	}
-	pinNames := func(file *File, nodes []ast.Node, readsBytes bool) {
+	return func(file *File) []*types.Package {
 		visible := slices.Clone(byFolder[path.Dir(file.Path)])
 		for _, importPath := range importPaths(file.Syntax) {
 			if imported := byImportPath[importPath]; imported != nil {
 				visible = append(visible, imported)
 			}
 		}
-		names := namesUsed(nodes, readsBytes)
-		trail := trail{names: map[string]bool{}, seen: map[types.Type]bool{}}
-		for _, name := range names {
-			trail.names[name.Name] = true
-		}
+		return visible
+	}
+}
+
+func (p *pinner) pinUncheckedUses() {
+	visibleFrom := p.visiblePackages()
+	pinNames := func(file *File, nodes []ast.Node, readsBytes bool) {
+		visible, names := visibleFrom(file), namesUsed(nodes, readsBytes)
+		trail := newTrail(names)
 		for _, name := range names {
 			for _, pkg := range visible {
 				object := pkg.Scope().Lookup(name.Name)
 				p.pinBuildable(object, name.Pos())
 				if object != nil && readsBytes {
-					p.pinObtainable(object.Type(), name.Pos(), trail)
+					trail.follow(object.Type(), func(t types.Type) { p.pinLayout(t, stored, Unchecked, name.Pos()) })
 				}
 			}
 			p.pinBuildable(p.Info.Uses[name], name.Pos())
@@ -176,15 +181,23 @@ type trail struct {
 	seen  map[types.Type]bool
 }
 
-// pinObtainable pins the structs that a file can get from a t, by calling it or through the fields
-// and methods that the file names, as in open().header.
-func (p *pinner) pinObtainable(t types.Type, pos token.Pos, trail trail) {
+func newTrail(names []*ast.Ident) trail {
+	trail := trail{names: map[string]bool{}, seen: map[types.Type]bool{}}
+	for _, name := range names {
+		trail.names[name.Name] = true
+	}
+	return trail
+}
+
+// follow visits the types that a file can get from a t, by calling it or through the fields and
+// methods that the file names, as in open().header.
+func (trail trail) follow(t types.Type, visit func(types.Type)) {
 	if trail.seen[t] {
 		return
 	}
 	trail.seen[t] = true
 	if !is[*types.TypeParam](t) { // Its argument is named too, or comes from something that is.
-		p.pinLayout(t, stored, Unchecked, pos)
+		visit(t)
 	}
 
 	next := elements(t)
@@ -210,6 +223,6 @@ func (p *pinner) pinObtainable(t types.Type, pos token.Pos, trail trail) {
 		}
 	}
 	for _, inner := range next {
-		p.pinObtainable(inner, pos, trail)
+		trail.follow(inner, visit)
 	}
 }

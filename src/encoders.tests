@@ -324,3 +324,9 @@ test "code that's out of sight loses nothing unless it could carry an interface"
 
   expect fates(["Shown"], module_beside("", path, other)) == "moved"
 }
+
+test "another target's encoder may get its interface from a second file" {
+  sender = `import "encoding/binary"; func g() { binary.Append(nil, nil, <-queue) }`
+  queue = module_of([("queue_windows.go", `package game; var queue chan any`)])[0]
+  expect fates(["Shown"], module_beside("", "x_windows.go", sender) + [queue]) == "possibly_encoded"
+}
