@@ -465,3 +465,69 @@ test "any other reason is shown before the possibility of being encoded" with sc
     expect run_command("m live.csv") == CommandResult { stdout: "{expected}\n" }
   })
 }
+
+test "a struct that's passed as a dependency's unnamed struct doesn't block the rest"
+    with scenarios {
+  dependency = `
+    package dep
+
+    func Send(v struct {
+      A uint8
+      B int64
+      C uint8
+    }) uint8 {
+      return v.C
+    }
+    `
+
+  code = `
+    package main
+
+    import (
+      "example.com/dep"
+    )
+
+    type T struct {
+      A uint8
+      B int64
+      C uint8
+    }
+
+    type Item struct {
+      Cursed bool
+      Weight int64
+      Count  uint8
+    }
+
+    func main() {
+      println(dep.Send(T{1, 2, 3}), Item{true, 5, 6}.Count)
+    }
+    `
+
+  expected = `
+    Rank  Struct     Live  Size  New size  Bytes saved  Declared at
+       1  main.Item   500    24        16        4,000  main.go:13
+
+    Reordered  New order
+    main.Item  Weight, Cursed, Count
+
+    Left alone  Size  Could be  Why
+    main.T        24        16  interchangeable with another struct (main.go:20)
+
+    Reordering 1 struct saves 4,000 of 36,000 live bytes.
+    Rewrote 1 file, and repaired 1 literal.
+    `
+
+  with_module(
+    [
+      ("m/go.mod", "module m\n\ngo 1.24\n\nrequire example.com/dep v1.0.0\n"),
+      ("m/vendor/modules.txt", "# example.com/dep v1.0.0\n## explicit; go 1.24\nexample.com/dep\n"),
+      ("m/vendor/example.com/dep/dep.go", dependency),
+      ("m/main.go", code),
+    ],
+    "main.T,1000\nmain.Item,500\n",
+    () => {
+      expect run_command("m live.csv --write") == CommandResult { stdout: "{expected}\n" }
+    },
+  )
+}
