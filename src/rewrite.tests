@@ -101,3 +101,57 @@ test "on a 32-bit target, an atomic counter stays aligned wherever it's stored" 
   sources[0].contents.extend(`var _ [0]int = [unsafe.Offsetof(v.n) % 8]int{}`)
   expect samples.struct_named(samples.survey_of(sources, "386"), "Free").size == 12
 }
+
+// Each has a dependency's declarations around the unnamed struct #, and a use of that part of it.
+const meetings: List<(Text, Text)> = [
+  (`func F(int, ...#) {}`, `dep.F(1, t)`),
+  (`func F() (int, #)`, `_, t = dep.F()`),
+  (`func F() func(#)`, `dep.F()(t)`),
+  (`var V #`, `t = dep.V`),
+  (`var V *#`, `_ = *dep.V == t`),
+  (`var V map[int][]#`, `for _, t = range dep.V[1] {}`),
+  (`var V map[#]int`, `delete(dep.V, t)`),
+  (`var V chan #`, `dep.V <- t`),
+  (`var V func(yield func(#) bool)`, `for t = range dep.V {}`),
+  (`type Host struct{ V # }`, `host.V = t`),
+  (`type Host struct{ V # }`, `host = dep.Host{V: t}`),
+  (`type Host struct{ N int; V # }`, `_ = []*dep.Host{{1, t}}`),
+  (`type (Host struct{ *inner }; inner struct{ V struct{ W [2]# } })`, `t = host.V.W[0]`),
+  (`type Host struct{}; func (Host) M(#)`, `host.M(t)`),
+  (`type Host interface{ M() # }`, `t = host.M()`),
+  (`type List []#`, `_ = dep.List{t}`),
+  (`type Handler func(#) Handler; var V Handler`, `dep.V(t)`),
+  (`type Args = #; func F(Args)`, `dep.F(t)`),
+  (`func F[S ~#](S) {}`, `dep.F(t)`),
+  (`type Box[S interface{ int | ~# }] struct{}`, `_ = dep.Box[T]{}`),
+  (`func F[X any](struct{ A X; B int64; C X }) {}`, `dep.F[uint8](t)`),
+  (`type Box[X any] struct{}; var V Box[#]; func F[X any](Box[X], X) {}`, `dep.F(dep.V, t)`),
+]
+
+test "a module still compiles, wherever its struct meets a dependency's unnamed one" {
+  (declarations, use) = each(meetings)
+  host = if declarations.contains("Host") { "" } else { "type Host int" }
+
+  // The dependency is also scanned as unchecked code if it happens to have the module's name in it.
+  dependency = "package dep // {each("", "game")}"
+  code = `
+    package game
+    import "example.com/dep"
+    type (T struct{ A uint8; B int64; C uint8 }; Free struct{ x bool; y int; z bool })
+    func f(t T, host dep.Host) {
+      USE
+      USE
+    }
+    `
+
+  unnamed = `struct{ A uint8; B int64; C uint8 }`
+  sources = samples.module_of([
+    ("go.mod", "module game\nrequire example.com/dep v1.0.0"),
+    ("vendor/example.com/dep/dep.go", "{dependency}\n{host}\n{declarations.replace("#", unnamed)}"),
+    ("game.go", code.replace("USE", use)),
+  ])
+
+  expect samples.struct_named(samples.survey_of(rewritten(sources)), "Free").size == 16
+  expect samples.struct_named(samples.survey_of(sources), "T").pins
+    == [golang.Pin { reason: :twinned, place: golang.Place { path: "game.go", line: 5 } }]
+}
