@@ -7,6 +7,7 @@ import (
 	"go/ast"
 	"go/token"
 	"go/types"
+	"maps"
 	"slices"
 	"strings"
 )
@@ -23,6 +24,7 @@ func (p *pinner) pinOrder(t *types.Struct, reason Reason, pos token.Pos) {
 
 func (p *pinner) pinOrderUses() {
 	twins := p.uncheckedTwins()
+	maps.Copy(twins, p.libraryTwins())
 	for _, file := range p.Files {
 		isGenerated := ast.IsGenerated(file.Syntax)
 		named := map[ast.Expr]bool{}
@@ -55,6 +57,70 @@ func (p *pinner) pinOrderUses() {
 		if pos, ok := twins[fieldNames(t)]; ok && pos != p.pins[t][Unchecked] { // It isn't its own twin.
 			p.pinOrder(t, Twinned, pos)
 		}
+	}
+}
+
+// libraryTwins returns the fieldNames of each unnamed struct in the parts of libraries that the
+// module uses, with the first use.
+func (p *pinner) libraryTwins() map[string]token.Pos {
+	own := map[*types.Package]bool{}
+	for _, file := range p.Files {
+		own[file.Package] = true
+	}
+	used := map[types.Type]token.Pos{}
+	use := func(object types.Object, pos token.Pos) {
+		if !own[object.Pkg()] {
+			keepFirst(used, object.Type(), pos)
+		}
+	}
+	for name, object := range p.Info.Uses {
+		use(object, name.Pos())
+	}
+	for _, literal := range p.Literals() {
+		if IsPositional(literal.Syntax) {
+			for at, value := range literal.Syntax.Elts {
+				use(literal.Struct.Field(at), value.Pos())
+			}
+		}
+	}
+
+	twins := map[string]token.Pos{}
+	for t, pos := range used {
+		for _, part := range p.reachable(partsInUse, t) {
+			// Another package's unexported field is never the same as one of ours.
+			if unnamed, ok := part.(*types.Struct); ok && !slices.ContainsFunc(slices.Collect(unnamed.Fields()), isUnexported) {
+				keepFirst(twins, fieldNames(unnamed), pos)
+			}
+		}
+	}
+	return twins
+}
+
+// partsInUse returns the types that a use of t is also a use of. A field or a method is used only
+// where it's named or given a value.
+func partsInUse(t types.Type) []types.Type {
+	var parts []types.Type
+	if !is[*types.Struct](t.Underlying()) {
+		parts = components(t)
+	}
+	if named, ok := t.(*types.Named); ok {
+		parts = slices.AppendSeq(parts, named.TypeArgs().Types())
+	}
+	if generic, ok := t.(interface{ TypeParams() *types.TypeParamList }); ok {
+		for parameter := range generic.TypeParams().TypeParams() {
+			parts = append(parts, parameter.Constraint())
+		}
+	}
+
+	// One use of a generic function has nothing to do with another's type arguments.
+	return slices.DeleteFunc(parts, func(part types.Type) bool { return is[*types.TypeParam](part) })
+}
+
+func isUnexported(field *types.Var) bool { return !field.Exported() }
+
+func keepFirst[K comparable](places map[K]token.Pos, key K, pos token.Pos) {
+	if first, ok := places[key]; !ok || pos < first {
+		places[key] = pos
 	}
 }
 

@@ -71,7 +71,5 @@ func (p *pinner) record(t *types.Struct, reason Reason, pos token.Pos) {
 	if p.pins[t] == nil {
 		p.pins[t] = map[Reason]token.Pos{}
 	}
-	if first, ok := p.pins[t][reason]; !ok || pos < first {
-		p.pins[t][reason] = pos
-	}
+	keepFirst(p.pins[t], reason, pos)
 }

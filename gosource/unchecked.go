@@ -63,20 +63,15 @@ func (p *pinner) pinUncheckedUses() {
 // code may convert a value to one of them, without ever naming the value's own type.
 func (p *pinner) uncheckedTwins() map[string]token.Pos {
 	twins := map[string]token.Pos{}
-	add := func(names string, pos token.Pos) {
-		if first, ok := twins[names]; !ok || pos < first {
-			twins[names] = pos
-		}
-	}
 	for t, pins := range p.pins {
 		if pos, ok := pins[Unchecked]; ok {
-			add(fieldNames(t), pos)
+			keepFirst(twins, fieldNames(t), pos)
 		}
 	}
 	for _, file := range p.Unchecked {
 		for node := range ast.Preorder(file.Syntax) {
 			if syntax, ok := node.(*ast.StructType); ok {
-				add(writtenFieldNames(syntax), syntax.Pos())
+				keepFirst(twins, writtenFieldNames(syntax), syntax.Pos())
 			}
 		}
 	}

@@ -125,7 +125,10 @@ const meetings: List<(Text, Text)> = [
   (`func F[S ~#](S) {}`, `dep.F(t)`),
   (`type Box[S interface{ int | ~# }] struct{}`, `_ = dep.Box[T]{}`),
   (`func F[X any](struct{ A X; B int64; C X }) {}`, `dep.F[uint8](t)`),
-  (`type Box[X any] struct{}; var V Box[#]; func F[X any](Box[X], X) {}`, `dep.F(dep.V, t)`),
+  (
+    `type Box[X any] struct{}; var V Box[#]; func F[X any](Box[X]) (x X) { return }`,
+    `t = dep.F(dep.V)`,
+  ),
 ]
 
 test "a module still compiles, wherever its struct meets a dependency's unnamed one" {
@@ -154,4 +157,28 @@ test "a module still compiles, wherever its struct meets a dependency's unnamed 
   expect samples.struct_named(samples.survey_of(rewritten(sources)), "Free").size == 16
   expect samples.struct_named(samples.survey_of(sources), "T").pins
     == [golang.Pin { reason: :twinned, place: golang.Place { path: "game.go", line: 5 } }]
+}
+
+test "a dependency's unnamed struct pins nothing unless that part is used and could match" {
+  dependency = `
+    package dep
+    type Host struct{ N int; V struct{ A bool; B int; C bool } }
+    func (Host) M(struct{ A bool; B int; C bool })
+    var Hidden struct{ a bool; b int; c bool }
+    `
+
+  code = `
+    package game
+    import "example.com/dep"
+    type (T struct{ A bool; B int; C bool }; U struct{ a bool; b int; c bool })
+    var _, _ = dep.Host{N: 1}.N, dep.Hidden
+    `
+
+  sources = samples.module_of([
+    ("go.mod", "module game\nrequire example.com/dep v1.0.0"),
+    ("vendor/example.com/dep/dep.go", dependency),
+    ("game.go", code),
+  ])
+
+  expect samples.survey_of(rewritten(sources)).structs.map(each => each.size) == [16, 16]
 }
