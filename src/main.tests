@@ -531,3 +531,37 @@ test "a struct that's passed as a dependency's unnamed struct doesn't block the 
     },
   )
 }
+
+test "a literal in an array's length moves with its field" with scenarios {
+  code = `
+    package main
+
+    type P struct{ X, Y int }
+
+    type U struct {
+      A [len([1]P{{1, 2}})]byte
+      B [len([1]P{{3, 4}})]int64
+      C byte
+    }
+
+    func main() {}
+    `
+
+  expected = `
+    Rank  Struct   Live  Size  New size  Bytes saved  Declared at
+       1  main.U  1,000    24        16        8,000  main.go:5
+
+    Reordered  New order
+    main.U     B, A, C
+
+    Reordering 1 struct saves 8,000 of 24,000 live bytes.
+    Rewrote 1 file, and repaired 0 literals.
+    `
+
+  with_module([("m/main.go", code)], "main.U,1000\n", () => {
+    expect run_command("m live.csv --write") == CommandResult { stdout: "{expected}\n" }
+    expect read_file("m/main.go")
+        ?.contains("\tB [len([1]P\{\{3, 4}})]int64\n\tA [len([1]P\{\{1, 2}})]byte\n\tC byte\n")
+      == true
+  })
+}
