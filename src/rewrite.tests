@@ -182,3 +182,42 @@ test "a dependency's unnamed struct pins nothing unless that part is used and co
 
   expect samples.survey_of(rewritten(sources)).structs.map(each => each.size) == [16, 16]
 }
+
+// Each is a field that has the literal # somewhere in its type.
+const fields_with_literals: List<Text> = [
+  `NAME [len([1]any{#})]KIND`,
+  `NAME, NAME2 [len([2]any{#, Snug{#, 1}})]KIND`,
+  `NAME struct{ z [len([1]any{#})]KIND; y [len([1]any{#})]KIND }`,
+  `NAME [len([1]any{func() { _ = # }})]KIND`,
+  `NAMEBox[[len([1]any{#})]KIND]`,
+  `_ [len([1]any{#}) - 1]KIND //padtrim:together NAME` + "\nNAME KIND //padtrim:together NAME",
+]
+
+test "every literal keeps its values, wherever it is in the fields that move" {
+  (first, second) = (each(fields_with_literals), each(fields_with_literals))
+  code = `
+    type (P struct{ x int8; y int64; z int8 }; Snug struct{ p P; n int })
+    type (bBox[V any] struct{ v V }; aBox[V any] struct{ v V })
+    type U struct {
+      FIRST
+      SECOND
+      c int8
+    }
+    var _ = P{7, 8, 9}
+    `
+    .replace(
+      "FIRST",
+      first.replace("NAME", "b").replace("KIND", "int8").replace("#", "P\{1, 2, 3}"),
+    )
+    .replace(
+      "SECOND",
+      second.replace("NAME", "a").replace("KIND", "int64").replace("#", "P\{4, 5, 6}"),
+    )
+
+  sources = rewritten(module_with(code))
+  expect samples.struct_named(samples.survey_of(sources), "U").fields[0].alignment == 8
+
+  text = sources[0].contents.utf8_lossy()
+  expect text.count("P\{x: 1, y: 2, z: 3}") == first.count("#")
+  expect text.count("P\{x: 4, y: 5, z: 6}") == second.count("#")
+}

@@ -69,3 +69,13 @@ test "a value is told from another by its names, its operators and the literals 
   expect complaint(code.replace("VALUE", was), code.replace("VALUE", now))
     == "the literal at game.go:2 would change its values"
 }
+
+test "a literal in a field's type may move with that field, but not to another" {
+  point = `type P struct{ x, y int }; type T struct`
+  before = `{ a [len([1]P{{1, 2}})]byte; b [len([1]P{{3, 4}})]int; c bool }`
+  moved = `{ b [len([1]P{{3, 4}})]int; a [len([1]P{{1, 2}})]byte; c bool }`
+  left_behind = `{ b [len([1]P{{1, 2}})]int; a [len([1]P{{3, 4}})]byte; c bool }`
+  expect complaint(point + before, point + moved) == ""
+  expect complaint(point + before, point + each(left_behind, moved.replace("3, 4", "4, 3")))
+    == "the literal at game.go:2 would change its values"
+}
