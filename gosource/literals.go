@@ -6,28 +6,43 @@ import (
 	"go/constant"
 	"go/types"
 	"hash/fnv"
+	"slices"
+	"strings"
 )
 
 // A Literal is a struct literal that has at least one value.
 type Literal struct {
 	Syntax *ast.CompositeLit
 	Struct *types.Struct
+	Within string // Identifies the fields in whose types it's written, as in an array's length.
 }
 
-// Literals returns them in the order of the source, including those whose type is implied.
+// Literals includes those whose type is implied. They're in the order of the source, except that
+// those within fields come last, in an order that moving the fields can't change.
 func (m *Module) Literals() []Literal {
 	var found []Literal
 	for _, file := range m.Files {
-		ast.Inspect(file.Syntax, func(node ast.Node) bool {
-			if syntax, ok := node.(*ast.CompositeLit); ok && len(syntax.Elts) > 0 {
+		inspectPaths(file.Syntax, func(path nodePath) {
+			if syntax, ok := path.node().(*ast.CompositeLit); ok && len(syntax.Elts) > 0 {
 				if structs := possibleStructs(m.Info.TypeOf(syntax)); len(structs) == 1 {
-					found = append(found, Literal{syntax, structs[0]})
+					found = append(found, Literal{syntax, structs[0], m.fieldsOn(path)})
 				}
 			}
-			return true
 		})
 	}
+	slices.SortStableFunc(found, func(a, b Literal) int { return strings.Compare(a.Within, b.Within) })
 	return found
+}
+
+// A field that's embedded or blank is told from the others by its type.
+func (m *Module) fieldsOn(path nodePath) string {
+	fields := ""
+	for _, node := range path {
+		if field, ok := node.(*ast.Field); ok {
+			fields += fmt.Sprint(field.Names, m.Fingerprint(field.Type))
+		}
+	}
+	return fields
 }
 
 // Value returns one of the literal's values, and the name of the field that receives it.

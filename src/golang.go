@@ -159,7 +159,7 @@ func (s *surveyor) literals() []StructLiteral {
 		if index == nil {
 			continue
 		}
-		literal := StructLiteral{Index: *index, Place: s.placeOf(found.Syntax.Pos())}
+		literal := StructLiteral{Index: *index, Place: s.placeOf(found.Syntax.Pos()), Within: found.Within}
 		for at := range found.Syntax.Elts {
 			field, value := found.Value(at)
 			literal.Values = append(literal.Values, Value{Field: field, Fingerprint: s.Fingerprint(value)})

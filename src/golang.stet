@@ -73,6 +73,7 @@ pub data Value { field: Text, fingerprint: u64 }
 pub data StructLiteral {
   index: Size,
   place: Place,
+  within: Text,  // Identifies the fields in whose types it's written, if there are any.
   values: List<Value>,
   unkeyed_starts: List<Size>,  // Each value's offset, or nothing if the literal names its fields.
 }

@@ -37,7 +37,8 @@ pub fn check_literals(before: Survey, after: Survey) {
   }
 
   for at, literal in before.literals {
-    if after.literals[at].index != literal.index or after.literals[at].values != literal.values {
+    now = after.literals[at]
+    if now.index != literal.index or now.within != literal.within or now.values != literal.values {
       fail BrokenPromise {
         message: "the literal at {literal.place.text()} would change its values",
       }
@@ -47,7 +48,9 @@ pub fn check_literals(before: Survey, after: Survey) {
 
 pub spec fn have_same_values(before: [StructLiteral], after: [StructLiteral]) -> Bool {
   after.size == before.size and every at, literal in before {
-    after[at].index == literal.index and after[at].values == literal.values
+    after[at].index == literal.index
+      and after[at].within == literal.within
+      and after[at].values == literal.values
   }
 }
 

@@ -75,7 +75,10 @@ test "a literal in a field's type may move with that field, but not to another" 
   before = `{ a [len([1]P{{1, 2}})]byte; b [len([1]P{{3, 4}})]int; c bool }`
   moved = `{ b [len([1]P{{3, 4}})]int; a [len([1]P{{1, 2}})]byte; c bool }`
   left_behind = `{ b [len([1]P{{1, 2}})]int; a [len([1]P{{3, 4}})]byte; c bool }`
+  passed_on = `{ b [1]int; a [len([1]P{{1, 2}})]byte; c [len([1]P{{3, 4}})]bool }`
   expect complaint(point + before, point + moved) == ""
-  expect complaint(point + before, point + each(left_behind, moved.replace("3, 4", "4, 3")))
-    == "the literal at game.go:2 would change its values"
+  expect complaint(
+    point + before,
+    point + each(left_behind, passed_on, moved.replace("3, 4", "4, 3")),
+  ) == "the literal at game.go:2 would change its values"
 }
