@@ -1,17 +1,8 @@
 # Notes
 
 ## Open questions
-SPEC.md is a brief, so these were decided here.
-- **How is a struct or a field marked?** By the comments `//padtrim:fixed` and `//padtrim:together NAME`.
-- **Is a group's name on just one line an error?** Yes, even on `x, y int`, since it protects nothing and is probably a slip. The same slip on two lines still makes a group of its own.
-- **Does a live count include the copies inside other structs?** No. The table counts the objects that stand alone or in slices and maps, and the copies inside them are worked out from the types.
-- **What does "ranking by live object counts" order by?** By the bytes that a change saves over all the live objects, and then by their number.
-- **Is a struct with no live objects reordered?** Yes, if it shrinks. It ranks last.
-- **Is a change in the order of JSON keys or XML elements acceptable?** It's taken to be. Only encoding/binary and encoding/asn1 keep a struct from moving.
-- **Does a fixed struct fix what it points to,** such as the items of a slice field? No, only what's stored in its own bytes.
-- **Should a run for a 64-bit target keep atomic counters aligned for 32-bit builds too?** It doesn't, since that would give up savings on the servers. Such a build can panic after the rewrite.
-- **Should type errors that come from C be overlooked?** They aren't, so some valid cgo modules are refused. Overlooking them would weaken rule 6.
-- **Should a row for a generic type, such as `Slot[Item]`, count toward the structs inside it?** It doesn't, so Item ranks too low unless its own row includes those copies.
+- **Is an encoder's argument lost if a value could come by a way that isn't followed, though none does?** It's taken to be, to keep rule 8. So it's lost once its slice or its address is handed to other code, apart from fmt and log.
+- **Does a row count if the module never makes that instance of its generic struct?** It does, if Go would accept the instance, since the table says that it's alive.
 
 ## Rules that must always hold
 1. Every new size in the report is the size that Go's type checker gives the rewritten struct.
@@ -20,14 +11,17 @@ SPEC.md is a brief, so these were decided here.
 4. Every literal still gives each field its original value, even if a run is killed halfway through writing.
 5. No field is lost or repeated, and in a struct that's reordered, fields that are marked to stay together end up side by side, in their old order.
 6. No file changes without `--write`, or before the rewritten module has passed the type checker. What's saved is exactly what was checked.
-7. The bytes that are credited to the changes add up to the total.
+7. The bytes that are credited to the changes add up to the total, with the rows for generic structs included.
 8. No struct whose bytes the module hands to encoding/binary changes its layout, whichever interface value carries it there.
 
 ## Other rules
+- A struct that shrinks is reordered even if it has no live objects. Changes rank by the bytes that they save, and then by their live objects.
 - Whether a struct would shrink is judged after the structs inside it have shrunk.
 - Generic structs, unnamed structs and structs with a field from C are never reordered.
 - Fields that are declared together, as in `x, y int`, stay together.
 - With groups, the search for the smallest order stops after 200,000 steps of backtracking, and uses the best so far.
+- A group's name on just one line is an error, even on `x, y int`.
+- A fixed struct fixes only what's stored in its own bytes, and not the items of its slices.
 - A marker that's misspelled or misplaced is an error, and so is a second group for one field. A remark may follow a marker, and the punctuation before it isn't part of a group's name.
 - `//padtrim:fixed` on a pointer, slice, map or channel type fixes the struct that it leads to. On an interface or a func type it's an error.
 - Markers are read only in this module, and not in its dependencies.
@@ -35,8 +29,7 @@ SPEC.md is a brief, so these were decided here.
 - A `structs.HostLayout` field, or a blank field that takes up space, counts as a mark of fixed layout. The table `Reason` in src/golang.stet lists every reason to leave a struct alone.
 - The structs inside one that's left alone are left alone too, unless the only reason is generated code, a conversion, an interchangeable struct or a value for a blank field.
 - An unsafe pointer protects the first struct that it leads to, through any pointers, slices, maps and channels. The pointers in that struct are followed only if it goes straight to a system call, or is cast straight to another type that has pointers. Encoders and assembly code protect all that they can reach.
-- An encoder's argument is lost if a value could come by a way that isn't followed, even if none does. So it's lost once its slice or its address is handed to other code, apart from fmt and log.
-- An argument is also lost if it comes by a function, variable or field that a file outside the build names, or by an exported field that reflection could set. So is one in such a file, if that folder's unbuilt files could have an interface value and the argument isn't an address for encoding/binary.
+- An encoder's argument is lost if it comes by a function, variable or field that a file outside the build names, or by an exported field that reflection could set. So is one in such a file, if that folder's unbuilt files could have an interface value and the argument isn't an address for encoding/binary.
 - A struct counts as put in an interface if a file outside the build can get it, or if it's a type argument for a dependency or for reflect. If the module calls reflect's `Value.Interface`, so does all that an interface value leads to.
 - An encoder that's used as a func value is lost where it's named. For encoding/asn1, so is a struct that has an interface in it, and the items of a possibly encoded struct's slices are left alone too.
 - A file outside the build that imports C, unsafe or an encoding package protects the structs that it names, and those that it can get by the functions, fields and methods that it names.
@@ -46,6 +39,8 @@ SPEC.md is a brief, so these were decided here.
 - Savings are in bytes of `unsafe.Sizeof`. Go's allocator rounds each separate object up to a size class, so the heap may shrink by more or less.
 - A change is credited with the bytes that disappear when it's made, from the inside out.
 - Rows of the table for the same type add up. A name that fits two structs is an error, and one that fits none is listed in the report. A type that's declared in a function is named `package.Function.Type`.
+- A row for an instance of one of the module's generic structs counts like any other. If the instance gets smaller, it's listed as shrinking with its contents, after the declared structs and in the table's order.
+- `main.Item` in a row's type arguments means the generic struct's own package if that's a command, and otherwise any of the module's commands.
 - The counts have to come to less than 2^63 bytes.
 - A literal is repaired by naming its fields, and its values stay in their order.
 - A file that's edited is formatted as a whole. Other files aren't touched.
