@@ -36,15 +36,16 @@ func (s rememberingSizes) flatten(t *types.Struct) types.Type {
 	for field := range t.Fields() {
 		fields = append(fields, s.standIn(field.Type()))
 	}
-	shallow := structOf(fields...)
+	shallow := StructOf(fields...)
 	size := s.Sizes.Sizeof(shallow)
 	if size < 0 {
 		return shallow // It's too large, and so is whatever stores it.
 	}
-	return structOf(types.NewArray(t, 0), types.NewArray(types.Typ[types.Byte], size))
+	return StructOf(types.NewArray(t, 0), types.NewArray(types.Typ[types.Byte], size))
 }
 
-func structOf(fieldTypes ...types.Type) *types.Struct {
+// StructOf makes a struct of blank fields.
+func StructOf(fieldTypes ...types.Type) *types.Struct {
 	var fields []*types.Var
 	for _, t := range fieldTypes {
 		fields = append(fields, types.NewField(token.NoPos, nil, "_", t, false))

@@ -14,6 +14,13 @@ pub data Census {
 
 pub data BadTable { message: Text }
 
+// Returns the names that have type arguments, which a survey has to look for. A table that can't be
+// read has none, and census_of says what's wrong with it.
+pub fn instance_names(text: Str) -> List<Text> {
+  rows = csv.decode<Row>(text, ',') catch _ { return [] }
+  Set.of(rows.filter(row => row.name.has('[')).map(row => copy row.name.trim())).keys()
+}
+
 // Rows for the same type add up, so the rows of a whole fleet can go in one table. The bytes of all
 // the live objects are checked here to fit in an Int, and no saving can be more than that.
 pub fn census_of(text: Str, survey: Survey) -> Census {
@@ -49,6 +56,10 @@ fn Names.of(survey: Survey) -> Names {
       names.full.get_or_insert(name.full(), Map()).put(at, name.full())
       names.short.get_or_insert(name.short(), Map()).put(at, name.full())
     }
+  }
+
+  for instance in survey.instances {
+    names.full.get_or_insert(instance.name, Map()).put(instance.index, instance.full_name)
   }
 
   names

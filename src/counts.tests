@@ -46,5 +46,106 @@ test "the table needs its header" {
   expect census_of(each("", "world.Player,1\n"), Survey {
     structs: [],
     literals: [],
+    instances: [],
   }) fails BadTable { .. }
+}
+
+const generics = `
+  package w
+  import ("game/x.v2"; "sync/atomic")
+  type (Item struct{ a, b, c int32 }; Alias = Item; List[T any] []T; Tag[T any] struct{ n int16 })
+  type (Slot[T any] struct{ v T }; Pair[K comparable, V any] struct{ k K; v V }; Own[T any] Item)
+  var (_ atomic.Int64; _ x.Cell)
+  `
+
+// Returns each struct that the rows are counted toward, with its size and its count.
+fn counted(rows: [Str]) -> List<Text> {
+  text = "type,count\n" + rows.map(row => "\"{row}\",1\n").join("")
+  var checker = samples.checker()
+  checker.look_for(instance_names(text))
+  survey = checker.survey(module_of([
+    ("w/w.go", generics),
+    ("x.v2/x.go", `package x; type Cell [3]byte`),
+    ("a/main.go", `package main; type (Key int8; OnlyA int16; Box[T any] struct{ v T })`),
+    ("b/main.go", `package main; type (Key int64; Box[T any] struct{ v T })`),
+  ]))
+
+  live = census_of(text, survey).live
+  var lines = List<Text>()
+  for at, subject in survey.structs {
+    if live[at] > 0 {
+      lines.push("{subject.names[0].short()} {subject.size} {live[at]}")
+    }
+  }
+
+  lines
+}
+
+test "an instance goes by the name that %T prints" {
+  (name, size) = each(
+    ("w.Slot[complex128]", 16),
+    ("w.Slot[unsafe.Pointer]", 8),
+    ("w.Slot[error]", 16),
+    ("w.Slot[[2][3]game/w.Item]", 72),
+    ("w.Slot[[]*game/w.Item]", 24),
+    ("w.Slot[game/w.List[int8]]", 24),
+    ("w.Slot[sync/atomic.Int64]", 8),
+    ("w.Slot[game/x%2ev2.Cell]", 3),
+    ("w.Slot[main.OnlyA]", 2),
+    ("w.Pair[game/w.Pair[uint8,uint8],game/w.Slot[game/w.Item]]", 16),
+    ("w.Own[int]", 12),
+    ("main.Box[main.OnlyA]", 2),
+  )
+
+  expect counted([name]) == ["{name} {size} 1"]
+}
+
+test "rows for one instance add up however it's spelled, and those for another stay apart" {
+  expect counted([
+    "w.Pair[uint8,int32]",
+    "w.Tag[int]",
+    " game/w.Pair[byte, rune] ",
+    "w.Tag[bool]",
+    "w.Pair[uint8,int32]",
+  ]) == ["w.Pair[uint8,int32] 8 3", "w.Tag[int] 2 1", "w.Tag[bool] 2 1"]
+}
+
+test "a name that fits two commands' instances is refused, and an import path settles it" {
+  expect counted(["main.Box[main.Key]"]) fails BadTable {
+    message: "main.Box[main.Key] could be game/a.Box[game/a.Key] or game/b.Box[game/b.Key]",
+  }
+
+  expect counted(["w.Slot[main.Key]"]) fails BadTable {
+    message: "w.Slot[main.Key] could be game/w.Slot[game/a.Key] or game/w.Slot[game/b.Key]",
+  }
+
+  expect counted(["game/b.Box[main.Key]", "w.Slot[game/a.Key]"])
+    == ["main.Box[main.Key] 8 1", "w.Slot[main.Key] 1 1"]
+}
+
+test "a name that isn't an instance that could exist is set aside" {
+  expect counted([
+    "w.Slot",
+    "w.Slot[]",
+    "w.Slot[int",
+    "w.Slot[int,]",
+    "w.Slot[int]x",
+    "w.Slot[int,int]",
+    "w.Pair[int]",
+    "w.Pair[[]int,int]",
+    "w.Item[int]",
+    "w.List[int]",
+    "*w.Slot[int]",
+    "[2]w.Slot[int]",
+    "w.Slot[game/w.Slot]",
+    "w.Slot[game/w.Item[int]]",
+    "w.Slot[game/w.Gone]",
+    "w.Slot[game/w.Alias]",
+    "w.Slot[gone.Item]",
+    "w.Slot[nil]",
+    "w.Slot[map[int]int]",
+    "w.Slot[[-1]int]",
+    "w.Slot[[1125899906842624]uint8]",
+    "w.Slot[[9223372036854775807][9223372036854775807]int]",
+  ]) == []
 }

@@ -15,13 +15,18 @@ import (
 // Go's compiler refuses a type of this size or more, though go/types doesn't.
 const tooLarge = 1 << 50
 
-type Checker struct{ loader *gosource.Loader }
+type Checker struct {
+	loader *gosource.Loader
+	wanted []string
+}
 
 func CheckerOpen(target Target, goRoot, moduleCache string) (*Checker, error) {
 	libraries := gosource.Libraries{GoRoot: goRoot, ModuleCache: moduleCache}
 	loader, err := gosource.NewLoader(target.Os, target.Arch, target.Tags, libraries)
-	return &Checker{loader}, err
+	return &Checker{loader: loader}, err
 }
+
+func (c *Checker) LookFor(names []string) { c.wanted = names }
 
 func (c *Checker) Survey(sources []Source) (Survey, error) {
 	byPath := map[string][]byte{}
@@ -42,10 +47,12 @@ func (c *Checker) Survey(sources []Source) (Survey, error) {
 		declared: map[*types.Struct]gosource.TypeDeclaration{},
 		indexes:  map[*types.Struct]*int{},
 	}
-	if err := s.addDeclaredTypes(); err != nil {
+	declarations := s.TypeDeclarations()
+	if err := s.addDeclaredTypes(declarations); err != nil {
 		return Survey{}, err
 	}
-	return Survey{Structs: s.structs, Literals: s.literals()}, nil
+	instances := s.addInstances(s.NewInstanceFinder(declarations), c.wanted)
+	return Survey{Structs: s.structs, Literals: s.literals(), Instances: instances}, nil
 }
 
 func Format(source []byte) ([]byte, error) { return format.Source(source) }
@@ -59,8 +66,7 @@ type surveyor struct {
 	structs  []Struct
 }
 
-func (s *surveyor) addDeclaredTypes() error {
-	declarations := s.TypeDeclarations()
+func (s *surveyor) addDeclaredTypes(declarations []gosource.TypeDeclaration) error {
 	for _, d := range declarations {
 		if t, ok := d.Object.Type().Underlying().(*types.Struct); ok && d.Body() != nil && gosource.HasSize(t) {
 			s.declared[t] = d
@@ -80,6 +86,29 @@ func (s *surveyor) addDeclaredTypes() error {
 		}
 	}
 	return nil
+}
+
+// Several instances may have the same struct, so each is added as one of its own that stores that.
+func (s *surveyor) addInstances(finder *gosource.InstanceFinder, names []string) []Instance {
+	var instances []Instance
+	indexes := map[string]int{}
+	for _, name := range names {
+		for _, found := range finder.Find(name) {
+			size := s.Sizes.Sizeof(found.Type)
+			if size < 0 || size >= tooLarge {
+				continue // No program has one.
+			}
+			if _, ok := indexes[found.FullName]; !ok {
+				printed := nameOf(found.Generic)
+				printed.Name += found.Arguments
+				fields := s.fieldsOf(gosource.StructOf(found.Type))
+				indexes[found.FullName] = len(s.structs)
+				s.structs = append(s.structs, Struct{Names: []TypeName{printed}, Size: int(size), Fields: fields})
+			}
+			instances = append(instances, Instance{Name: name, FullName: found.FullName, Index: indexes[found.FullName]})
+		}
+	}
+	return instances
 }
 
 // add returns a struct's index, after adding it and the structs inside it if they're new.

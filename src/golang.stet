@@ -78,9 +78,12 @@ pub data StructLiteral {
   unkeyed_starts: List<Size>,  // Each value's offset, or nothing if the literal names its fields.
 }
 
-// The module's structs, and any others that store one of them. Reordering fields doesn't change
-// which struct or literal is at which index.
-pub data Survey { structs: List<Struct>, literals: List<StructLiteral> }
+// A name that was looked for, and an instance of a generic struct that it may mean.
+pub data Instance { name: Text, full_name: Text, index: Size }
+
+// The module's structs, any others that store one of them, and the instances that were looked for.
+// Reordering fields doesn't change which struct or literal is at which index.
+pub data Survey { structs: List<Struct>, literals: List<StructLiteral>, instances: List<Instance> }
   where are_inner_first(structs)
 
 pub fn are_inner_first(structs: [Struct]) -> Bool {
@@ -94,6 +97,9 @@ pub foreign type Checker
 pub port Go {
   Checker.open(target: Target, go_root: grants.Readable, module_cache: grants.Readable) -> Checker
     fails glue.LibraryError
+
+  // Has each survey include the instances of the module's generic structs that these names mean.
+  Checker.look_for(edit self, names: [Text])
 
   // Type-checks the module and its tests with go/types, and fails with the first error.
   Checker.survey(edit self, sources: [Source]) -> Survey fails glue.LibraryError

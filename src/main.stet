@@ -83,6 +83,7 @@ spec fn is_checked(
 fn run(options: Options) {
   var checker = open_checker(options)
   counts_text = io.read_text(options.counts.path())
+  checker.look_for(counts.instance_names(counts_text))
   folder = if options.write {
     io.Folder.open_to_edit(options.module.path())
   } else {

@@ -565,3 +565,115 @@ test "a literal in an array's length moves with its field" with scenarios {
       == true
   })
 }
+
+test "a row for a generic struct counts toward what it stores" with scenarios {
+  code = `
+    package main
+
+    type Move struct {
+      Kind uint8
+      Tick int64
+      Dir  uint8
+    }
+
+    type Item struct {
+      Cursed bool
+      Weight int64
+      Count  uint8
+    }
+
+    type Slot[X any] struct {
+      Value X
+      Epoch int64
+    }
+
+    var slots []Slot[Item]
+
+    var ids []Slot[int64]
+
+    func main() {}
+    `
+
+  expected = `
+    Rank  Struct          Live  Size  New size  Bytes saved  Declared at
+       1  main.Item  1,000,500    24        16    8,004,000  main.go:9
+       2  main.Move     10,000    24        16       80,000  main.go:3
+
+    Reordered  New order
+    main.Item  Weight, Cursed, Count
+    main.Move  Tick, Kind, Dir
+
+    Shrinks with its contents  Size  New size
+    main.Slot[main.Item]         32        24
+
+    Reordering 2 structs saves 8,084,000 of 32,253,600 live bytes.
+    Nothing was saved. With --write, this rewrites 1 file and repairs 0 literals.
+    `
+
+  with_module(
+    [("m/main.go", code)],
+    "main.Slot[main.Item],1000000\nmain.Item,500\nmain.Move,10000\nmain.Slot[int64],100\n",
+    () => {
+      expect run_command("m live.csv") == CommandResult { stdout: "{expected}\n" }
+    },
+  )
+}
+
+test "so does one for an instance that only generic code makes" with scenarios {
+  library = `
+    package w
+
+    type Item struct {
+      Cursed bool
+      Weight int64
+      Count  uint8
+    }
+
+    type Entry[K, V any] struct {
+      Key    K
+      Values [2]V
+    }
+
+    type Cache[K, V any] struct{ rows []any }
+
+    func (c *Cache[K, V]) Grow() { c.rows = append(c.rows, new(Entry[K, V])) }
+    `
+
+  code = `
+    package main
+
+    import (
+      "m/w"
+    )
+
+    func main() {
+      var cache w.Cache[int32, w.Item]
+      cache.Grow()
+    }
+    `
+
+  expected = `
+    Rank  Struct   Live  Size  New size  Bytes saved  Declared at
+       1  w.Item  3,000    24        16       24,000  w/w.go:3
+
+    Reordered  New order
+    w.Item     Weight, Cursed, Count
+
+    Shrinks with its contents  Size  New size
+    w.Entry[int32,m/w.Item]      56        40
+
+    In the table, but not a struct of this module
+    w.Entry[int32,m/w.Gone]
+
+    Reordering 1 struct saves 24,000 of 84,000 live bytes.
+    Nothing was saved. With --write, this rewrites 1 file and repairs 0 literals.
+    `
+
+  with_module(
+    [("m/w/w.go", library), ("m/main.go", code)],
+    "\"w.Entry[int32,m/w.Item]\",1000\n\"m/w.Entry[int32,m/w.Item]\",500\n\"w.Entry[int32,m/w.Gone]\",7\n",
+    () => {
+      expect run_command("m live.csv") == CommandResult { stdout: "{expected}\n" }
+    },
+  )
+}
