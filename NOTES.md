@@ -2,7 +2,7 @@
 
 ## Open questions
 - **Is an encoder's argument lost if a value could come by a way that isn't followed, though none does?** It's taken to be, to keep rule 8. So it's lost once its slice or its address is handed to other code, apart from fmt and log.
-- **Does a row count if the module never makes that instance of its generic struct?** It does, if Go would accept the instance, since the table says that it's alive.
+- **Does a row count if the module never makes that instance of its generic struct?** It does, if Go would accept the instance, since the table says that it's alive. If the generic struct is fixed, so is what that instance stores.
 
 ## Rules that must always hold
 1. Every new size in the report is the size that Go's type checker gives the rewritten struct.

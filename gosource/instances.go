@@ -15,56 +15,51 @@ import (
 )
 
 type Instance struct {
-	Generic   TypeDeclaration
-	Type      *types.Named
-	Arguments string // In brackets, as %T prints them.
+	Name      string // As it was looked for.
 	FullName  string // With an import path for every package, even a command.
+	Generic   TypeDeclaration
+	Arguments string // In brackets, as %T prints them.
+	Type      *types.Named
+	parts     []*types.Named // It and the instances among its arguments.
 }
 
-type InstanceFinder struct {
-	packages                map[string]*types.Package
-	commands                []*types.Package
-	byFullName, byShortName map[string][]TypeDeclaration
-}
-
-func (m *Module) NewInstanceFinder(declarations []TypeDeclaration) *InstanceFinder {
-	f := &InstanceFinder{m.packages(), nil, map[string][]TypeDeclaration{}, map[string][]TypeDeclaration{}}
-	f.packages["unsafe"] = types.Unsafe
-	for _, importPath := range slices.Sorted(maps.Keys(f.packages)) {
-		if f.packages[importPath].Name() == "main" {
-			f.commands = append(f.commands, f.packages[importPath])
-		}
-	}
+// FindInstances returns each instance that each name may mean, perhaps more than once.
+func (m *Module) FindInstances(names []string, declarations []TypeDeclaration) []Instance {
+	byFullName, byShortName := map[string][]TypeDeclaration{}, map[string][]TypeDeclaration{}
 	for _, d := range declarations {
 		if d.Spec.TypeParams != nil && !d.Spec.Assign.IsValid() && is[*types.Struct](d.Object.Type().Underlying()) {
 			full, short := d.File.Package.Path()+"."+d.Name, d.File.Package.Name()+"."+d.Name
-			f.byFullName[full] = append(f.byFullName[full], d)
-			f.byShortName[short] = append(f.byShortName[short], d)
+			byFullName[full], byShortName[short] = append(byFullName[full], d), append(byShortName[short], d)
 		}
 	}
-	return f
-}
+	packages := m.packages()
+	packages["unsafe"] = types.Unsafe
+	var commands []*types.Package
+	for _, importPath := range slices.Sorted(maps.Keys(packages)) {
+		if packages[importPath].Name() == "main" {
+			commands = append(commands, packages[importPath])
+		}
+	}
 
-// Find returns each instance that a name may mean, perhaps more than once.
-func (f *InstanceFinder) Find(name string) []Instance {
-	head, _, _ := strings.Cut(name, "[")
-	generics := f.byFullName[head]
-	if generics == nil {
-		generics = f.byShortName[head]
-	}
 	var found []Instance
-	for _, generic := range generics {
-		// %T calls every command's package "main", and no program has more than one.
-		commands := f.commands
-		if generic.File.Package.Name() == "main" || commands == nil {
-			commands = []*types.Package{generic.File.Package}
+	for _, name := range names {
+		head, _, _ := strings.Cut(name, "[")
+		generics := byFullName[head]
+		if generics == nil {
+			generics = byShortName[head]
 		}
-		for _, command := range commands {
-			r := &nameReader{f.packages, command, name[len(head):]}
-			if t := r.readInstance(generic.Object.Type()); t != nil && r.rest == "" && HasSize(t) {
-				instance := t.(*types.Named)
-				fullName := generic.File.Package.Path() + "." + generic.Name + spellArguments(instance, (*types.Package).Path)
-				found = append(found, Instance{generic, instance, spellArguments(instance, printedPath), fullName})
+		for _, generic := range generics {
+			// %T calls every command's package "main", and no program has more than one.
+			home, candidates := generic.File.Package, commands
+			if home.Name() == "main" || commands == nil {
+				candidates = []*types.Package{home}
+			}
+			for _, command := range candidates {
+				r := &nameReader{packages: packages, command: command, rest: name[len(head):]}
+				if t, ok := r.readInstance(generic.Object.Type()).(*types.Named); ok && r.rest == "" && HasSize(t) {
+					fullName := home.Path() + "." + generic.Name + spellArguments(t, (*types.Package).Path)
+					found = append(found, Instance{name, fullName, generic, spellArguments(t, printedPath), t, r.made})
+				}
 			}
 		}
 	}
@@ -76,6 +71,7 @@ type nameReader struct {
 	packages map[string]*types.Package
 	command  *types.Package
 	rest     string
+	made     []*types.Named
 }
 
 func (r *nameReader) skip(mark string) (found bool) {
@@ -145,6 +141,7 @@ func (r *nameReader) readInstance(generic types.Type) types.Type {
 	if err != nil {
 		return nil
 	}
+	r.made = append(r.made, instance.(*types.Named))
 	return instance
 }
 

@@ -43,11 +43,11 @@ type pinner struct {
 	unbuilt func() []unbuiltFile
 }
 
-func (m *Module) FindPins(declared map[*types.Struct]TypeDeclaration, markers Markers) Pins {
+func (m *Module) FindPins(declared map[*types.Struct]TypeDeclaration, markers Markers, live []Instance) Pins {
 	p := &pinner{
 		Module:       m,
 		declared:     declared,
-		arguments:    m.typeArguments(),
+		arguments:    m.typeArguments(live),
 		pins:         Pins{},
 		visited:      map[visit]token.Pos{},
 		interchanged: map[string]bool{},

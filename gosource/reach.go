@@ -130,9 +130,16 @@ func typesOf(list *types.Tuple) []types.Type {
 	return found
 }
 
-// typeArguments returns what each type parameter may stand for.
-func (m *Module) typeArguments() map[types.Type][]types.Type {
+// typeArguments returns what each type parameter may stand for, in the source or in a live instance.
+func (m *Module) typeArguments(live []Instance) map[types.Type][]types.Type {
 	arguments := map[types.Type][]types.Type{}
+	for _, instance := range live {
+		for _, part := range instance.parts {
+			for parameter := range part.TypeParams().TypeParams() {
+				arguments[parameter] = append(arguments[parameter], part.TypeArgs().At(parameter.Index()))
+			}
+		}
+	}
 	for name, instance := range m.Info.Instances {
 		if generic, ok := m.Info.Uses[name].Type().(interface{ TypeParams() *types.TypeParamList }); ok {
 			for at := range generic.TypeParams().Len() {

@@ -48,10 +48,11 @@ func (c *Checker) Survey(sources []Source) (Survey, error) {
 		indexes:  map[*types.Struct]*int{},
 	}
 	declarations := s.TypeDeclarations()
-	if err := s.addDeclaredTypes(declarations); err != nil {
+	live := s.FindInstances(c.wanted, declarations)
+	if err := s.addDeclaredTypes(declarations, live); err != nil {
 		return Survey{}, err
 	}
-	instances := s.addInstances(s.NewInstanceFinder(declarations), c.wanted)
+	instances := s.addInstances(live)
 	return Survey{Structs: s.structs, Literals: s.literals(), Instances: instances}, nil
 }
 
@@ -66,13 +67,13 @@ type surveyor struct {
 	structs  []Struct
 }
 
-func (s *surveyor) addDeclaredTypes(declarations []gosource.TypeDeclaration) error {
+func (s *surveyor) addDeclaredTypes(declarations []gosource.TypeDeclaration, live []gosource.Instance) error {
 	for _, d := range declarations {
 		if t, ok := d.Object.Type().Underlying().(*types.Struct); ok && d.Body() != nil && gosource.HasSize(t) {
 			s.declared[t] = d
 		}
 	}
-	s.pins = s.FindPins(s.declared, s.markers)
+	s.pins = s.FindPins(s.declared, s.markers, live)
 	for _, d := range declarations {
 		t, ok := d.Object.Type().Underlying().(*types.Struct)
 		if !ok || d.Spec.TypeParams != nil || !gosource.HasSize(t) {
@@ -89,24 +90,22 @@ func (s *surveyor) addDeclaredTypes(declarations []gosource.TypeDeclaration) err
 }
 
 // Several instances may have the same struct, so each is added as one of its own that stores that.
-func (s *surveyor) addInstances(finder *gosource.InstanceFinder, names []string) []Instance {
+func (s *surveyor) addInstances(live []gosource.Instance) []Instance {
 	var instances []Instance
 	indexes := map[string]int{}
-	for _, name := range names {
-		for _, found := range finder.Find(name) {
-			size := s.Sizes.Sizeof(found.Type)
-			if size < 0 || size >= tooLarge {
-				continue // No program has one.
-			}
-			if _, ok := indexes[found.FullName]; !ok {
-				printed := nameOf(found.Generic)
-				printed.Name += found.Arguments
-				fields := s.fieldsOf(gosource.StructOf(found.Type))
-				indexes[found.FullName] = len(s.structs)
-				s.structs = append(s.structs, Struct{Names: []TypeName{printed}, Size: int(size), Fields: fields})
-			}
-			instances = append(instances, Instance{Name: name, FullName: found.FullName, Index: indexes[found.FullName]})
+	for _, found := range live {
+		size := s.Sizes.Sizeof(found.Type)
+		if size < 0 || size >= tooLarge {
+			continue // No program has one.
 		}
+		if _, ok := indexes[found.FullName]; !ok {
+			printed := nameOf(found.Generic)
+			printed.Name += found.Arguments
+			fields := s.fieldsOf(gosource.StructOf(found.Type))
+			indexes[found.FullName] = len(s.structs)
+			s.structs = append(s.structs, Struct{Names: []TypeName{printed}, Size: int(size), Fields: fields})
+		}
+		instances = append(instances, Instance{Name: found.Name, FullName: found.FullName, Index: indexes[found.FullName]})
 	}
 	return instances
 }

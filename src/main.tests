@@ -677,3 +677,25 @@ test "so does one for an instance that only generic code makes" with scenarios {
     },
   )
 }
+
+test "a fixed generic struct keeps its contents in an instance that only the table has"
+    with scenarios {
+  code = `
+    package w
+    type Item struct{ a bool; n int64; b bool }
+    type Slot[T any] struct{ v T }
+    type Packet[T any] struct{ body T } //padtrim:fixed
+    `
+
+  expected = `
+    Left alone  Size  Could be  Why
+    w.Item        24        16  marked as fixed (w.go:4)
+
+    There's nothing to reorder.
+    `
+
+  row = each("w.Packet[m.Item]", "w.Slot[m.Packet[m.Item]]", "w.Packet[m.Slot[m.Item]]")
+  with_module([("m/w.go", code)], "{row},5\n", () => {
+    expect run_command("m live.csv") == CommandResult { stdout: "{expected}\n" }
+  })
+}
