@@ -27,3 +27,24 @@ grep -q '^Reordering 20,002 structs saves 320,000,000,000 of 800,000,000,000 liv
 grep -q '^Rewrote 201 files, and repaired 40,000 literals' report
 grep -Eq '^ +1  big.Item +20,000,000,000 +24 +16 +160,000,000,000 ' report
 grep -Eq 'big.Wide +0 +160,000 +90,000 ' report
+
+# Each of 20,000 structs is in an instance that has a row. Half are queued for an encoder, at the end
+# of a chain of 10,000 functions.
+mkdir queued
+echo 'module queued' > queued/go.mod
+echo 'type,count' > live.csv
+awk 'BEGIN {
+  print "package queued\nimport \"encoding/binary\""
+  print "type Slot[T any] struct { v T }\nvar queue chan any\nfunc drain() { f0(<-queue) }"
+  for (n = 0; n < 20000; n++) {
+    print "type T" n " struct { a bool; n int64; b bool }"
+    print "queued.Slot[queued.T" n "],1000" >> "live.csv"
+  }
+  for (n = 0; n < 10000; n++) print "func f" n "(v any) { queue <- T" n "{}; f" n + 1 "(v) }"
+  print "func f10000(v any) { binary.Append(nil, nil, v) }"
+}' > queued/queued.go
+
+"$PROGRAM" --write queued live.csv > report
+grep -q '^Reordering 10,000 structs saves 80,000,000 of 480,000,000 live bytes' report
+test "$(grep -c '^queued.Slot' report)" -eq 10000
+test "$(grep -c 'possibly encoded' report)" -eq 10000

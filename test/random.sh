@@ -22,6 +22,7 @@ rewrite() {
   cp -R original game
   "$PROGRAM" --write --arch "$1" game game/live.csv > report
   test "$(table Rank | wc -l)" -ge 20
+  test "$(table Shrinks | grep -c '^box\.Box')" -ge 20
 }
 
 judge_by_running() {
@@ -73,8 +74,8 @@ judge_by_running() {
 assert_sizes() {
   mkdir "$1/sizes"
   {
-    echo 'package sizes; import ("unsafe"; "game/p0"; "game/p1"; "game/p2"; "game/p3")'
-    reported_sizes |
+    echo 'package sizes; import ("unsafe"; "game/box"; "game/p0"; "game/p1"; "game/p2"; "game/p3")'
+    reported_sizes | sed 's|game/||g' |
       awk -v column="$2" '{ print "var _ [" $column "]byte = [unsafe.Sizeof(" $1 "{})]byte{}" }'
   } > "$1/sizes/sizes.go"
   (cd "$1" && GOOS=linux GOARCH=386 go build ./sizes)

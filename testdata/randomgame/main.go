@@ -156,14 +156,19 @@ func main() {
 		write(fmt.Sprintf("p%d/types.go", number), code)
 		all, inner, allPrints = append(all, structs...), structs, allPrints+prints
 	}
+
+	// Each instance is listed as %T prints it, and is made only inside base.Boxes.
+	counts := "type,count\n"
+	for at, d := range all {
+		counts += d.name + ",#\n"
+		if at%4 == 0 {
+			allPrints += d.fill("var _ = base.Boxes[$T]()\n")
+			counts += d.fill("box.Box[game/$T],#\nbox.Box[[3]game/box.Box[game/$T]],#\nbox.Box[[]*game/$T],#\n")
+		}
+	}
 	write("game.go", header("game", packages, "game/base")+allPrints+randomLiterals(all))
 	write("inside_test.go", header("game", packages, "game/base")+randomLiterals(all))
 	write("outside_test.go", header("game_test", packages, "game/base")+randomLiterals(all))
-
-	counts := "type,count\n"
-	for _, d := range all {
-		counts += d.name + ",#\n"
-	}
 	write("live.csv", counts)
 }
 

@@ -3,6 +3,7 @@ package base
 
 import (
 	"fmt"
+	"game/box"
 	"reflect"
 	"slices"
 	"strings"
@@ -23,6 +24,11 @@ func Type[T any]() bool {
 	}
 	fmt.Println("type", t, t.Size(), "("+strings.Join(names, ",")+")")
 	return true
+}
+
+// Boxes does that for some instances of a generic struct.
+func Boxes[T any]() bool {
+	return Type[box.Box[T]]() && Type[box.Box[[3]box.Box[T]]]() && Type[box.Box[[]*T]]()
 }
 
 // Fixed prints where each of a struct's bytes is, at every depth.
