@@ -26,16 +26,23 @@ func (p *pinner) findBoxed() []types.Type {
 	return p.withUnseenBoxes(b.found)
 }
 
-func (b *boxFinder) put(target types.Type, values ...types.Type) {
-	if target != nil && types.IsInterface(target) && !is[*types.TypeParam](types.Unalias(target)) {
-		b.found = append(b.found, values...)
+func isBox(t types.Type) bool {
+	return t != nil && types.IsInterface(t) && !is[*types.TypeParam](types.Unalias(t))
+}
+
+func (b *boxFinder) put(target types.Type, values ...ast.Expr) {
+	if isBox(target) {
+		b.found = append(b.found, b.valueTypes(values)...)
 	}
 }
 
 func (b *boxFinder) putEach(targets []types.Type, values []ast.Expr) {
+	if !slices.ContainsFunc(targets, isBox) {
+		return
+	}
 	for at, value := range b.valueTypes(values) {
-		if at < len(targets) { // Code that uses C is only partly checked.
-			b.put(targets[at], value)
+		if at < len(targets) && isBox(targets[at]) { // Code that uses C is only partly checked.
+			b.found = append(b.found, value)
 		}
 	}
 }
@@ -58,21 +65,21 @@ func (b *boxFinder) visit(node ast.Node) {
 	case *ast.AssignStmt:
 		b.putEach(b.valueTypes(node.Lhs), node.Rhs)
 	case *ast.ValueSpec:
-		b.put(typeOf(node.Type), b.valueTypes(node.Values)...)
+		b.put(typeOf(node.Type), node.Values...)
 	case *ast.RangeStmt:
-		if node.Tok == token.ASSIGN {
+		if node.Tok == token.ASSIGN && (isBox(typeOf(node.Key)) || isBox(typeOf(node.Value))) {
 			b.visitRange(node)
 		}
 	case *ast.SendStmt:
 		for _, channel := range b.actual(typeOf(node.Chan)) {
 			if channel, ok := channel.Underlying().(*types.Chan); ok {
-				b.put(channel.Elem(), typeOf(node.Value))
+				b.put(channel.Elem(), node.Value)
 			}
 		}
 	case *ast.IndexExpr:
 		for _, table := range b.actual(typeOf(node.X)) {
 			if table, ok := table.Underlying().(*types.Map); ok {
-				b.put(table.Key(), typeOf(node.Index))
+				b.put(table.Key(), node.Index)
 			}
 		}
 	case *ast.CompositeLit:
@@ -96,8 +103,7 @@ func (b *boxFinder) visitRange(loop *ast.RangeStmt) {
 		if iterator, ok := t.Underlying().(*types.Signature); ok {
 			items = typesOf(iterator.Params().At(0).Type().Underlying().(*types.Signature).Params())
 		}
-		b.put(b.Info.TypeOf(loop.Key), items...)
-		b.put(b.Info.TypeOf(loop.Value), items...)
+		b.found = append(b.found, items...)
 	}
 }
 
@@ -117,22 +123,23 @@ func (b *boxFinder) visitLiteral(literal *ast.CompositeLit, t types.Type) {
 				target = t.Field(at).Type()
 			}
 		case *types.Map:
-			b.put(t.Key(), b.Info.TypeOf(key))
+			b.put(t.Key(), key)
 			target = t.Elem()
 		case interface{ Elem() types.Type }:
 			target = t.Elem()
 		}
-		b.put(target, b.Info.TypeOf(value))
+		b.put(target, value)
 	}
 }
 
 // go/types gives a call of a builtin, such as append, a signature of its own.
 func (b *boxFinder) visitCall(call *ast.CallExpr) {
-	if b.Info.Types[call.Fun].IsType() {
-		b.put(b.Info.TypeOf(call.Fun), b.valueTypes(call.Args)...)
+	callee := b.Info.Types[call.Fun]
+	if callee.IsType() {
+		b.put(callee.Type, call.Args...)
 		return
 	}
-	for _, function := range b.actual(b.Info.TypeOf(call.Fun)) {
+	for _, function := range b.actual(callee.Type) {
 		if signature, ok := function.Underlying().(*types.Signature); ok {
 			targets := typesOf(signature.Params())
 			if last := len(targets) - 1; signature.Variadic() && !call.Ellipsis.IsValid() {

@@ -20,6 +20,7 @@ type trace struct {
 	values    map[ast.Expr]bool
 	variables map[*types.Var]token.Pos // With the first call that each leads to.
 	defined   map[types.Object]bool    // Those of them that the module declares by name.
+	names     map[string]bool
 	firstLost token.Pos
 
 	// These are found once, if they're needed.
@@ -45,6 +46,7 @@ func (p *pinner) firstLoss(encoder string, encodings []encoding, given sources) 
 			t.follow(e.value, e.call)
 		}
 	}
+	t.names = t.namesOfInterest()
 	for _, file := range p.Files {
 		inspectPaths(file.Syntax, t.check)
 	}
@@ -137,10 +139,37 @@ func (t *trace) isFollowed(value ast.Expr) bool {
 	return false
 }
 
+// namesOfInterest returns the names of the traced variables, of the functions that have one as a
+// parameter, and of the encoder's own. Looking up every other name would take seconds.
+func (t *trace) namesOfInterest() map[string]bool {
+	names := map[string]bool{}
+	for variable := range t.variables {
+		names[variable.Name()] = true
+	}
+	for _, file := range t.Files {
+		for _, top := range file.Syntax.Decls {
+			if function, ok := top.(*ast.FuncDecl); ok {
+				for parameter := range t.Info.TypeOf(function.Name).(*types.Signature).Params().Variables() {
+					if t.variables[parameter].IsValid() {
+						names[function.Name.Name] = true
+					}
+				}
+			}
+		}
+	}
+	for _, name := range encoders[t.encoder] {
+		names[name] = true
+	}
+	return names
+}
+
 // check looks for a value that gets into a variable and isn't among its sources.
 func (t *trace) check(path nodePath) {
 	switch node := path.node().(type) {
 	case *ast.Ident:
+		if !t.names[node.Name] {
+			return
+		}
 		switch object := t.Info.ObjectOf(node).(type) {
 		case *types.Var:
 			if _, ok := t.variables[object.Origin()]; ok {
@@ -160,7 +189,7 @@ func (t *trace) check(path nodePath) {
 	case *ast.FuncDecl:
 		if function, ok := t.Info.Defs[node.Name].(*types.Func); ok {
 			t.loseAll(function.Signature().Results())
-			if t.isNamedUnseen(function) {
+			if t.names[function.Name()] && t.isNamedUnseen(function) {
 				t.loseAll(function.Signature().Params())
 			}
 			if function.Signature().Recv() != nil {
@@ -175,8 +204,11 @@ func (t *trace) check(path nodePath) {
 			}
 		}
 	case *ast.CallExpr:
-		if signature, ok := t.Info.TypeOf(node.Fun).(*types.Signature); ok && len(t.valueTypes(node.Args)) > len(node.Args) {
-			t.loseAll(signature.Params())
+		// In f(g()), the parameters get g's results.
+		if len(node.Args) == 1 && is[*ast.CallExpr](ast.Unparen(node.Args[0])) && len(t.valueTypes(node.Args)) > 1 {
+			if signature, ok := t.Info.TypeOf(node.Fun).(*types.Signature); ok {
+				t.loseAll(signature.Params())
+			}
 		}
 	}
 }
@@ -241,7 +273,7 @@ func (t *trace) checkMethod(method *types.Func) {
 
 // findInterfaceMethods returns those of the module and of its libraries, by their ids.
 func (p *pinner) findInterfaceMethods() map[string][]*types.Signature {
-	known := p.expressionTypes()
+	known := slices.Clone(p.expressionTypes())
 	for _, pkg := range p.packages() {
 		for _, name := range pkg.Scope().Names() {
 			known = append(known, pkg.Scope().Lookup(name).Type())
@@ -288,7 +320,7 @@ func (t *trace) checkTwins() {
 	}
 }
 
-func (m *Module) expressionTypes() []types.Type {
+func (m *Module) findExpressionTypes() []types.Type {
 	found := map[types.Type]bool{}
 	for _, expr := range m.Info.Types {
 		found[expr.Type] = true

@@ -39,8 +39,9 @@ type pinner struct {
 	fixedSizes   map[types.Type]bool
 
 	// These are found once, if they're needed.
-	boxed   func() []types.Type
-	unbuilt func() []unbuiltFile
+	boxed           func() []types.Type
+	unbuilt         func() []unbuiltFile
+	expressionTypes func() []types.Type
 }
 
 func (m *Module) FindPins(declared map[*types.Struct]TypeDeclaration, markers Markers, live []Instance) Pins {
@@ -54,6 +55,7 @@ func (m *Module) FindPins(declared map[*types.Struct]TypeDeclaration, markers Ma
 		fixedSizes:   map[types.Type]bool{},
 	}
 	p.boxed, p.unbuilt = sync.OnceValue(p.findBoxed), sync.OnceValue(p.findUnbuilt)
+	p.expressionTypes = sync.OnceValue(m.findExpressionTypes)
 	for _, object := range markers.Fixed {
 		p.pinLayout(object.Type(), nearest, Marked, object.Pos())
 	}
