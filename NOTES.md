@@ -31,6 +31,7 @@
 - An unsafe pointer protects the first struct that it leads to, through any pointers, slices, maps and channels. The pointers in that struct are followed only if it goes straight to a system call, or is cast straight to another type that has pointers. Encoders and assembly code protect all that they can reach.
 - An encoder's argument is lost if it comes by a function, variable or field that a file outside the build names, or by an exported field that reflection could set. So is one in such a file, if that folder's unbuilt files could have an interface value and the argument isn't an address for encoding/binary.
 - A struct counts as put in an interface if a file outside the build can get it, or if it's a type argument for a dependency or for reflect. If the module calls reflect's `Value.Interface`, so does all that an interface value leads to.
+- A method counts as called through an interface if the module makes such a call and the receiver fits that interface, or if the receiver is put in an interface and any interface has a method like it.
 - An encoder that's used as a func value is lost where it's named. For encoding/asn1, so is a struct that has an interface in it, and the items of a possibly encoded struct's slices are left alone too.
 - A file outside the build that imports C, unsafe or an encoding package protects the structs that it names, and those that it can get by the functions, fields and methods that it names.
 - A struct counts as interchangeable if its fields have the same names, in order, as those of an unnamed struct, or of one that a file outside the build declares or names. A library's unnamed struct counts if the module uses the function, variable, field or type that has it, and the place is the first such use.

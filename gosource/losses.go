@@ -9,7 +9,6 @@ import (
 	"go/types"
 	"maps"
 	"slices"
-	"sync"
 )
 
 // A trace has what one encoder's arguments are traced to.
@@ -20,25 +19,19 @@ type trace struct {
 	values    map[ast.Expr]bool
 	variables map[*types.Var]token.Pos // With the first call that each leads to.
 	defined   map[types.Object]bool    // Those of them that the module declares by name.
-	names     map[string]bool
+	names     map[string]bool          // See namesOfInterest.
 	firstLost token.Pos
-
-	// These are found once, if they're needed.
-	interfaceMethods func() map[string][]*types.Signature
-	dynamicTypes     func() []types.Type
 }
 
 // firstLoss returns the first call of the encoder whose argument is lost, or NoPos.
 func (p *pinner) firstLoss(encoder string, encodings []encoding, given sources) token.Pos {
 	t := &trace{
-		pinner:           p,
-		encoder:          encoder,
-		given:            given,
-		values:           map[ast.Expr]bool{},
-		variables:        map[*types.Var]token.Pos{},
-		defined:          map[types.Object]bool{},
-		interfaceMethods: sync.OnceValue(p.findInterfaceMethods),
-		dynamicTypes:     sync.OnceValue(p.findDynamicTypes),
+		pinner:    p,
+		encoder:   encoder,
+		given:     given,
+		values:    map[ast.Expr]bool{},
+		variables: map[*types.Var]token.Pos{},
+		defined:   map[types.Object]bool{},
 	}
 	byCall := func(a, b encoding) int { return int(a.call - b.call) }
 	for _, e := range slices.SortedFunc(slices.Values(encodings), byCall) {
@@ -247,55 +240,19 @@ func (t *trace) isFollowedUse(path nodePath) bool {
 func (t *trace) onlyReads(call *ast.CallExpr, argument ast.Expr) bool {
 	callee := t.callee(call)
 	if is[*types.Builtin](callee) {
-		return callee.Name() == "len" || callee.Name() == "cap" || argument != call.Args[0]
+		isCopiedFrom := argument != call.Args[0] && (callee.Name() == "copy" || call.Ellipsis.IsValid())
+		return callee.Name() == "len" || callee.Name() == "cap" || isCopiedFrom
 	}
 	return callee != nil && callee.Pkg() != nil && (callee.Pkg().Path() == "fmt" || callee.Pkg().Path() == "log")
 }
 
-// A method may be called through an interface, even by a library, if some interface has a method
-// like it, and its receiver is put in one or is a type argument.
 func (t *trace) checkMethod(method *types.Func) {
 	t.lose(method.Signature().Recv())
-	hasMethod := func(receiver types.Type) bool {
-		found, _, _ := types.LookupFieldOrMethod(receiver, true, method.Pkg(), method.Name())
-		return is[*types.Func](found) && found.(*types.Func).Origin() == method
-	}
 	for at, parameter := range slices.Collect(method.Signature().Params().Variables()) {
-		isAlike := func(other *types.Signature) bool {
-			return at < other.Params().Len() && isTraced(other.Params().At(at).Type())
-		}
-		if t.variables[parameter].IsValid() && slices.ContainsFunc(t.interfaceMethods()[method.Id()], isAlike) &&
-			slices.ContainsFunc(t.dynamicTypes(), hasMethod) {
+		if t.variables[parameter].IsValid() && t.dispatch().mayPass(method, at) {
 			t.lose(parameter)
 		}
 	}
-}
-
-// findInterfaceMethods returns those of the module and of its libraries, by their ids.
-func (p *pinner) findInterfaceMethods() map[string][]*types.Signature {
-	known := slices.Clone(p.expressionTypes())
-	for _, pkg := range p.packages() {
-		for _, name := range pkg.Scope().Names() {
-			known = append(known, pkg.Scope().Lookup(name).Type())
-		}
-	}
-	methods := map[string][]*types.Signature{}
-	for _, t := range p.reachable(components, known...) {
-		if t, ok := t.Underlying().(*types.Interface); ok {
-			for method := range t.Methods() {
-				methods[method.Id()] = append(methods[method.Id()], method.Signature())
-			}
-		}
-	}
-	return methods
-}
-
-func (p *pinner) findDynamicTypes() []types.Type {
-	found := slices.Clone(p.boxed())
-	for _, arguments := range p.arguments {
-		found = append(found, arguments...)
-	}
-	return p.actual(found...)
 }
 
 // A field may have got its value as a field of its struct's twin, which is a variable of its own.

@@ -42,6 +42,7 @@ type pinner struct {
 	boxed           func() []types.Type
 	unbuilt         func() []unbuiltFile
 	expressionTypes func() []types.Type
+	dispatch        func() dispatch
 }
 
 func (m *Module) FindPins(declared map[*types.Struct]TypeDeclaration, markers Markers, live []Instance) Pins {
@@ -55,7 +56,7 @@ func (m *Module) FindPins(declared map[*types.Struct]TypeDeclaration, markers Ma
 		fixedSizes:   map[types.Type]bool{},
 	}
 	p.boxed, p.unbuilt = sync.OnceValue(p.findBoxed), sync.OnceValue(p.findUnbuilt)
-	p.expressionTypes = sync.OnceValue(m.findExpressionTypes)
+	p.expressionTypes, p.dispatch = sync.OnceValue(m.findExpressionTypes), sync.OnceValue(p.findDispatch)
 	for _, object := range markers.Fixed {
 		p.pinLayout(object.Type(), nearest, Marked, object.Pos())
 	}

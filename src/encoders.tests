@@ -44,6 +44,7 @@ const detours: List<(Text, Text)> = [
   ("", `all := []any{nil}; all[0] = m; encode(all[0])`),
   ("", `all := []any{nil}; same := all; same[0] = m; encode(all[0])`),
   ("", `all := []any{nil}; _ = append(all[:0], m); encode(all[0])`),
+  ("", `all := []any{nil}; append([][]any{}, all)[0][0] = m; encode(all[0])`),
   ("", `var all [1]any; copy(all[:], []any{m}); encode(all[0])`),
   ("", `var all [1]any; p := &all; p[0] = m; encode(all[0])`),
   ("", `all := []any{nil}; var v any = all; v.([]any)[0] = m; encode(v.([]any)[0])`),
@@ -84,6 +85,7 @@ const detours: List<(Text, Text)> = [
     `c := make(chan any, 1); push(c, m); encode(<-c)`,
   ),
   (`func (Conn) Send(v any) { encode(v) }`, `Sender(Conn{}).Send(m)`),
+  (`func (*Conn) Send(v any) { encode(v) }; var SetByOthers Sender`, `SetByOthers.Send(m)`),
   (`func (Conn) Send(v any) { encode(v) }`, `send := (func(any))(Conn{}.Send); send(m)`),
   (`func (*Conn) Send(v any) { encode(v) }`, `any(&struct{ Conn }{}).(Sender).Send(m)`),
   (
@@ -130,6 +132,10 @@ const direct_ways: List<(Text, Text)> = [
   (`func send[T any](v T) { encode(v) }`, `send[any](m)`),
   (`func (Conn) Send(v any) { encode(v) }`, `Conn{}.Send(m); Conn.Send(Conn{}, m)`),
   (`func (Conn) Post(v any) { encode(v) }`, `Conn{}.Post(m); fmt.Println(Conn{})`),
+  (
+    `func (Conn) Send(v any) { encode(v) }; var logger interface{ Send(any); Flush() }`,
+    `Conn{}.Send(m); logger.Send(1)`,
+  ),
 ]
 
 test "where nothing is lost, only what's encoded is left alone" {
