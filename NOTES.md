@@ -28,7 +28,7 @@
 - A line of a comment counts as a misspelled marker if it begins like one, but for its case, its punctuation or a wrong letter. On a type or a field, a marker that comes after other words counts as misplaced. To mention a marker there, put it in double quotes or backticks.
 - A `structs.HostLayout` field, or a blank field that takes up space, counts as a mark of fixed layout. The table `Reason` in src/golang.stet lists every reason to leave a struct alone.
 - The structs inside one that's left alone are left alone too, unless the only reason is generated code, a conversion, an interchangeable struct or a value for a blank field.
-- An unsafe pointer protects the first struct that it leads to, through any pointers, slices, maps and channels. The pointers in that struct are followed only if it goes straight to a system call, or is cast straight to another type that has pointers. Encoders and assembly code protect all that they can reach.
+- An unsafe pointer protects the first struct that it leads to, through any pointers, slices, maps and channels. The pointers in that struct are followed only if it goes straight to a system call, or is cast straight to another type that has pointers. An encoder's known argument and assembly code protect all that they can reach.
 - An encoder's argument is lost if it comes by a function, variable or field that a file outside the build names, or by an exported field that reflection could set. So is one in such a file, if that folder's unbuilt files could have an interface value and the argument isn't an address for encoding/binary.
 - A struct counts as put in an interface if a file outside the build can get it, or if it's a type argument for a dependency or for reflect. If the module calls reflect's `Value.Interface`, so does all that an interface value leads to.
 - A method counts as called through an interface if the module makes such a call and the receiver fits that interface, or if the receiver is put in an interface and any interface has a method like it.
