@@ -161,7 +161,7 @@ func main() {
 	counts := "type,count\n"
 	for at, d := range all {
 		counts += d.name + ",#\n"
-		if at%4 == 0 {
+		if at%2 == 0 {
 			allPrints += d.fill("var _ = base.Boxes[$T]()\n")
 			counts += d.fill("box.Box[game/$T],#\nbox.Box[[3]game/box.Box[game/$T]],#\nbox.Box[[]*game/$T],#\n")
 		}
