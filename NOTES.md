@@ -1,21 +1,21 @@
 # Notes
 
 ## Open questions
-- **Is an encoder's argument lost if a value could come by a way that isn't followed, though none does?** It's taken to be, to keep rule 8. So it's lost once its slice or its address is handed to other code, apart from fmt and log.
-- **Does a row count if the module never makes that instance of its generic struct?** It does, if Go would accept the instance, since the table says that it's alive. If the generic struct is fixed, so is what that instance stores.
+- **Should a struct that was dropped come back if a later drop would make it pay?** It doesn't, since each plan is made "without all those dropped". So a struct can be listed as `under the minimum saving` though reordering it alone would now save that much.
 
 ## Rules that must always hold
-1. Every new size in the report is the size that Go's type checker gives the rewritten struct.
+1. Every new size in the report is the size that Go's type checker gives that struct in the module as it's really rewritten.
 2. A struct that's marked as fixed never changes, and nor does a struct that's stored inside it.
 3. A struct that wouldn't shrink is left as it is.
 4. Every literal still gives each field its original value, even if a run is killed halfway through writing.
 5. No field is lost or repeated, and in a struct that's reordered, fields that are marked to stay together end up side by side, in their old order.
 6. No file changes without `--write`, or before the rewritten module has passed the type checker. What's saved is exactly what was checked.
-7. The bytes that are credited to the changes add up to the total, with the rows for generic structs included.
+7. The bytes that are credited to the changes add up to the total, with the rows for generic structs included, and in heap bytes too.
 8. No struct whose bytes the module hands to encoding/binary changes its layout, whichever interface value carries it there.
+9. With `--min-saving`, leaving out any one change that's made would cost at least that many bytes.
 
 ## Other rules
-- A struct that shrinks is reordered even if it has no live objects. Changes rank by the bytes that they save, and then by their live objects.
+- Without `--min-saving`, a struct that shrinks is reordered even if it has no live objects. Changes rank by the bytes that they save, and then by their live objects.
 - Whether a struct would shrink is judged after the structs inside it have shrunk.
 - Generic structs, unnamed structs and structs with a field from C are never reordered.
 - Fields that are declared together, as in `x, y int`, stay together.
@@ -29,6 +29,7 @@
 - A `structs.HostLayout` field, or a blank field that takes up space, counts as a mark of fixed layout. The table `Reason` in src/golang.stet lists every reason to leave a struct alone.
 - The structs inside one that's left alone are left alone too, unless the only reason is generated code, a conversion, an interchangeable struct or a value for a blank field.
 - An unsafe pointer protects the first struct that it leads to, through any pointers, slices, maps and channels. The pointers in that struct are followed only if it goes straight to a system call, or is cast straight to another type that has pointers. An encoder's known argument and assembly code protect all that they can reach.
+- An encoder's argument is lost if a value could come by a way that isn't followed, even if none does. So it's lost once its slice or its address is handed to other code, apart from fmt and log.
 - An encoder's argument is lost if it comes by a function, variable or field that a file outside the build names, or by an exported field that reflection could set. So is one in such a file, if that folder's unbuilt files could have an interface value and the argument isn't an address for encoding/binary.
 - A struct counts as put in an interface if a file outside the build can get it, or if it's a type argument for a dependency or for reflect. If the module calls reflect's `Value.Interface`, so does all that an interface value leads to.
 - A method counts as called through an interface if the module makes such a call and the receiver fits that interface, or if the receiver is put in an interface and any interface has a method like it.
@@ -37,12 +38,18 @@
 - A struct counts as interchangeable if its fields have the same names, in order, as those of an unnamed struct, or of one that a file outside the build declares or names. A library's unnamed struct counts if the module uses the function, variable, field or type that has it, and the place is the first such use.
 - On a 32-bit target, whatever stores the operand of a 64-bit atomic operation is left alone. If any such operation is handed its pointer, that covers every 64-bit field whose address is taken.
 - The report lists a struct as left alone only if it could have shrunk.
-- Savings are in bytes of `unsafe.Sizeof`. Go's allocator rounds each separate object up to a size class, so the heap may shrink by more or less.
+- Without `--heap`, savings are in bytes of `unsafe.Sizeof`, and the column `batch` isn't read.
+- With `--heap`, each row is costed by itself, as count ÷ batch allocations, rounded up, of batch × size bytes each. An empty allocation takes nothing. Those under 16 bytes with no pointers share 16-byte blocks. One over 32,760 bytes takes whole pages of 8,192. Any other takes the smallest size class that holds it, after an 8-byte header if it has pointers and is over 512 bytes (128 on a 32-bit target).
+- An array of no items has no pointers, and nor has a `uintptr`. A blank field's pointers count.
+- A batch is read as a count is, so it has to be under 2^63. It's checked even in a row that names no struct.
+- A change's worth is how many more bytes the table's objects would take if the plan were made again without it. While any is worth less than `--min-saving`, the one worth least is dropped, and the plan is made again. A tie drops the one that's declared last, by the bytes of its file's path and then by its position.
+- A dropped struct keeps its order and its literals, but doesn't fix the structs inside it. Its holders are judged with the size that it really has.
+- The minimum saving is written in digits alone, and may be of any size. 0 drops nothing.
 - A change is credited with the bytes that disappear when it's made, from the inside out.
 - Rows of the table for the same type add up. A name that fits two structs is an error, and one that fits none is listed in the report. A type that's declared in a function is named `package.Function.Type`.
-- A row for an instance of one of the module's generic structs counts like any other. If the instance gets smaller, it's listed as shrinking with its contents, after the declared structs and in the table's order.
+- A row for an instance of one of the module's generic structs counts like any other, even if the module never makes that instance, so long as Go would accept it. If the generic struct is fixed, so is what that instance stores. If the instance gets smaller, it's listed as shrinking with its contents, after the declared structs and in the table's order.
 - `main.Item` in a row's type arguments means the generic struct's own package if that's a command, and otherwise any of the module's commands.
-- The counts have to come to less than 2^63 bytes.
+- The counts have to come to less than 2^63 bytes, which with `--heap` are heap bytes.
 - A literal is repaired by naming its fields, and its values stay in their order.
 - A file that's edited is formatted as a whole. Other files aren't touched.
 - The module and its tests have to compile for the target. go.work is ignored, and a `replace` that points outside the module needs `go mod vendor`.
