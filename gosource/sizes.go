@@ -3,6 +3,7 @@ package gosource
 import (
 	"go/token"
 	"go/types"
+	"slices"
 )
 
 // rememberingSizes gives go/types' own answers, but asks for each struct's size only once. Left to
@@ -51,4 +52,23 @@ func StructOf(fieldTypes ...types.Type) *types.Struct {
 		fields = append(fields, types.NewField(token.NoPos, nil, "_", t, false))
 	}
 	return types.NewStruct(fields, nil)
+}
+
+// Pointers remembers which structs have pointers that the garbage collector has to follow.
+type Pointers map[*types.Struct]bool
+
+// AreIn gives the runtime's answer for a type that has a size.
+func (known Pointers) AreIn(t types.Type) bool {
+	switch t := t.Underlying().(type) {
+	case *types.Basic:
+		return t.Kind() == types.String || t.Kind() == types.UnsafePointer
+	case *types.Array:
+		return t.Len() > 0 && known.AreIn(t.Elem())
+	case *types.Struct:
+		if _, ok := known[t]; !ok {
+			known[t] = slices.ContainsFunc(fieldTypes(t), known.AreIn)
+		}
+		return known[t]
+	}
+	return true
 }

@@ -47,6 +47,7 @@ test "the table needs its header" {
     structs: [],
     literals: [],
     instances: [],
+    pointer_size: 8,
   }) fails BadTable { .. }
 }
 

@@ -46,6 +46,7 @@ func (c *Checker) Survey(sources []Source) (Survey, error) {
 		markers:  markers,
 		declared: map[*types.Struct]gosource.TypeDeclaration{},
 		indexes:  map[*types.Struct]*int{},
+		pointers: gosource.Pointers{},
 	}
 	declarations := s.TypeDeclarations()
 	live := s.FindInstances(c.wanted, declarations)
@@ -53,7 +54,8 @@ func (c *Checker) Survey(sources []Source) (Survey, error) {
 		return Survey{}, err
 	}
 	instances := s.addInstances(live)
-	return Survey{Structs: s.structs, Literals: s.literals(), Instances: instances}, nil
+	pointerSize := int(s.Sizes.Sizeof(types.Typ[types.UnsafePointer]))
+	return Survey{Structs: s.structs, Literals: s.literals(), Instances: instances, PointerSize: pointerSize}, nil
 }
 
 func Format(source []byte) ([]byte, error) { return format.Source(source) }
@@ -62,6 +64,7 @@ type surveyor struct {
 	*gosource.Module
 	markers  gosource.Markers
 	pins     gosource.Pins
+	pointers gosource.Pointers
 	declared map[*types.Struct]gosource.TypeDeclaration
 	indexes  map[*types.Struct]*int // Holds nil for a struct that doesn't belong in the survey.
 	structs  []Struct
@@ -103,7 +106,8 @@ func (s *surveyor) addInstances(live []gosource.Instance) []Instance {
 			printed.Name += found.Arguments
 			fields := s.fieldsOf(gosource.StructOf(found.Type))
 			indexes[found.FullName] = len(s.structs)
-			s.structs = append(s.structs, Struct{Names: []TypeName{printed}, Size: int(size), Fields: fields})
+			added := Struct{Names: []TypeName{printed}, Size: int(size), HasPointers: s.pointers.AreIn(found.Type), Fields: fields}
+			s.structs = append(s.structs, added)
 		}
 		instances = append(instances, Instance{Name: found.Name, FullName: found.FullName, Index: indexes[found.FullName]})
 	}
@@ -121,7 +125,7 @@ func (s *surveyor) add(t *types.Struct) *int {
 		s.indexes[t] = nil
 		return nil
 	}
-	added := Struct{Size: int(s.Sizes.Sizeof(t)), Fields: fields, Pins: s.pinsOf(t)}
+	added := Struct{Size: int(s.Sizes.Sizeof(t)), HasPointers: s.pointers.AreIn(t), Fields: fields, Pins: s.pinsOf(t)}
 	if isDeclared {
 		added.Declaration = s.declarationOf(d)
 		for at, group := range s.markers.Groups(d.Body()) {

@@ -62,6 +62,7 @@ pub data Pin { reason: Reason, place: Place }
 pub data Struct {
   names: List<TypeName>,  // After `type B A`, both name the same struct.
   size: Size,
+  has_pointers: Bool,  // As the runtime sees them, at any depth.
   fields: List<Field>,
   pins: List<Pin>,            // In the order of their reasons.
   declaration: Declaration?,  // An unnamed struct or an instance of a generic one has none.
@@ -83,8 +84,12 @@ pub data Instance { name: Text, full_name: Text, index: Size }
 
 // The module's structs, any others that store one of them, and the instances that were looked for.
 // Reordering fields doesn't change which struct or literal is at which index.
-pub data Survey { structs: List<Struct>, literals: List<StructLiteral>, instances: List<Instance> }
-  where are_inner_first(structs)
+pub data Survey {
+  structs: List<Struct>,
+  literals: List<StructLiteral>,
+  instances: List<Instance>,
+  pointer_size: Size,
+} where are_inner_first(structs)
 
 pub fn are_inner_first(structs: [Struct]) -> Bool {
   every at in 0..structs.size {

@@ -12,6 +12,32 @@ test "fields have the sizes and alignments of the target" {
   expect narrow.fields.map(f => (f.size, f.alignment)) == [(1, 1), (8, 4), (8, 4), (6, 2), (8, 4)]
 }
 
+test "a pointer has the size of the target's" {
+  (arch, size) = each(("amd64", 8), ("arm64", 8), ("wasm", 8), ("386", 4), ("arm", 4))
+  expect survey_of(module_with(""), arch).pointer_size == size
+}
+
+fn has_pointers(field: Str) -> Bool {
+  code = `
+    import "unsafe"
+    type (Box[V any] struct{ v V }; Name string; Raw unsafe.Pointer)
+    type T struct{ n int; FIELD }
+    `
+
+  struct_named(survey_of(module_with(code.replace("FIELD", field))), "T").has_pointers
+}
+
+test "a struct has pointers if the runtime would see any, at any depth" {
+  for kind in ["*T", "Name", "Raw", "[]byte", "map[int]int", "chan int", "func()", "error"] {
+    expect has_pointers("f {kind}") and has_pointers("f [2]struct\{ b Box[{kind}] }")
+  }
+
+  expect has_pointers("_ *int")
+  for kind in ["uintptr", "complex128", "[0]*T", "[3][0]string", "Box[int]", "Box[[0]func()]"] {
+    expect not has_pointers("f {kind}")
+  }
+}
+
 test "a struct that's stored in another comes first, even from another package" {
   survey = survey_of(module_of([
     ("a.go", `package game; import "game/z"; type Outer struct { one z.T; six [2][3]z.T; p *z.T }`),
