@@ -1,0 +1,42 @@
+// How many bytes Go's allocator hands out for a struct's objects.
+
+pub type Count = Int where it >= 0, "can't be negative"
+pub type Batch = Int where it >= 1, "has to be at least 1"
+
+// One row of the table: `count` objects, of which `batch` share each allocation.
+pub data Row { count: Count, batch: Batch }
+
+// All that the allocator needs to know of a struct, but for its size.
+pub data Kind { has_pointers: Bool, pointer_size: Size }
+
+const tiny_block = 16
+const largest_small = 32_760
+const page = 8192
+const header = 8
+
+// These are the runtime's, which have been the same since Go 1.16.
+const size_classes: [Int] = [
+  8, 16, 24, 32, 48, 64, 80, 96, 112, 128, 144, 160, 176, 192, 208, 224, 240, 256, 288, 320, 352,
+  384, 416, 448, 480, 512, 576, 640, 704, 768, 896, 1024, 1152, 1280, 1408, 1536, 1792, 2048, 2304,
+  2688, 3072, 3200, 3456, 4096, 4864, 5376, 6144, 6528, 6784, 6912, 8192, 9472, 9728, 10240, 10880,
+  12288, 13568, 14336, 16384, 18432, 19072, 20480, 21760, 24576, 27264, 28672, 32768,
+]
+
+// Returns what the row takes if its struct has this size, or none if that's 2^63 bytes or more.
+pub fn row_bytes(row: Row, kind: Kind, size: Size) -> Int? {
+  if row.count == 0 or size == 0 { return 0 }
+  allocations = row.count.ceil_div(row.batch)
+  wanted = try row.batch.checked_mul(size)
+  if wanted < tiny_block and not kind.has_pointers {
+    return allocations.ceil_div(tiny_block / wanted).checked_mul(tiny_block)
+  }
+
+  allocations.checked_mul(try allocation_bytes(wanted, kind))
+}
+
+fn allocation_bytes(wanted: Int, kind: Kind) -> Int? {
+  if wanted > largest_small { return wanted.ceil_div(page).checked_mul(page) }
+  most_without_header = if kind.pointer_size == 4 { 128 } else { 512 }
+  needed = if kind.has_pointers and wanted > most_without_header { wanted + header } else { wanted }
+  size_classes[size_classes.partition_point(class => class < needed)]
+}
