@@ -41,7 +41,7 @@
 - Without `--heap`, savings are in bytes of `unsafe.Sizeof`, and the column `batch` isn't read.
 - With `--heap`, each row is costed by itself, as count ÷ batch allocations, rounded up, of batch × size bytes each. An empty allocation takes nothing. Those under 16 bytes with no pointers share 16-byte blocks. One over 32,760 bytes takes whole pages of 8,192. Any other takes the smallest size class that holds it, after an 8-byte header if it has pointers and is over 512 bytes (128 on a 32-bit target).
 - An array of no items has no pointers, and nor has a `uintptr`. A blank field's pointers count.
-- A batch is read as a count is, so it has to be under 2^63. It's checked even in a row that names no struct.
+- A batch is read as a count is, so it has to be under 2^63. A cell of spaces counts as empty. It's checked even in a row that names no struct.
 - A change's worth is how many more bytes the table's objects would take if the plan were made again without it. While any is worth less than `--min-saving`, the one worth least is dropped, and the plan is made again. A tie drops the one that's declared last, by the bytes of its file's path and then by its position.
 - A dropped struct keeps its order and its literals, but doesn't fix the structs inside it. Its holders are judged with the size that it really has.
 - The minimum saving is written in digits alone, and may be of any size. 0 drops nothing.

@@ -1,15 +1,31 @@
 // Reads the table of how many objects of each type are alive.
 import csv
 import ./golang { Survey }
-
-pub type Count = Int where it >= 0, "can't be negative"
+import ./heap { Batch, Count }
 
 data Row { name: Text, count: Count }
 Row is csv.Csv { name as "type" }
 
+data BatchedRow { name: Text, count: Count, batch: Batch? }
+BatchedRow is csv.Csv { name as "type" }
+
 pub data Census {
   live: List<Count>,  // For each of the survey's structs, without the copies inside other structs.
+  heap: List<heap.Objects>? = none,  // The same objects by row, if it's heap bytes that count.
   unknown_names: List<Text>,
+}
+
+// Returns the bytes that one struct's live objects take if it has this size.
+pub fn Census.bytes(self, index: Size, size: Size) -> Int {
+  claim result == @bytes_by_rule(index, size)
+
+  if @heap is some(objects) { objects[index].bytes(size) } else { @live[index] * size }
+}
+
+pub spec fn Census.bytes_by_rule(self, index: Int, size: Size) -> Int {
+  all_objects = @heap else return size * (@live.get(index) else 0)
+  objects = all_objects.get(index) else return 0
+  objects.rows.sum(row => heap.bytes_by_rule(row, objects.kind, size))
 }
 
 pub data BadTable { message: Text }
@@ -23,10 +39,15 @@ pub fn instance_names(text: Str) -> List<Text> {
 
 // Rows for the same type add up, so the rows of a whole fleet can go in one table. The bytes of all
 // the live objects are checked here to fit in an Int, and no saving can be more than that.
-pub fn census_of(text: Str, survey: Survey) -> Census {
-  rows = csv.decode<Row>(text, ',') catch e { fail BadTable { message: "{e}" } }
+pub fn census_of(text: Str, survey: Survey, is_heap: Bool = false) -> Census {
+  rows = read_rows(text, is_heap) catch e { fail BadTable { message: "{e}" } }
   names = Names.of(survey)
   var live = List.filled(survey.structs.size, Count(0)), unknown = Set<Text>(), total_bytes = 0
+  var objects = survey.structs.map(each => {
+    kind = heap.Kind { has_pointers: each.has_pointers, pointer_size: survey.pointer_size }
+    heap.Objects { kind, rows: [] }
+  })
+
   for row in rows {
     name = row.name.trim()
     at = names.find(name) else {
@@ -34,12 +55,33 @@ pub fn census_of(text: Str, survey: Survey) -> Census {
       continue
     }
 
-    bytes = row.count.checked_mul(survey.structs[at].size) else fail too_many(name)
+    size = survey.structs[at].size
+    batches = heap.Row { count: row.count, batch: row.batch else 1 }
+    objects[at].rows.push(batches)
+    bytes = (if is_heap {
+      heap.row_bytes(batches, objects[at].kind, size)
+    } else {
+      row.count.checked_mul(size)
+    }) else fail too_many(name)
+
     total_bytes = total_bytes.checked_add(bytes) else fail too_many(name)
     live[at] = live[at].checked_add(row.count) else fail too_many(name)
   }
 
-  Census { live, unknown_names: unknown.keys() }
+  Census { live, heap: if is_heap { objects } else { none }, unknown_names: unknown.keys() }
+}
+
+// Any table has to make sense without its batches, since that's how instance_names reads it.
+fn read_rows(text: Str, has_batches: Bool) -> List<BatchedRow> {
+  rows = csv.decode<Row>(text, ',')
+  if not has_batches {
+    return rows.map(row => BatchedRow { name: row.name, count: row.count, batch: none })
+  }
+
+  csv.decode<BatchedRow>(text, ',', csv.RecordOptions {
+    allow_missing: ["batch"],
+    trim_cells: true,
+  })
 }
 
 fn too_many(name: Str) -> BadTable {

@@ -150,3 +150,43 @@ test "a name that isn't an instance that could exist is set aside" {
     "w.Slot[[9223372036854775807][9223372036854775807]int]",
   ]) == []
 }
+
+// Returns the bytes that the table's objects take.
+fn bytes_in(text: Str, is_heap: Bool = true, arch: Str = "amd64") -> Int {
+  var checker = samples.checker(arch)
+  checker.look_for(instance_names(text))
+  survey = checker.survey(samples.module_with(`
+    type (Six [6]byte; Tiny struct{ b Six }; Wide struct{ p [36]*int }; Box[T any] struct{ v T })
+    `))
+
+  found = census_of(text, survey, is_heap)
+  List.filled_by(survey.structs.size, at => found.bytes(Size(at), survey.structs[at].size)).sum()
+}
+
+test "each row takes its own heap bytes" {
+  expect bytes_in("type,count\ngame.Tiny,2") == 16
+  expect bytes_in("type,count\ngame.Tiny,1\ngame.Tiny,1") == 32
+  expect bytes_in("batch,type,count\n,game.Tiny,3\n 10 ,game.Tiny,11\n ,game.Tiny,1")
+    == 32 + 128 + 16
+}
+
+test "the target and an instance's arguments decide how it's allocated" {
+  expect bytes_in("type,count\ngame.Wide,1") == 288
+  expect bytes_in("type,count\ngame.Wide,1", arch: "386") == 160
+  expect bytes_in("type,count\ngame.Box[*int],1") == 8
+  expect bytes_in("type,count\ngame.Box[int],1") == 16
+}
+
+test "a batch has to be a whole number of at least 1, but only for heap bytes" {
+  text = "type,count,batch\n{each("game.Tiny", "string")},0,{each("0", "-1", "1.5", "many")}\ngame.Tiny,2,"
+  expect bytes_in(text) fails BadTable { .. }
+  expect bytes_in(text, is_heap: false) == 12
+}
+
+test "the heap bytes have to come to less than 2^63, even if the live bytes do" {
+  half = "game.Tiny,{1 << 59},"
+  text = "type,count,batch\n" + each("{half}\n{half}", "game.Tiny,1,{1 << 62}")
+  expect bytes_in(text) fails BadTable { .. }
+  expect bytes_in(text, is_heap: false) > 0
+  expect bytes_in("type,count,batch\n{half}\ngame.Tiny,{(1 << 59) - 2},") == Int.max_value() - 15
+}

@@ -9,6 +9,9 @@ pub data Row { count: Count, batch: Batch }
 // All that the allocator needs to know of a struct, but for its size.
 pub data Kind { has_pointers: Bool, pointer_size: Size }
 
+// A struct's rows in the table.
+pub data Objects { kind: Kind, rows: List<Row> }
+
 const tiny_block = 16
 const largest_small = 32_760
 const page = 8192
@@ -22,8 +25,29 @@ const size_classes: [Int] = [
   12288, 13568, 14336, 16384, 18432, 19072, 20480, 21760, 24576, 27264, 28672, 32768,
 ]
 
+// The table is refused unless its bytes fit in an Int at the old sizes.
+pub fn Objects.bytes(self, size: Size) -> Int {
+  claim result == @rows.sum(row => bytes_by_rule(row, @kind, size))
+
+  var total = 0
+  for row in @rows {
+    total += row_bytes(row, @kind, size) else panic("no struct gets larger")
+  }
+
+  total
+}
+
 // Returns what the row takes if its struct has this size, or none if that's 2^63 bytes or more.
 pub fn row_bytes(row: Row, kind: Kind, size: Size) -> Int? {
+  claim if result is some(bytes) {
+    bytes == bytes_by_rule(row, kind, size)
+  } else {
+    bytes_by_rule(row, kind, size) > Int.max_value()
+  }
+
+  // There's room for every object.
+  claim if result is some(bytes) { bytes >= row.count * size }
+
   if row.count == 0 or size == 0 { return 0 }
   allocations = row.count.ceil_div(row.batch)
   wanted = try row.batch.checked_mul(size)
@@ -39,4 +63,16 @@ fn allocation_bytes(wanted: Int, kind: Kind) -> Int? {
   most_without_header = if kind.pointer_size == 4 { 128 } else { 512 }
   needed = if kind.has_pointers and wanted > most_without_header { wanted + header } else { wanted }
   size_classes[size_classes.partition_point(class => class < needed)]
+}
+
+// The allocator's rule, for claims to use. It shares only the list of classes with the code above.
+pub spec fn bytes_by_rule(row: Row, kind: Kind, size: Size) -> Int {
+  allocations = (row.count + row.batch - 1) / row.batch
+  bytes = row.batch * size
+  if bytes == 0 { return 0 }
+  if bytes < 16 and not kind.has_pointers { return allocations.ceil_div(16 / bytes) * 16 }
+  if bytes > 32_760 { return allocations * ((bytes + 8191) / 8192 * 8192) }
+  has_header = kind.has_pointers and (bytes > 512 or kind.pointer_size == 4 and bytes > 128)
+  needed = if has_header { bytes + 8 } else { bytes }
+  allocations * (size_classes.first_where(class => class >= needed) else 0)
 }

@@ -14,11 +14,13 @@ import ./verify
 import ./workspace
 
 // Reorders the fields of a Go module's structs to save memory. MODULE is the folder that has
-// go.mod, and COUNTS is a CSV file of live objects, with the columns "type" and "count".
+// go.mod, and COUNTS is a CSV file of live objects, with the columns "type" and "count", and
+// for --heap perhaps "batch".
 data Options {
   module: cli.File,
   counts: cli.File,
   write: Bool,           // save the changes, and don't just report them
+  heap: Bool,            // count the bytes that Go's allocator hands out
   os: Text = "linux",    // the GOOS that the module is built for
   arch: Text = "amd64",  // the GOARCH that it's built for
   tags: Text = "",       // build tags, with commas between them
@@ -65,7 +67,7 @@ claim before report.report(survey, outcomes, _, _) {
 // The savings that are reported come from those sizes and the table, and add up.
 claim before report.report(survey, outcomes, saved, _) {
   saved.ranks(outcomes)
-    and any counts.census_of(_, _) returned census { saved.adds_up(survey, outcomes, census.live) }
+    and any counts.census_of(_, _, _) returned census { saved.adds_up(survey, outcomes, census) }
 }
 
 claim never uses files except [files.read, io.Folder.open_to_edit, io.Folder.lock, workspace.save]
@@ -94,14 +96,14 @@ fn run(options: Options) {
   sources = workspace.read_sources(folder)
   survey = checker.survey(sources)
   verify.check_old_sizes(survey)
-  census = counts.census_of(counts_text, survey)
+  census = counts.census_of(counts_text, survey, options.heap)
   outcomes = plan.plan(survey)
   changes = rewrite.prepare(edit checker, sources, survey, outcomes)
   if options.write { workspace.save(folder, sources, changes) }
 
-  saved = savings.savings_of(survey, outcomes, census.live)
+  saved = savings.savings_of(survey, outcomes, census)
   io.write_stdout(
-    report.report(survey, outcomes, saved, census.unknown_names)
+    report.report(survey, outcomes, saved, census)
       + report.file_summary(survey, outcomes, changes, options.write)
   )
 }

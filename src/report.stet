@@ -1,17 +1,13 @@
 // Words the savings report.
 import unicode
+import ./counts { Census }
 import ./golang { Declaration, Struct, Survey }
 import ./literals
 import ./plan { Outcome }
 import ./rewrite { Rewrite }
 import ./savings { Change, Savings }
 
-pub fn report(
-  survey: Survey,
-  outcomes: [Outcome],
-  savings: Savings,
-  unknown_names: [Text],
-) -> Text {
+pub fn report(survey: Survey, outcomes: [Outcome], savings: Savings, census: Census) -> Text {
   sections = [
     ranking(survey, outcomes, savings.ranked),
     new_orders(survey, outcomes, savings.ranked),
@@ -19,10 +15,10 @@ pub fn report(
     left_alone(survey, outcomes),
     section(
       ["In the table, but not a struct of this module"],
-      unknown_names.map(name => [name]),
+      census.unknown_names.map(name => [name]),
       [],
     ),
-    total(savings),
+    total(savings, if census.heap is none { "live" } else { "heap" }),
   ]
 
   sections.filter(text => not text.is_empty()).join("\n")
@@ -103,11 +99,11 @@ fn left_alone(survey: Survey, outcomes: [Outcome]) -> Text {
   section(["Left alone", "Size", "Could be", "Why"], rows, [:left, :right, :right])
 }
 
-fn total(savings: Savings) -> Text {
+fn total(savings: Savings, kind: Str) -> Text {
   if savings.ranked.is_empty() { return "There's nothing to reorder.\n" }
   structs = savings.ranked.size.with_noun("struct", "structs")
   saved = (savings.bytes_before - savings.bytes_after).with_commas()
-  "Reordering {structs} saves {saved} of {savings.bytes_before.with_commas()} live bytes.\n"
+  "Reordering {structs} saves {saved} of {savings.bytes_before.with_commas()} {kind} bytes.\n"
 }
 
 pub fn file_summary(survey: Survey, outcomes: [Outcome], changes: Rewrite, is_saved: Bool) -> Text {

@@ -90,3 +90,17 @@ fn random_type(edit rng: random.Rng, earlier: Int) -> Text {
     else => inner
   }
 }
+
+// Makes a table with up to two rows for each named struct. Small counts make for ties.
+pub fn random_table(edit rng: random.Rng, survey: Survey) -> Text {
+  var text = "type,count,batch\n"
+  for subject in survey.structs {
+    name = subject.names.first() else continue
+    for _ in 0..rng.below(3) {
+      batch = if rng.below(3) == 0 { "{1 + rng.below(1 << rng.below(11))}" } else { "" }
+      text.add("{name.full()},{rng.below(1 << rng.below(8))},{batch}\n")
+    }
+  }
+
+  text
+}

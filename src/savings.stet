@@ -1,6 +1,7 @@
 // Works out how many bytes each reordering saves, over all the live objects.
-import ./counts { Count }
+import ./counts { Census }
 import ./golang { Survey }
+import ./heap { Count }
 import ./layout
 import ./plan { Outcome, size_given, slots_of }
 import ./verify
@@ -12,16 +13,16 @@ pub data Savings { ranked: List<Change>, bytes_before: Int, bytes_after: Int }
 
 // The changes are made one at a time from the inside out, and each is credited with the bytes that
 // disappear at its turn, in whichever structs. So the credits add up to the total.
-pub fn savings_of(survey: Survey, outcomes: [Outcome], live: [Count]) -> Savings {
-  require live.size == survey.structs.size
+pub fn savings_of(survey: Survey, outcomes: [Outcome], census: Census) -> Savings {
+  require census.live.size == survey.structs.size
   proved require verify.is_sized_by_rule(survey) and plan.are_resized_by_rule(survey, outcomes)
-  claim result.adds_up(survey, outcomes, live)
+  claim result.adds_up(survey, outcomes, census)
   claim result.ranks(outcomes)
 
   holders = holders_of(survey)
-  copies = with_stored_copies(survey, live)
+  copies = with_stored_copies(survey, census.live)
   var sizes = survey.structs.map(each => each.size), changes = List<Change>()
-  bytes_before = live_bytes(sizes, live)
+  bytes_before = live_bytes(sizes, census)
   for index, outcome in outcomes {
     invariant sizes.size == outcomes.size
     invariant every change in changes { change.index < index }
@@ -30,7 +31,7 @@ pub fn savings_of(survey: Survey, outcomes: [Outcome], live: [Count]) -> Savings
         == if outcomes[done].decision is :reordered(_) { 1 } else { 0 }
     }
 
-    invariant changes.sum(change => change.saved) == bytes_before - bytes_of(sizes, live)
+    invariant changes.sum(change => change.saved) == bytes_before - bytes_of(sizes, census)
     invariant every done in 0..index { sizes[done] == outcomes[done].size }
     invariant follow_contents(survey, sizes, index)
 
@@ -40,14 +41,14 @@ pub fn savings_of(survey: Survey, outcomes: [Outcome], live: [Count]) -> Savings
       outcomes.map(each => each.size)[..index],
     )
     if outcome.decision is not :reordered(_) { continue }
-    saved = shrink(survey, holders, live, edit sizes, index, outcome.size)
+    saved = shrink(survey, holders, census, edit sizes, index, outcome.size)
     changes.push(Change { index, live: copies[index], saved })
   }
 
   Savings {
     ranked: changes.sorted_by(change => (-change.saved, -change.live)),
     bytes_before,
-    bytes_after: live_bytes(outcomes.map(outcome => outcome.size), live),
+    bytes_after: live_bytes(outcomes.map(outcome => outcome.size), census),
   }
 }
 
@@ -55,28 +56,30 @@ pub fn savings_of(survey: Survey, outcomes: [Outcome], live: [Count]) -> Savings
 fn shrink(
   survey: Survey,
   holders: [List<Size>],
-  live: [Count],
+  census: Census,
   edit sizes: List<Size>,
   index: Size,
   new_size: Size,
 ) -> Int {
-  proved require index < sizes.size and sizes.size == live.size and sizes.size == holders.size
+  proved require index < sizes.size
+    and sizes.size == census.live.size
+    and sizes.size == holders.size
   proved require are_holders(survey, holders) and follow_contents(survey, sizes, index + 1)
   claim sizes.size == (old sizes).size
     and sizes[index] == new_size
     and sizes[..index] == (old sizes)[..index]
   claim follow_contents(survey, sizes, index + 1)
-  claim result == bytes_of(old sizes, live) - bytes_of(sizes, live)
+  claim result == bytes_of(old sizes, census) - bytes_of(sizes, census)
 
   // These come later in the survey, so they haven't been reordered yet.
   outers = all_holders(index, holders)
   proof only_holders_change(survey, holders, sizes, index, new_size)
-  var saved = resize(edit sizes, live, index, new_size)
+  var saved = resize(edit sizes, census, index, new_size)
   for turn, outer in outers {
     invariant sizes.size == (old sizes).size
       and sizes[index] == new_size
       and sizes[..index] == (old sizes)[..index]
-    invariant saved == bytes_of(old sizes, live) - bytes_of(sizes, live)
+    invariant saved == bytes_of(old sizes, census) - bytes_of(sizes, census)
     invariant every later in index + 1..sizes.size {
       sizes[later] == size_given(survey.structs[later], sizes)
         or turn < outers.size and later >= outers[turn] and outers.has(later)
@@ -89,18 +92,18 @@ fn shrink(
       later <= outer or turn + 1 < outers.size and later >= outers[turn + 1]
     }
 
-    saved += resize(edit sizes, live, outer, size)
+    saved += resize(edit sizes, census, outer, size)
   }
 
   saved
 }
 
-fn resize(edit sizes: List<Size>, live: [Count], index: Size, new_size: Size) -> Int {
-  require index < sizes.size and index < live.size
+fn resize(edit sizes: List<Size>, census: Census, index: Size, new_size: Size) -> Int {
+  require index < sizes.size and index < census.live.size
   claim sizes == (old sizes).with_item_at(index, new_size)
-  claim result == bytes_of(old sizes, live) - bytes_of(sizes, live)
+  claim result == bytes_of(old sizes, census) - bytes_of(sizes, census)
 
-  live[index] * (replace(edit sizes[index], new_size) - new_size)
+  census.bytes(index, replace(edit sizes[index], new_size)) - census.bytes(index, new_size)
 }
 
 // The structs from `start` on are as they're declared, around contents of these sizes.
@@ -112,9 +115,9 @@ spec fn follow_contents(survey: Survey, sizes: [Size], start: Int) -> Bool {
 
 // The totals are the bytes of the live objects at their old and new sizes, and the credits add up
 // to the difference.
-pub spec fn Savings.adds_up(self, survey: Survey, outcomes: [Outcome], live: [Count]) -> Bool {
-  @bytes_before == bytes_of(survey.structs.map(each => each.size), live)
-    and @bytes_after == bytes_of(outcomes.map(outcome => outcome.size), live)
+pub spec fn Savings.adds_up(self, survey: Survey, outcomes: [Outcome], census: Census) -> Bool {
+  @bytes_before == bytes_of(survey.structs.map(each => each.size), census)
+    and @bytes_after == bytes_of(outcomes.map(outcome => outcome.size), census)
     and @ranked.sum(change => change.saved) == @bytes_before - @bytes_after
 }
 
@@ -134,16 +137,16 @@ pub spec fn Savings.ranks(self, outcomes: [Outcome]) -> Bool {
   is_each_listed and is_in_order and every change in @ranked { change.index < outcomes.size }
 }
 
-spec fn bytes_of(sizes: [Size], live: [Count]) -> Int {
+spec fn bytes_of(sizes: [Size], census: Census) -> Int {
   last = sizes.last() else return 0
-  bytes_of(sizes[..sizes.size - 1], live) + last * (live.get(sizes.size - 1) else 0)
+  bytes_of(sizes[..sizes.size - 1], census) + census.bytes_by_rule(sizes.size - 1, last)
 }
 
-fn live_bytes(sizes: [Size], live: [Count]) -> Int {
-  claim result == bytes_of(sizes, live)
+fn live_bytes(sizes: [Size], census: Census) -> Int {
+  claim result == bytes_of(sizes, census)
 
   var total = 0
-  for at, size in sizes { total += size * live[at] }
+  for at, size in sizes { total += census.bytes(at, size) }
   total
 }
 

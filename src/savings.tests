@@ -1,13 +1,13 @@
 import random
 import ./counts
 import ./plan
-import ./samples { module_with, random_code, survey_of }
+import ./samples { module_with, random_code, random_table, survey_of }
 
 // Returns a line for each change, with its live objects and its saving, and then one for the total.
 fn ranking(code: Str, rows: Str) -> List<Text> {
   survey = survey_of(module_with(code))
-  live = counts.census_of("type,count\n{rows}", survey).live
-  savings = savings_of(survey, plan.plan(survey), live)
+  census = counts.census_of("type,count\n{rows}", survey)
+  savings = savings_of(survey, plan.plan(survey), census)
   expect savings.ranked.sum(change => change.saved) == savings.bytes_before - savings.bytes_after
 
   lines = savings.ranked.map(change => {
@@ -76,7 +76,7 @@ test "each credit and count matches a plain model's, and no change costs memory"
     survey = survey_of(module_with(random_code(edit rng)))
     outcomes = plan.plan(survey)
     live = List.filled_by(outcomes.size, _ => Count(rng.below(1000)))
-    for change in savings_of(survey, outcomes, live).ranked {
+    for change in savings_of(survey, outcomes, Census { live, unknown_names: [] }).ranked {
       var expected = Change { index: change.index, live: 0, saved: 0 }
       for at, count in live {
         before = size_at_turn(survey, outcomes, at, change.index)
@@ -85,6 +85,24 @@ test "each credit and count matches a plain model's, and no change costs memory"
       }
 
       expect change == expected and change.saved >= 0
+    }
+  }
+}
+
+test "so does each credit in heap bytes" {
+  var rng = random.new(5)
+  for _ in 0..100 {
+    survey = survey_of(module_with(random_code(edit rng)))
+    outcomes = plan.plan(survey)
+    census = counts.census_of(random_table(edit rng, survey), survey, is_heap: true)
+    for change in savings_of(survey, outcomes, census).ranked {
+      var expected = 0
+      for at, _ in outcomes {
+        expected += census.bytes(at, Size(size_at_turn(survey, outcomes, at, change.index)))
+        expected -= census.bytes(at, Size(size_at_turn(survey, outcomes, at, change.index + 1)))
+      }
+
+      expect change.saved == expected and change.saved >= 0
     }
   }
 }
