@@ -12,6 +12,7 @@ fn fates(names: [Str], sources: [Source]) -> Text {
       :pinned(pin, _) => pin.reason.name
       :reordered(_) => "moved"
       :already_tight => "tight"
+      :dropped(_) => "dropped"
     })
     .join(" ")
 }

@@ -54,7 +54,7 @@ claim before workspace.save(_, _, _) {
 
 // The files that are saved are the ones that were checked, against the ones that they replace.
 claim before workspace.save(_, sources, changes) {
-  any plan.plan(survey) returned outcomes { is_checked(sources, survey, outcomes, changes) }
+  any plan.plan(survey, _) returned outcomes { is_checked(sources, survey, outcomes, changes) }
 }
 
 // So are the sizes that are reported, with or without --write.

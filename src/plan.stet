@@ -7,6 +7,7 @@ import ./order { has_each_field_once, keeps_groups, tighter_order }
 pub type Decision =
   | already_tight
   | pinned(pin: Pin, size_if_reordered: Size)
+  | dropped(size_if_reordered: Size)
   | reordered(List<Size>)
 
 // What happens to one struct. Its slots are its fields as they're declared, with their new sizes.
@@ -24,13 +25,13 @@ pub type Outcome {
     @size == layout.size_by_rule(new_order.map(at => @slots[at]))
   }
 
-// Returns an outcome for each of the survey's structs.
-pub fn plan(survey: Survey) -> List<Outcome> {
+// Returns an outcome for each of the survey's structs. Those in `dropped` keep their order.
+pub fn plan(survey: Survey, dropped: Set<Size> = Set()) -> List<Outcome> {
   claim result.size == survey.structs.size
   claim every at, outcome in result { are_slots_of(survey.structs[at], outcome.slots) }
   claim every at, outcome in result {
     if outcome.decision is :reordered(_) {
-      survey.structs[at].pins.is_empty() and fixing_pins(survey)[at] is none
+      survey.structs[at].pins.is_empty() and fixing_pins(survey)[at] is none and not dropped.has(at)
     }
   }
 
@@ -46,14 +47,18 @@ pub fn plan(survey: Survey) -> List<Outcome> {
     if is_free
         and survey.structs[at].declaration is not none
         and tighter_order(outcome.slots) is not none {
-      outcome.decision is :reordered(_)
+      if dropped.has(at) {
+        outcome.decision is :dropped(_)
+      } else {
+        outcome.decision is :reordered(_)
+      }
     }
   }
 
   fixed = fixing_pins(survey)
   var outcomes = List<Outcome>(), sizes = List<Size>()
   for at, each in survey.structs {
-    outcome = decide(each, slots_of(each, sizes), pin_to_show(each, fixed[at]))
+    outcome = decide(each, slots_of(each, sizes), pin_to_show(each, fixed[at]), dropped.has(at))
     sizes.push(outcome.size)
     outcomes.push(outcome)
   }
@@ -71,10 +76,10 @@ fn is_surer(pin: Pin, other: Pin) -> Bool {
   pin.reason is not :possibly_encoded and other.reason is :possibly_encoded
 }
 
-fn decide(subject: Struct, take slots: List<Slot>, pin: Pin?) -> Outcome {
+fn decide(subject: Struct, take slots: List<Slot>, pin: Pin?, is_dropped: Bool) -> Outcome {
   claim result.slots == old slots
   claim if result.decision is :reordered(_) {
-    pin is none and result.size < layout.size_of(result.slots)
+    pin is none and not is_dropped and result.size < layout.size_of(result.slots)
   } else {
     result.size == layout.size_of(result.slots)
   }
@@ -87,6 +92,7 @@ fn decide(subject: Struct, take slots: List<Slot>, pin: Pin?) -> Outcome {
     return Outcome { slots, decision: :pinned(reason, new_size), size }
   }
 
+  if is_dropped { return Outcome { slots, decision: :dropped(new_size), size } }
   Outcome { slots, decision: :reordered(new_order), size: new_size }
 }
 

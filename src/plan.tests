@@ -2,15 +2,16 @@ import ./golang { Reason }
 import ./samples { index_of, module_of, module_with, survey_of }
 
 // Describes what happens to each named struct, as in "T 16 reordered b a c".
-fn planned(code: Str) -> List<Text> {
+fn planned(code: Str, dropped: [Str] = []) -> List<Text> {
   survey = survey_of(module_with(code))
   var lines = List<Text>()
-  for at, outcome in plan(survey) {
+  for at, outcome in plan(survey, Set.of(dropped.map(name => index_of(survey, name)))) {
     subject = survey.structs[at]
     name = subject.names.first() else continue
     what = match outcome.decision {
       :already_tight => "tight"
       :pinned(pin, size) => "pinned at line {pin.place.line}, not {size}"
+      :dropped(size) => "dropped, not {size}"
       :reordered(positions) =>
         "reordered " + positions.map(each => subject.fields[each].name).join(" ")
     }
@@ -77,6 +78,17 @@ test "a struct whose order is pinned still shrinks with what it stores" {
     var _ A = struct { a bool; in In; c bool }{}
     `)
     == ["In 16 reordered b a c", "A 32 pinned at line 4, not 24"]
+}
+
+test "a dropped struct keeps its order, but not that of the structs inside it" {
+  code = `type In struct { a bool; b int64; c bool }; type Out struct { a bool; in In; c bool }`
+  expect planned(code, ["Out"]) == ["In 16 reordered b a c", "Out 32 dropped, not 24"]
+}
+
+test "a holder is judged by the size that a dropped struct really has" {
+  code = `type In struct { a bool; b int32; c bool }; type Out struct { in In; p *int; n int32 }`
+  expect planned(code, ["In"]) == ["In 12 dropped, not 8", "Out 24 reordered p in n"]
+  expect planned(code, ["Out"]) == ["In 8 reordered b a c", "Out 24 tight"]
 }
 
 // A field for Outer, and a line of another file, that between them pin Outer for this reason alone.

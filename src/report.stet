@@ -86,13 +86,20 @@ fn smaller_holders(survey: Survey, outcomes: [Outcome]) -> Text {
 fn left_alone(survey: Survey, outcomes: [Outcome]) -> Text {
   var rows = List<List<Text>>()
   for at, subject in survey.structs {
-    :pinned(pin, possible_size) = outcomes[at].decision else continue
-    whose = if subject.pins.has(pin) { "" } else { "stored in a struct that's " }
+    (possible_size, why) = match outcomes[at].decision {
+      :pinned(pin, size) => {
+        whose = if subject.pins.has(pin) { "" } else { "stored in a struct that's " }
+        (size, "{whose}{pin.reason.description} ({pin.place.text()})")
+      }
+      :dropped(size) => (size, "under the minimum saving ({declaration_of(subject).place.text()})")
+      :already_tight | :reordered(_) => continue
+    }
+
     rows.push([
       declaration_of(subject).name.short(),
       outcomes[at].size.with_commas(),
       possible_size.with_commas(),
-      "{whose}{pin.reason.description} ({pin.place.text()})",
+      why,
     ])
   }
 
