@@ -1,4 +1,4 @@
-// padtrim [--write] MODULE COUNTS
+// padtrim [--write] [--heap] [--min-saving BYTES] MODULE COUNTS
 import cli
 import glue
 import grants
@@ -7,6 +7,7 @@ import settings
 import ./counts
 import ./golang { Checker, Source, Survey, Target }
 import ./plan { Outcome }
+import ./pruning { Minimum }
 import ./report
 import ./rewrite { Rewrite }
 import ./savings
@@ -19,17 +20,19 @@ import ./workspace
 data Options {
   module: cli.File,
   counts: cli.File,
-  write: Bool,           // save the changes, and don't just report them
-  heap: Bool,            // count the bytes that Go's allocator hands out
-  os: Text = "linux",    // the GOOS that the module is built for
-  arch: Text = "amd64",  // the GOARCH that it's built for
-  tags: Text = "",       // build tags, with commas between them
+  write: Bool,                                 // save the changes, and don't just report them
+  heap: Bool,                                  // count the bytes that Go's allocator hands out
+  min_saving: Minimum = Minimum { bytes: 0 },  // drop the changes that are worth less
+  os: Text = "linux",                          // the GOOS that the module is built for
+  arch: Text = "amd64",                        // the GOARCH that it's built for
+  tags: Text = "",                             // build tags, with commas between them
 }
 
 Options is cli.Cli {
   module as "MODULE",
   counts as "COUNTS",
   write as "-w --write",
+  min_saving as "--min-saving BYTES",
   os as "--os OS",
   arch as "--arch ARCH",
   tags as "--tags TAGS"
@@ -97,7 +100,7 @@ fn run(options: Options) {
   survey = checker.survey(sources)
   verify.check_old_sizes(survey)
   census = counts.census_of(counts_text, survey, options.heap)
-  outcomes = plan.plan(survey)
+  outcomes = plan.plan(survey, pruning.dropped_changes(survey, census, options.min_saving))
   changes = rewrite.prepare(edit checker, sources, survey, outcomes)
   if options.write { workspace.save(folder, sources, changes) }
 
