@@ -47,15 +47,14 @@ fn smallest_size(placed: [Slot], rest: [Slot]) -> Int {
   sizes.min() else layout.size_of(placed)
 }
 
-fn expect_smallest(slots: [Slot]) {
-  declared = layout.size_of(slots)
-  found = if tighter_order(slots) is some(order) {
-    layout.size_in_order(slots, order)
-  } else {
-    declared
-  }
+fn size_found(slots: [Slot]) -> Int {
+  order = tighter_order(slots) else return layout.size_of(slots)
+  layout.size_in_order(slots, order)
+}
 
-  expect found == min(declared, smallest_size([], slots))
+fn expect_smallest(slots: [Slot]) {
+  expect size_found(slots) == min(layout.size_of(slots), smallest_size([], slots))
+  expect not search.gives_up(slots)
 }
 
 test "no order of the groups is smaller than the one that's found" (samples: List<Sample>) {
@@ -78,4 +77,33 @@ test "a struct with hundreds of awkward groups still shrinks, in good time" {
   })
 
   expect tighter_order(slots) is not none
+}
+
+test "groups whose fields are aligned alike leave no holes" (samples: List<Sample>) {
+  slots = samples.map(sample => sample.slot())
+  if search.always_packs(slots) {
+    total = slots.sum(each => each.size)
+    expect size_found(slots) == total.round_up(layout.alignment_of(slots))
+  }
+
+  expect search.always_packs([slot(4, 4, 0), slot(1, 1, 1), slot(8, 4, 0)])
+  expect not search.always_packs([slot(4, 4, 0), each(slot(1, 1, 0), slot(0, 4, 0))])
+}
+
+test "a field that grows by a multiple of 8 adds just that much, even if the search gives up" {
+  var rng = random.new(3), given_up = 0
+  for count in List.filled(200, 9) + List.filled(10, 40) {
+    var slots = List.filled_by(count, at => {
+      sample = Sample { power: rng.below(4), units: 1 + rng.below(3), group: 0 }
+      Slot { ..sample.slot(), group: at / 2 }
+    })
+
+    if search.gives_up(slots) { given_up += 1 }
+    before = size_found(slots)
+    growth = 8 + 8 * rng.below(3)
+    slots[rng.below(count)].size += growth
+    expect size_found(slots) == before + growth
+  }
+
+  expect given_up > 0
 }

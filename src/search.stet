@@ -33,8 +33,25 @@ type Search {
   earliest_ends: Map<(List<Size>, Int), Int> = Map(),  // By `used`, and the end's remainder.
 }
 
+data Found { best: List<Size>?, is_complete: Bool }
+
 // Returns the groups' ids in the best order found, or none if it found nothing smaller.
-pub fn best_group_order(slots: [Slot]) -> List<Size>? {
+pub fn best_group_order(slots: [Slot]) -> List<Size>? { explore(slots).best }
+
+// Returns true if the search runs out of steps, so that it may miss a smaller order.
+pub fn gives_up(slots: [Slot]) -> Bool { not explore(slots).is_complete }
+
+// Returns true if the first order tried leaves no hole between fields, even if those that aren't
+// empty change their sizes. So it is if each group's fields are aligned alike, as in `x, y int`.
+pub fn always_packs(slots: [Slot]) -> Bool {
+  var kinds = Map<Size, (Alignment, Bool)>()
+  slots.all(slot => {
+    kind = (slot.alignment, slot.size == 0)
+    kinds.get_or_insert(slot.group, kind) == kind
+  })
+}
+
+fn explore(slots: [Slot]) -> Found {
   var search = Search.new(slots), best: List<Size>? = none, best_size = layout.size_of(slots)
   var steps_left = slots.size + backtracking_steps
 
@@ -58,7 +75,7 @@ pub fn best_group_order(slots: [Slot]) -> List<Size>? {
     untried.push(if is_promising { search.choices() } else { [] })
   }
 
-  best
+  Found { best, is_complete: untried.is_empty() }
 }
 
 fn Search.new(slots: [Slot]) -> Search {
