@@ -35,6 +35,12 @@ pub fn tighter_order(slots: [Slot]) -> List<Size>? {
   if layout.size_in_order(slots, order) < layout.size_of(slots) { order } else { none }
 }
 
+// Returns the size in the tighter order, or as declared if there's none.
+pub fn tightest_size(slots: [Slot]) -> Int {
+  order = tighter_order(slots) else return layout.size_of(slots)
+  layout.size_in_order(slots, order)
+}
+
 // Sorting by group keeps the rules whatever the ranks are, so the search needs no proof.
 fn arranged(slots: [Slot], ranks: Map<Size, Int>) -> List<Size> {
   claim has_each_field_once(result, slots.size)

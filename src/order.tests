@@ -47,13 +47,8 @@ fn smallest_size(placed: [Slot], rest: [Slot]) -> Int {
   sizes.min() else layout.size_of(placed)
 }
 
-fn size_found(slots: [Slot]) -> Int {
-  order = tighter_order(slots) else return layout.size_of(slots)
-  layout.size_in_order(slots, order)
-}
-
 fn expect_smallest(slots: [Slot]) {
-  expect size_found(slots) == min(layout.size_of(slots), smallest_size([], slots))
+  expect tightest_size(slots) == min(layout.size_of(slots), smallest_size([], slots))
   expect not search.gives_up(slots)
 }
 
@@ -83,7 +78,7 @@ test "groups whose fields are aligned alike leave no holes" (samples: List<Sampl
   slots = samples.map(sample => sample.slot())
   if search.always_packs(slots) {
     total = slots.sum(each => each.size)
-    expect size_found(slots) == total.round_up(layout.alignment_of(slots))
+    expect tightest_size(slots) == total.round_up(layout.alignment_of(slots))
   }
 
   expect search.always_packs([slot(4, 4, 0), slot(1, 1, 1), slot(8, 4, 0)])
@@ -99,10 +94,10 @@ test "a field that grows by a multiple of 8 adds just that much, even if the sea
     })
 
     if search.gives_up(slots) { given_up += 1 }
-    before = size_found(slots)
+    before = tightest_size(slots)
     growth = 8 + 8 * rng.below(3)
     slots[rng.below(count)].size += growth
-    expect size_found(slots) == before + growth
+    expect tightest_size(slots) == before + growth
   }
 
   expect given_up > 0

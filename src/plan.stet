@@ -66,6 +66,15 @@ pub fn plan(survey: Survey, dropped: Set<Size> = Set()) -> List<Outcome> {
   outcomes
 }
 
+// Says of each struct whether the plan reorders it if that makes it smaller, and it isn't dropped.
+pub fn free_structs(survey: Survey) -> List<Bool> {
+  fixed = fixing_pins(survey)
+  List.filled_by(fixed.size, at => {
+    survey.structs[at].declaration is not none
+      and pin_to_show(survey.structs[at], fixed[at]) is none
+  })
+}
+
 // A struct's own pin comes before one that it gets from a holder, unless it's only a precaution.
 fn pin_to_show(subject: Struct, fixing: Pin?) -> Pin? {
   own = subject.pins.first() else return fixing

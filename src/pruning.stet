@@ -1,8 +1,8 @@
-// Chooses the changes to drop for --min-saving. A change's worth is how many more bytes the table's
-// objects would take if the plan were made again without it.
+// Chooses the changes to drop for --min-saving.
+import sorted { SortedSet }
 import ./counts { Census }
 import ./golang { Survey }
-import ./plan
+import ./worth { Worths }
 
 pub data Minimum { bytes: Int }
 
@@ -26,34 +26,58 @@ pub Minimum is FromText {
 pub fn dropped_changes(survey: Survey, census: Census, minimum: Minimum) -> Set<Size> {
   var dropped = Set<Size>()
   if minimum.bytes == 0 { return dropped }
-  loop {
-    changes = worths(survey, census, dropped)
-    least = changes.map(((_, worth)) => worth).min() else return dropped
-    if least >= minimum.bytes { return dropped }
-    tied = changes.filter_map(((at, worth)) => if worth == least { at } else { none })
-    last = tied.max_by(at => {
-      declaration = survey.structs[at].declaration else panic("a change is to a declared struct")
+
+  // A change is queued by the least that it could be worth. So the first one really is worth least,
+  // once its worth is known in full.
+  var worths = Worths.new(survey, census), queue = Queue.new(survey)
+  for index, _ in survey.structs { queue.put(index, worths.least(index)) }
+
+  while queue.first() is some((least, change)) and least < minimum.bytes {
+    if worths.is_known(change) {
+      _ = dropped.add(change)
+      for other in worths.drop(change) { queue.put(other, worths.least(other)) }
+    } else {
+      worths.refine(change)
+    }
+
+    queue.put(change, worths.least(change))
+  }
+
+  dropped
+}
+
+// Structs in the order of their worths, and then from the last that's declared to the first.
+type Queue {
+  last_first: List<Size>,
+  ranks: List<Size>,  // Each struct's position in last_first.
+  worths: List<Int?>,
+  entries: SortedSet<(Int, Size)>,  // A worth and a rank.
+}
+
+fn Queue.new(survey: Survey) -> Queue {
+  count = survey.structs.size
+  last_first = List
+    .filled_by(count, index => Size(index))
+    .sorted_by(index => {
+      declaration = survey.structs[index].declaration else return ("", Size(0))
       (copy declaration.place.path, declaration.body_start)
     })
+    .reversed()
 
-    _ = dropped.add(last else panic("one change has the least worth"))
-  }
+  var ranks = List.filled(count, Size(0))
+  for rank, index in last_first { ranks[index] = rank }
+
+  Queue { last_first, ranks, worths: List.filled(count, none), entries: SortedSet.new() }
 }
 
-// Returns each change of the plan that leaves out `dropped`, with its worth.
-fn worths(survey: Survey, census: Census, dropped: Set<Size>) -> List<(Size, Int)> {
-  var changes = List<(Size, Int)>()
-  for at, outcome in plan.plan(survey, dropped) {
-    if outcome.decision is not :reordered(_) { continue }
-    without = bytes_without(survey, census, Set.of([Size(at)]).union(dropped))
-    changes.push((at, without - bytes_without(survey, census, dropped)))
-  }
-
-  changes
+// With none, this takes the struct out.
+fn Queue.put(edit self, index: Size, worth: Int?) {
+  if worth == @worths[index] { return }
+  if replace(edit @worths[index], worth) is some(was) { _ = @entries.remove((was, @ranks[index])) }
+  if worth is some(now) { _ = @entries.add((now, @ranks[index])) }
 }
 
-fn bytes_without(survey: Survey, census: Census, dropped: Set<Size>) -> Int {
-  var total = 0
-  for at, outcome in plan.plan(survey, dropped) { total += census.bytes(at, outcome.size) }
-  total
+fn Queue.first(self) -> (Int, Size)? {
+  (worth, rank) = try @entries.first()
+  (worth, @last_first[rank])
 }
