@@ -7,33 +7,33 @@
 // are worked out only when they're asked for.
 import ./counts { Census }
 import ./golang { Survey }
-import ./layout { Alignment, Slot, max_alignment }
+import ./layout { Alignment, max_alignment }
 import ./order
 import ./plan
+import ./ruler { Ruler }
 import ./search
 
-// A struct that has another in a field, and how many copies that field holds.
-data Holder { index: Size, copies: Size }
+// A field that stores a struct: whose it is, its position, and how many copies it holds.
+data Holder { index: Size, field: Size, copies: Size }
 
 // What's kept of each struct, in the plan as it stands.
 data Node {
   is_free: Bool,  // It's reordered if that makes it smaller.
   always_packs: Bool,
-  alignment: Alignment,
-  field_bytes: Int,
+  ruler: Ruler,
   holders: List<Holder> = [],
   watchers: List<Size> = [],  // The changes whose effects on it aren't stale.
 }
 
-// Fields that grow by multiples of this don't change the struct's padding.
+// A field that grows by a multiple of this adds just that much to the struct, in any order.
 fn Node.step(self) -> Alignment {
-  if @always_packs { @alignment } else { max_alignment }
+  if @always_packs { @ruler.alignment } else { max_alignment }
 }
 
 // What leaving out a change would do to one struct.
 data Effect {
-  field_growth: Int = 0,
-  uneven_fields: Int = 0,  // How many grow by other than a multiple of its step.
+  even_growth: Int = 0,  // The total for the fields that grow by a multiple of its step.
+  uneven_growths: Map<Size, Int> = Map(),  // The others, by position.
   growth: Int = 0,
   cost: Int? = 0,  // It's none while the effect is stale.
 }
@@ -73,15 +73,14 @@ pub fn Worths.new(survey: Survey, census: Census) -> Worths {
     worths.nodes.push(Node {
       is_free: free[index],
       always_packs: search.always_packs(outcome.slots),
-      alignment: layout.alignment_of(outcome.slots),
-      field_bytes: outcome.slots.sum(slot => slot.size),
+      ruler: Ruler.new(outcome.slots),
     })
 
     worths.trials.push(Trial {})
     worths.trials[index].make_stale(index)
-    for field in survey.structs[index].fields {
+    for at, field in survey.structs[index].fields {
       nested = field.nested else continue
-      worths.nodes[nested.index].holders.push(Holder { index, copies: nested.copies })
+      worths.nodes[nested.index].holders.push(Holder { index, field: at, copies: nested.copies })
     }
 
     _ = worths.mark_erratic_contents(index)
@@ -122,34 +121,33 @@ pub fn Worths.refine(edit self, change: Size) {
   for holder in @nodes[index].holders {
     trial.make_stale(holder.index)
     edit outer = trial.effects.get_or_insert(holder.index, Effect {})
-    step = @nodes[holder.index].step()
-    outer.field_growth += (growth - old_growth) * holder.copies
-    if old_growth * holder.copies % step != 0 { outer.uneven_fields -= 1 }
-    if growth * holder.copies % step != 0 { outer.uneven_fields += 1 }
+    was_even = outer.uneven_growths.swap_remove(holder.field) is none
+    if was_even { outer.even_growth -= old_growth * holder.copies }
+    field_growth = growth * holder.copies
+    if field_growth % @nodes[holder.index].step() == 0 {
+      outer.even_growth += field_growth
+    } else {
+      outer.uneven_growths[holder.field] = field_growth
+    }
   }
 }
 
 // A struct may have thousands of fields that change, so this seldom looks at them all.
 fn Worths.size_without(self, change: Size, index: Size) -> Size {
-  (node, trial) = (@nodes[index], @trials[change])
-  if index == change { return Size(layout.size_of(@slots_in(trial, index))) }
-
-  effect = trial.effects.get(index) else panic("a stale effect is one of the trial's")
-  if effect.uneven_fields == 0 { return Size(@sizes[index] + effect.field_growth) }
-  if not node.is_free { return Size(layout.size_of(@slots_in(trial, index))) }
-  if not node.always_packs { return Size(order.tightest_size(@slots_in(trial, index))) }
-  Size((node.field_bytes + effect.field_growth).round_up(node.alignment))
-}
-
-fn Worths.slots_in(self, trial: Trial, index: Size) -> List<Slot> {
-  subject = @survey.structs[index]
-  var slots = plan.slots_of(subject, @sizes)
-  for at, field in subject.fields {
-    nested = field.nested else continue
-    slots[at].size += trial.growth_of(nested.index) * nested.copies
+  node = @nodes[index]
+  effect = @trials[change].effects.get(index) else panic("a stale effect is one of the trial's")
+  uneven = effect.uneven_growths
+  size = if index == change or not node.is_free {
+    node.ruler.size_with(uneven)
+  } else if uneven.is_empty() {
+    @sizes[index]
+  } else if node.always_packs {
+    (node.ruler.field_bytes + uneven.values().sum()).round_up(node.ruler.alignment)
+  } else {
+    order.tightest_size(node.ruler.slots_with(uneven))
   }
 
-  slots
+  Size(size + effect.even_growth)
 }
 
 // Makes the change's trial the plan, and returns the other changes whose bounds may have moved.
@@ -159,13 +157,16 @@ pub fn Worths.drop(edit self, change: Size) -> List<Size> {
   effects = replace(edit @trials[change].effects, Map())
   @nodes[change].is_free = false
   for index, effect in effects {
+    if effect.growth == 0 { continue }
     @sizes[index] += effect.growth
-    @nodes[index].field_bytes += effect.field_growth
+    for holder in copy @nodes[index].holders {
+      @nodes[holder.index].ruler.grow(holder.field, effect.growth * holder.copies)
+    }
   }
 
   var moved = List<Size>()
   for index, effect in effects {
-    if effect.uneven_fields > 0 { moved.append(@mark_erratic_contents(index)) }
+    if not effect.uneven_growths.is_empty() { moved.append(@mark_erratic_contents(index)) }
   }
 
   var seen = Set<Size>(), pending: List<Size> = [change]
@@ -187,9 +188,7 @@ pub fn Worths.drop(edit self, change: Size) -> List<Size> {
 // If the search gives up on this struct, marks all that it stores, and returns those that are new.
 fn Worths.mark_erratic_contents(edit self, index: Size) -> List<Size> {
   is_searched = @nodes[index].is_free and not @nodes[index].always_packs
-  if not is_searched or not search.gives_up(plan.slots_of(@survey.structs[index], @sizes)) {
-    return []
-  }
+  if not is_searched or not search.gives_up(@nodes[index].ruler.slots) { return [] }
 
   var marked = List<Size>(), pending: List<Size> = [index]
   while pending.pop() is some(outer) {
