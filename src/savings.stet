@@ -150,7 +150,7 @@ fn live_bytes(sizes: [Size], census: Census) -> Int {
   total
 }
 
-fn with_stored_copies(survey: Survey, live: [Count]) -> List<Count> {
+pub fn with_stored_copies(survey: Survey, live: [Count]) -> List<Count> {
   var copies = copy live
   for at, each in reverse survey.structs {
     for field in each.fields {

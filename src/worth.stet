@@ -11,6 +11,7 @@ import ./layout { Alignment, max_alignment }
 import ./order
 import ./plan
 import ./ruler { Ruler }
+import ./savings
 import ./search
 
 // A field that stores a struct: whose it is, its position, and how many copies it holds.
@@ -21,6 +22,8 @@ data Node {
   is_free: Bool,  // It's reordered if that makes it smaller.
   always_packs: Bool,
   ruler: Ruler,
+  copies: Int,                 // Its live objects, with those that are stored in others.
+  widest_step: Alignment = 1,  // Among the structs that store it, at any depth.
   holders: List<Holder> = [],
   watchers: List<Size> = [],  // The changes whose effects on it aren't stale.
 }
@@ -68,12 +71,14 @@ pub type Worths {
 pub fn Worths.new(survey: Survey, census: Census) -> Worths {
   var worths = Worths { survey, census, sizes: [], nodes: [], trials: [] }
   free = plan.free_structs(survey)
+  copies = savings.with_stored_copies(survey, census.live)
   for index, outcome in plan.plan(survey) {
     worths.sizes.push(outcome.size)
     worths.nodes.push(Node {
       is_free: free[index],
       always_packs: search.always_packs(outcome.slots),
       ruler: Ruler.new(outcome.slots),
+      copies: copies[index],
     })
 
     worths.trials.push(Trial {})
@@ -84,6 +89,14 @@ pub fn Worths.new(survey: Survey, census: Census) -> Worths {
     }
 
     _ = worths.mark_erratic_contents(index)
+  }
+
+  for index in reverse 0..worths.nodes.size {
+    steps = worths.nodes[index].holders.map(holder => {
+      max(worths.nodes[holder.index].step(), worths.nodes[holder.index].widest_step)
+    })
+
+    worths.nodes[index].widest_step = steps.max() else 1
   }
 
   worths
@@ -97,7 +110,16 @@ pub fn Worths.least(self, change: Size) -> Int? {
     return if trial.growth_of(change) > 0 { trial.known_cost } else { none }
   }
 
-  if trial.is_erratic { Int.min_value() } else { trial.known_cost }
+  if trial.is_erratic { Int.min_value() } else { max(trial.known_cost, @sure_cost(change)) }
+}
+
+// In live bytes, no padding can absorb a growth of whole steps, whatever else is dropped. Without
+// this, each drop would have every other change in the same holder worked out again.
+fn Worths.sure_cost(self, change: Size) -> Int {
+  own = @trials[change].effects.get(change) else panic("a trial begins with its own struct")
+  if @census.heap is not none or own.cost is none { return 0 }
+  node = @nodes[change]
+  (own.growth - own.growth % node.widest_step) * node.copies
 }
 
 // Returns true if `least` is exact.
