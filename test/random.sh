@@ -17,16 +17,17 @@ reported_sizes() {
     tr -d , | sort
 }
 
+# Takes the architecture, and then any other options.
 rewrite() {
   rm -rf game
   cp -R original game
-  "$PROGRAM" --write --arch "$1" game game/live.csv > report
+  "$PROGRAM" --write --arch "$@" game game/live.csv > report
   test "$(table Rank | wc -l)" -ge 20
   test "$(table Shrinks | grep -c '^box\.Box')" -ge 20
 }
 
 judge_by_running() {
-  rewrite "$(go env GOARCH)"
+  rewrite "$(go env GOARCH)" "$@"
   run_module original > before
   run_module game > after
 
@@ -79,11 +80,12 @@ assert_sizes() {
       awk -v column="$2" '{ print "var _ [" $column "]byte = [unsafe.Sizeof(" $1 "{})]byte{}" }'
   } > "$1/sizes/sizes.go"
   (cd "$1" && GOOS=linux GOARCH=386 go build ./sizes)
+  rm -r "$1/sizes"
 }
 
 # A 32-bit program may not run here.
 judge_by_compiling() {
-  rewrite 386
+  rewrite 386 "$@"
   assert_sizes original 2
   assert_sizes game 3
 }
@@ -94,4 +96,10 @@ for seed in ${SEEDS:-1 2}; do
   ./randomgame "$seed" original
   judge_by_running
   judge_by_compiling
+
+  # The same has to hold when only some of the changes are made.
+  judge_by_running --min-saving 1500
+  test "$(grep -c 'under the minimum saving' report)" -ge 10
+  judge_by_compiling --heap --min-saving 500
+  test "$(grep -c 'under the minimum saving' report)" -ge 10
 done
