@@ -59,6 +59,12 @@ pub fn row_bytes(row: Row, kind: Kind, size: Size) -> Int? {
 }
 
 fn allocation_bytes(wanted: Int, kind: Kind) -> Int? {
+  claim if result is some(bytes) {
+    bytes == allocation_by_rule(wanted, kind)
+  } else {
+    allocation_by_rule(wanted, kind) > Int.max_value()
+  }
+
   if wanted > largest_small { return wanted.ceil_div(page).checked_mul(page) }
   most_without_header = if kind.pointer_size == 4 { 128 } else { 512 }
   needed = if kind.has_pointers and wanted > most_without_header { wanted + header } else { wanted }
@@ -67,12 +73,18 @@ fn allocation_bytes(wanted: Int, kind: Kind) -> Int? {
 
 // The allocator's rule, for claims to use. It shares only the list of classes with the code above.
 pub spec fn bytes_by_rule(row: Row, kind: Kind, size: Size) -> Int {
-  allocations = (row.count + row.batch - 1) / row.batch
+  allocations = row.count.ceil_div(row.batch)
   bytes = row.batch * size
   if bytes == 0 { return 0 }
   if bytes < 16 and not kind.has_pointers { return allocations.ceil_div(16 / bytes) * 16 }
-  if bytes > 32_760 { return allocations * ((bytes + 8191) / 8192 * 8192) }
+  allocations * allocation_by_rule(bytes, kind)
+}
+
+spec fn allocation_by_rule(bytes: Int, kind: Kind) -> Int {
+  claim result >= bytes
+
+  if bytes > 32_760 { return (bytes + 8191) / 8192 * 8192 }
   has_header = kind.has_pointers and (bytes > 512 or kind.pointer_size == 4 and bytes > 128)
   needed = if has_header { bytes + 8 } else { bytes }
-  allocations * (size_classes.first_where(class => class >= needed) else 0)
+  size_classes.first_where(class => class >= needed) else 0
 }

@@ -24,6 +24,8 @@ pub Minimum is FromText {
 // While any change is worth less than the minimum, drops the one that's worth least, or on a tie
 // the one that's declared last.
 pub fn dropped_changes(survey: Survey, census: Census, minimum: Minimum) -> Set<Size> {
+  claim if minimum.bytes == 0 { result.is_empty() }
+
   var dropped = Set<Size>()
   if minimum.bytes == 0 { return dropped }
 
