@@ -1,6 +1,5 @@
 // Measures a struct in its declared order as its fields change their sizes, without going through
 // all of them each time. A field's size may go up or down, but not to or from 0.
-import arrays
 import ./layout { Alignment, Slot, max_alignment }
 
 // The bytes that a run of fields takes with its padding, by its offset modulo max_alignment.
@@ -72,9 +71,16 @@ pub fn Ruler.size_with(self, growths: Map<Size, Int>) -> Int {
 }
 
 fn span_of(size: Int, alignment: Alignment) -> Span {
-  arrays.filled_by(start => start.round_up(alignment) - start + size)
+  var span: Span = [0; max_alignment]
+  for start in 0..max_alignment { span[start] = start.round_up(alignment) - start + size }
+  span
 }
 
 fn joined(first: Span, second: Span) -> Span {
-  arrays.filled_by(start => first[start] + second[(start + first[start]) % max_alignment])
+  var span = first
+  for start in 0..max_alignment {
+    span[start] += second[(start + first[start]) % max_alignment]
+  }
+
+  span
 }
