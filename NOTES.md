@@ -1,7 +1,7 @@
 # Notes
 
 ## Open questions
-- **Should a struct that was dropped come back if a later drop would make it pay?** It doesn't, since each plan is made "without all those dropped". So a struct can be listed as `under the minimum saving` though reordering it alone would now save that much.
+- **What should happen to your own struct if a file in an excluded folder builds it by position?** Reordering it would mean editing that file, or giving the literal's values to the wrong fields. So it's left alone, as `built by position in an excluded folder`, even if an excluded struct stores it. Once those literals name their fields, it can be reordered.
 
 ## Rules that must always hold
 1. Every new size in the report is the size that Go's type checker gives that struct in the module as it's really rewritten.
@@ -13,6 +13,8 @@
 7. The bytes that are credited to the changes add up to the total, with the rows for generic structs included, and in heap bytes too.
 8. No struct whose bytes the module hands to encoding/binary changes its layout, whichever interface value carries it there.
 9. With `--min-saving`, leaving out any one change that's made would cost at least that many bytes.
+10. No file in an excluded folder changes, by even a byte.
+11. Excluded structs' live objects stay in the totals.
 
 ## Other rules
 - Without `--min-saving`, a struct that shrinks is reordered even if it has no live objects. Changes rank by the bytes that they save, and then by their live objects.
@@ -27,7 +29,7 @@
 - Markers are read only in this module, and not in its dependencies.
 - A line of a comment counts as a misspelled marker if it begins like one, but for its case, its punctuation or a wrong letter. On a type or a field, a marker that comes after other words counts as misplaced. To mention a marker there, put it in double quotes or backticks.
 - A `structs.HostLayout` field, or a blank field that takes up space, counts as a mark of fixed layout. The table `Reason` in src/golang.stet lists every reason to leave a struct alone.
-- The structs inside one that's left alone are left alone too, unless the only reason is generated code, a conversion, an interchangeable struct or a value for a blank field.
+- The structs inside one that's left alone are left alone too, unless the only reason is generated code, a conversion, an interchangeable struct, a value for a blank field or an excluded folder.
 - An unsafe pointer protects the first struct that it leads to, through any pointers, slices, maps and channels. The pointers in that struct are followed only if it goes straight to a system call, or is cast straight to another type that has pointers. An encoder's known argument and assembly code protect all that they can reach.
 - An encoder's argument is lost if a value could come by a way that isn't followed, even if none does. So it's lost once its slice or its address is handed to other code, apart from fmt and log.
 - An encoder's argument is lost if it comes by a function, variable or field that a file outside the build names, or by an exported field that reflection could set. So is one in such a file, if that folder's unbuilt files could have an interface value and the argument isn't an address for encoding/binary.
@@ -43,8 +45,12 @@
 - An array of no items has no pointers, and nor has a `uintptr`. A blank field's pointers count.
 - A batch is read as a count is, so it has to be under 2^63. A cell of spaces counts as empty. It's checked even in a row that names no struct.
 - A change's worth is how many more bytes the table's objects would take if the plan were made again without it. While any is worth less than `--min-saving`, the one worth least is dropped, and the plan is made again. A tie drops the one that's declared last, by the bytes of its file's path and then by its position.
-- A dropped struct keeps its order and its literals, but doesn't fix the structs inside it. Its holders are judged with the size that it really has.
+- A dropped struct keeps its order and its literals, but doesn't fix the structs inside it. Its holders are judged with the size that it really has. It doesn't come back, even if a later drop would make it pay.
 - The minimum saving is written in digits alone, and may be of any size. 0 drops nothing.
+- An excluded folder is a path from the module's root, and covers all that's below it. Names match whole, and by their bytes. Parts that are `.`, and extra slashes after the first part, make no difference.
+- An excluded folder needs a go.mod or a Go file in or below it. Any that padtrim reads will do, even one that it would never edit, as in vendor/ or a module inside this one.
+- A struct is declared where its fields are written. So `type B world.A` in an excluded folder doesn't keep A from being reordered, and B with it.
+- The two reasons that come from an excluded folder are shown after any other, except `under the minimum saving`. `in an excluded folder` comes first, and the other has the place of the first such literal.
 - A change is credited with the bytes that disappear when it's made, from the inside out.
 - Rows of the table for the same type add up. A name that fits two structs is an error, and one that fits none is listed in the report. A type that's declared in a function is named `package.Function.Type`.
 - A row for an instance of one of the module's generic structs counts like any other, even if the module never makes that instance, so long as Go would accept it. If the generic struct is fixed, so is what that instance stores. If the instance gets smaller, it's listed as shrinking with its contents, after the declared structs and in the table's order.
