@@ -1,5 +1,5 @@
 // The folders that --exclude keeps out of.
-import ./golang { Source }
+import ./golang { Pin, Source, Survey }
 
 pub data BadFolder { folder: Text, problem: Text }
 
@@ -36,4 +36,26 @@ fn prefix_of(folder: Str, sources: [Source]) -> Text {
 // Takes a file's path from the module's root.
 pub fn Exclusions.covers(self, path: Str) -> Bool {
   @prefixes.any(prefix => path.starts_with(prefix))
+}
+
+// Pins each struct that couldn't be reordered without editing an excluded file, which is one that's
+// declared there or built there by position.
+pub fn Exclusions.pinned(self, take survey: Survey) -> Survey {
+  Survey { structs, literals, instances, pointer_size } = take survey
+  var pinned = take structs
+  for edit subject in pinned {
+    if subject.declaration?.place is some(place) and @covers(place.path) {
+      subject.pins.push(Pin { reason: :excluded, place })
+    }
+  }
+
+  for literal in literals {
+    if literal.unkeyed_starts.is_empty() or not @covers(literal.place.path) { continue }
+    edit pins = pinned[literal.index].pins
+    if not pins.any(pin => pin.reason is :built_in_excluded) {
+      pins.push(Pin { reason: :built_in_excluded, place: literal.place })
+    }
+  }
+
+  Survey { structs: pinned, literals, instances, pointer_size }
 }

@@ -1,6 +1,6 @@
 // Decides what happens to each struct, working outward so that each sees the new sizes of the
 // structs that it stores.
-import ./golang { Field, Pin, Struct, Survey }
+import ./golang { Field, Pin, Reason, Struct, Survey }
 import ./layout { Slot }
 import ./order { has_each_field_once, keeps_groups, tighter_order }
 
@@ -75,14 +75,18 @@ pub fn free_structs(survey: Survey) -> List<Bool> {
   })
 }
 
-// A struct's own pin comes before one that it gets from a holder, unless it's only a precaution.
+// A struct's own pin comes before one that it gets from a holder, unless that one is surer.
 fn pin_to_show(subject: Struct, fixing: Pin?) -> Pin? {
   own = subject.pins.first() else return fixing
   if fixing is some(other) and is_surer(other, own) { other } else { own }
 }
 
-fn is_surer(pin: Pin, other: Pin) -> Bool {
-  pin.reason is not :possibly_encoded and other.reason is :possibly_encoded
+fn is_surer(pin: Pin, other: Pin) -> Bool { sureness(pin.reason) > sureness(other.reason) }
+
+table sureness(reason: Reason) -> Int {
+  :excluded or :built_in_excluded => 0  // These hold only for this run.
+  :possibly_encoded               => 1  // This is only a precaution.
+  else                            => 2
 }
 
 fn decide(subject: Struct, take slots: List<Slot>, pin: Pin?, is_dropped: Bool) -> Outcome {

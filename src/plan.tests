@@ -93,20 +93,21 @@ test "a holder is judged by the size that a dropped struct really has" {
 
 // A field for Outer, and a line of another file, that between them pin Outer for this reason alone.
 table cause_of(reason: Reason) -> (Str, Str) {
-  :marked           => ("", `type Wire Outer //padtrim:fixed`)
-  :host_layout      => ("_ structs.HostLayout", "")
-  :padded_by_hand   => ("_ byte", "")
-  :unsafe_access    => ("", `import "unsafe"; var _ = unsafe.Pointer(&o)`)
-  :measured         => ("", `import "unsafe"; const _ = unsafe.Sizeof(o)`)
-  :encoded          => ("", `import "encoding/binary"; var _, _ = binary.Append(nil, nil, o)`)
-  :assembly         => ("", `func f(*Outer)`)
-  :atomic_counter   => ("", `import "sync/atomic"; var _ = atomic.AddInt64(&o.n, 1)`)
-  :unchecked        => ("", `import "C"; var _ Outer`)
-  :generated        => ("", `var _ = Outer{1, 2, o.m, 3}`)
-  :converted        => ("", `type B struct { a byte; n int64; m Middle; z byte }; var _ = B(o)`)
-  :twinned          => ("", `var _ struct { a byte; n int64; m Middle; z byte }`)
-  :blank_value      => ("_ [0]int", `var _ = Outer{[0]int{}, 1, 2, o.m, 3}`)
-  :possibly_encoded => ("", `import "encoding/binary"; func f(c chan any) { c <- o; binary.Append(nil, nil, <-c) }`)
+  :marked                         => ("", `type Wire Outer //padtrim:fixed`)
+  :host_layout                    => ("_ structs.HostLayout", "")
+  :padded_by_hand                 => ("_ byte", "")
+  :unsafe_access                  => ("", `import "unsafe"; var _ = unsafe.Pointer(&o)`)
+  :measured                       => ("", `import "unsafe"; const _ = unsafe.Sizeof(o)`)
+  :encoded                        => ("", `import "encoding/binary"; var _, _ = binary.Append(nil, nil, o)`)
+  :assembly                       => ("", `func f(*Outer)`)
+  :atomic_counter                 => ("", `import "sync/atomic"; var _ = atomic.AddInt64(&o.n, 1)`)
+  :unchecked                      => ("", `import "C"; var _ Outer`)
+  :generated                      => ("", `var _ = Outer{1, 2, o.m, 3}`)
+  :converted                      => ("", `type B struct { a byte; n int64; m Middle; z byte }; var _ = B(o)`)
+  :twinned                        => ("", `var _ struct { a byte; n int64; m Middle; z byte }`)
+  :blank_value                    => ("_ [0]int", `var _ = Outer{[0]int{}, 1, 2, o.m, 3}`)
+  :possibly_encoded               => ("", `import "encoding/binary"; func f(c chan any) { c <- o; binary.Append(nil, nil, <-c) }`)
+  :excluded or :built_in_excluded => panic("Go doesn't find these, and exclusions.tests has them")
 }
 
 // Says whether the struct that's stored two levels down in a pinned one gets reordered.
@@ -136,6 +137,6 @@ fn do_contents_move(reason: Reason) -> Bool {
 }
 
 test "a struct whose bytes are read keeps its contents too, whatever reads them" {
-  reason = each(Reason.all)
+  reason = each(Reason.all.filter(one => one is not :excluded | :built_in_excluded))
   expect do_contents_move(reason) == (reason is :generated | :converted | :twinned | :blank_value)
 }
