@@ -1,5 +1,5 @@
 // The folders that --exclude keeps out of.
-import ./golang { Pin, Source, Survey }
+import ./golang { Pin, Source, Struct, Survey }
 
 pub data BadFolder { folder: Text, problem: Text }
 
@@ -41,6 +41,8 @@ pub fn Exclusions.covers(self, path: Str) -> Bool {
 // Pins each struct that couldn't be reordered without editing an excluded file, which is one that's
 // declared there or built there by position.
 pub fn Exclusions.pinned(self, take survey: Survey) -> Survey {
+  claim only_adds_pins(old survey, result)
+
   Survey { structs, literals, instances, pointer_size } = take survey
   var pinned = take structs
   for edit subject in pinned {
@@ -58,4 +60,25 @@ pub fn Exclusions.pinned(self, take survey: Survey) -> Survey {
   }
 
   Survey { structs: pinned, literals, instances, pointer_size }
+}
+
+// All that Go found is still there, and the only additions are pins for excluded folders.
+pub spec fn only_adds_pins(found: Survey, pinned: Survey) -> Bool {
+  pinned.literals == found.literals
+    and pinned.instances == found.instances
+    and pinned.pointer_size == found.pointer_size
+    and pinned.structs.size == found.structs.size
+    and every at, was in found.structs { is_same_but_for_exclusion(was, pinned.structs[at]) }
+}
+
+spec fn is_same_but_for_exclusion(was: Struct, now: Struct) -> Bool {
+  now == Struct { ..was, pins: now.pins }
+    and now.pins.size >= was.pins.size
+    and every at, pin in now.pins {
+      if at < was.pins.size {
+        pin == was.pins[at]
+      } else {
+        pin.reason is :excluded | :built_in_excluded
+      }
+    }
 }

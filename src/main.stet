@@ -1,10 +1,11 @@
-// padtrim [--write] [--heap] [--min-saving BYTES] MODULE COUNTS
+// padtrim [--write] [--heap] [--min-saving BYTES] [--exclude FOLDER]... MODULE COUNTS
 import cli
 import glue
 import grants
 import io
 import settings
 import ./counts
+import ./exclusions { BadFolder, Exclusions }
 import ./golang { Checker, Source, Survey, Target }
 import ./plan { Outcome }
 import ./pruning { Minimum }
@@ -20,12 +21,13 @@ import ./workspace
 data Options {
   module: cli.File,
   counts: cli.File,
-  write: Bool,                                 // save the changes, and don't just report them
-  heap: Bool,                                  // count the bytes that Go's allocator hands out
+  write: Bool,  // save the changes, and don't just report them
+  heap: Bool,  // count the bytes that Go's allocator hands out
   min_saving: Minimum = Minimum { bytes: 0 },  // drop the changes that are worth less
-  os: Text = "linux",                          // the GOOS that the module is built for
-  arch: Text = "amd64",                        // the GOARCH that it's built for
-  tags: Text = "",                             // build tags, with commas between them
+  exclude: List<Text>,  // edit nothing in or below this folder, given from the module's root
+  os: Text = "linux",  // the GOOS that the module is built for
+  arch: Text = "amd64",  // the GOARCH that it's built for
+  tags: Text = "",  // build tags, with commas between them
 }
 
 Options is cli.Cli {
@@ -33,6 +35,7 @@ Options is cli.Cli {
   counts as "COUNTS",
   write as "-w --write",
   min_saving as "--min-saving BYTES",
+  exclude as "--exclude FOLDER",
   os as "--os OS",
   arch as "--arch ARCH",
   tags as "--tags TAGS"
@@ -81,7 +84,10 @@ spec fn is_checked(
   outcomes: [Outcome],
   changes: Rewrite,
 ) -> Bool {
-  is_surveyed = any Checker.survey(_, files) returned found { files == sources and found == survey }
+  is_surveyed = any Checker.survey(_, files) returned found {
+    files == sources and exclusions.only_adds_pins(found, survey)
+  }
+
   is_surveyed and changes.is_confirmed(sources, survey, outcomes)
 }
 
@@ -97,7 +103,8 @@ fn run(options: Options) {
 
   _lock = folder.lock(shared: not options.write)
   sources = workspace.read_sources(folder)
-  survey = checker.survey(sources)
+  excluded = Exclusions.new(options.exclude, sources)
+  survey = excluded.pinned(checker.survey(sources))
   verify.check_old_sizes(survey)
   census = counts.census_of(counts_text, survey, options.heap)
   outcomes = plan.plan(survey, pruning.dropped_changes(survey, census, options.min_saving))
@@ -123,6 +130,7 @@ fn main() -> u8 {
       glue.LibraryError(e) => report_error(1, e.message)
       counts.BadTable(e) => report_error(1, "{options.counts}: {e.message}")
       verify.BrokenPromise(e) => report_error(3, "nothing was changed, because {e.message}")
+      BadFolder(e) => report_error(2, "--exclude \"{e.folder}\": {e.problem}")
       settings.Invalid(e) => report_error(2, "{e}")
       io.Error(e) => report_error(2, e.unquoted())
     }
