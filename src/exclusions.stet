@@ -1,5 +1,5 @@
 // The folders that --exclude keeps out of.
-import ./golang { Pin, Source, Struct, Survey }
+import ./golang { Pin, Source, Struct, StructLiteral, Survey }
 
 pub data BadFolder { folder: Text, problem: Text }
 
@@ -42,6 +42,10 @@ pub fn Exclusions.covers(self, path: Str) -> Bool {
 // declared there or built there by position.
 pub fn Exclusions.pinned(self, take survey: Survey) -> Survey {
   claim only_adds_pins(old survey, result)
+  claim every at, was in (old survey).structs {
+    is_excluded = @declares(was) or @builds_by_position((old survey).literals, at)
+    result.structs[at].pins.is_empty() == (was.pins.is_empty() and not is_excluded)
+  }
 
   Survey { structs, literals, instances, pointer_size } = take survey
   var pinned = take structs
@@ -60,6 +64,16 @@ pub fn Exclusions.pinned(self, take survey: Survey) -> Survey {
   }
 
   Survey { structs: pinned, literals, instances, pointer_size }
+}
+
+spec fn Exclusions.declares(self, subject: Struct) -> Bool {
+  subject.declaration is some(declaration) and @covers(declaration.place.path)
+}
+
+spec fn Exclusions.builds_by_position(self, literals: [StructLiteral], index: Int) -> Bool {
+  any literal in literals {
+    literal.index == index and not literal.unkeyed_starts.is_empty() and @covers(literal.place.path)
+  }
 }
 
 // All that Go found is still there, and the only additions are pins for excluded folders.

@@ -70,6 +70,17 @@ claim before report.report(survey, outcomes, _, _) {
   }
 }
 
+// No file is saved in a folder that the command line excludes.
+claim before workspace.save(_, _, changes) {
+  any cli.read<Options>(_, _, _, _, _) returned options {
+    any Exclusions.new(folders, _) returned excluded {
+      folders == options.exclude
+        and verify.are_outside(excluded, changes.repaired)
+        and verify.are_outside(excluded, changes.reordered)
+    }
+  }
+}
+
 // The savings that are reported come from those sizes and the table, and add up.
 claim before report.report(survey, outcomes, saved, _) {
   saved.ranks(outcomes)
@@ -109,6 +120,8 @@ fn run(options: Options) {
   census = counts.census_of(counts_text, survey, options.heap)
   outcomes = plan.plan(survey, pruning.dropped_changes(survey, census, options.min_saving))
   changes = rewrite.prepare(edit checker, sources, survey, outcomes)
+  verify.check_untouched(excluded, changes.repaired)
+  verify.check_untouched(excluded, changes.reordered)
   if options.write { workspace.save(folder, sources, changes) }
 
   saved = savings.savings_of(survey, outcomes, census)

@@ -1,5 +1,6 @@
 // Compares what the type checker says of the rewritten module with what was promised.
-import ./golang { Field, Struct, StructLiteral, Survey }
+import ./exclusions { Exclusions }
+import ./golang { Field, Source, Struct, StructLiteral, Survey }
 import ./layout
 import ./plan { Outcome }
 
@@ -27,6 +28,20 @@ pub fn check_old_sizes(survey: Survey) {
 pub spec fn is_sized_by_rule(survey: Survey) -> Bool {
   sizes = survey.structs.map(each => each.size)
   every each in survey.structs { each.size == plan.size_given(each, sizes) }
+}
+
+pub fn check_untouched(excluded: Exclusions, edited: [Source]) {
+  claim succeeds == are_outside(excluded, edited)
+
+  for file in edited {
+    if excluded.covers(file.path) {
+      fail BrokenPromise { message: "{file.path} would change, though it's in an excluded folder" }
+    }
+  }
+}
+
+pub spec fn are_outside(excluded: Exclusions, files: [Source]) -> Bool {
+  every file in files { not excluded.covers(file.path) }
 }
 
 pub fn check_literals(before: Survey, after: Survey) {

@@ -82,3 +82,12 @@ test "a literal in a field's type may move with that field, but not to another" 
     point + each(left_behind, passed_on, moved.replace("3, 4", "4, 3")),
   ) == "the literal at game.go:2 would change its values"
 }
+
+test "an edit to an excluded file is caught" {
+  sources = samples.module_of([("far/a.go", ""), ("farther/b.go", "")])
+  excluded = Exclusions.new(["far"], sources)
+  check_untouched(excluded, sources[1..])
+  expect check_untouched(excluded, sources.reversed()) fails BrokenPromise {
+    message: "far/a.go would change, though it's in an excluded folder",
+  }
+}
