@@ -1297,3 +1297,23 @@ test "--help describes --exclude" with scenarios {
     expect run_command("--help").stdout.contains("--exclude FOLDER    edit nothing in or below")
   })
 }
+
+test "a change isn't worth what it would save with an excluded holder reordered" with scenarios {
+  // Mob goes from 80 heap bytes to 64 only if both structs are reordered.
+  mob = `package mob; import "m/base"; type Mob struct { a bool; x base.Stat; p [5]int64; c bool }`
+  with_module([("m/mob/mob.go", mob)], "mob.Mob,1000\n", () => {
+    write_file("m/base/base.go", loose_file("base", "Stat"))
+    command = "--heap --min-saving 1 m live.csv"
+    expect run_command(command).stdout.contains("saves 16,000 of 80,000 heap bytes")
+
+    expected = `
+      Left alone  Size  Could be  Why
+      base.Stat     24        16  under the minimum saving (base/base.go:3)
+      mob.Mob       80        72  in an excluded folder (mob/mob.go:1)
+
+      There's nothing to reorder.
+      `
+
+    expect run_command("{command} --exclude mob") == CommandResult { stdout: "{expected}\n" }
+  })
+}

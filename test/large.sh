@@ -22,6 +22,14 @@ awk 'BEGIN {
   print "}"
 }' > big/big.go
 
+# Half of the packages are excluded. They build Item by position, so that keeps its order too.
+cp -R big half
+"$PROGRAM" --write $(seq -f '--exclude p%g' 100) half live.csv > report
+grep -q '^Reordering 10,001 structs saves 80,000,000,000 of 800,000,000,000 live bytes' report
+grep -q '^Rewrote 101 files, and repaired 10,000 literals' report
+test "$(grep -c '  in an excluded folder' report)" -eq 10000
+for package in $(seq 100); do cmp "big/p$package/p.go" "half/p$package/p.go"; done
+
 "$PROGRAM" --write big live.csv > report
 grep -q '^Reordering 20,002 structs saves 320,000,000,000 of 800,000,000,000 live bytes' report
 grep -q '^Rewrote 201 files, and repaired 40,000 literals' report

@@ -102,4 +102,10 @@ for seed in ${SEEDS:-1 2}; do
   test "$(grep -c 'under the minimum saving' report)" -ge 10
   judge_by_compiling --heap --min-saving 500
   test "$(grep -c 'under the minimum saving' report)" -ge 10
+
+  # p1 stores p0's structs and builds some by position, and p2 does the same with p1's.
+  judge_by_running --exclude p1 --min-saving 100
+  diff -r original/p1 game/p1
+  grep -q '^p1\..*  in an excluded folder (p1/' report
+  grep -q '^p0\..*  built by position in an excluded folder (p1/' report
 done
