@@ -70,14 +70,21 @@ claim before report.report(survey, outcomes, _, _) {
   }
 }
 
-// No file is saved in a folder that the command line excludes.
+// The plan that's carried out has the pins for the excluded folders.
+claim before rewrite.prepare(_, _, survey, outcomes) {
+  is_pinned = any Exclusions.pinned(excluded, _) returned pinned {
+    is_as_asked(excluded) and pinned == survey
+  }
+
+  is_pinned and any plan.plan(planned, _) returned made { planned == survey and made == outcomes }
+}
+
+// No file is saved in one of them.
 claim before workspace.save(_, _, changes) {
-  any cli.read<Options>(_, _, _, _, _) returned options {
-    any Exclusions.new(folders, _) returned excluded {
-      folders == options.exclude
-        and verify.are_outside(excluded, changes.repaired)
-        and verify.are_outside(excluded, changes.reordered)
-    }
+  any Exclusions.new(_, _) returned excluded {
+    is_as_asked(excluded)
+      and verify.are_outside(excluded, changes.repaired)
+      and verify.are_outside(excluded, changes.reordered)
   }
 }
 
@@ -100,6 +107,12 @@ spec fn is_checked(
   }
 
   is_surveyed and changes.is_confirmed(sources, survey, outcomes)
+}
+
+spec fn is_as_asked(excluded: Exclusions) -> Bool {
+  any cli.read<Options>(_, _, _, _, _) returned options {
+    any Exclusions.new(folders, _) returned made { folders == options.exclude and made == excluded }
+  }
 }
 
 fn run(options: Options) {
