@@ -1,7 +1,7 @@
 # Notes
 
 ## Open questions
-- **What should happen to your own struct if a file in an excluded folder builds it by position?** Reordering it would mean editing that file, or giving the literal's values to the wrong fields. So it's left alone, as `built by position in an excluded folder`, even if an excluded struct stores it. Once those literals name their fields, it can be reordered.
+None.
 
 ## Rules that must always hold
 1. Every new size in the report is the size that Go's type checker gives that struct in the module as it's really rewritten.
@@ -50,6 +50,7 @@
 - An excluded folder is a path from the module's root, and covers all that's below it. Names match whole, and by their bytes. Parts that are `.`, and extra slashes after the first part, make no difference.
 - An excluded folder needs a go.mod or a Go file in or below it. Any that padtrim reads will do, even one that it would never edit, as in vendor/ or a module inside this one.
 - A struct is declared where its fields are written. So `type B world.A` in an excluded folder doesn't keep A from being reordered, and B with it.
+- A struct that an excluded file builds by position is left alone even if an excluded struct stores it.
 - The two reasons that come from an excluded folder are shown after any other, except `under the minimum saving`. `in an excluded folder` comes first, and the other has the place of the first such literal.
 - A change is credited with the bytes that disappear when it's made, from the inside out.
 - Rows of the table for the same type add up. A name that fits two structs is an error, and one that fits none is listed in the report. A type that's declared in a function is named `package.Function.Type`.
