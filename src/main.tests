@@ -1317,3 +1317,95 @@ test "a change isn't worth what it would save with an excluded holder reordered"
     expect run_command("{command} --exclude mob") == CommandResult { stdout: "{expected}\n" }
   })
 }
+
+const item_file = `
+  package main
+
+  type Item struct {
+    A bool
+    B int64
+    C bool
+  }
+
+  var item = Item{true, 7, false}
+  `
+
+// Of `files` and item.go, only item.go may change. There are 500 of the struct `kept`.
+fn expect_only_item_rewritten(files: [(Str, Str)], kept: Str, left_alone: Str, live_bytes: Str) {
+  changes = `
+    Rank  Struct      Live  Size  New size  Bytes saved  Declared at
+       1  main.Item  1,000    24        16        8,000  item.go:3
+
+    Reordered  New order
+    main.Item  B, A, C
+    `
+
+  total = "Reordering 1 struct saves 8,000 of {live_bytes} live bytes."
+  report = "{changes}\n\n{left_alone}\n\n{total}\n"
+  with_module(files, "main.Item,1000\n{kept},500\n", () => {
+    write_file("m/item.go", item_file)
+    preview = "Nothing was saved. With --write, this rewrites 1 file and repairs 1 literal."
+    expect run_command("m live.csv") == CommandResult { stdout: "{report}{preview}\n" }
+    expect run_command("--write m live.csv")
+      == CommandResult { stdout: "{report}Rewrote 1 file, and repaired 1 literal.\n" }
+    expect files.all(((path, text)) => read_file(path) == text)
+    expect read_file("m/item.go")?.contains("Item\{A: true, B: 7, C: false}") == true
+  })
+}
+
+fn expect_header_kept(files: [(Str, Str)], why: Str) {
+  left_alone = "Left alone   Size  Could be  Why\nmain.Header    12         8  {why}"
+  expect_only_item_rewritten(files, "main.Header", left_alone, "30,000")
+}
+
+const header_type = `
+  type Header struct {
+    Kind uint8
+    Seq  uint32
+    Flag uint8
+  }
+  `
+
+const records_header = `func main() { record(Header{Kind: 1, Seq: 2, Flag: 3}) }`
+const without_replay = "//go:build !replay\n\npackage main\n\nfunc record(h Header) \{}\n"
+
+test "a struct keeps its bytes if a package that's wholly outside the build encodes it"
+    with scenarios {
+  with_replay = `
+    //go:build replay
+
+    package main
+
+    import "m/wire"
+
+    func record(h Header) { wire.Put(h) }
+    `
+
+  wire = `
+    //go:build replay
+
+    package wire
+
+    import (
+      "bytes"
+      "encoding/binary"
+      "fmt"
+    )
+
+    func Put(v any) {
+      var b bytes.Buffer
+      binary.Write(&b, binary.BigEndian, v)
+      fmt.Printf("%x\n", b.Bytes())
+    }
+    `
+
+  expect_header_kept(
+    [
+      ("m/main.go", "package main\n\n{header_type}\n\n{records_header}\n"),
+      ("m/off.go", without_replay),
+      ("m/on.go", with_replay),
+      ("m/wire/wire.go", wire),
+    ],
+    "possibly encoded in the order of its fields (wire/wire.go:13)",
+  )
+}
