@@ -5,9 +5,9 @@ import ./golang { Checker, Source, Struct, Survey, Target }
 
 // The folders in testdata/ stand in for Go's library and module cache. The scripts use the real
 // ones.
-pub fn checker(arch: Str = "amd64", os: Str = "linux") -> Checker {
+pub fn checker(arch: Str = "amd64", os: Str = "linux", tags: [Text] = []) -> Checker {
   Checker.open(
-    Target { os, arch, tags: [] },
+    Target { os, arch, tags },
     grants.readable("testdata/goroot"),
     grants.readable("testdata/modcache"),
   )
