@@ -45,6 +45,10 @@ type File struct {
 	Path    string
 	Syntax  *ast.File
 	Package *types.Package
+
+	folders  []string         // Its own folder, and those of the module's that it imports.
+	visible  []*types.Package // The packages that are built from those folders.
+	isJoined bool             // It isn't built, but could share a program with a file that is.
 }
 
 // A folder holds the source of each of its Go files, by path.
@@ -137,18 +141,66 @@ func (loader *Loader) Load(sources map[string][]byte) (*Module, error) {
 }
 
 func (l *load) addUnchecked() {
-	checked := map[string]bool{}
+	isAdded, built := map[string]bool{}, map[string][]*types.Package{}
 	for _, file := range l.module.Files {
-		checked[file.Path] = true
+		isAdded[file.Path] = true
+		if dir := path.Dir(file.Path); !slices.Contains(built[dir], file.Package) {
+			built[dir] = append(built[dir], file.Package)
+		}
+	}
+	for _, file := range l.module.Files {
+		l.setSurroundings(file, built)
 		if usesC(file.Syntax) {
 			l.module.Unchecked = append(l.module.Unchecked, file)
 		}
 	}
-	for _, name := range slices.Sorted(maps.Keys(l.sources)) {
-		if strings.HasSuffix(name, ".go") && !checked[name] && l.mayUseModule(name) {
+	add := func(name string) {
+		if !isAdded[name] {
 			// A template or a test's input needn't be valid Go, and gives what can be parsed of it.
 			syntax, _ := parser.ParseFile(l.fset, name, l.sources[name], parseMode|parser.AllErrors)
-			l.module.Unchecked = append(l.module.Unchecked, &File{Path: name, Syntax: syntax})
+			file := &File{Path: name, Syntax: syntax}
+			l.setSurroundings(file, built)
+			l.module.Unchecked, isAdded[name] = append(l.module.Unchecked, file), true
+		}
+	}
+	for _, name := range slices.Sorted(maps.Keys(l.sources)) {
+		if strings.HasSuffix(name, ".go") && !isAdded[name] && l.mayUseModule(name) {
+			add(name)
+		}
+	}
+	l.join(add)
+}
+
+// join finds the unbuilt files that imports connect to a built one, in either direction and at any
+// remove. It adds the other files of their folders, which may never mention the module.
+func (l *load) join(add func(name string)) {
+	joined := map[string]bool{}
+	isJoined := func(dir string) bool { return joined[dir] }
+	for before := -1; before < len(joined); {
+		before = len(joined)
+		for _, file := range l.module.Unchecked {
+			file.isJoined = file.Package == nil && (len(file.visible) > 0 || slices.ContainsFunc(file.folders, isJoined))
+			for _, dir := range file.folders {
+				if file.isJoined && !joined[dir] && l.isOwn(dir) {
+					joined[dir] = true
+					for _, name := range slices.Sorted(maps.Keys(l.folders[dir])) {
+						add(name)
+					}
+				}
+			}
+		}
+	}
+}
+
+func (l *load) setSurroundings(file *File, built map[string][]*types.Package) {
+	file.folders = []string{path.Dir(file.Path)}
+	file.visible = slices.Clone(built[path.Dir(file.Path)])
+	for _, importPath := range importPaths(file.Syntax) {
+		if dir, ok := below(l.manifest.module, importPath); ok && l.folders[dir] != nil {
+			file.folders = append(file.folders, dir)
+			if built[dir] != nil {
+				file.visible = append(file.visible, l.own[dir].types)
+			}
 		}
 	}
 }

@@ -33,6 +33,7 @@ type pinner struct {
 	*Module
 	declared     map[*types.Struct]TypeDeclaration
 	arguments    map[types.Type][]types.Type // What each type parameter may stand for.
+	declarations map[declaredName][]passage  // Those of the files outside the build.
 	pins         Pins
 	visited      map[visit]token.Pos
 	interchanged map[string]bool // The fieldNames of the structs that may turn into others.
@@ -50,6 +51,7 @@ func (m *Module) FindPins(declared map[*types.Struct]TypeDeclaration, markers Ma
 		Module:       m,
 		declared:     declared,
 		arguments:    m.typeArguments(live),
+		declarations: m.findDeclarations(),
 		pins:         Pins{},
 		visited:      map[visit]token.Pos{},
 		interchanged: map[string]bool{},

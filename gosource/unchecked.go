@@ -8,51 +8,28 @@ import (
 	"go/ast"
 	"go/token"
 	"go/types"
-	"iter"
-	"path"
 	"slices"
 	"strconv"
 	"strings"
 )
 
-// visiblePackages returns a function that gives those of the module's packages that a file can name.
-func (m *Module) visiblePackages() func(*File) []*types.Package {
-	byFolder, byImportPath := map[string][]*types.Package{}, map[string]*types.Package{}
-	for _, file := range m.Files {
-		if byImportPath[file.Package.Path()] == nil {
-			byImportPath[file.Package.Path()] = file.Package
-			byFolder[path.Dir(file.Path)] = append(byFolder[path.Dir(file.Path)], file.Package)
-		}
-	}
-	return func(file *File) []*types.Package {
-		visible := slices.Clone(byFolder[path.Dir(file.Path)])
-		for _, importPath := range importPaths(file.Syntax) {
-			if imported := byImportPath[importPath]; imported != nil {
-				visible = append(visible, imported)
-			}
-		}
-		return visible
-	}
-}
-
 func (p *pinner) pinUncheckedUses() {
-	visibleFrom := p.visiblePackages()
 	pinNames := func(file *File, nodes []ast.Node, readsBytes bool) {
-		visible, names := visibleFrom(file), namesUsed(nodes, readsBytes)
-		trail := newTrail(names)
-		for _, name := range names {
-			for _, pkg := range visible {
-				object := pkg.Scope().Lookup(name.Name)
-				p.pinBuildable(object, name.Pos())
-				if object != nil && readsBytes {
-					trail.follow(object.Type(), func(t types.Type) { p.pinLayout(t, stored, Unchecked, name.Pos()) })
-				}
+		for _, name := range namesUsed(nodes, readsBytes) {
+			for _, pkg := range file.visible {
+				p.pinBuildable(pkg.Scope().Lookup(name.Name), name.Pos())
 			}
 			p.pinBuildable(p.Info.Uses[name], name.Pos())
 		}
 	}
 	for _, file := range p.Unchecked {
-		pinNames(file, []ast.Node{file.Syntax}, slices.ContainsFunc(importPaths(file.Syntax), canReadBytes))
+		readsBytes := slices.ContainsFunc(importPaths(file.Syntax), canReadBytes)
+		pinNames(file, []ast.Node{file.Syntax}, readsBytes)
+		if readsBytes && (file.Package != nil || file.isJoined) {
+			for t, pos := range p.viewOf(passage{file, file.Syntax}).obtainable() {
+				p.pinLayout(t, stored, Unchecked, pos)
+			}
+		}
 	}
 	for _, file := range p.Files {
 		pinNames(file, p.untyped(file), false)
@@ -167,57 +144,5 @@ func (p *pinner) pinBuildable(object types.Object, pos token.Pos) {
 		for parameter := range generic.TypeParams().TypeParams() {
 			p.pinLayout(parameter.Constraint(), nearest, Unchecked, pos)
 		}
-	}
-}
-
-// A trail has the names that one file uses, and the types that they've led to.
-type trail struct {
-	names map[string]bool
-	seen  map[types.Type]bool
-}
-
-func newTrail(names []*ast.Ident) trail {
-	trail := trail{names: map[string]bool{}, seen: map[types.Type]bool{}}
-	for _, name := range names {
-		trail.names[name.Name] = true
-	}
-	return trail
-}
-
-// follow visits the types that a file can get from a t, by calling it or through the fields and
-// methods that the file names, as in open().header.
-func (trail trail) follow(t types.Type, visit func(types.Type)) {
-	if trail.seen[t] {
-		return
-	}
-	trail.seen[t] = true
-	if !is[*types.TypeParam](t) { // Its argument is named too, or comes from something that is.
-		visit(t)
-	}
-
-	next := elements(t)
-	switch t := t.Underlying().(type) {
-	case *types.Struct:
-		for field := range t.Fields() {
-			if field.Embedded() || trail.names[field.Name()] {
-				next = append(next, field.Type())
-			}
-		}
-	case *types.Signature:
-		for result := range t.Results().Variables() {
-			next = append(next, result.Type())
-		}
-	}
-	for _, owner := range []types.Type{types.Unalias(t), t.Underlying()} {
-		if owner, ok := owner.(interface{ Methods() iter.Seq[*types.Func] }); ok {
-			for method := range owner.Methods() {
-				if trail.names[method.Name()] {
-					next = append(next, method.Type())
-				}
-			}
-		}
-	}
-	for _, inner := range next {
-		trail.follow(inner, visit)
 	}
 }

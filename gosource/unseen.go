@@ -7,38 +7,27 @@ import (
 	"go/ast"
 	"go/token"
 	"go/types"
+	"maps"
 	"path"
 	"slices"
 	"strconv"
 	"strings"
 )
 
-// An unbuiltFile is one that's outside the build, and can name some of the module's packages.
+// An unbuiltFile is one that's outside the build, and could share a program with one that's in it.
 type unbuiltFile struct {
 	*File
-	visible    []*types.Package
 	names      map[string]bool
 	obtainable []types.Type
 }
 
-func (m *Module) findUnbuilt() []unbuiltFile {
+func (p *pinner) findUnbuilt() []unbuiltFile {
 	var found []unbuiltFile
-	visibleFrom := m.visiblePackages()
-	for _, file := range m.Unchecked {
-		visible := visibleFrom(file)
-		if file.Package != nil || len(visible) == 0 {
-			continue
+	for _, file := range p.Unchecked {
+		if file.isJoined {
+			view := p.viewOf(passage{file, file.Syntax})
+			found = append(found, unbuiltFile{file, view.names, slices.Collect(maps.Keys(view.obtainable()))})
 		}
-		trail := newTrail(namesUsed([]ast.Node{file.Syntax}, true))
-		var obtainable []types.Type
-		for name := range trail.names {
-			for _, pkg := range visible {
-				if object := pkg.Scope().Lookup(name); object != nil {
-					trail.follow(object.Type(), func(t types.Type) { obtainable = append(obtainable, t) })
-				}
-			}
-		}
-		found = append(found, unbuiltFile{file, visible, trail.names, obtainable})
 	}
 	return found
 }
@@ -113,7 +102,7 @@ func (t *trace) isNamedUnseen(object types.Object) bool {
 }
 
 func (file unbuiltFile) mayHaveInterface() bool {
-	return file.names["any"] || has[*ast.InterfaceType](file.Syntax) || slices.ContainsFunc(file.obtainable, func(t types.Type) bool {
+	return slices.ContainsFunc(file.obtainable, func(t types.Type) bool {
 		return types.IsInterface(t) && t != types.Universe.Lookup("error").Type()
 	})
 }
