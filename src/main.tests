@@ -1409,3 +1409,60 @@ test "a struct keeps its bytes if a package that's wholly outside the build enco
     "possibly encoded in the order of its fields (wire/wire.go:13)",
   )
 }
+
+const fixed_packet = `
+  package main
+
+  //padtrim:fixed
+  type Packet[T any] struct{ Body T }
+
+  HEADER
+
+  func wrap[T any](v T) Packet[T] { return Packet[T]{Body: v} }
+  `
+
+test "a fixed generic struct keeps its contents in an instance that only a tag's build makes"
+    with scenarios {
+  with_replay = `
+    //go:build replay
+
+    package main
+
+    import "fmt"
+
+    func record(h Header) { fmt.Println(wrap(h)) }
+    `
+
+  expect_header_kept(
+    [
+      ("m/main.go", "{fixed_packet.replace("HEADER", header_type)}\n\n{records_header}\n"),
+      ("m/off.go", without_replay),
+      ("m/on.go", with_replay),
+    ],
+    "marked as fixed (main.go:4)",
+  )
+}
+
+test "and in one that another target makes, without ever naming the contents" with scenarios {
+  rest = `
+    func latest() Header { return Header{Kind: 1, Seq: 2, Flag: 3} }
+
+    func main() {}
+    `
+
+  for_windows = `
+    package main
+
+    import "fmt"
+
+    func init() { fmt.Println(wrap(latest())) }
+    `
+
+  expect_header_kept(
+    [
+      ("m/main.go", "{fixed_packet.replace("HEADER", header_type)}\n\n{rest}\n"),
+      ("m/trace_windows.go", for_windows),
+    ],
+    "marked as fixed (main.go:4)",
+  )
+}
