@@ -45,7 +45,8 @@ fn package_in(folder: Str) -> Str { folder.cut_last('/').1 else folder }
 // Makes a file that needs the tag replay, and imports whichever packages its code names.
 fn replay_file(folder: Str, name: Str, code: Str, others: [Text] = []) -> (Text, Text) {
   var text = "//go:build replay\npackage {package_in(folder)}\n"
-  for path in ["encoding/binary", "unsafe", "game/world"] + others.map(other => "game/{other}") {
+  for path in ["encoding/binary", "structs", "unsafe", "game/world"]
+      + others.map(other => "game/{other}") {
     if code.contains("{package_in(path)}.") { text.add("import \"{path}\"\n") }
   }
 
@@ -144,4 +145,178 @@ test "an unbuilt package costs nothing if it's cut off from the rest, or encodes
   ]
 
   expect fates(module_of(files.map(((path, text)) => (path[..], text[..])))) == ("moved", "moved")
+}
+
+// Each depends on the layout of whatever a type parameter stands for.
+const generic_takers: List<Part> = [
+  Part {
+    declarations: `
+      type Packet[T any] struct{ Body [2]T } //padtrim:fixed
+      func Wrap[T any](v T) Packet[T] { return Packet[T]{} }
+      `,
+    use: `@Wrap(#)`,
+  },
+  Part {
+    declarations: `
+      //padtrim:fixed
+      type packet[T any] struct{ body T }
+      func Send[K, V any](k K, all ...*V) { relay(all) }
+      func relay[S ~[]*E, E any](S) { println(&packet[E]{}) }
+      `,
+    use: `v := #; @Send(1, &v)`,
+  },
+  Part {
+    declarations: `func Pad[T any](v T) { println(&struct{ v T; _ [56]byte }{}) }`,
+    use: `@Pad(#)`,
+  },
+  Part {
+    declarations: `
+      type host[T any] struct{ layout structs.HostLayout; v T }
+      func Share[T any](v T) { println(&host[T]{}) }
+      `,
+    use: `@Share(#)`,
+  },
+  Part { declarations: `func Put[T any](v T) { binary.Append(nil, nil, v) }`, use: `@Put(#)` },
+  Part {
+    declarations: `func Put[T comparable](v T) { binary.Append(nil, nil, &v) }`,
+    use: `@Put(#)`,
+  },
+  Part {
+    declarations: `
+      type Codec[T any] struct{ v T }
+      func New[T any](v T) interface{ Flush() } { return &Codec[T]{v} }
+      func (c *Codec[V]) Flush() { binary.Append(nil, nil, &c.v) }
+      `,
+    use: `@New(#).Flush()`,
+  },
+  Part {
+    declarations: `func Bytes[T any](v T) *[12]byte { return (*[12]byte)(unsafe.Pointer(&v)) }`,
+    use: `@Bytes(#)`,
+  },
+]
+
+test "a struct that another build gives to its own generic code is left alone" {
+  expect layouts_that_fail(each(givers), each(generic_takers)) == []
+}
+
+// Makes a module whose only unbuilt files are those in `unbuilt`, beside the built one.
+fn beside_built(code: Str, unbuilt: [Text]) -> List<Source> {
+  (_, tagged) = replay_file("app", "built", code)
+  var files = List.filled_by(unbuilt.size, at => replay_file("app", "on{at}", unbuilt[at]))
+  files.push(("app/built.go", tagged.replace("//go:build replay\n", "")))
+  files.push(("world/world.go", world))
+  module_of(files.map(((path, text)) => (path[..], text[..])))
+}
+
+test "one that it gives to this build's generic code has the reason that it has in that build" {
+  (giver, taker) = (each(givers), each(generic_takers))
+  call = "func run() \{ {taker.use.replace("#", giver.use).replace("@", "")} }"
+  sources = each(
+    beside_built("{taker.declarations}\n{giver.declarations}", [call]),
+    beside_built(taker.declarations, [giver.declarations, call]),
+  )
+
+  expect keeps_only_header(sources, ["replay"])
+  expect fates(sources) == fates(sources, ["replay"])
+}
+
+const fixed_packet = `type Packet[T any] struct{ Body T } //padtrim:fixed`
+
+test "a fixed struct keeps its contents however another build comes by the type argument" {
+  (generic, source, call) = each(
+    (`func on[T any](func(T)) (p Packet[T]) { return }`, `func f(world.Header) {}`, `on(f)`),
+    (`func wrap[T any](T) { _ = Packet[T]{} }`, `func visit(func(world.Header)) {}`, `visit(wrap)`),
+    (
+      `type ID[T any] int; func find[T any](ID[T]) (p Packet[T]) { return }`,
+      `var id ID[world.Header]`,
+      `find(id)`,
+    ),
+    (
+      `func from[T any](interface{ Next() T }) (p Packet[T]) { return }`,
+      `type Feed int; func (Feed) Next() (h world.Header) { return }`,
+      `from(Feed(0))`,
+    ),
+    (
+      `func from[T any, F interface{ Next() T }](F) (p Packet[T]) { return }`,
+      `type Feed int; func (Feed) Next() (h world.Header) { return }`,
+      `from(Feed(0))`,
+    ),
+    (
+      `func wrap[T any](T) (p Packet[T]) { return }`,
+      `func relay[T any](v T) { wrap(v) }`,
+      `relay(world.Latest())`,
+    ),
+  )
+
+  run = "func run() \{ {call} }"
+  sources = each(
+    beside_built("{fixed_packet}\n{generic}\n{source}", [run]),
+    beside_built("{fixed_packet}\n{generic}", [source, run]),
+    beside_built(fixed_packet, [generic, source, run]),
+  )
+
+  expect keeps_only_header(sources, ["replay"]) and keeps_only_header(sources)
+}
+
+test "a struct that this build hands over is left alone, whatever another build declares for it" {
+  (caller, off, on) = each(
+    (`record(world.Latest())`, `func record[T any](T) {}`, `func record[T any](v T) { wrap(v) }`),
+    (
+      `record(world.Latest())`,
+      `func record(world.Header) {}`,
+      `func record[T any](v T) { wrap(v) }`,
+    ),
+    (
+      `record(world.Latest())`,
+      `func record[T any](T) {}`,
+      `func record[T any](v T) { binary.Append(nil, nil, &v) }`,
+    ),
+    (
+      `record(world.Latest())`,
+      `func record(world.Header) {}`,
+      `func record(v any) { binary.Append(nil, nil, v) }`,
+    ),
+    (
+      `Box[world.Header]{}.dump()`,
+      `func (Box[T]) dump() {}`,
+      `func (b Box[V]) dump() { wrap(*b.v) }`,
+    ),
+    (
+      `_ = Slot[world.Header]{}`,
+      `type Slot[T any] struct{}`,
+      `type Slot[T any] struct{ v T } //padtrim:fixed`,
+    ),
+    (`wrap(Slot[world.Header]{})`, `type Slot[T any] struct{}`, `type Slot[T any] struct{ v T }`),
+    (`wrap(get())`, `func get() int { return 0 }`, `func get() (h world.Header) { return }`),
+    (`wrap(last)`, `var last int`, `var last = world.Latest()`),
+    (
+      `wrap(Box[int]{}.get())`,
+      `func (Box[T]) get() int { return 0 }`,
+      `func (Box[T]) get() (h world.Header) { return }`,
+    ),
+  )
+
+  common = `type Box[T any] struct{ v *T }; func wrap[T any](T) (p Packet[T]) { return }`
+  (_, tagged) = replay_file("app", "off", off)
+  var sources = beside_built("{fixed_packet}\n{common}\nfunc run() \{ {caller} }", [on])
+  sources.push(Source { path: "app/off.go", contents: tagged.replace("replay", "!replay").bytes })
+  expect keeps_only_header(sources, ["replay"]) and keeps_only_header(sources)
+}
+
+test "another build's generic code costs nothing unless it could give a struct to what's fixed" {
+  built = `
+    type Box[T any] struct{ v T }
+    func wrap[T any](T) (p Packet[T]) { return }
+    func same[T any](v T) T { return v }
+    var _ = same(world.Loot)
+    `
+
+  unbuilt: List<Text> = each(
+    [`func f(i world.Item) { same(i); _ = Box[int]{} }`],
+    [`func f() { wrap(same(1)) }`],
+    [`func f() { wrap(1) }`, `func g(i world.Item) { println(i.A) }`],
+    [`func local[T any](v T) {}; func f() { local(world.Loot) }`],
+  )
+
+  expect fates(beside_built("{fixed_packet}\n{built}", unbuilt)) == ("moved", "moved")
 }
