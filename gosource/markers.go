@@ -79,13 +79,17 @@ func hasUnreadMarker(comment *ast.Comment, understood map[*ast.Comment]bool) boo
 // A comment above a block of types is understood if it fixes any of them.
 func (markers *Markers) readType(object types.Object, attached []*ast.Comment, understood map[*ast.Comment]bool) {
 	for _, comment := range attached {
-		words := markerWords(comment)
-		isFixed := len(words) >= 1 && words[0] == "fixed" && object != nil && hasLayout(object.Type())
+		isFixed := saysFixed(comment) && object != nil && hasLayout(object.Type())
 		understood[comment] = understood[comment] || isFixed
 		if isFixed {
 			markers.Fixed = append(markers.Fixed, object)
 		}
 	}
+}
+
+func saysFixed(comment *ast.Comment) bool {
+	words := markerWords(comment)
+	return len(words) >= 1 && words[0] == "fixed"
 }
 
 // A mark on an interface might be thought to fix the structs that implement it.

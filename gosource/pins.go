@@ -32,8 +32,9 @@ type Pins map[*types.Struct]map[Reason]token.Pos
 type pinner struct {
 	*Module
 	declared     map[*types.Struct]TypeDeclaration
-	arguments    map[types.Type][]types.Type // What each type parameter may stand for.
-	declarations map[declaredName][]passage  // Those of the files outside the build.
+	arguments    map[types.Type][]types.Type    // What each type parameter may stand for.
+	declarations map[declaredName][]declaration // Those of the files outside the build.
+	unseen       []unseenPassage
 	pins         Pins
 	visited      map[visit]token.Pos
 	interchanged map[string]bool // The fieldNames of the structs that may turn into others.
@@ -41,7 +42,6 @@ type pinner struct {
 
 	// These are found once, if they're needed.
 	boxed           func() []types.Type
-	unbuilt         func() []unbuiltFile
 	expressionTypes func() []types.Type
 	dispatch        func() dispatch
 }
@@ -57,8 +57,13 @@ func (m *Module) FindPins(declared map[*types.Struct]TypeDeclaration, markers Ma
 		interchanged: map[string]bool{},
 		fixedSizes:   map[types.Type]bool{},
 	}
-	p.boxed, p.unbuilt = sync.OnceValue(p.findBoxed), sync.OnceValue(p.findUnbuilt)
+	p.boxed = sync.OnceValue(p.findBoxed)
 	p.expressionTypes, p.dispatch = sync.OnceValue(m.findExpressionTypes), sync.OnceValue(p.findDispatch)
+	p.unseen = p.findUnseen()
+	p.pinUncheckedNames() // A literal has to name its type, so this needs no unseen arguments.
+	p.addUnseenArguments()
+	clear(p.visited)
+
 	for _, object := range markers.Fixed {
 		p.pinLayout(object.Type(), nearest, Marked, object.Pos())
 	}
@@ -66,7 +71,7 @@ func (m *Module) FindPins(declared map[*types.Struct]TypeDeclaration, markers Ma
 		p.pinByteUses(file)
 	}
 	p.pinCounterHolders()
-	p.pinUncheckedUses()
+	p.pinUncheckedBytes()
 	p.pinOrderUses()
 	p.pinEncoderArguments() // This needs p.interchanged.
 	return p.pins

@@ -13,7 +13,8 @@ import (
 	"strings"
 )
 
-func (p *pinner) pinUncheckedUses() {
+// pinUncheckedNames pins the structs that such code could build by position.
+func (p *pinner) pinUncheckedNames() {
 	pinNames := func(file *File, nodes []ast.Node, readsBytes bool) {
 		for _, name := range namesUsed(nodes, readsBytes) {
 			for _, pkg := range file.visible {
@@ -23,17 +24,26 @@ func (p *pinner) pinUncheckedUses() {
 		}
 	}
 	for _, file := range p.Unchecked {
-		readsBytes := slices.ContainsFunc(importPaths(file.Syntax), canReadBytes)
-		pinNames(file, []ast.Node{file.Syntax}, readsBytes)
-		if readsBytes && (file.Package != nil || file.isJoined) {
-			for t, pos := range p.viewOf(passage{file, file.Syntax}).obtainable() {
-				p.pinLayout(t, stored, Unchecked, pos)
-			}
-		}
+		pinNames(file, []ast.Node{file.Syntax}, file.canReadBytes())
 	}
 	for _, file := range p.Files {
 		pinNames(file, p.untyped(file), false)
 	}
+}
+
+// pinUncheckedBytes pins those whose bytes it could depend on.
+func (p *pinner) pinUncheckedBytes() {
+	for _, file := range p.Unchecked {
+		if file.canReadBytes() && (file.Package != nil || file.isJoined) {
+			for t, pos := range p.viewOf(passage{file, file.Syntax}, false).types() {
+				p.pinLayout(t, stored, Unchecked, pos)
+			}
+		}
+		if file.isJoined {
+			p.pinRedeclared(file)
+		}
+	}
+	p.pinUnbuiltGenerics()
 }
 
 // uncheckedTwins returns the fieldNames of each struct that unchecked code declares or names. The
@@ -79,8 +89,10 @@ func importPaths(file *ast.File) []string {
 	return paths
 }
 
-func canReadBytes(importPath string) bool {
-	return importPath == "C" || importPath == "unsafe" || strings.HasPrefix(importPath, "encoding/")
+func (file *File) canReadBytes() bool {
+	return slices.ContainsFunc(importPaths(file.Syntax), func(importPath string) bool {
+		return importPath == "C" || importPath == "unsafe" || strings.HasPrefix(importPath, "encoding/")
+	})
 }
 
 // untyped returns the arrays and literals that the type checker gave up on in silence. It does so
@@ -110,7 +122,7 @@ func namesUsed(nodes []ast.Node, readsBytes bool) []*ast.Ident {
 		ast.Inspect(top, func(node ast.Node) bool {
 			switch node := node.(type) {
 			case *ast.FuncDecl:
-				signatures[node.Recv] = node.Recv != nil && !has[*ast.IndexExpr](node.Recv) && !has[*ast.IndexListExpr](node.Recv)
+				signatures[node.Recv] = node.Recv != nil && !isGeneric(node)
 				signatures[node.Type.Params], signatures[node.Type.Results] = node.Body != nil, node.Body != nil
 			case *ast.FieldList:
 				return readsBytes || !signatures[node] || has[*ast.CompositeLit](node)

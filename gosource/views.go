@@ -9,7 +9,7 @@ import (
 	"go/token"
 	"go/types"
 	"iter"
-	"path"
+	"slices"
 )
 
 // A passage is a part of a file, or the whole of one.
@@ -18,53 +18,17 @@ type passage struct {
 	syntax ast.Node
 }
 
-// A declaredName has no folder if it's a method's, since that needs no import.
-type declaredName struct{ folder, name string }
-
-// findDeclarations returns what the files outside the build declare at their top level.
-func (m *Module) findDeclarations() map[declaredName][]passage {
-	found := map[declaredName][]passage{}
-	for _, file := range m.Unchecked {
-		if !file.isJoined {
-			continue
-		}
-		add := func(folder string, name *ast.Ident, syntax ast.Node) {
-			if key := (declaredName{folder, name.Name}); name.Name != "_" {
-				found[key] = append(found[key], passage{file, syntax})
-			}
-		}
-		folder := path.Dir(file.Path)
-		for _, top := range file.Syntax.Decls {
-			switch top := top.(type) {
-			case *ast.FuncDecl:
-				if top.Recv == nil {
-					add(folder, top.Name, top)
-				} else {
-					add("", top.Name, top)
-				}
-			case *ast.GenDecl:
-				for _, spec := range top.Specs {
-					switch spec := spec.(type) {
-					case *ast.TypeSpec:
-						add(folder, spec.Name, spec)
-					case *ast.ValueSpec:
-						for _, name := range spec.Names {
-							add(folder, name, spec)
-						}
-					}
-				}
-			}
-		}
-	}
-	return found
-}
-
 // A view has what a passage refers to, itself or by way of those declarations.
 type view struct {
 	*pinner
+	infers   bool // It takes in the types that Go could infer, and not just those of values.
 	names    map[string]bool
 	mentions []mention
 	entered  map[ast.Node]bool
+
+	// If it infers, these come from the generic code that it uses.
+	parameters map[*types.TypeParam]bool // Of the code that's built.
+	demands    map[Reason]token.Pos      // Of the code that isn't.
 }
 
 // A mention has the type of something that's referred to, and the name in the passage that leads there.
@@ -75,8 +39,19 @@ type mention struct {
 
 var anyType = types.Universe.Lookup("any").Type()
 
-func (p *pinner) viewOf(code passage) *view {
-	v := &view{pinner: p, names: map[string]bool{}, entered: map[ast.Node]bool{}}
+func (p *pinner) newView(infers bool) *view {
+	return &view{
+		pinner:     p,
+		infers:     infers,
+		names:      map[string]bool{},
+		entered:    map[ast.Node]bool{},
+		parameters: map[*types.TypeParam]bool{},
+		demands:    map[Reason]token.Pos{},
+	}
+}
+
+func (p *pinner) viewOf(code passage, infers bool) *view {
+	v := p.newView(infers)
 	v.add(code, token.NoPos)
 	return v
 }
@@ -94,37 +69,73 @@ func (v *view) add(code passage, via token.Pos) {
 }
 
 func (v *view) addName(file *File, name string, pos token.Pos) {
-	v.names[name] = true
 	if name == "any" {
 		v.mentions = append(v.mentions, mention{anyType, pos})
 	}
 	for _, pkg := range file.visible {
 		if object := pkg.Scope().Lookup(name); object != nil {
-			v.mentions = append(v.mentions, mention{object.Type(), pos})
+			v.addObject(object, pos)
 		}
 	}
-	v.enter(declaredName{"", name}, pos)
+	v.addMember(name, pos)
 	for _, folder := range file.folders {
-		v.enter(declaredName{folder, name}, pos)
-	}
-}
-
-func (v *view) enter(name declaredName, pos token.Pos) {
-	for _, declaration := range v.declarations[name] {
-		if v.entered[declaration.syntax] {
-			continue
-		}
-		v.entered[declaration.syntax] = true
-		if function, ok := declaration.syntax.(*ast.FuncDecl); !ok {
-			v.add(declaration, pos)
-		} else if function.Type.Results != nil {
-			v.add(passage{declaration.File, function.Type.Results}, pos)
+		for _, d := range v.declarations[declaredName{folder, name}] {
+			v.enter(d, pos)
 		}
 	}
 }
 
-// obtainable returns each type that the passage can get, with the first name that leads to it.
-func (v *view) obtainable() map[types.Type]token.Pos {
+// addMember takes a name that may be a field's or a method's.
+func (v *view) addMember(name string, pos token.Pos) {
+	if !v.names[name] {
+		v.names[name] = true
+		for _, d := range v.declarations[declaredName{"", name}] {
+			v.enter(d, pos)
+		}
+	}
+}
+
+func (v *view) addObject(object types.Object, pos token.Pos) {
+	v.mentions = append(v.mentions, mention{object.Type(), pos})
+	parameters := typeParameters(object)
+	if !v.infers || len(parameters) == 0 || v.parameters[parameters[0]] {
+		return
+	}
+	for _, parameter := range parameters {
+		v.parameters[parameter] = true
+	}
+
+	// Go infers the T of interface{ Next() T } from a method that the caller never names.
+	for _, part := range v.reachable(partsInUse, object.Type()) {
+		if part, ok := part.Underlying().(*types.Interface); ok {
+			for method := range part.Methods() {
+				v.addMember(method.Name(), pos)
+			}
+		}
+	}
+}
+
+// Only a generic function's body depends on who calls it.
+func (v *view) enter(d declaration, via token.Pos) {
+	if v.entered[d.syntax] {
+		return
+	}
+	v.entered[d.syntax] = true
+	switch function, isFunction := d.syntax.(*ast.FuncDecl); {
+	case v.infers && isGeneric(d.syntax):
+		addDemands(d.passage, v.demands)
+		v.add(d.passage, via)
+	case !isFunction:
+		v.add(d.passage, via)
+	case v.infers:
+		v.add(passage{d.File, function.Type}, via)
+	case function.Type.Results != nil:
+		v.add(passage{d.File, function.Type.Results}, via)
+	}
+}
+
+// types returns each type that the passage can get, with the first name that leads to it.
+func (v *view) types() map[types.Type]token.Pos {
 	found, seen := map[types.Type]token.Pos{}, map[types.Type]bool{}
 	var follow func(t types.Type, pos token.Pos)
 	follow = func(t types.Type, pos token.Pos) {
@@ -158,6 +169,12 @@ func (v *view) stepsFrom(t types.Type) []types.Type {
 		}
 	case *types.Signature:
 		next = append(next, typesOf(t.Results())...)
+		if v.infers {
+			next = append(next, typesOf(t.Params())...)
+		}
+	}
+	if named, ok := types.Unalias(t).(*types.Named); ok && v.infers {
+		next = slices.AppendSeq(next, named.TypeArgs().Types())
 	}
 	for _, owner := range []types.Type{types.Unalias(t), t.Underlying()} {
 		if owner, ok := owner.(interface{ Methods() iter.Seq[*types.Func] }); ok {
