@@ -1466,3 +1466,105 @@ test "and in one that another target makes, without ever naming the contents" wi
     "marked as fixed (main.go:4)",
   )
 }
+
+const keys_from_c = `
+  package main
+
+  // enum { KEY_W = 87, KEY_S = 83 };
+  import "C"
+
+  const KeyW, KeyS = C.KEY_W, C.KEY_S
+  `
+
+test "a literal keeps its values if its key in a map is a constant from C" with scenarios {
+  code = `
+    package main
+
+    import "fmt"
+
+    type Move struct {
+      DX    int8
+      Speed int64
+      DY    int8
+    }
+
+    var moves = map[int]Move{KeyW: {1, 2, 3}, KeyS: {4, 5, 6}}
+
+    func main() {
+      m := moves[KeyW]
+      fmt.Println(m.DX, m.Speed, m.DY)
+    }
+    `
+
+  left_alone = `
+    Left alone  Size  Could be  Why
+    main.Move     24        16  named in a file that uses C or isn't in this build (main.go:11)
+    `
+
+  files = [("m/keys.go", keys_from_c), ("m/main.go", code)]
+  expect_only_item_rewritten(files, "main.Move", left_alone, "36,000")
+}
+
+test "a struct keeps its bytes if a variable from C is cast to it" with scenarios {
+  from_c = `
+    package main
+
+    // static struct { char kind; int seq; char flag; } shared = {1, 2, 3};
+    // void *region(void) { return &shared; }
+    import "C"
+
+    var region = C.region()
+    `
+
+  code = `
+    package main
+
+    import (
+      "fmt"
+      "unsafe"
+    )
+
+    HEADER
+
+    func main() {
+      h := (*Header)(unsafe.Pointer(region))
+      fmt.Println(h.Kind, h.Seq, h.Flag)
+    }
+    `
+
+  expect_header_kept(
+    [("m/c.go", from_c), ("m/main.go", code.replace("HEADER", header_type))],
+    "named in a file that uses C or isn't in this build (main.go:15)",
+  )
+}
+
+test "and if it's encoded by a handler whose key in a map is from C" with scenarios {
+  code = `
+    package main
+
+    import (
+      "bytes"
+      "encoding/binary"
+      "fmt"
+    )
+
+    HEADER
+
+    var b bytes.Buffer
+    var order = binary.BigEndian
+    var send = map[int]func(Header){KeyW: func(h Header) { binary.Write(&b, order, h) }}
+
+    func main() {
+      h := Header{Kind: 1, Seq: 2, Flag: 3}
+      for _, f := range send {
+        f(h)
+      }
+      fmt.Printf("%x\n", b.Bytes())
+    }
+    `
+
+  expect_header_kept(
+    [("m/keys.go", keys_from_c), ("m/main.go", code.replace("HEADER", header_type))],
+    "named in a file that uses C or isn't in this build (main.go:17)",
+  )
+}

@@ -2,3 +2,5 @@
 package fmt
 
 func Println(a ...any) (int, error)
+
+func Printf(format string, a ...any) (int, error)
