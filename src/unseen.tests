@@ -320,3 +320,146 @@ test "another build's generic code costs nothing unless it could give a struct t
 
   expect fates(beside_built("{fixed_packet}\n{built}", unbuilt)) == ("moved", "moved")
 }
+
+// The same names, from C and from plain Go.
+const from_c = `import "C"; const Key, N = C.KEY, C.N; var region = C.region()`
+const from_go = `import "unsafe"; const Key, N = 1, 2; var region unsafe.Pointer`
+
+fn module_given(names: Str, code: Str) -> List<Source> {
+  beside_built(code, []) + [Source { path: "app/names.go", contents: "package app; {names}".bytes }]
+}
+
+// go/types skips the statements at #, if Key is from C.
+const hiding_places: List<Text> = [
+  `_ = map[int]func(){Key: func() { # }}`,
+  `_ = map[[1]int][]func(){{Key}: {func() { _ = map[int]func(){Key + 1: func() { # }} }}}`,
+  `_ = []map[int]struct{ run func() }{{0: {}, int(Key): {run: func() { # }}}}`,
+]
+
+// These are outside the hiding place. Imports have to be used there, or the module is refused.
+const helpers = `
+  var _, _ = binary.BigEndian, unsafe.Sizeof(0)
+  type Conn struct{ last *world.Header }
+  var conn Conn
+  var held any
+  func put(v any) { binary.Append(nil, nil, v) }
+  func (Conn) send(v any) { put(v) }
+  func flush() { put(held) }
+  func encode[T any](op int, v T) { binary.Append(nil, nil, &v) }
+  func pick[T any](all []T, at int) T { return all[at] }
+  func wrap[T any](T, int) (p Packet[T]) { return }
+  `
+
+fn run_beside(names: Str, declarations: Str, statements: Str) -> List<Source> {
+  module_given(
+    names,
+    "{fixed_packet}\n{helpers}\n{declarations}\nfunc run[V any](h world.Header, v V) \{ {statements} }"
+      + "\nvar _ = run[int]",
+  )
+}
+
+test "what a skipped statement does with a struct's bytes leaves it alone" {
+  statements: List<Text> = [
+    `binary.Append(nil, nil, h)`,
+    `binary.Append(nil, nil, conn.last)`,
+    `x := world.Latest(); binary.Append(nil, nil, &x)`,
+    `_ = func(v any) { binary.Append(nil, nil, v) }; held = h`,
+    `_ = (*[12]byte)(unsafe.Pointer(&h))`,
+    `_ = unsafe.Slice(&conn.last.Kind, 12)`,
+    `put(h)`,
+    `conn.send(&h)`,
+    `held = h`,
+    `encode(1, h)`,
+    `wrap(*conn.last, 1)`,
+    `type twin struct{ Kind uint8; Seq uint32; Flag uint8 }; _ = twin(h)`,
+  ]
+
+  place = each(hiding_places)
+  missed = statements.filter(statement => [from_go, from_c].any(names => {
+    not keeps_only_header(run_beside(names, "", place.replace("#", statement)))
+  }))
+
+  expect missed == []
+}
+
+// Each has some declarations, and statements that depend on a Header's layout beside a name from C.
+const uses_beside_c: List<(Text, Text)> = [
+  ("", `_ = (*world.Header)(unsafe.Pointer(region))`),
+  ("", `p := unsafe.Add(region, 4); _ = (*[2]world.Header)(p)`),
+  ("", `encode(Key, h)`),
+  ("", `wrap(h, Key)`),
+  (`func with(f func(int, world.Header), n int) {}`, `with(encode, Key)`),
+  ("", `put(pick(conn.all(), Key))`),
+  ("", `x := pick(conn.all(), Key); binary.Append(nil, nil, x)`),
+  ("", `x := pick(conn.all(), Key); _ = unsafe.Pointer(&x)`),
+  ("", `x := pick(conn.all(), Key); wrap(x, 0)`),
+  ("", `c := (*Conn)(unsafe.Pointer(region)); put(c.last)`),
+  ("", `c := (*Conn)(unsafe.Pointer(region)); c.send(h)`),
+  (`var conns [N]*Conn`, `for _, c := range conns { binary.Append(nil, nil, c.last) }`),
+  (`var queue [N]any`, `queue[0] = h; binary.Append(nil, nil, queue[0])`),
+  (`var queues [N]chan any`, `queues[0] <- h; put(<-queues[0])`),
+  (`var handlers [N]func(any)`, `handlers[0] = put; handlers[0](h)`),
+  ("", `all := append([]any{h}, Key); put(all[0])`),
+  ("", `var x any; _ = map[int]func(){Key: func() { x = h }}; put(x)`),
+  ("", `put(map[int]any{Key: h}[1])`),
+  (`var _ = run[world.Header]`, `_ = map[int]func(){Key: func() { binary.Append(nil, nil, &v) }}`),
+  (
+    `type Kinder interface{ Kind() }; var _ = any(world.Latest())`,
+    `_ = map[int]func(Kinder){Key: func(k Kinder) { binary.Append(nil, nil, k) }}`,
+  ),
+]
+
+test "so does what's done with a value or a call whose type depends on C" {
+  all = "func (Conn) all() []world.Header \{ return nil }"
+  missed = uses_beside_c.filter(((declarations, statements)) => [from_go, from_c].any(names => {
+    not keeps_only_header(run_beside(names, "{all}\n{declarations}", statements))
+  }))
+
+  expect missed == []
+}
+
+// Each has a type around #, and a literal of that type around #.
+const literal_layers: List<(Text, Text)> = [
+  ("[]#", "\{#}"),
+  ("[]*#", "\{Key: #}"),
+  ("map[int]#", "\{0: #}"),
+  ("map[int]#", "\{Key: #}"),
+  ("map[uint8]*#", "\{uint8(Key) + 1: #}"),
+  ("map[*#]int", "\{#: Key}"),
+]
+
+test "a literal is found for repair or else its struct is left alone, wherever C's names are" {
+  var missed = List<Text>()
+  (outer_type, outer) = each(literal_layers)
+  for (inner_type, inner) in literal_layers {
+    kind = outer_type.replace("#", inner_type.replace("#", "world.Header"))
+    value = outer.replace("#", inner.replace("#", "\{1, Key, 3}"))
+    for code in ["var _ = {kind}{value}", "type T {kind}; func f[S T]() \{ _ = S{value} }"] {
+      expect samples.survey_of(module_given(from_go, code)).literals.size == 1
+      sources = module_given(from_c, code)
+      is_found = samples.survey_of(sources).literals.size == 1
+      if fates(sources) != (if is_found { "moved" } else { "unchecked" }, "moved") {
+        missed.push(code)
+      }
+    }
+  }
+
+  expect missed == []
+}
+
+test "a name from C costs nothing where the struct is checked, or is only read" {
+  statements: List<Text> = [
+    `_ = world.Item{Key == 1, Key, true}`,
+    `_ = []world.Item{Key: {true, 1, true}}`,
+    `_ = map[int]world.Item{}[Key]; _ = make([]world.Item, N)`,
+    `println(world.Loot.B + Key, world.Loot)`,
+    `_ = map[int]func(){Key: func() { world.Loot.B++ }}`,
+    `_ = map[int]func(){Key: func() { binary.Append(nil, nil, h) }, N: func() { world.Loot.B++ }}`,
+    `_ = pick([]int64{world.Loot.B}, Key)`,
+    `encode(Key, world.Loot.B)`,
+    `_ = any(world.Loot); put(Key); binary.Append(nil, nil, uint32(Key))`,
+    `c := (*Conn)(unsafe.Pointer(region)); c.last.Seq = uint32(world.Loot.B)`,
+  ]
+
+  expect statements.filter(statement => fates(run_beside(from_c, "", statement)).1 != "moved") == []
+}
