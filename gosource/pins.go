@@ -1,6 +1,7 @@
 package gosource
 
 import (
+	"go/ast"
 	"go/token"
 	"go/types"
 	"sync"
@@ -34,6 +35,8 @@ type pinner struct {
 	declared     map[*types.Struct]TypeDeclaration
 	arguments    map[types.Type][]types.Type    // What each type parameter may stand for.
 	declarations map[declaredName][]declaration // Those of the files outside the build.
+	skipped      []skippedPart
+	meanings     map[*ast.Ident]types.Object // Of the names in those parts.
 	unseen       []unseenPassage
 	pins         Pins
 	visited      map[visit]token.Pos
@@ -59,6 +62,8 @@ func (m *Module) FindPins(declared map[*types.Struct]TypeDeclaration, markers Ma
 	}
 	p.boxed = sync.OnceValue(p.findBoxed)
 	p.expressionTypes, p.dispatch = sync.OnceValue(m.findExpressionTypes), sync.OnceValue(p.findDispatch)
+	p.skipped = m.findSkipped()
+	p.meanings = m.lookUpSkipped(p.skipped)
 	p.unseen = p.findUnseen()
 	p.pinUncheckedNames() // A literal has to name its type, so this needs no unseen arguments.
 	p.addUnseenArguments()

@@ -15,19 +15,19 @@ import (
 
 // pinUncheckedNames pins the structs that such code could build by position.
 func (p *pinner) pinUncheckedNames() {
-	pinNames := func(file *File, nodes []ast.Node, readsBytes bool) {
-		for _, name := range namesUsed(nodes, readsBytes) {
+	for _, file := range p.Unchecked {
+		for _, name := range namesUsed(file.Syntax, file.canReadBytes()) {
 			for _, pkg := range file.visible {
 				p.pinBuildable(pkg.Scope().Lookup(name.Name), name.Pos())
 			}
 			p.pinBuildable(p.Info.Uses[name], name.Pos())
 		}
 	}
-	for _, file := range p.Unchecked {
-		pinNames(file, []ast.Node{file.Syntax}, file.canReadBytes())
-	}
-	for _, file := range p.Files {
-		pinNames(file, p.untyped(file), false)
+	for _, part := range p.skipped {
+		p.pinLayout(part.within, nearest, Unchecked, part.syntax.Pos())
+		for _, name := range namesUsed(part.syntax, false) {
+			p.pinBuildable(p.meanings[name], name.Pos())
+		}
 	}
 }
 
@@ -55,12 +55,18 @@ func (p *pinner) uncheckedTwins() map[string]token.Pos {
 			keepFirst(twins, fieldNames(t), pos)
 		}
 	}
-	for _, file := range p.Unchecked {
-		for node := range ast.Preorder(file.Syntax) {
+	addWritten := func(top ast.Node) {
+		for node := range ast.Preorder(top) {
 			if syntax, ok := node.(*ast.StructType); ok {
 				keepFirst(twins, writtenFieldNames(syntax), syntax.Pos())
 			}
 		}
+	}
+	for _, file := range p.Unchecked {
+		addWritten(file.Syntax)
+	}
+	for _, part := range p.skipped {
+		addWritten(part.syntax)
 	}
 	return twins
 }
@@ -95,43 +101,24 @@ func (file *File) canReadBytes() bool {
 	})
 }
 
-// untyped returns the arrays and literals that the type checker gave up on in silence. It does so
-// with [N]T if N comes from C, even in a file that doesn't import "C".
-func (m *Module) untyped(file *File) []ast.Node {
-	var found []ast.Node
-	ast.Inspect(file.Syntax, func(node ast.Node) bool {
-		switch node.(type) {
-		case *ast.ArrayType, *ast.CompositeLit:
-			if t := m.Info.TypeOf(node.(ast.Expr)); t == nil || t.Underlying() == types.Typ[types.Invalid] {
-				found = append(found, node)
-				return false
-			}
-		}
-		return true
-	})
-	return found
-}
-
 // namesUsed leaves out the names in a function's signature, as a literal has to name its type
 // again. That doesn't hold for a file that may get at a parameter's bytes, or for a generic
 // receiver, which gives new names to its type parameters.
-func namesUsed(nodes []ast.Node, readsBytes bool) []*ast.Ident {
+func namesUsed(top ast.Node, readsBytes bool) []*ast.Ident {
 	var names []*ast.Ident
 	signatures := map[*ast.FieldList]bool{}
-	for _, top := range nodes {
-		ast.Inspect(top, func(node ast.Node) bool {
-			switch node := node.(type) {
-			case *ast.FuncDecl:
-				signatures[node.Recv] = node.Recv != nil && !isGeneric(node)
-				signatures[node.Type.Params], signatures[node.Type.Results] = node.Body != nil, node.Body != nil
-			case *ast.FieldList:
-				return readsBytes || !signatures[node] || has[*ast.CompositeLit](node)
-			case *ast.Ident:
-				names = append(names, node)
-			}
-			return true
-		})
-	}
+	ast.Inspect(top, func(node ast.Node) bool {
+		switch node := node.(type) {
+		case *ast.FuncDecl:
+			signatures[node.Recv] = node.Recv != nil && !isGeneric(node)
+			signatures[node.Type.Params], signatures[node.Type.Results] = node.Body != nil, node.Body != nil
+		case *ast.FieldList:
+			return readsBytes || !signatures[node] || has[*ast.CompositeLit](node)
+		case *ast.Ident:
+			names = append(names, node)
+		}
+		return true
+	})
 	return names
 }
 
