@@ -60,7 +60,7 @@ func (p *pinner) pinCall(call *ast.CallExpr) {
 	switch name := qualifiedName(callee); {
 	case p.Info.Types[call.Fun].IsType():
 		p.pinCast(call)
-	case strings.HasPrefix(name, "syscall."), strings.HasPrefix(name, "golang.org/x/sys/"):
+	case isSystemCall(callee):
 		for _, argument := range call.Args {
 			if pointer, isUnsafe := p.unconverted(argument); isUnsafe {
 				p.pinLayout(p.Info.TypeOf(pointer), everything, Unsafe, argument.Pos())
@@ -69,6 +69,11 @@ func (p *pinner) pinCall(call *ast.CallExpr) {
 	case name == "unsafe.Offsetof", name == "unsafe.Slice", name == "unsafe.String":
 		p.pinContainers(first, Unsafe)
 	}
+}
+
+func isSystemCall(function types.Object) bool {
+	name := qualifiedName(function)
+	return strings.HasPrefix(name, "syscall.") || strings.HasPrefix(name, "golang.org/x/sys/")
 }
 
 func (p *pinner) pinCast(call *ast.CallExpr) {

@@ -35,7 +35,7 @@ func (p *pinner) firstLoss(encoder string, encodings []encoding, given sources) 
 	}
 	byCall := func(a, b encoding) int { return int(a.call - b.call) }
 	for _, e := range slices.SortedFunc(slices.Values(encodings), byCall) {
-		if e.encoder == encoder && t.hidesType(e.t) {
+		if e.encoder == encoder && (t.hidesType(e.t) || t.mayGiveInterface(t.skippedAt(e.value))) {
 			t.follow(e.value, e.call)
 		}
 	}
@@ -54,7 +54,7 @@ func (p *pinner) firstLoss(encoder string, encodings []encoding, given sources) 
 		t.checkTwins()
 		t.checkReflection()
 	}
-	t.checkUnbuilt()
+	t.checkUnseen()
 	return t.firstLost
 }
 
@@ -109,7 +109,7 @@ func (t *trace) follow(value ast.Expr, call token.Pos) {
 		t.variables[variable], earlier = call, t.given[variable]
 	}
 	for _, source := range earlier {
-		if t.hidesType(t.Info.TypeOf(source)) {
+		if t.hidesType(t.Info.TypeOf(source)) || t.mayGiveInterface(t.skippedAt(source)) {
 			t.follow(source, call)
 		}
 	}

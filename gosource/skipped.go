@@ -15,7 +15,6 @@ import (
 // as large as it can be, though there may be checked expressions within it.
 type skippedPart struct {
 	passage
-	top    ast.Node   // The declaration that it's in.
 	within types.Type // If it's a literal that leaves its type out, that of the literal around it.
 }
 
@@ -31,7 +30,7 @@ func (m *Module) findSkipped() []skippedPart {
 			isInside := len(isInPart) > 0 && isInPart[len(isInPart)-1]
 			isSkipped := m.isSkipped(path.node())
 			if isSkipped && !isInside {
-				found = append(found, skippedPart{passage{file, path.node()}, path[1], m.impliedBy(path)})
+				found = append(found, skippedPart{passage{file, path.node()}, m.impliedBy(path)})
 			}
 			isInPart = append(isInPart, isSkipped || isInside && !m.isChecked(path.node()))
 		})
@@ -84,6 +83,20 @@ func (m *Module) isSkipped(node ast.Node) bool {
 func (m *Module) isChecked(node ast.Node) bool {
 	expr, ok := node.(ast.Expr)
 	return ok && !isUnknown(m.Info.Types[expr].Type) && !m.isSkipped(expr) && !m.lacksInstance(expr)
+}
+
+// losesType is true of an expression that has no type though it may have one in Go, such as [N]T,
+// or a conversion or a generic call with an argument from C.
+func (m *Module) losesType(node ast.Node) bool {
+	switch node := node.(type) {
+	case *ast.ArrayType:
+		return m.Info.TypeOf(node) != nil && m.isSkipped(node)
+	case *ast.CallExpr:
+		return isUnknown(m.Info.TypeOf(node)) && !m.isSkipped(ast.Unparen(node.Fun))
+	case *ast.TypeAssertExpr:
+		return m.isSkipped(node)
+	}
+	return false
 }
 
 // lacksInstance is true of a generic function whose type arguments couldn't be inferred.

@@ -35,15 +35,41 @@ func (p *pinner) pinUncheckedNames() {
 func (p *pinner) pinUncheckedBytes() {
 	for _, file := range p.Unchecked {
 		if file.canReadBytes() && (file.Package != nil || file.isJoined) {
-			for t, pos := range p.viewOf(passage{file, file.Syntax}, false).types() {
-				p.pinLayout(t, stored, Unchecked, pos)
+			reach := stored
+			if slices.Contains(importPaths(file.Syntax), asn1Encoder) { // It goes into a struct's slices.
+				reach = everything
 			}
+			p.pinEach(p.viewOf(passage{file, file.Syntax}, false).types(), reach)
 		}
 		if file.isJoined {
 			p.pinRedeclared(file)
 		}
 	}
+	for _, code := range p.unseen {
+		if code.isSkipped() {
+			p.pinSkippedBytes(code)
+		}
+	}
 	p.pinUnbuiltGenerics()
+}
+
+// A skipped part is judged by what it names, and not by what its file imports.
+func (p *pinner) pinSkippedBytes(code unseenPassage) {
+	for _, name := range namesUsed(code.syntax, true) {
+		switch object := p.meanings[name]; {
+		case object == nil:
+		case encoderOf(object) == asn1Encoder, is[*types.Func](object) && isSystemCall(object):
+			p.pinEach(code.obtainable, everything)
+		case encoderOf(object) != "", object.Pkg() == types.Unsafe, isUnsafePointer(object.Type()):
+			p.pinEach(code.obtainable, stored)
+		}
+	}
+}
+
+func (p *pinner) pinEach(found map[types.Type]token.Pos, reach reach) {
+	for t, pos := range found {
+		p.pinLayout(t, reach, Unchecked, pos)
+	}
 }
 
 // uncheckedTwins returns the fieldNames of each struct that unchecked code declares or names. The

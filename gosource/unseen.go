@@ -1,55 +1,18 @@
 package gosource
 
 // This file allows for what happens to interface values out of the type checker's sight: in
-// reflection, in a dependency's functions, and in the files that aren't built for the target.
+// reflection, in a dependency's functions, in the files that aren't built for the target, and in
+// the code that can't be checked without C.
 
 import (
-	"cmp"
 	"go/ast"
 	"go/token"
 	"go/types"
-	"maps"
 	"path"
 	"slices"
 	"strconv"
 	"strings"
 )
-
-// An unseenPassage is a file that's outside the build, and could share a program with one that's in it.
-type unseenPassage struct {
-	passage
-	names      map[string]bool
-	obtainable map[types.Type]token.Pos // The types of the values that it can get.
-	inferable  []types.Type             // Those, and any others that Go could infer there.
-	parameters map[*types.TypeParam]bool
-	demands    map[Reason]token.Pos
-}
-
-func (p *pinner) findUnseen() []unseenPassage {
-	var found []unseenPassage
-	for _, file := range p.Unchecked {
-		if file.isJoined {
-			found = append(found, p.examine(passage{file, file.Syntax}, declarationsIn(file)))
-		}
-	}
-	return found
-}
-
-// The type parameters of the passage's own declarations stand for all that this build's do.
-func (p *pinner) examine(code passage, own []declaration) unseenPassage {
-	values, all := p.viewOf(code, false), p.viewOf(code, true)
-	var inferable []types.Type
-	for _, d := range own {
-		for _, parameter := range typeParameters(d.builtAs(cmp.Or(d.receiver, d.name))) {
-			inferable = append(inferable, parameter)
-			for _, argument := range p.actual(parameter) {
-				all.mentions = append(all.mentions, mention{argument, d.syntax.Pos()})
-			}
-		}
-	}
-	inferable = slices.AppendSeq(inferable, maps.Keys(all.types()))
-	return unseenPassage{code, values.names, values.types(), inferable, all.parameters, all.demands}
-}
 
 // withUnseenBoxes adds the types that such code may put in an interface.
 func (p *pinner) withUnseenBoxes(boxed []types.Type) []types.Type {
@@ -60,6 +23,9 @@ func (p *pinner) withUnseenBoxes(boxed []types.Type) []types.Type {
 		if from := p.Info.Uses[name].Pkg().Path(); from == "reflect" || p.dependencies[from] != nil {
 			boxed = slices.AppendSeq(boxed, instance.TypeArgs.Types())
 		}
+	}
+	if p.imports("reflect") && slices.ContainsFunc(p.unseen, func(code unseenPassage) bool { return code.names["Interface"] }) {
+		return p.reachable(contents, boxed...)
 	}
 	for _, selection := range p.Info.Selections {
 		if qualifiedName(selection.Obj()) == "reflect.Interface" {
@@ -91,8 +57,8 @@ func (t *trace) checkReflection() {
 	}
 }
 
-// An unbuilt file may call or assign to whatever it names, and may call the encoder itself.
-func (t *trace) checkUnbuilt() {
+// Unseen code may call or assign to whatever it names, and may call the encoder itself.
+func (t *trace) checkUnseen() {
 	for holder, pins := range t.pins {
 		if pins[Unchecked].IsValid() { // A literal can set its fields without naming them.
 			t.lose(slices.Collect(holder.Fields())...)
@@ -103,36 +69,53 @@ func (t *trace) checkUnbuilt() {
 			t.lose(variable)
 		}
 	}
-	hasInterface := map[string]bool{} // By folder.
+	hasInterface := map[string]bool{} // By folder, for the files outside the build.
 	for _, code := range t.unseen {
-		hasInterface[path.Dir(code.Path)] = hasInterface[path.Dir(code.Path)] || code.mayHaveInterface()
+		if !code.isSkipped() && t.mayGiveInterface(code) {
+			hasInterface[path.Dir(code.Path)] = true
+		}
+	}
+	loseFirst := func(code passage) {
+		if pos := code.firstEncoding(t.encoder); pos.IsValid() {
+			t.loseCall(pos)
+		}
 	}
 	for _, code := range t.unseen {
-		for _, top := range code.Syntax.Decls {
-			if !isGeneric(top) && !hasInterface[path.Dir(code.Path)] {
-				continue
+		if code.isSkipped() {
+			if t.mayGiveInterface(code) {
+				loseFirst(code.passage)
 			}
-			if pos := (passage{code.File, top}).firstEncoding(t.encoder); pos.IsValid() {
-				t.loseCall(pos)
+			continue
+		}
+		for _, top := range code.Syntax.Decls {
+			if isGeneric(top) || hasInterface[path.Dir(code.Path)] {
+				loseFirst(passage{code.File, top})
 			}
 		}
 	}
+}
+
+// encoding/asn1 also looks into a struct's interfaces.
+func (t *trace) mayGiveInterface(code unseenPassage) bool {
+	for known := range code.obtainable {
+		if is[*types.Struct](known.Underlying()) && t.hidesType(known) {
+			return true
+		}
+	}
+	return code.mayHaveInterface()
 }
 
 func (t *trace) isNamedUnseen(object types.Object) bool {
 	isMember := object.Parent() == nil // It's a field or a method, so it needs no import.
-	return (isMember || object.Parent() == object.Pkg().Scope()) && slices.ContainsFunc(t.unseen, func(code unseenPassage) bool {
-		return code.names[object.Name()] && (slices.Contains(code.visible, object.Pkg()) || isMember && object.Exported())
-	})
-}
-
-func (code unseenPassage) mayHaveInterface() bool {
-	for t := range code.obtainable {
-		if types.IsInterface(t) && t != types.Universe.Lookup("error").Type() {
-			return true
+	return slices.ContainsFunc(t.unseen, func(code unseenPassage) bool {
+		if !code.names[object.Name()] {
+			return false
 		}
-	}
-	return false
+		if isMember || object.Parent() == object.Pkg().Scope() {
+			return slices.Contains(code.visible, object.Pkg()) || isMember && object.Exported()
+		}
+		return object.Parent().Contains(code.syntax.Pos())
+	})
 }
 
 // firstEncoding leaves out a call that gives encoding/binary an address, as in Read(r, order, &x),

@@ -18,6 +18,9 @@ type passage struct {
 	syntax ast.Node
 }
 
+// isSkipped is true of a part of a built file, where names have been looked up in their scopes.
+func (code passage) isSkipped() bool { return code.Package != nil && code.syntax != code.Syntax }
+
 // A view has what a passage refers to, itself or by way of those declarations.
 type view struct {
 	*pinner
@@ -58,13 +61,39 @@ func (p *pinner) viewOf(code passage, infers bool) *view {
 
 // Within a declaration, via is the name that led to it.
 func (v *view) add(code passage, via token.Pos) {
-	for node := range ast.Preorder(code.syntax) {
+	ast.Inspect(code.syntax, func(node ast.Node) bool {
+		if code.isSkipped() && v.isChecked(node) {
+			for _, t := range v.valueTypes([]ast.Expr{node.(ast.Expr)}) {
+				v.mentions = append(v.mentions, mention{t, node.Pos()})
+			}
+			return false
+		}
 		switch node := node.(type) {
 		case *ast.InterfaceType:
 			v.mentions = append(v.mentions, mention{anyType, cmp.Or(via, node.Pos())})
 		case *ast.Ident:
-			v.addName(code.File, node.Name, cmp.Or(via, node.Pos()))
+			if code.isSkipped() {
+				v.addLookedUp(node)
+			} else {
+				v.addName(code.File, node.Name, cmp.Or(via, node.Pos()))
+			}
 		}
+		return true
+	})
+}
+
+// A constant from C is never a struct, and doesn't lead to one.
+func (v *view) addLookedUp(name *ast.Ident) {
+	switch object := v.meanings[name].(type) {
+	case *types.Var, *types.Func, *types.TypeName:
+		v.addObject(object, name.Pos())
+	case *types.Const:
+		if !isUnknown(object.Type()) {
+			v.addObject(object, name.Pos())
+		}
+	}
+	if v.Info.ObjectOf(name) == nil {
+		v.addMember(name.Name, name.Pos())
 	}
 }
 
@@ -143,7 +172,7 @@ func (v *view) types() map[types.Type]token.Pos {
 			return
 		}
 		seen[t] = true
-		if !is[*types.TypeParam](t) { // Its argument is named too, or comes from something that is.
+		if !isOthersParameter(t, pos) {
 			found[t] = pos
 		}
 		for _, inner := range v.stepsFrom(t) {
@@ -154,6 +183,12 @@ func (v *view) types() map[types.Type]token.Pos {
 		follow(mention.t, mention.pos)
 	}
 	return found
+}
+
+// The argument for another declaration's type parameter is named too, or comes from something that is.
+func isOthersParameter(t types.Type, pos token.Pos) bool {
+	parameter, ok := t.(*types.TypeParam)
+	return ok && (parameter.Obj().Parent() == nil || !parameter.Obj().Parent().Contains(pos))
 }
 
 // stepsFrom returns the types that the passage can get from a t, by calling it or through the

@@ -402,6 +402,14 @@ const uses_beside_c: List<(Text, Text)> = [
   ("", `all := append([]any{h}, Key); put(all[0])`),
   ("", `var x any; _ = map[int]func(){Key: func() { x = h }}; put(x)`),
   ("", `put(map[int]any{Key: h}[1])`),
+  (
+    `type Box[T any] struct{ v *T }; func (b Box[U]) put() { _ = map[int]func(){Key: func() { put(b.v) }} }`,
+    `Box[world.Header]{}.put()`,
+  ),
+  (
+    `func (Conn) Next() *world.Header { return nil }; type Feed interface{ Next() *world.Header }`,
+    `_ = map[int]func(Feed){Key: func(f Feed) { _ = unsafe.Pointer(f.Next()) }}`,
+  ),
   (`var _ = run[world.Header]`, `_ = map[int]func(){Key: func() { binary.Append(nil, nil, &v) }}`),
   (
     `type Kinder interface{ Kind() }; var _ = any(world.Latest())`,
@@ -462,4 +470,28 @@ test "a name from C costs nothing where the struct is checked, or is only read" 
   ]
 
   expect statements.filter(statement => fates(run_beside(from_c, "", statement)).1 != "moved") == []
+}
+
+test "unseen code protects what encoding/asn1 or reflection leads to from a struct" {
+  (imported, statement) = each(
+    ("encoding/asn1", `asn1.Marshal(bag)`),
+    ("encoding/asn1", `asn1.Marshal(envelope)`),
+    ("reflect", `binary.Append(nil, nil, reflect.ValueOf(player).Field(1).Interface())`),
+  )
+
+  declarations = `
+    var bag struct{ All []world.Header }
+    var envelope struct{ Body any }
+    var player struct{ Name string; Last world.Header }
+    var _ = binary.BigEndian
+    `
+
+  boxed = if statement.contains("envelope") { "var _ = any(world.Latest())" } else { "" }
+  used = if imported == "reflect" { "reflect.ValueOf" } else { "asn1.Marshal" }
+  code = "import \"{imported}\"\nvar _ = {used}\nfunc run() \{ # }"
+  unbuilt = beside_built("{declarations}\n{boxed}", [code.replace("#", statement)])
+  expect keeps_only_header(unbuilt, ["replay"]) and keeps_only_header(unbuilt)
+
+  hidden = code.replace("#", hiding_places[0].replace("#", statement))
+  expect keeps_only_header(module_given(each(from_go, from_c), "{hidden}\n{declarations}\n{boxed}"))
 }
