@@ -1,4 +1,5 @@
 // These tests run the real main, and Go's real type checker, on a simulated machine.
+import file_details
 import server/scenarios { CommandResult, check_concurrent, read_file, run_command, write_file }
 
 const types = `
@@ -1567,4 +1568,20 @@ test "and if it's encoded by a handler whose key in a map is from C" with scenar
     [("m/keys.go", keys_from_c), ("m/main.go", code.replace("HEADER", header_type))],
     "named in a file that uses C or isn't in this build (main.go:17)",
   )
+}
+
+test "a linked folder that has a literal, or that the module imports, is refused" with scenarios {
+  (uses_world, importer) = each(
+    (`package tool; import "m/world"; var _ = world.Item{1, 2, 3}`, `package main`),
+    (`package tool`, `package main; import _ "m/tool"`),
+  )
+
+  item = `package world; type Item struct { A int8; B int64; C int8 }`
+  files = [("m/world/w.go", item), ("m/main.go", importer), ("elsewhere/tool.go", uses_world)]
+  with_module(files, "", () => {
+    file_details.make_symlink("../elsewhere", "m/tool")
+    expect run_command("{each("--write ", "")}m live.csv")
+      == refusal(2, "m/tool: it's a symbolic link, which isn't followed")
+    expect files.all(((path, text)) => read_file(path) == text)
+  })
 }
