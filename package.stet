@@ -3,7 +3,10 @@ stet 55 sha384:26ddffcae810c9e652173bd82c143449b901fbec22662ef3d37be99e9c436ea6b
 // All that this program may access. If its code needs more, stet check says what to add.
 limits src/main.stet
   may run nothing
-  may read $2, $GOMODCACHE, $GOPATH/pkg/mod, $GOROOT, $HOME/go/pkg/mod, /usr/local/go
+  // A link in MODULE may lead anywhere, and what's behind it has to be read.
+  may read anything
   may edit $1
+  only src/links may use system.Path.any_links
+  nobody may use other opt-outs
 
 foreign src/golang sandboxed

@@ -54,15 +54,34 @@ type File struct {
 // A folder holds the source of each of its Go files, by path.
 type folder map[string][]byte
 
+// A tree has a module's go.mod files and Go files, by their paths from its root.
+type tree struct {
+	manifest manifest
+	folders  map[string]folder
+	sources  map[string][]byte
+}
+
+func newTree(sources map[string][]byte) (tree, error) {
+	folders := map[string]folder{}
+	for name, source := range sources {
+		if dir := path.Dir(name); strings.HasSuffix(name, ".go") {
+			if folders[dir] == nil {
+				folders[dir] = folder{}
+			}
+			folders[dir][name] = source
+		}
+	}
+	manifest, err := parseManifest(sources["go.mod"])
+	return tree{manifest, folders, sources}, err
+}
+
 // A load is one call of Load.
 type load struct {
 	*Loader
+	tree
 	module       *Module
-	manifest     manifest
-	folders      map[string]folder
 	own          map[string]*ownPackage // By folder.
 	dependencies map[string]*types.Package
-	sources      map[string][]byte
 }
 
 type ownPackage struct {
@@ -102,7 +121,7 @@ func isKnownOS(goos string) bool {
 
 // Load takes the module's go.mod files and Go files, by their paths from its root.
 func (loader *Loader) Load(sources map[string][]byte) (*Module, error) {
-	manifest, err := parseManifest(sources["go.mod"])
+	tree, err := newTree(sources)
 	if err != nil {
 		return nil, err
 	}
@@ -117,19 +136,9 @@ func (loader *Loader) Load(sources map[string][]byte) (*Module, error) {
 	l := &load{
 		Loader:       loader,
 		module:       &Module{Fset: loader.fset, Sizes: sizes, Info: info},
-		manifest:     manifest,
-		folders:      map[string]folder{},
+		tree:         tree,
 		own:          map[string]*ownPackage{},
 		dependencies: map[string]*types.Package{},
-		sources:      sources,
-	}
-	for name, source := range sources {
-		if dir := path.Dir(name); strings.HasSuffix(name, ".go") {
-			if l.folders[dir] == nil {
-				l.folders[dir] = folder{}
-			}
-			l.folders[dir][name] = source
-		}
 	}
 	if err := l.checkAll(); err != nil {
 		return nil, err
@@ -242,9 +251,9 @@ func (l *load) checkAll() error {
 }
 
 // isOwn is false for a vendored folder, or one that belongs to a module inside this one.
-func (l *load) isOwn(dir string) bool {
+func (t tree) isOwn(dir string) bool {
 	for ; dir != "."; dir = path.Dir(dir) {
-		if _, hasManifest := l.sources[dir+"/go.mod"]; hasManifest || path.Dir(dir) == "vendor" {
+		if _, hasManifest := t.sources[dir+"/go.mod"]; hasManifest || path.Dir(dir) == "vendor" {
 			return false
 		}
 	}

@@ -29,11 +29,7 @@ func CheckerOpen(target Target, goRoot, moduleCache string) (*Checker, error) {
 func (c *Checker) LookFor(names []string) { c.wanted = names }
 
 func (c *Checker) Survey(sources []Source) (Survey, error) {
-	byPath := map[string][]byte{}
-	for _, source := range sources {
-		byPath[source.Path] = source.Contents
-	}
-	module, err := c.loader.Load(byPath)
+	module, err := c.loader.Load(byPath(sources))
 	if err != nil {
 		return Survey{}, err
 	}
@@ -59,6 +55,22 @@ func (c *Checker) Survey(sources []Source) (Survey, error) {
 }
 
 func Format(source []byte) ([]byte, error) { return format.Source(source) }
+
+func MissingFolders(sources []Source) ([]string, error) {
+	return gosource.MissingFolders(byPath(sources))
+}
+
+func Importers(sources, others []Source) ([]string, error) {
+	return gosource.Importers(byPath(sources), byPath(others))
+}
+
+func byPath(sources []Source) map[string][]byte {
+	contents := map[string][]byte{}
+	for _, source := range sources {
+		contents[source.Path] = source.Contents
+	}
+	return contents
+}
 
 type surveyor struct {
 	*gosource.Module

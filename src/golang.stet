@@ -114,6 +114,13 @@ pub port Go {
   // Type-checks the module and its tests with go/types, and fails with the first error.
   Checker.survey(edit self, sources: [Source]) -> Survey fails glue.LibraryError
 
+  // Returns the folders in which Go would look for one of the module's imports, and which have none
+  // of `sources`.
+  missing_folders(sources: [Source]) readonly -> List<Text> fails glue.LibraryError
+
+  // Returns the paths of those `others` that would be the module's own, and import its packages.
+  importers(sources: [Source], others: [Source]) readonly -> List<Text> fails glue.LibraryError
+
   // Passes a file through go/format.
   format(source: [u8]) readonly -> List<u8> fails glue.LibraryError
 }

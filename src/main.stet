@@ -54,12 +54,12 @@ fn open_checker(options: Options) -> Checker {
 }
 
 // Nothing is saved without --write.
-claim before workspace.save(_, _, _) {
+claim before workspace.save(_, _, _, _) {
   any cli.read<Options>(_, _, _, _, _) returned options { options.write }
 }
 
 // The files that are saved are the ones that were checked, against the ones that they replace.
-claim before workspace.save(_, sources, changes) {
+claim before workspace.save(_, _, sources, changes) {
   any plan.plan(survey, _) returned outcomes { is_checked(sources, survey, outcomes, changes) }
 }
 
@@ -80,7 +80,7 @@ claim before rewrite.prepare(_, _, survey, outcomes) {
 }
 
 // No file is saved in one of them.
-claim before workspace.save(_, _, changes) {
+claim before workspace.save(_, _, _, changes) {
   any Exclusions.new(_, _) returned excluded {
     is_as_asked(excluded)
       and verify.are_outside(excluded, changes.repaired)
@@ -119,14 +119,10 @@ fn run(options: Options) {
   var checker = open_checker(options)
   counts_text = io.read_text(options.counts.path())
   checker.look_for(counts.instance_names(counts_text))
-  folder = if options.write {
-    io.Folder.open_to_edit(options.module.path())
-  } else {
-    io.Folder.open_to_read(options.module.path())
-  }
-
+  root = options.module.path()
+  folder = if options.write { io.Folder.open_to_edit(root) } else { io.Folder.open_to_read(root) }
   _lock = folder.lock(shared: not options.write)
-  sources = workspace.read_sources(folder)
+  sources = workspace.read_sources(folder, root)
   excluded = Exclusions.new(options.exclude, sources)
   survey = excluded.pinned(checker.survey(sources))
   verify.check_old_sizes(survey)
@@ -135,7 +131,7 @@ fn run(options: Options) {
   changes = rewrite.prepare(edit checker, sources, survey, outcomes)
   verify.check_untouched(excluded, changes.repaired)
   verify.check_untouched(excluded, changes.reordered)
-  if options.write { workspace.save(folder, sources, changes) }
+  if options.write { workspace.save(folder, root, sources, changes) }
 
   saved = savings.savings_of(survey, outcomes, census)
   io.write_stdout(

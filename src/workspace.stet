@@ -1,16 +1,25 @@
 // The module's files on disk.
 import io
 import ./golang { Source }
+import ./links
 import ./rewrite { Rewrite }
 
-// Reads each go.mod and Go file below the folder. It fails on one that's a symbolic link, since a
-// literal in a file that was skipped would go unrepaired.
-pub fn read_sources(folder: io.Folder) -> List<Source> {
+// Reads each go.mod and Go file below the folder, whose path is `root`. It fails on one that's a
+// symbolic link, and on a link to a folder with more of the module's code, since a literal in a
+// file that was skipped would go unrepaired.
+pub fn read_sources(folder: io.Folder, root: Path) -> List<Source> {
   if not folder.exists("go.mod") { fail folder.error("go.mod", :missing) }
-  folder
-    .walk(enter: path => file_name(path) != ".git", on_failure: (path, e) => skip_private(path, e))
+  entries = folder.walk(
+    enter: path => file_name(path) != ".git",
+    on_failure: (path, e) => skip_private(path, e),
+  )
+  sources = entries
     .filter(entry => entry.stat.kind is not :folder and is_source(file_name(entry.name)))
     .map(entry => Source { path: entry.name, contents: folder.read(entry.name) })
+
+  linked = entries.filter(entry => entry.stat.kind is :link).map(entry => copy entry.name)
+  if links.first_in_use(root, linked, sources) is some(link) { fail folder.error(link, :link) }
+  sources
 }
 
 // A folder such as .cache may be another user's, and then this user can't build what's in it.
@@ -21,7 +30,7 @@ fn skip_private(path: Str, failure: io.Error) {
 
 // `sources` is what the rewrite was made from. Checking a large module takes a while, and an edit
 // in that time might be overwritten or add a positional literal, so any edit cancels the save.
-pub fn save(folder: io.Folder, sources: [Source], changes: Rewrite) {
+pub fn save(folder: io.Folder, root: Path, sources: [Source], changes: Rewrite) {
   claim before save_moves(_, _) { save_repairs returned _ }
 
   // Only the rewrite's own files are written, and no field moves until every repair is on disk.
@@ -38,7 +47,7 @@ pub fn save(folder: io.Folder, sources: [Source], changes: Rewrite) {
   claim if succeeds { are_saved(changes.repaired) and are_saved(changes.reordered) }
   claim never uses files except [files.read, io.Folder.save]
 
-  if read_sources(folder) != sources { fail folder.error("", :changed) }
+  if read_sources(folder, root) != sources { fail folder.error("", :changed) }
   save_repairs(folder, changes)
   save_moves(folder, changes)
 }
@@ -61,10 +70,11 @@ fn save_moves(folder: io.Folder, changes: Rewrite) {
   for file in changes.reordered { folder.save(file.path, file.contents) }
 }
 
-fn file_name(path: Str) -> Str { path.cut_last('/').1 else path }
+pub fn file_name(path: Str) -> Str { path.cut_last('/').1 else path }
+
+fn is_source(name: Str) -> Bool { name == "go.mod" or is_go_file(name) }
 
 // Go ignores files whose names begin with a dot or an underscore.
-fn is_source(name: Str) -> Bool {
-  name == "go.mod"
-    or name.ends_with(".go") and not name.starts_with(".") and not name.starts_with("_")
+pub fn is_go_file(name: Str) -> Bool {
+  name.ends_with(".go") and not name.starts_with(".") and not name.starts_with("_")
 }

@@ -20,7 +20,7 @@ fn disk_with_module() -> FakeDisk {
 
 with Fs, Disk, FileInfo, FileControl = disk_with_module()
 
-fn on_disk() -> List<Source> { read_sources(io.Folder.open_to_read("m")) }
+fn on_disk() -> List<Source> { read_sources(io.Folder.open_to_read("m"), "m") }
 
 fn rewrite_of(sources: [Source]) -> Rewrite {
   var checker = samples.checker()
@@ -29,7 +29,7 @@ fn rewrite_of(sources: [Source]) -> Rewrite {
 }
 
 fn save_rewrite_of(sources: [Source]) {
-  save(io.Folder.open_to_edit("m"), sources, rewrite_of(sources))
+  save(io.Folder.open_to_edit("m"), "m", sources, rewrite_of(sources))
 }
 
 test "wherever the power fails, literals keep their values, and a second run finishes the job" {
@@ -39,7 +39,7 @@ test "wherever the power fails, literals keep their values, and a second run fin
   last_cut = 30
   cut = each(0..=last_cut)
   Disk.power_loss_after = cut
-  save(io.Folder.open_to_edit("m"), sources, changes) catch _ { expect cut < last_cut }
+  save(io.Folder.open_to_edit("m"), "m", sources, changes) catch _ { expect cut < last_cut }
   Disk.restart(each(0..10))
   verify.check_literals(survey_of(sources), survey_of(on_disk()))
 
@@ -53,6 +53,14 @@ test "nothing is saved if a file was edited or added since the module was read" 
   edited = on_disk()
   expect save_rewrite_of(sources) fails io.Error { reason: :changed, .. }
   expect on_disk() == edited
+}
+
+test "nor if a link to more of the module's code was added" {
+  sources = on_disk()
+  Fs.files["out/tool.go"] = `package tool; import "game"; var _ = game.A{7, 8, 9}`.bytes
+  file_details.make_symlink("../out", "m/tool")
+  expect save_rewrite_of(sources) fails io.Error { reason: :link, .. }
+  expect sources.all(source => Fs.files["m/{source.path}"] == source.contents)
 }
 
 test "a folder that can't be read is an error, unless it's hidden by a dot" {
