@@ -25,7 +25,7 @@ func (p *pinner) findDispatch() dispatch {
 	}
 
 	known := slices.Clone(p.expressionTypes())
-	for _, pkg := range p.packages() {
+	for _, pkg := range packagesOf(p.Files...) {
 		for _, name := range pkg.Scope().Names() {
 			known = append(known, pkg.Scope().Lookup(name).Type())
 		}

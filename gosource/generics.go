@@ -24,12 +24,18 @@ func (p *pinner) addUnseenArguments() {
 		if code.mayHaveInterface() {
 			arguments = append(arguments, anyType)
 		}
-		standIn := types.NewTypeParam(types.NewTypeName(token.NoPos, nil, "_", nil), anyType)
-		p.arguments[standIn] = arguments
+		standIn := p.standInFor(arguments)
 		for parameter := range code.parameters {
 			p.arguments[parameter] = append(p.arguments[parameter], standIn)
 		}
 	}
+}
+
+// standInFor makes a type parameter that stands for any of these types.
+func (p *pinner) standInFor(arguments []types.Type) types.Type {
+	standIn := types.NewTypeParam(types.NewTypeName(token.NoPos, nil, "_", nil), anyType)
+	p.arguments[standIn] = arguments
+	return standIn
 }
 
 // pinUnbuiltGenerics does as much for generic code that's itself outside the build.

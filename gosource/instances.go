@@ -32,7 +32,7 @@ func (m *Module) FindInstances(names []string, declarations []TypeDeclaration) [
 			byFullName[full], byShortName[short] = append(byFullName[full], d), append(byShortName[short], d)
 		}
 	}
-	packages := m.packages()
+	packages := packagesOf(m.Files...)
 	packages["unsafe"] = types.Unsafe
 	var commands []*types.Package
 	for _, importPath := range slices.Sorted(maps.Keys(packages)) {

@@ -367,8 +367,8 @@ func below(module, importPath string) (string, bool) {
 // Position ignores //line comments, since it has to point into the real file.
 func (m *Module) Position(pos token.Pos) token.Position { return m.Fset.PositionFor(pos, false) }
 
-// packages returns the module's own, and all that they import at any depth, by their import paths.
-func (m *Module) packages() map[string]*types.Package {
+// packagesOf returns the files' packages, and all that those import at any depth, by their import paths.
+func packagesOf(files ...*File) map[string]*types.Package {
 	found := map[string]*types.Package{}
 	var add func(pkg *types.Package)
 	add = func(pkg *types.Package) {
@@ -379,7 +379,7 @@ func (m *Module) packages() map[string]*types.Package {
 			}
 		}
 	}
-	for _, file := range m.Files {
+	for _, file := range files {
 		add(file.Package)
 	}
 	return found

@@ -18,8 +18,16 @@ type unseenPassage struct {
 	names      map[string]bool          // Those that go/types didn't see.
 	obtainable map[types.Type]token.Pos // The types of the values that it can get.
 	inferable  []types.Type             // Those, and any others that Go could infer there.
+	hasUntyped bool                     // It can get a value that has no type.
 	parameters map[*types.TypeParam]bool
 	demands    map[Reason]token.Pos
+}
+
+// An untypedValue is any value that has no type. Thousands of passages may have one, so they share this.
+type untypedValue struct {
+	types    map[types.Type]token.Pos // What it may be.
+	standIn  types.Type
+	isPinned [everything + 1]bool
 }
 
 func (p *pinner) findUnseen() []unseenPassage {
@@ -33,16 +41,28 @@ func (p *pinner) findUnseen() []unseenPassage {
 		found = append(found, p.examine(part.passage, nil))
 	}
 
-	untyped := p.untypedValues(found)
+	p.untyped.types = p.untypedValues(found)
+	p.untyped.standIn = p.standInFor(slices.Collect(maps.Keys(p.untyped.types)))
+	hasInterface := unseenPassage{obtainable: p.untyped.types}.mayHaveInterface()
 	for at, code := range found {
 		if slices.ContainsFunc(slices.Collect(maps.Keys(code.obtainable)), isUnknown) {
-			for t, pos := range untyped {
-				keepFirst(code.obtainable, t, pos)
-				found[at].inferable = append(found[at].inferable, t)
+			found[at].hasUntyped, found[at].inferable = true, append(code.inferable, p.untyped.standIn)
+			if hasInterface {
+				code.obtainable[anyType] = code.syntax.Pos()
 			}
 		}
 	}
 	return found
+}
+
+func (p *pinner) indexUnseen() {
+	p.unseenAt, p.unseenNames = map[ast.Node]unseenPassage{}, map[string][]passage{}
+	for _, code := range p.unseen {
+		p.unseenAt[code.syntax] = code
+		for name := range code.names {
+			p.unseenNames[name] = append(p.unseenNames[name], code.passage)
+		}
+	}
 }
 
 // The type parameters of an unbuilt file's own declarations stand for all that this build's do.
@@ -58,7 +78,7 @@ func (p *pinner) examine(code passage, own []declaration) unseenPassage {
 		}
 	}
 	inferable = slices.AppendSeq(inferable, maps.Keys(all.types()))
-	return unseenPassage{code, values.names, values.types(), inferable, all.parameters, all.demands}
+	return unseenPassage{code, values.names, values.types(), inferable, false, all.parameters, all.demands}
 }
 
 // untypedValues returns what a value that has no type may be, if it isn't C's own. That's whatever
@@ -77,6 +97,15 @@ func (p *pinner) untypedValues(unseen []unseenPassage) map[types.Type]token.Pos 
 		maps.Copy(v.names, code.names)
 	}
 	return v.types()
+}
+
+// pinObtainable pins all that a passage can get.
+func (p *pinner) pinObtainable(code unseenPassage, reach reach) {
+	p.pinEach(code.obtainable, reach)
+	if code.hasUntyped && !p.untyped.isPinned[reach] {
+		p.untyped.isPinned[reach] = true
+		p.pinEach(p.untyped.types, reach)
+	}
 }
 
 // skippedAt returns the skipped part that a value is, or else one that can get nothing.

@@ -39,6 +39,8 @@ type pinner struct {
 	meanings     map[*ast.Ident]types.Object // Of the names in those parts.
 	unseen       []unseenPassage
 	unseenAt     map[ast.Node]unseenPassage // The same, by their syntax.
+	unseenNames  map[string][]passage       // And by each of their names.
+	untyped      untypedValue
 	pins         Pins
 	visited      map[visit]token.Pos
 	interchanged map[string]bool // The fieldNames of the structs that may turn into others.
@@ -56,7 +58,6 @@ func (m *Module) FindPins(declared map[*types.Struct]TypeDeclaration, markers Ma
 		declared:     declared,
 		arguments:    m.typeArguments(live),
 		declarations: m.findDeclarations(),
-		unseenAt:     map[ast.Node]unseenPassage{},
 		pins:         Pins{},
 		visited:      map[visit]token.Pos{},
 		interchanged: map[string]bool{},
@@ -67,9 +68,7 @@ func (m *Module) FindPins(declared map[*types.Struct]TypeDeclaration, markers Ma
 	p.skipped = m.findSkipped()
 	p.meanings = m.lookUpSkipped(p.skipped)
 	p.unseen = p.findUnseen()
-	for _, code := range p.unseen {
-		p.unseenAt[code.syntax] = code
-	}
+	p.indexUnseen()
 	p.pinUncheckedNames() // A literal has to name its type, so this needs no unseen arguments.
 	p.addUnseenArguments()
 	clear(p.visited)

@@ -19,11 +19,15 @@ type skippedPart struct {
 }
 
 func (m *Module) findSkipped() []skippedPart {
-	if m.packages()["C"] == nil {
-		return nil
-	}
 	var found []skippedPart
+	dependsOnC := map[*types.Package]bool{}
 	for _, file := range m.Files {
+		if _, ok := dependsOnC[file.Package]; !ok {
+			dependsOnC[file.Package] = packagesOf(file)["C"] != nil
+		}
+		if !dependsOnC[file.Package] {
+			continue
+		}
 		var isInPart []bool // For each node on the path.
 		inspectPaths(file.Syntax, func(path nodePath) {
 			isInPart = isInPart[:len(path)-1]

@@ -7,6 +7,7 @@ import (
 	"go/token"
 	"go/types"
 	"path"
+	"slices"
 )
 
 // A declaration is one at the top level of a file outside the build.
@@ -33,6 +34,9 @@ func declarationsIn(file *File) []declaration {
 				case *ast.TypeSpec:
 					found = append(found, declaration{line, spec.Name.Name, ""})
 				case *ast.ValueSpec:
+					if top.Tok == token.CONST && spec.Type == nil && !slices.ContainsFunc(spec.Values, isCall) {
+						continue // It leads to no type, and a target's file may have thousands.
+					}
 					for _, name := range spec.Names {
 						found = append(found, declaration{line, name.Name, ""})
 					}
@@ -42,6 +46,8 @@ func declarationsIn(file *File) []declaration {
 	}
 	return found
 }
+
+func isCall(expr ast.Expr) bool { return is[*ast.CallExpr](expr) }
 
 func receiverName(function *ast.FuncDecl) string {
 	if function.Recv != nil && len(function.Recv.List) > 0 {

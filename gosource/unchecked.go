@@ -39,7 +39,11 @@ func (p *pinner) pinUncheckedBytes() {
 			if slices.Contains(importPaths(file.Syntax), asn1Encoder) { // It goes into a struct's slices.
 				reach = everything
 			}
-			p.pinEach(p.viewOf(passage{file, file.Syntax}, false).types(), reach)
+			if file.isJoined {
+				p.pinObtainable(p.unseenAt[file.Syntax], reach)
+			} else {
+				p.pinEach(p.viewOf(passage{file, file.Syntax}, false).types(), reach)
+			}
 		}
 		if file.isJoined {
 			p.pinRedeclared(file)
@@ -59,9 +63,9 @@ func (p *pinner) pinSkippedBytes(code unseenPassage) {
 		switch object := p.meanings[name]; {
 		case object == nil:
 		case encoderOf(object) == asn1Encoder, is[*types.Func](object) && isSystemCall(object):
-			p.pinEach(code.obtainable, everything)
+			p.pinObtainable(code, everything)
 		case encoderOf(object) != "", object.Pkg() == types.Unsafe, isUnsafePointer(object.Type()):
-			p.pinEach(code.obtainable, stored)
+			p.pinObtainable(code, stored)
 		}
 	}
 }

@@ -24,7 +24,7 @@ func (p *pinner) withUnseenBoxes(boxed []types.Type) []types.Type {
 			boxed = slices.AppendSeq(boxed, instance.TypeArgs.Types())
 		}
 	}
-	if p.imports("reflect") && slices.ContainsFunc(p.unseen, func(code unseenPassage) bool { return code.names["Interface"] }) {
+	if p.imports("reflect") && p.unseenNames["Interface"] != nil {
 		return p.reachable(contents, boxed...)
 	}
 	for _, selection := range p.Info.Selections {
@@ -75,21 +75,16 @@ func (t *trace) checkUnseen() {
 			hasInterface[path.Dir(code.Path)] = true
 		}
 	}
-	loseFirst := func(code passage) {
-		if pos := code.firstEncoding(t.encoder); pos.IsValid() {
-			t.loseCall(pos)
-		}
-	}
 	for _, code := range t.unseen {
 		if code.isSkipped() {
-			if t.mayGiveInterface(code) {
-				loseFirst(code.passage)
+			if pos := code.firstEncoding(t.encoder); pos.IsValid() && t.mayGiveInterface(code) {
+				t.loseCall(pos)
 			}
 			continue
 		}
 		for _, top := range code.Syntax.Decls {
-			if isGeneric(top) || hasInterface[path.Dir(code.Path)] {
-				loseFirst(passage{code.File, top})
+			if pos := (passage{code.File, top}).firstEncoding(t.encoder); pos.IsValid() && (isGeneric(top) || hasInterface[path.Dir(code.Path)]) {
+				t.loseCall(pos)
 			}
 		}
 	}
@@ -102,15 +97,12 @@ func (t *trace) mayGiveInterface(code unseenPassage) bool {
 			return true
 		}
 	}
-	return code.mayHaveInterface()
+	return code.mayHaveInterface() || t.encoder == asn1Encoder && code.hasUntyped && t.hidesType(t.untyped.standIn)
 }
 
 func (t *trace) isNamedUnseen(object types.Object) bool {
 	isMember := object.Parent() == nil // It's a field or a method, so it needs no import.
-	return slices.ContainsFunc(t.unseen, func(code unseenPassage) bool {
-		if !code.names[object.Name()] {
-			return false
-		}
+	return slices.ContainsFunc(t.unseenNames[object.Name()], func(code passage) bool {
 		if isMember || object.Parent() == object.Pkg().Scope() {
 			return slices.Contains(code.visible, object.Pkg()) || isMember && object.Exported()
 		}

@@ -108,8 +108,13 @@ func (v *view) addName(file *File, name string, pos token.Pos) {
 	}
 	v.addMember(name, pos)
 	for _, folder := range file.folders {
-		for _, d := range v.declarations[declaredName{folder, name}] {
-			v.enter(d, pos)
+		declarations := v.declarations[declaredName{folder, name}]
+		isOwn := slices.ContainsFunc(declarations, func(d declaration) bool { return d.File == file && d.receiver == "" })
+		for _, d := range declarations {
+			// No build has the file together with another that declares the same name.
+			if !isOwn || d.File == file || d.receiver != "" {
+				v.enter(d, pos)
+			}
 		}
 	}
 }
