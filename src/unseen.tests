@@ -288,6 +288,16 @@ test "a struct that this build hands over is left alone, whatever another build 
     ),
     (`wrap(Slot[world.Header]{})`, `type Slot[T any] struct{}`, `type Slot[T any] struct{ v T }`),
     (`wrap(get())`, `func get() int { return 0 }`, `func get() (h world.Header) { return }`),
+    (
+      `binary.Append(nil, nil, get())`,
+      `func get() int8 { return 0 }`,
+      `func get() any { return world.Latest() }`,
+    ),
+    (
+      `var m Message; binary.Append(nil, nil, fill(m))`,
+      `type Message int8; func fill(m Message) Message { return m }`,
+      `type Message interface{}; func fill(Message) Message { return world.Latest() }`,
+    ),
     (`wrap(last)`, `var last int`, `var last = world.Latest()`),
     (
       `wrap(Box[int]{}.get())`,
