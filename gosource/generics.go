@@ -21,7 +21,7 @@ func (p *pinner) addUnseenArguments() {
 		arguments := slices.DeleteFunc(slices.Clone(code.inferable), func(t types.Type) bool {
 			return !is[*types.TypeParam](t) && slices.ContainsFunc(p.reachable(elements, t), types.IsInterface)
 		})
-		if code.mayHaveInterface() {
+		if hasInterface(code.obtainable) {
 			arguments = append(arguments, anyType)
 		}
 		standIn := p.standInFor(arguments)

@@ -35,7 +35,9 @@ func (p *pinner) firstLoss(encoder string, encodings []encoding, given sources) 
 	}
 	byCall := func(a, b encoding) int { return int(a.call - b.call) }
 	for _, e := range slices.SortedFunc(slices.Values(encodings), byCall) {
-		if e.encoder == encoder && (t.hidesType(e.t) || t.mayGiveInterface(t.skippedAt(e.value))) {
+		if e.encoder == encoder && p.gainsInterface {
+			t.loseCall(e.call)
+		} else if e.encoder == encoder && (t.hidesType(e.t) || t.mayGiveInterface(t.skippedAt(e.value))) {
 			t.follow(e.value, e.call)
 		}
 	}

@@ -43,11 +43,11 @@ func (p *pinner) findUnseen() []unseenPassage {
 
 	p.untyped.types = p.untypedValues(found)
 	p.untyped.standIn = p.standInFor(slices.Collect(maps.Keys(p.untyped.types)))
-	hasInterface := unseenPassage{obtainable: p.untyped.types}.mayHaveInterface()
+	mayBeInterface := hasInterface(p.untyped.types)
 	for at, code := range found {
 		if slices.ContainsFunc(slices.Collect(maps.Keys(code.obtainable)), isUnknown) {
 			found[at].hasUntyped, found[at].inferable = true, append(code.inferable, p.untyped.standIn)
-			if hasInterface {
+			if mayBeInterface {
 				code.obtainable[anyType] = code.syntax.Pos()
 			}
 		}
@@ -111,8 +111,8 @@ func (p *pinner) pinObtainable(code unseenPassage, reach reach) {
 // skippedAt returns the skipped part that a value is, or else one that can get nothing.
 func (p *pinner) skippedAt(value ast.Expr) unseenPassage { return p.unseenAt[ast.Unparen(value)] }
 
-func (code unseenPassage) mayHaveInterface() bool {
-	for t := range code.obtainable {
+func hasInterface(found map[types.Type]token.Pos) bool {
+	for t := range found {
 		if types.IsInterface(t) && t != types.Universe.Lookup("error").Type() {
 			return true
 		}

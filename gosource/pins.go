@@ -46,6 +46,8 @@ type pinner struct {
 	interchanged map[string]bool // The fieldNames of the structs that may turn into others.
 	fixedSizes   map[types.Type]bool
 
+	gainsInterface bool // Something is an interface in another build, and not in this one.
+
 	// These are found once, if they're needed.
 	boxed           func() []types.Type
 	expressionTypes func() []types.Type

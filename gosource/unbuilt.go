@@ -6,6 +6,7 @@ import (
 	"go/ast"
 	"go/token"
 	"go/types"
+	"maps"
 	"path"
 	"slices"
 )
@@ -14,7 +15,7 @@ import (
 type declaration struct {
 	passage
 	name     string
-	receiver string // The name of a method's type.
+	receiver string // The name of a method's or a field's type.
 }
 
 // A declaredName has no folder if it's a method's, since that needs no import.
@@ -95,7 +96,22 @@ func (file *File) builtAs(name string) types.Object {
 	return nil
 }
 
-// namesake returns the function, method, variable or type that this build has instead, or nil.
+// fields returns those of a struct type, as if each were a declaration of its own.
+func (d declaration) fields() []declaration {
+	var found []declaration
+	if line, ok := d.syntax.(*ast.GenDecl); ok && is[*ast.TypeSpec](line.Specs[0]) {
+		if body, ok := line.Specs[0].(*ast.TypeSpec).Type.(*ast.StructType); ok {
+			for _, field := range body.Fields.List {
+				for _, name := range field.Names {
+					found = append(found, declaration{passage{d.File, field.Type}, name.Name, d.name})
+				}
+			}
+		}
+	}
+	return found
+}
+
+// namesake returns the function, method, field, variable or type that this build has instead, or nil.
 func (d declaration) namesake() types.Object {
 	if d.receiver == "" {
 		return d.builtAs(d.name)
@@ -110,15 +126,13 @@ func (d declaration) namesake() types.Object {
 // pinRedeclared pins what the built code would get in another build, and doesn't in this one. That
 // code was checked with this build's declarations, so it isn't known what it would do with them.
 func (p *pinner) pinRedeclared(file *File) {
-	for _, d := range declarationsIn(file) {
+	all := declarationsIn(file)
+	for _, d := range all {
+		all = append(all, d.fields()...)
+	}
+	for _, d := range all {
 		namesake := d.namesake()
 		if namesake == nil {
-			continue
-		}
-		if is[*types.TypeName](namesake) { // It may store its arguments there.
-			for _, parameter := range typeParameters(namesake) {
-				p.pinLayout(parameter, stored, Unchecked, d.syntax.Pos())
-			}
 			continue
 		}
 		v := p.newView(false)
@@ -126,10 +140,16 @@ func (p *pinner) pinRedeclared(file *File) {
 		there := v.types()
 		v.mentions = []mention{{namesake.Type(), namesake.Pos()}}
 		here := v.types()
-		for t, pos := range there {
-			if _, ok := here[t]; !ok {
-				p.pinLayout(t, stored, Unchecked, pos)
-			}
+		if hasInterface(there) && !hasInterface(here) && !is[*types.Struct](namesake.Type().Underlying()) {
+			p.gainsInterface = true
 		}
+		if is[*types.TypeName](namesake) { // It may store its arguments there.
+			for _, parameter := range typeParameters(namesake) {
+				p.pinLayout(parameter, stored, Unchecked, d.syntax.Pos())
+			}
+			continue
+		}
+		maps.DeleteFunc(there, func(t types.Type, _ token.Pos) bool { return here[t].IsValid() })
+		p.pinEach(there, stored)
 	}
 }

@@ -69,10 +69,10 @@ func (t *trace) checkUnseen() {
 			t.lose(variable)
 		}
 	}
-	hasInterface := map[string]bool{} // By folder, for the files outside the build.
+	givesInterface := map[string]bool{} // By folder, for the files outside the build.
 	for _, code := range t.unseen {
 		if !code.isSkipped() && t.mayGiveInterface(code) {
-			hasInterface[path.Dir(code.Path)] = true
+			givesInterface[path.Dir(code.Path)] = true
 		}
 	}
 	for _, code := range t.unseen {
@@ -83,7 +83,7 @@ func (t *trace) checkUnseen() {
 			continue
 		}
 		for _, top := range code.Syntax.Decls {
-			if pos := (passage{code.File, top}).firstEncoding(t.encoder); pos.IsValid() && (isGeneric(top) || hasInterface[path.Dir(code.Path)]) {
+			if pos := (passage{code.File, top}).firstEncoding(t.encoder); pos.IsValid() && (isGeneric(top) || givesInterface[path.Dir(code.Path)]) {
 				t.loseCall(pos)
 			}
 		}
@@ -97,7 +97,7 @@ func (t *trace) mayGiveInterface(code unseenPassage) bool {
 			return true
 		}
 	}
-	return code.mayHaveInterface() || t.encoder == asn1Encoder && code.hasUntyped && t.hidesType(t.untyped.standIn)
+	return hasInterface(code.obtainable) || t.encoder == asn1Encoder && code.hasUntyped && t.hidesType(t.untyped.standIn)
 }
 
 func (t *trace) isNamedUnseen(object types.Object) bool {

@@ -298,6 +298,11 @@ test "a struct that this build hands over is left alone, whatever another build 
       `type Message int8; func fill(m Message) Message { return m }`,
       `type Message interface{}; func fill(Message) Message { return world.Latest() }`,
     ),
+    (
+      `var s Slot; s.fill(); binary.Append(nil, nil, s.v)`,
+      `type Slot struct{ v int8 }; func (*Slot) fill() {}`,
+      `type Slot struct{ v any }; func (s *Slot) fill() { s.v = world.Latest() }`,
+    ),
     (`wrap(last)`, `var last int`, `var last = world.Latest()`),
     (
       `wrap(Box[int]{}.get())`,
