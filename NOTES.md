@@ -5,13 +5,13 @@ None.
 
 ## Rules that must always hold
 1. Every new size in the report is the size that Go's type checker gives that struct in the module as it's really rewritten.
-2. A struct that's marked as fixed never changes, and nor does a struct that's stored inside it.
+2. A struct that's marked as fixed never changes, and nor does a struct that's stored inside it, in any of the module's builds.
 3. A struct that wouldn't shrink is left as it is.
 4. Every literal still gives each field its original value, even if a run is killed halfway through writing.
 5. No field is lost or repeated, and in a struct that's reordered, fields that are marked to stay together end up side by side, in their old order.
 6. No file changes without `--write`, or before the rewritten module has passed the type checker. What's saved is exactly what was checked.
 7. The bytes that are credited to the changes add up to the total, with the rows for generic structs included, and in heap bytes too.
-8. No struct whose bytes the module hands to encoding/binary changes its layout, whichever interface value carries it there.
+8. No struct whose bytes the module hands to encoding/binary changes its layout, in any of its builds, whichever interface value carries it there. README.md lists the exceptions.
 9. With `--min-saving`, leaving out any one change that's made would cost at least that many bytes.
 10. No file in an excluded folder changes, by even a byte.
 11. Excluded structs' live objects stay in the totals.
@@ -32,11 +32,14 @@ None.
 - The structs inside one that's left alone are left alone too, unless the only reason is generated code, a conversion, an interchangeable struct, a value for a blank field or an excluded folder.
 - An unsafe pointer protects the first struct that it leads to, through any pointers, slices, maps and channels. The pointers in that struct are followed only if it goes straight to a system call, or is cast straight to another type that has pointers. An encoder's known argument and assembly code protect all that they can reach.
 - An encoder's argument is lost if a value could come by a way that isn't followed, even if none does. So it's lost once its slice or its address is handed to other code, apart from fmt and log.
-- An encoder's argument is lost if it comes by a function, variable or field that a file outside the build names, or by an exported field that reflection could set. So is one in such a file, if that folder's unbuilt files could have an interface value and the argument isn't an address for encoding/binary.
-- A struct counts as put in an interface if a file outside the build can get it, or if it's a type argument for a dependency or for reflect. If the module calls reflect's `Value.Interface`, so does all that an interface value leads to.
+- An encoder's argument is lost if it comes by a function, variable or field that a file outside the build names, or by an exported field that reflection could set. So is one in such a file, if it's in generic code, or if that folder's unbuilt files could have an interface value and the argument isn't an address for encoding/binary.
+- A struct counts as put in an interface if a file outside the build comes across it, or if it's a type argument for a dependency or for reflect. If the module calls reflect's `Value.Interface`, so does all that an interface value leads to.
 - A method counts as called through an interface if the module makes such a call and the receiver fits that interface, or if the receiver is put in an interface and any interface has a method like it.
 - An encoder that's used as a func value is lost where it's named. For encoding/asn1, so is a struct that has an interface in it, and the items of a possibly encoded struct's slices are left alone too.
-- A file outside the build that imports C, unsafe or an encoding package protects the structs that it names, and those that it can get by the functions, fields and methods that it names.
+- A file outside the build that imports C, unsafe or an encoding package protects the structs that it names, and those that it can get by the functions, fields and methods that it names, even another unbuilt file's. With encoding/asn1 it protects all that those lead to.
+- A folder with no built file counts if imports connect it to a built package, in either direction and at any remove. Otherwise its encoders protect nothing.
+- In generic code outside the build, any blank field counts as padding, and a file that imports C or unsafe protects all that its generic code may be given.
+- If a file outside the build declares a function, method, field or variable that this build has too, any struct that only its version gives is left alone. So are the type arguments of a generic type that it declares again. If only its version gives an interface, every encoder's argument is lost.
 - A struct counts as interchangeable if its fields have the same names, in order, as those of an unnamed struct, or of one that a file outside the build declares or names. A library's unnamed struct counts if the module uses the function, variable, field or type that has it, and the place is the first such use.
 - On a 32-bit target, whatever stores the operand of a 64-bit atomic operation is left alone. If any such operation is handed its pointer, that covers every 64-bit field whose address is taken.
 - The report lists a struct as left alone only if it could have shrunk.
@@ -62,6 +65,9 @@ None.
 - The module and its tests have to compile for the target. go.work is ignored, and a `replace` that points outside the module needs `go mod vendor`.
 - vendor/ and modules inside this one are never edited. Nor are the folders that `go build ./...` skips, unless they're imported: testdata, those that begin with a dot or `_`, and those that go.mod ignores.
 - These are passed over altogether: .git, another checkout of the module, a dot folder that the user may not read, and files that begin with a dot or `_`, which Go never builds.
-- A struct is also left alone if code that's never edited names it, or if it's in an array or a literal whose type depends on C.
+- A struct is also left alone if code that's never edited names it.
+- Code that can't be checked without C is otherwise treated as a file outside the build is, an expression at a time. It protects the structs that it can get only if it names unsafe, an encoder or a system call itself.
+- A value that has no type because of C may be anything that goes into an array, a conversion, a type assertion or a call that has lost its type, or that unchecked code can get from those.
 - A Go file that's a symbolic link is an error.
-- If a Go file is edited or added while the checks run, nothing is saved.
+- For a linked folder, the imports of every build count, and so does a dependency that's reached by vendor/ or a `replace`. A file behind the link is another module's only if there's a go.mod on its path through the link. What the user may not read there is passed over.
+- If a Go file is edited or added, or a link that's refused appears, while the checks run, nothing is saved.

@@ -1,4 +1,5 @@
 # Reviews
+Fixed since: bugs 1 and 2 of the first review, and 1 to 4 of the second. The others are open.
 
 ## 2027-01-08, at 0e57e21
 Six bugs. None is in `--exclude`, `--heap` or `--min-saving`.
