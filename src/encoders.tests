@@ -1,21 +1,6 @@
 // What's left alone when a value reaches encoding/binary or encoding/asn1 inside an interface.
 import ./golang { Source }
-import ./plan
-import ./samples { index_of, module_of, module_with, survey_of }
-
-// Returns the name of the reason for which each struct is left alone, or "moved".
-fn fates(names: [Str], sources: [Source]) -> Text {
-  survey = survey_of(sources)
-  outcomes = plan.plan(survey)
-  names
-    .map(name => match outcomes[index_of(survey, name)].decision {
-      :pinned(pin, _) => pin.reason.name
-      :reordered(_) => "moved"
-      :already_tight => "tight"
-      :dropped(_) => "dropped"
-    })
-    .join(" ")
-}
+import ./samples { fates, module_of, module_with, survey_of }
 
 // Each of these structs could shrink. Shown is in an interface, and Kept never is.
 const common = `

@@ -1,5 +1,5 @@
-import ./plan
-import ./samples { index_of, module_of, survey_of }
+import ./golang { Reason }
+import ./samples { fate_of, module_of, survey_of }
 
 const paths: List<Text> = [
   "third.go",
@@ -56,17 +56,10 @@ test "a bad folder is refused as it was written, even beside a good one" {
 
 const loose = "struct \{ A bool; B int64; C bool }"
 
-// Says what happens to a struct, given the code of the packages "own" and "far", if "far" is
-// excluded.
-fn fate_of(name: Str, own: Str, far: Str) -> Text {
+// Takes the code of the packages "own" and "far".
+fn excluding_far(own: Str, far: Str) -> Survey {
   sources = module_of([("own/a.go", "package own; {own}"), ("far/b.go", "package far; {far}")])
-  survey = Exclusions.new(["far"], sources).pinned(survey_of(sources))
-  outcome = plan.plan(survey)[index_of(survey, name)]
-  match outcome.decision {
-    :pinned(pin, size) => "{outcome.size}, not {size}: {pin.reason.name} at {pin.place.text()}"
-    :reordered(_) => "{outcome.size}, reordered"
-    :already_tight | :dropped(_) => "{outcome.size}"
-  }
+  Exclusions.new(["far"], sources).pinned(survey_of(sources))
 }
 
 test "an excluded struct keeps its order, even if it's local or has another name elsewhere" {
@@ -77,18 +70,21 @@ test "an excluded struct keeps its order, even if it's local or has another name
     (`import "game/far"; type U far.T; var _ = U{true, 1, true}`, "type T {loose}", "U"),
   )
 
-  expect fate_of(name, own, far) == "24, not 16: excluded at far/b.go:1"
+  expect fate_of(name, excluding_far(own, far))
+    == :kept(:excluded, "far/b.go:1", size: 24, could_be: 16)
 }
 
 test "an excluded struct shrinks with what it stores from other folders" {
   far = `import "game/own"; type Out struct { A bool; In own.T; C bool }`
-  expect fate_of("T", "type T {loose}", far) == "16, reordered"
-  expect fate_of("Out", "type T {loose}", far) == "32, not 24: excluded at far/b.go:1"
+  expect fate_of("T", excluding_far("type T {loose}", far)) == :moved(size: 16)
+  expect fate_of("Out", excluding_far("type T {loose}", far))
+    == :kept(:excluded, "far/b.go:1", size: 32, could_be: 24)
 }
 
 test "a holder is judged by the size that an excluded struct really has" {
   own = `import "game/far"; type Out struct { in far.In; p *int; n int32 }`
-  expect fate_of("Out", own, `type In struct { a bool; b int32; c bool }`) == "24, reordered"
+  expect fate_of("Out", excluding_far(own, `type In struct { a bool; b int32; c bool }`))
+    == :moved(size: 24)
 }
 
 test "a struct keeps its order if an excluded file builds it by position, but its contents needn't" {
@@ -102,26 +98,27 @@ test "a struct keeps its order if an excluded file builds it by position, but it
 
   own = "type T {loose}; type Out struct \{ A bool; In T; C bool }"
   far = "import \"game/own\"\n{use}"
-  expect fate_of("Out", own, far) == "32, not 24: built_in_excluded at far/b.go:2"
-  expect fate_of("T", own, far) == "16, reordered"
+  expect fate_of("Out", excluding_far(own, far))
+    == :kept(:built_in_excluded, "far/b.go:2", size: 32, could_be: 24)
+  expect fate_of("T", excluding_far(own, far)) == :moved(size: 16)
 }
 
 test "any other use in an excluded file needs no edit, so it keeps nothing" {
   use = each(`var _ = own.T{A: true, B: 1}`, `var _ = own.T{}`, `type U own.T`)
   own = "type T {loose}; var _ = T\{true, 1, true}"
-  expect fate_of("T", own, "import \"game/own\"; {use}") == "16, reordered"
+  expect fate_of("T", excluding_far(own, "import \"game/own\"; {use}")) == :moved(size: 16)
 }
 
 test "any other reason is shown first, even a holder's or a precaution" {
   lost = `func f(c chan any) { c <- #{}; binary.Append(nil, nil, <-c) }`
   (code, reason) = each(
-    ("type W far.T //padtrim:fixed", "marked"),
-    ("type W struct \{ t far.T } //padtrim:fixed", "marked"),
-    ("var _ far.T = {loose}\{}", "twinned"),
-    (lost.replace("#", each("far.T", "[1]struct\{ t far.T }")), "possibly_encoded"),
+    ("type W far.T //padtrim:fixed", Reason.marked),
+    ("type W struct \{ t far.T } //padtrim:fixed", Reason.marked),
+    ("var _ far.T = {loose}\{}", Reason.twinned),
+    (lost.replace("#", each("far.T", "[1]struct\{ t far.T }")), Reason.possibly_encoded),
   )
 
   own = `import ("encoding/binary"; "game/far"); var _ binary.ByteOrder; ` + code
-  expect fate_of("T", own, "type T {loose}; var _ = T\{true, 1, true}")
-    == "24, not 16: {reason} at own/a.go:1"
+  expect fate_of("T", excluding_far(own, "type T {loose}; var _ = T\{true, 1, true}"))
+    == :kept(reason, "own/a.go:1", size: 24, could_be: 16)
 }

@@ -1,5 +1,4 @@
-import ./plan
-import ./samples { error_of, index_of, module_of, module_with, struct_named, survey_of }
+import ./samples { error_of, fates, index_of, module_of, module_with, struct_named, survey_of }
 
 test "fields have the sizes and alignments of the target" {
   sources = module_with(`type T struct { a bool; b int64; c string; d [3]uint16; e complex64 }`)
@@ -147,7 +146,7 @@ test "a folder that go.mod ignores needn't compile, and nor need an inner vendor
   expect error_of(module_of([("go.mod", "module game\nignore ./scratch"), broken])) == ""
 }
 
-// Returns the names of the structs that are pinned for this reason.
+// Returns the names of the structs that have a pin of their own for this reason.
 fn pinned(reason: Reason, sources: [Source], arch: Str = "amd64") -> Text {
   structs = survey_of(sources, arch).structs
   structs
@@ -155,13 +154,6 @@ fn pinned(reason: Reason, sources: [Source], arch: Str = "amd64") -> Text {
     .filter_map(each => each.declaration?.name.name)
     .sorted()
     .join(" ")
-}
-
-// Unlike `pinned`, this allows for the pin of a struct that stores this one.
-fn why_left_alone(name: Str, sources: [Source]) -> Reason? {
-  survey = survey_of(sources)
-  :pinned(pin, _) = plan.plan(survey)[index_of(survey, name)].decision else return none
-  pin.reason
 }
 
 // Returns each type that's made by putting `inner` in one or two other kinds of type.
@@ -215,9 +207,8 @@ test "a mark on a slice fixes its items" {
 
 test "a mark on any type around a struct either fixes it or is an error" {
   code = "type Wire struct\{ a bool; n int; b bool }\n//padtrim:fixed\ntype Marked {each("", "=")}"
-  unprotected = types_around("Wire").filter(marked => {
-    why_left_alone("Wire", module_with("{code} {marked}")) != Reason.marked
-  })
+  unprotected = types_around("Wire")
+    .filter(marked => { fates(["Wire"], module_with("{code} {marked}")) != "marked" })
 
   expect unprotected == []
   for marked in [`func() Wire`, `interface{ Get() Wire }`, `any`] {
@@ -412,7 +403,7 @@ fn types_that_hide(path: Str, reason: Reason, statement: Str) -> List<Text> {
 
   types_around("Wire").filter(held => {
     (declared, used) = (declarations.replace("#", held), user.replace("#", statement))
-    why_left_alone("Wire", module_of([("game.go", declared), (path, used)])) != reason
+    fates(["Wire"], module_of([("game.go", declared), (path, used)])) != reason.name
   })
 }
 

@@ -1,7 +1,8 @@
 // Helpers for tests that work on small Go modules.
 import grants
 import random
-import ./golang { Checker, Source, Struct, Survey, Target }
+import ./golang { Checker, Reason, Source, Struct, Survey, Target }
+import ./plan
 
 // The folders in testdata/ stand in for Go's library and module cache. The scripts use the real
 // ones.
@@ -26,8 +27,8 @@ pub fn module_of(files: [(Str, Str)]) -> List<Source> {
 // Makes a module of one file, game.go, which has `code` from its second line on.
 pub fn module_with(code: Str) -> List<Source> { module_of([("game.go", "package game\n{code}\n")]) }
 
-pub fn survey_of(sources: [Source], arch: Str = "amd64") -> Survey {
-  var opened = checker(arch)
+pub fn survey_of(sources: [Source], arch: Str = "amd64", tags: [Text] = []) -> Survey {
+  var opened = checker(arch, tags: tags)
   opened.survey(sources)
 }
 
@@ -43,6 +44,34 @@ pub fn index_of(survey: Survey, name: Str) -> Size {
 }
 
 pub fn struct_named(survey: Survey, name: Str) -> Struct { survey.structs[index_of(survey, name)] }
+
+// What the plan does with a struct. The reason to keep it may come from a struct that stores it.
+pub type Fate =
+  | moved(size: Size)
+  | tight(size: Size)
+  | kept(reason: Reason, place: Text, size: Size, could_be: Size)
+
+pub fn fate_of(name: Str, survey: Survey) -> Fate {
+  outcome = plan.plan(survey)[index_of(survey, name)]
+  match outcome.decision {
+    :reordered(_) => :moved(outcome.size)
+    :already_tight => :tight(outcome.size)
+    :pinned(pin, could_be) => :kept(pin.reason, pin.place.text(), outcome.size, could_be)
+    :dropped(_) => panic("this plan drops nothing")
+  }
+}
+
+// Returns a word for each struct's fate, which for one that's kept is the name of the reason.
+pub fn fates(names: [Str], sources: [Source], tags: [Text] = []) -> Text {
+  survey = survey_of(sources, tags: tags)
+  names
+    .map(name => match fate_of(name, survey) {
+      :moved(_) => "moved"
+      :tight(_) => "tight"
+      :kept(reason, _, _, _) => reason.name
+    })
+    .join(" ")
+}
 
 const plain_types: List<Text> = [
   "bool",

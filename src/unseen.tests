@@ -2,8 +2,7 @@
 // twice: once with that code hidden, and once with it in plain sight, which shows that it compiles
 // and that it does depend on the struct.
 import ./golang { Source }
-import ./plan
-import ./samples { index_of, module_of }
+import ./samples { fate_of, fates, module_of, survey_of }
 
 // Header and Item could both shrink, and no sample depends on Item's layout.
 const world = `
@@ -14,22 +13,11 @@ const world = `
   var Loot Item
   `
 
-// Returns why each of Header and Item is left alone, or "moved".
-fn fates(sources: [Source], tags: [Text] = []) -> (Text, Text) {
-  var checker = samples.checker(tags: tags)
-  survey = checker.survey(sources)
-  outcomes = plan.plan(survey)
-  why: List<Text> = ["Header", "Item"].map(name => {
-    :pinned(pin, _) = outcomes[index_of(survey, name)].decision else return "moved"
-    pin.reason.name
-  })
-
-  (why[0], why[1])
-}
+const both: [Str] = ["Header", "Item"]
 
 fn keeps_only_header(sources: [Source], tags: [Text] = []) -> Bool {
-  (header, item) = fates(sources, tags)
-  header != "moved" and item == "moved"
+  survey = survey_of(sources, tags: tags)
+  fate_of("Header", survey) is :kept(_, _, _, _) and fate_of("Item", survey) is :moved(_)
 }
 
 // Some declarations that need the tag replay, and code that uses them. In that code, @ stands for
@@ -144,7 +132,7 @@ test "an unbuilt package costs nothing if it's cut off from the rest, or encodes
     ("world/world.go", world + "\nvar _ = any(Loot)"),
   ]
 
-  expect fates(module_of(files.map(((path, text)) => (path[..], text[..])))) == ("moved", "moved")
+  expect fates(both, module_of(files.map(((path, text)) => (path[..], text[..])))) == "moved moved"
 }
 
 // Each depends on the layout of whatever a type parameter stands for.
@@ -217,7 +205,7 @@ test "one that it gives to this build's generic code has the reason that it has 
   )
 
   expect keeps_only_header(sources, ["replay"])
-  expect fates(sources) == fates(sources, ["replay"])
+  expect fates(both, sources) == fates(both, sources, ["replay"])
 }
 
 const fixed_packet = `type Packet[T any] struct{ Body T } //padtrim:fixed`
@@ -333,7 +321,7 @@ test "another build's generic code costs nothing unless it could give a struct t
     [`func local[T any](v T) {}; func f() { local(world.Loot) }`],
   )
 
-  expect fates(beside_built("{fixed_packet}\n{built}", unbuilt)) == ("moved", "moved")
+  expect fates(both, beside_built("{fixed_packet}\n{built}", unbuilt)) == "moved moved"
 }
 
 // The same names, from C and from plain Go.
@@ -458,10 +446,10 @@ test "a literal is found for repair or else its struct is left alone, wherever C
     kind = outer_type.replace("#", inner_type.replace("#", "world.Header"))
     value = outer.replace("#", inner.replace("#", "\{1, Key, 3}"))
     for code in ["var _ = {kind}{value}", "type T {kind}; func f[S T]() \{ _ = S{value} }"] {
-      expect samples.survey_of(module_given(from_go, code)).literals.size == 1
+      expect survey_of(module_given(from_go, code)).literals.size == 1
       sources = module_given(from_c, code)
-      is_found = samples.survey_of(sources).literals.size == 1
-      if fates(sources) != (if is_found { "moved" } else { "unchecked" }, "moved") {
+      is_found = survey_of(sources).literals.size == 1
+      if fates(both, sources) != (if is_found { "moved moved" } else { "unchecked moved" }) {
         missed.push(code)
       }
     }
@@ -484,7 +472,9 @@ test "a name from C costs nothing where the struct is checked, or is only read" 
     `c := (*Conn)(unsafe.Pointer(region)); c.last.Seq = uint32(world.Loot.B)`,
   ]
 
-  expect statements.filter(statement => fates(run_beside(from_c, "", statement)).1 != "moved") == []
+  expect statements.filter(
+    statement => fates(["Item"], run_beside(from_c, "", statement)) != "moved"
+  ) == []
 }
 
 test "unseen code protects what encoding/asn1 or reflection leads to from a struct" {
