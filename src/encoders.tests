@@ -1,6 +1,67 @@
-// What's left alone when a value reaches encoding/binary or encoding/asn1 inside an interface.
+// What's left alone when a value reaches encoding/binary or encoding/asn1, as it is or inside an
+// interface.
 import ./golang { Source }
-import ./samples { fates, module_of, module_with, survey_of }
+import ./samples { fates, module_of, module_using, module_with, pinned, survey_of }
+
+test "what an encoder or assembly code reads is pinned" {
+  sources = module_using(
+    "encoding/binary",
+    `
+      type Order struct{ n int }
+      func (Order) String() string { return "" }
+      func f(all []C) { binary.Append(nil, Order{}, &all) }
+      func dot(a []A) *B
+      `,
+  )
+
+  expect pinned(:encoded, sources) == "A B C"
+  expect pinned(:assembly, sources) == "A B"
+}
+
+test "an encoder's arguments may all come from one call" {
+  code = `func f(args func() ([]byte, binary.ByteOrder, *B)) { binary.Append(args()) }`
+  expect pinned(:encoded, module_using("encoding/binary", code)) == "B"
+}
+
+test "an encoder is seen through a function that takes any value" {
+  code = `func send(v any) { binary.Append(nil, nil, v) }; func f() { send(B{}) }`
+  expect pinned(:encoded, module_using("encoding/binary", code)) == "B"
+}
+
+// Each passes v on to the function NEXT.
+const handovers: List<Text> = [
+  `NEXT(v)`,
+  `NEXT(any(v))`,
+  `w := v; NEXT(&w)`,
+  `var _, w = 0, v; NEXT(w)`,
+  `var w any; w = v; w = w; NEXT(w)`,
+  `NEXT(v.(interface{ Kind() int }))`,
+  `for _, w := range []any{1, v} { NEXT(w) }`,
+  `var s struct{ w any }; s.w = v; NEXT(s.w)`,
+  `s := struct{ w any }{w: v}; NEXT(s.w)`,
+  `s := struct{ n int; w any }{1, v}; NEXT(s.w)`,
+  `Conn[int]{}.NEXT(1, 2, v)`,
+  `all := []any{1, v}; Conn[int]{}.NEXT(1, all...)`,
+]
+
+test "an encoder is seen through any two handovers of an interface value" {
+  (outer, inner) = (each(handovers), each(handovers))
+  code = `
+    type Conn[T any] struct{}
+    func (Conn[T]) relay(_ T, all ...any) { relay(all[1]) }
+    func (Conn[T]) encode(_ T, all ...any) { encode(all[1]) }
+    func encode(v any) { binary.Append(nil, nil, v) }
+    func relay(v any) { INNER }
+    func send(v any) { OUTER }
+    func log(v any) {}
+    func f() { send(&B{}); log(&A{}) }
+    `
+    .replace("OUTER", outer.replace("NEXT", "relay"))
+    .replace("INNER", inner.replace("NEXT", "encode"))
+
+  expect pinned(:encoded, module_using("encoding/binary", code)) == "B"
+  expect pinned(:possibly_encoded, module_using("encoding/binary", code)) == ""
+}
 
 // Each of these structs could shrink. Shown is in an interface, and Kept never is.
 const common = `

@@ -1,4 +1,9 @@
-import ./samples { error_of, fates, index_of, module_of, module_with, struct_named, survey_of }
+// What Go's survey finds: sizes, imports, markers and pins. The pins for encoders and for unchecked
+// code are tested in encoders.tests and unchecked.tests.
+import ./samples {
+  error_of, fates, index_of, module_of, module_using, module_with, pinned, struct_named, survey_of,
+  twins,
+}
 
 test "fields have the sizes and alignments of the target" {
   sources = module_with(`type T struct { a bool; b int64; c string; d [3]uint16; e complex64 }`)
@@ -144,16 +149,6 @@ test "testdata and folders that begin with _ are checked only if they're importe
 test "a folder that go.mod ignores needn't compile, and nor need an inner vendor folder" {
   broken = (each("scratch/a.go", "web/vendor/a/a.go"), "package a; var x = y")
   expect error_of(module_of([("go.mod", "module game\nignore ./scratch"), broken])) == ""
-}
-
-// Returns the names of the structs that have a pin of their own for this reason.
-fn pinned(reason: Reason, sources: [Source], arch: Str = "amd64") -> Text {
-  structs = survey_of(sources, arch).structs
-  structs
-    .filter(each => each.pins.any(pin => pin.reason == reason))
-    .filter_map(each => each.declaration?.name.name)
-    .sorted()
-    .join(" ")
 }
 
 // Returns each type that's made by putting `inner` in one or two other kinds of type.
@@ -343,12 +338,6 @@ test "prose and other tools' directives aren't taken for markers" {
   expect pinned(:marked, module_with("{comment}\ntype T struct\{ n int }")) == ""
 }
 
-// Makes a module that has the structs A, B and C as well as `code`. Only C stores another.
-fn module_using(imported: Str, code: Str) -> List<Source> {
-  structs = `type (A struct{ n int64 }; B struct{ n int64 }; C struct{ A; b *B; row [2]int64 })`
-  module_with("import \"{imported}\"\n{structs}\n{code}")
-}
-
 test "a struct that's laid out by hand is pinned" {
   sources = module_using(
     "structs",
@@ -459,66 +448,6 @@ test "a struct is pinned if its size goes into a constant or a type, but not jus
   ) == "A B"
 }
 
-test "what an encoder or assembly code reads is pinned" {
-  sources = module_using(
-    "encoding/binary",
-    `
-      type Order struct{ n int }
-      func (Order) String() string { return "" }
-      func f(all []C) { binary.Append(nil, Order{}, &all) }
-      func dot(a []A) *B
-      `,
-  )
-
-  expect pinned(:encoded, sources) == "A B C"
-  expect pinned(:assembly, sources) == "A B"
-}
-
-test "an encoder's arguments may all come from one call" {
-  code = `func f(args func() ([]byte, binary.ByteOrder, *B)) { binary.Append(args()) }`
-  expect pinned(:encoded, module_using("encoding/binary", code)) == "B"
-}
-
-test "an encoder is seen through a function that takes any value" {
-  code = `func send(v any) { binary.Append(nil, nil, v) }; func f() { send(B{}) }`
-  expect pinned(:encoded, module_using("encoding/binary", code)) == "B"
-}
-
-// Each passes v on to the function NEXT.
-const handovers: List<Text> = [
-  `NEXT(v)`,
-  `NEXT(any(v))`,
-  `w := v; NEXT(&w)`,
-  `var _, w = 0, v; NEXT(w)`,
-  `var w any; w = v; w = w; NEXT(w)`,
-  `NEXT(v.(interface{ Kind() int }))`,
-  `for _, w := range []any{1, v} { NEXT(w) }`,
-  `var s struct{ w any }; s.w = v; NEXT(s.w)`,
-  `s := struct{ w any }{w: v}; NEXT(s.w)`,
-  `s := struct{ n int; w any }{1, v}; NEXT(s.w)`,
-  `Conn[int]{}.NEXT(1, 2, v)`,
-  `all := []any{1, v}; Conn[int]{}.NEXT(1, all...)`,
-]
-
-test "an encoder is seen through any two handovers of an interface value" {
-  (outer, inner) = (each(handovers), each(handovers))
-  code = `
-    type Conn[T any] struct{}
-    func (Conn[T]) relay(_ T, all ...any) { relay(all[1]) }
-    func (Conn[T]) encode(_ T, all ...any) { encode(all[1]) }
-    func encode(v any) { binary.Append(nil, nil, v) }
-    func relay(v any) { INNER }
-    func send(v any) { OUTER }
-    func log(v any) {}
-    func f() { send(&B{}); log(&A{}) }
-    `
-    .replace("OUTER", outer.replace("NEXT", "relay"))
-    .replace("INNER", inner.replace("NEXT", "encode"))
-
-  expect pinned(:encoded, module_using("encoding/binary", code)) == "B"
-  expect pinned(:possibly_encoded, module_using("encoding/binary", code)) == ""
-}
-
 test "a 64-bit atomic operation pins its struct and the holders, on 32-bit targets only" {
   sources = module_using("sync/atomic", `func f(a *A) { atomic.AddInt64(&a.n, 1) }`)
   expect pinned(:atomic_counter, sources, "arm") == "A C"
@@ -533,8 +462,6 @@ test "a 64-bit atomic operation is seen through a conversion" {
 
   expect pinned(:atomic_counter, module_using("sync/atomic", code), "386") == "T"
 }
-
-const twins = `type (A struct{ x, y int }; B struct{ x, y int }; SameAsA A)`
 
 test "both sides of a conversion are pinned, unless they're one struct" {
   (code, names) = each(
@@ -573,82 +500,6 @@ test "a value for a blank field can't be given a name" {
     var _, _ = A{struct{}{}, 1}, B{n: 1}
     `))
     == "A"
-}
-
-test "a struct is pinned if code that isn't checked could build it" {
-  (path, code, names) = each(
-    ("x_windows.go", `package game; var _ = A{1, 2}`, "A"),
-    ("x_windows.go", `package game; var _ = Index{{1, 2}: {{3, 4}}}`, "A B"),
-    ("x_windows.go", `package game; func (a *A) f(b B) A { return *a }`, ""),
-    ("x_windows.go", `package game; import "unsafe"; func f(b *B) { _ = unsafe.Pointer(b) }`, "B"),
-    ("x.go", "//go:build debug\npackage game; func f[T A]() T \{ return T\{1, 2} }", "A"),
-    ("x.go", `package game; import "C"; func f() { C.draw(B{1, 2}) }`, "B"),
-    ("inner/x.go", `package inner; import g "game"; var _ = g.B{1, 2}`, "B"),
-    ("other/x_windows.go", `package other; type A struct{ n int }`, ""),
-  )
-
-  expect pinned(:unchecked, module_of([
-    ("game.go", "package game; {twins}; type Index map[A][]*B"),
-    ("inner/go.mod", "module inner"),
-    (path, code),
-  ])) == names
-}
-
-test "unchecked code can build a struct through a constraint, in a signature or from vendor/" {
-  (path, code, names) = each(
-    ("x_windows.go", `package game; func f[S Rows]() S { return S{{1, 2}} }`, "A"),
-    ("x_windows.go", `package game; func (*Pool[P]) f() P { return P{1, 2} }`, "B"),
-    ("x_windows.go", `package game; func f([len([1]A{{1, 2}})]int) {}`, "A"),
-    ("vendor/example.com/mod/x.go", `package mod; import "game"; var V = game.B{1, 2}`, "B"),
-    ("vendor/example.com/mod/x.go", `package mod; type B struct{ n int }; var _ = "game"`, ""),
-  )
-
-  generics = `type Rows interface{ ~[]A }; type Pool[T B] struct{}`
-  sources = module_of([("game.go", "package game; {twins}; {generics}"), (path, code)])
-  expect pinned(:unchecked, sources) == names
-}
-
-test "a struct is pinned if a file for another target converts it" {
-  expect pinned(:twinned, module_of([
-    ("game.go", `package game; type A struct{ x, y int }`),
-    ("x_windows.go", `package game; type W struct{ x, y int }; func f(a A) W { return W(a) }`),
-  ])) == "A"
-}
-
-test "another checkout of the module pins nothing" {
-  expect pinned(:unchecked, module_of([
-    ("game.go", "package game; {twins}"),
-    (".worktrees/next/go.mod", "module game"),
-    (".worktrees/next/spawn/x.go", `package spawn; import "game"; var _ = game.A{1, 2}`),
-  ])) == ""
-}
-
-fn module_beside_c(code: Str) -> List<Source> {
-  module_of([
-    ("game.go", "package game; {twins}; {code}"),
-    ("c.go", `package game; import "C"; const N = C.N; type Table = C.table`),
-  ])
-}
-
-test "a literal whose type is hidden by C is an error" {
-  code = each(`var _ = [N]A{{1, 2}}`, `type Row [N]A; var _ = Row{{1, 2}}`)
-  expect error_of(module_beside_c(code)).ends_with("missing type in composite literal")
-}
-
-test "a struct is pinned where something from C leaves it unchecked in a plain Go file" {
-  (code, names) = each(
-    (`func f() { type Local struct{ n int }; var _ [N]Local }`, "f.Local"),
-    (`type Wire struct{ all [N]B } //padtrim:fixed`, "B"),
-    (`var _ = Table{B{1, 2}.x: 1}`, "B"),
-    (`var _, _, _ = [N]int{}, [...]A{{1, 2}}, []*B{{1, 2}}`, ""),
-  )
-
-  expect pinned(:unchecked, module_beside_c(code)) == names
-}
-
-test "a struct with a field from C has no known size, so it isn't surveyed" {
-  survey = survey_of(module_with(`import "C"; type T struct { a bool; n C.long; c bool }`))
-  expect survey.structs.is_empty()
 }
 
 test "a pin on a type parameter reaches whatever is passed for it" {

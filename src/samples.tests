@@ -27,6 +27,15 @@ pub fn module_of(files: [(Str, Str)]) -> List<Source> {
 // Makes a module of one file, game.go, which has `code` from its second line on.
 pub fn module_with(code: Str) -> List<Source> { module_of([("game.go", "package game\n{code}\n")]) }
 
+// Makes a module that has the structs A, B and C as well as `code`. Only C stores another.
+pub fn module_using(imported: Str, code: Str) -> List<Source> {
+  structs = `type (A struct{ n int64 }; B struct{ n int64 }; C struct{ A; b *B; row [2]int64 })`
+  module_with("import \"{imported}\"\n{structs}\n{code}")
+}
+
+// A and B have the same fields, and SameAsA is the same struct as A.
+pub const twins = `type (A struct{ x, y int }; B struct{ x, y int }; SameAsA A)`
+
 pub fn survey_of(sources: [Source], arch: Str = "amd64", tags: [Text] = []) -> Survey {
   var opened = checker(arch, tags: tags)
   opened.survey(sources)
@@ -44,6 +53,16 @@ pub fn index_of(survey: Survey, name: Str) -> Size {
 }
 
 pub fn struct_named(survey: Survey, name: Str) -> Struct { survey.structs[index_of(survey, name)] }
+
+// Returns the names of the structs that have a pin of their own for this reason.
+pub fn pinned(reason: Reason, sources: [Source], arch: Str = "amd64") -> Text {
+  structs = survey_of(sources, arch).structs
+  structs
+    .filter(each => each.pins.any(pin => pin.reason == reason))
+    .filter_map(each => each.declaration?.name.name)
+    .sorted()
+    .join(" ")
+}
 
 // What the plan does with a struct. The reason to keep it may come from a struct that stores it.
 pub type Fate =

@@ -1,8 +1,85 @@
-// What's left alone for the sake of code that the type checker doesn't see. Each module is judged
-// twice: once with that code hidden, and once with it in plain sight, which shows that it compiles
-// and that it does depend on the struct.
+// What's left alone for the sake of code that the type checker doesn't see.
 import ./golang { Source }
-import ./samples { fate_of, fates, module_of, survey_of }
+import ./samples { error_of, fate_of, fates, module_of, module_with, pinned, survey_of, twins }
+
+test "a struct is pinned if code that isn't checked could build it" {
+  (path, code, names) = each(
+    ("x_windows.go", `package game; var _ = A{1, 2}`, "A"),
+    ("x_windows.go", `package game; var _ = Index{{1, 2}: {{3, 4}}}`, "A B"),
+    ("x_windows.go", `package game; func (a *A) f(b B) A { return *a }`, ""),
+    ("x_windows.go", `package game; import "unsafe"; func f(b *B) { _ = unsafe.Pointer(b) }`, "B"),
+    ("x.go", "//go:build debug\npackage game; func f[T A]() T \{ return T\{1, 2} }", "A"),
+    ("x.go", `package game; import "C"; func f() { C.draw(B{1, 2}) }`, "B"),
+    ("inner/x.go", `package inner; import g "game"; var _ = g.B{1, 2}`, "B"),
+    ("other/x_windows.go", `package other; type A struct{ n int }`, ""),
+  )
+
+  expect pinned(:unchecked, module_of([
+    ("game.go", "package game; {twins}; type Index map[A][]*B"),
+    ("inner/go.mod", "module inner"),
+    (path, code),
+  ])) == names
+}
+
+test "unchecked code can build a struct through a constraint, in a signature or from vendor/" {
+  (path, code, names) = each(
+    ("x_windows.go", `package game; func f[S Rows]() S { return S{{1, 2}} }`, "A"),
+    ("x_windows.go", `package game; func (*Pool[P]) f() P { return P{1, 2} }`, "B"),
+    ("x_windows.go", `package game; func f([len([1]A{{1, 2}})]int) {}`, "A"),
+    ("vendor/example.com/mod/x.go", `package mod; import "game"; var V = game.B{1, 2}`, "B"),
+    ("vendor/example.com/mod/x.go", `package mod; type B struct{ n int }; var _ = "game"`, ""),
+  )
+
+  generics = `type Rows interface{ ~[]A }; type Pool[T B] struct{}`
+  sources = module_of([("game.go", "package game; {twins}; {generics}"), (path, code)])
+  expect pinned(:unchecked, sources) == names
+}
+
+test "a struct is pinned if a file for another target converts it" {
+  expect pinned(:twinned, module_of([
+    ("game.go", `package game; type A struct{ x, y int }`),
+    ("x_windows.go", `package game; type W struct{ x, y int }; func f(a A) W { return W(a) }`),
+  ])) == "A"
+}
+
+test "another checkout of the module pins nothing" {
+  expect pinned(:unchecked, module_of([
+    ("game.go", "package game; {twins}"),
+    (".worktrees/next/go.mod", "module game"),
+    (".worktrees/next/spawn/x.go", `package spawn; import "game"; var _ = game.A{1, 2}`),
+  ])) == ""
+}
+
+fn module_beside_c(code: Str) -> List<Source> {
+  module_of([
+    ("game.go", "package game; {twins}; {code}"),
+    ("c.go", `package game; import "C"; const N = C.N; type Table = C.table`),
+  ])
+}
+
+test "a literal whose type is hidden by C is an error" {
+  code = each(`var _ = [N]A{{1, 2}}`, `type Row [N]A; var _ = Row{{1, 2}}`)
+  expect error_of(module_beside_c(code)).ends_with("missing type in composite literal")
+}
+
+test "a struct is pinned where something from C leaves it unchecked in a plain Go file" {
+  (code, names) = each(
+    (`func f() { type Local struct{ n int }; var _ [N]Local }`, "f.Local"),
+    (`type Wire struct{ all [N]B } //padtrim:fixed`, "B"),
+    (`var _ = Table{B{1, 2}.x: 1}`, "B"),
+    (`var _, _, _ = [N]int{}, [...]A{{1, 2}}, []*B{{1, 2}}`, ""),
+  )
+
+  expect pinned(:unchecked, module_beside_c(code)) == names
+}
+
+test "a struct with a field from C has no known size, so it isn't surveyed" {
+  survey = survey_of(module_with(`import "C"; type T struct { a bool; n C.long; c bool }`))
+  expect survey.structs.is_empty()
+}
+
+// From here on, most modules are judged twice: once with that code hidden, and once with it in
+// plain sight, which shows that it compiles and that it does depend on the struct.
 
 // Header and Item could both shrink, and no sample depends on Item's layout.
 const world = `
