@@ -2,6 +2,35 @@
 import file_details
 import server/scenarios { CommandResult, check_concurrent, read_file, run_command, write_file }
 
+const usual_settings: [Str] = ["HOME=home", "GOROOT=testdata/goroot"]
+
+// Runs a scene with these files, and with `table_text` in live.csv. The module is in the folder m,
+// and is named m unless the files have a go.mod of their own.
+fn with_module(
+  files: [(Str, Str)],
+  table_text: Str,
+  environment: [Str] = usual_settings,
+  scene: fn(),
+) {
+  scenarios.run(main, autostart: false, settings: environment, () => {
+    write_file("live.csv", table_text)
+    write_file("m/go.mod", "module m\n\ngo 1.24\n")
+    for (path, text) in files { write_file(path, text) }
+    scene()
+  })
+}
+
+// A run that succeeds, and prints these lines.
+fn printed(lines: Str) -> CommandResult { CommandResult { stdout: "{lines}\n" } }
+
+fn refusal(exit_code: u8, message: Str) -> CommandResult {
+  CommandResult { exit_code, stderr: "padtrim: {message}\n" }
+}
+
+fn are_unchanged(files: [(Str, Str)]) -> Bool {
+  files.all(((path, text)) => read_file(path) == text)
+}
+
 const types = `
   package game
 
@@ -39,18 +68,13 @@ const spawn = `
   var Ann = game.Player{true, game.Bag{}, 7}
   `
 
-const live = "type,count\ngame.Player,1000\ngame.Item,50\nstring,9\n"
+const game: [(Str, Str)] = [
+  ("m/go.mod", "module game\n"),
+  ("m/game.go", types),
+  ("m/spawn/spawn.go", spawn),
+]
 
-fn with_game(scene: fn()) {
-  files: List<(Str, [u8])> = [
-    ("m/go.mod", "module game\n"),
-    ("m/game.go", types),
-    ("m/spawn/spawn.go", spawn),
-    ("live.csv", live),
-  ]
-
-  scenarios.run(main, autostart: false, settings: ["HOME=home"], files: files, scene)
-}
+const game_counts = "type,count\ngame.Player,1000\ngame.Item,50\nstring,9\n"
 
 const full_report = `
   Rank  Struct        Live  Size  New size  Bytes saved  Declared at
@@ -74,10 +98,10 @@ const full_report = `
   `
 
 test "the report ranks the changes, and says what's left alone" with scenarios {
-  with_game(() => {
+  with_module(game, game_counts, () => {
     ending = "Nothing was saved. With --write, this rewrites 2 files and repairs 2 literals."
-    expect run_command("m live.csv") == CommandResult { stdout: "{full_report}\n{ending}\n" }
-    expect read_file("m/game.go") == types and read_file("m/spawn/spawn.go") == spawn
+    expect run_command("m live.csv") == printed("{full_report}\n{ending}")
+    expect are_unchanged(game)
   })
 }
 
@@ -111,10 +135,9 @@ const new_types = `
   `
 
 test "--write saves the new source, and leaves nothing for a second run" with scenarios {
-  with_game(() => {
+  with_module(game, game_counts, () => {
     ending = "Rewrote 2 files, and repaired 2 literals."
-    expect run_command("m live.csv --write")
-      == CommandResult { stdout: "{full_report}\n{ending}\n" }
+    expect run_command("m live.csv --write") == printed("{full_report}\n{ending}")
     expect read_file("m/game.go") == new_types.replace("\n  ", "\n\t") + "\n"
     expect read_file("m/spawn/spawn.go")
       == spawn.replace("true, game.Bag\{}, 7", "Alive: true, Bag: game.Bag\{}, Level: 7") + "\n"
@@ -123,7 +146,7 @@ test "--write saves the new source, and leaves nothing for a second run" with sc
 }
 
 test "nothing is saved if the new source fails a check" with scenarios {
-  with_game(() => {
+  with_module(game, game_counts, () => {
     write_file(
       "m/odd.go",
       `package game; import "unsafe"; func f(a [1]int) { _ = a[unsafe.Sizeof(Sword)-24] }`,
@@ -133,17 +156,21 @@ test "nothing is saved if the new source fails a check" with scenarios {
     expect result.stderr.starts_with(
       "padtrim: nothing was changed, because the module would no longer compile: odd.go:1:"
     )
-    expect read_file("m/game.go") == types and read_file("m/spawn/spawn.go") == spawn
+    expect are_unchanged(game)
   })
 }
 
 test "two runs at once act as if one ran after the other" with scenarios {
   set_time_limit(120s)
-  with_game(() => check_concurrent("m live.csv --write", each("m live.csv --write", "m live.csv")))
+  with_module(
+    game,
+    game_counts,
+    () => check_concurrent("m live.csv --write", each("m live.csv --write", "m live.csv")),
+  )
 }
 
 test "the target decides the sizes, and which files count" with scenarios {
-  with_game(() => {
+  with_module(game, game_counts, () => {
     expect run_command("m live.csv --arch 386").stdout.contains("saves 20,200 of 72,800")
 
     write_file(
@@ -155,15 +182,21 @@ test "the target decides the sizes, and which files count" with scenarios {
   })
 }
 
+test "GOROOT needn't be set" with scenarios {
+  with_module(game, game_counts, environment: ["HOME=home"], () => {
+    expect run_command("m live.csv").stdout.starts_with(full_report)
+  })
+}
+
 test "files that Go ignores are ignored" with scenarios {
-  with_game(() => {
+  with_module(game, game_counts, () => {
     for path in ["m/.git/a.go", "m/_draft.go", "m/.#game.go"] { write_file(path, "not Go") }
     expect run_command("m live.csv").exit_code == 0
   })
 }
 
 test "a literal in a folder whose name begins with a dot keeps its values" with scenarios {
-  with_game(() => {
+  with_module(game, game_counts, () => {
     write_file("m/.tools/loot.go", `package tools; import "game"; var _ = game.Item{true, 1, true}`)
     expect run_command("m live.csv").stdout.contains("isn't in this build (.tools/loot.go:1)")
 
@@ -173,12 +206,8 @@ test "a literal in a folder whose name begins with a dot keeps its values" with 
   })
 }
 
-fn refusal(exit_code: u8, message: Str) -> CommandResult {
-  CommandResult { exit_code, stderr: "padtrim: {message}\n" }
-}
-
 test "a misspelled marker stops --write" with scenarios {
-  with_game(() => {
+  with_module(game, game_counts, () => {
     misspelled = types.replace("//padtrim:fixed", each("//padtrim fixed", "//Padtrim:fixed"))
     write_file("m/game.go", misspelled)
     hint = "expected //padtrim:fixed above a type (not an interface or a func), "
@@ -189,7 +218,7 @@ test "a misspelled marker stops --write" with scenarios {
 }
 
 test "bad input is refused with a reason" with scenarios {
-  with_game(() => {
+  with_module(game, game_counts, () => {
     expect run_command("m/spawn live.csv") == refusal(2, "m/spawn/go.mod: no such file or folder")
     expect run_command("m gone.csv") == refusal(2, "gone.csv: no such file or folder")
     expect run_command("m live.csv --os linx")
@@ -200,20 +229,6 @@ test "bad input is refused with a reason" with scenarios {
 
     write_file("m/bad.go", "package game\nvar x = y\n")
     expect run_command("m live.csv") == refusal(1, "bad.go:2:9: undefined: y")
-  })
-}
-
-// Runs a scene on the module "m", with testdata/goroot for Go's library.
-fn with_module(sources: [(Str, Str)], rows: Str, scene: fn()) {
-  with_table(sources, "type,count\n{rows}", scene)
-}
-
-fn with_table(sources: [(Str, Str)], table_text: Str, scene: fn()) {
-  scenarios.run(main, autostart: false, settings: ["HOME=home", "GOROOT=testdata/goroot"], () => {
-    write_file("live.csv", table_text)
-    write_file("m/go.mod", "module m\n\ngo 1.24\n")
-    for (path, text) in sources { write_file(path, text) }
-    scene()
   })
 }
 
@@ -271,10 +286,14 @@ test "a message that's queued for an encoder keeps its layout" with scenarios {
     Rewrote 1 file, and repaired 1 literal.
     `
 
-  with_module([("m/main.go", code)], "main.Move,1000\nmain.Item,500\nmain.Player,200\n", () => {
-    expect run_command("m live.csv --write") == CommandResult { stdout: "{expected}\n" }
-    expect read_file("m/main.go")?.contains("Kind uint8\n\tTick int64\n\tDir  uint8") == true
-  })
+  with_module(
+    [("m/main.go", code)],
+    "type,count\nmain.Move,1000\nmain.Item,500\nmain.Player,200\n",
+    () => {
+      expect run_command("m live.csv --write") == printed(expected)
+      expect read_file("m/main.go")?.contains("Kind uint8\n\tTick int64\n\tDir  uint8") == true
+    },
+  )
 }
 
 test "a message that's sent through an interface's method keeps its contents" with scenarios {
@@ -329,8 +348,8 @@ test "a message that's sent through an interface's method keeps its contents" wi
     Nothing was saved. With --write, this rewrites 1 file and repairs 0 literals.
     `
 
-  with_module([("m/main.go", code)], "main.Frame,100\nmain.Item,500\n", () => {
-    expect run_command("m live.csv") == CommandResult { stdout: "{expected}\n" }
+  with_module([("m/main.go", code)], "type,count\nmain.Frame,100\nmain.Item,500\n", () => {
+    expect run_command("m live.csv") == printed(expected)
   })
 }
 
@@ -387,8 +406,8 @@ test "a batch of messages pins whatever else could be in it" with scenarios {
     Nothing was saved. With --write, this rewrites 1 file and repairs 1 literal.
     `
 
-  with_module([("m/main.go", code)], "main.Item,500\nmain.Stats,30\n", () => {
-    expect run_command("m live.csv") == CommandResult { stdout: "{expected}\n" }
+  with_module([("m/main.go", code)], "type,count\nmain.Item,500\nmain.Stats,30\n", () => {
+    expect run_command("m live.csv") == printed(expected)
   })
 }
 
@@ -436,8 +455,8 @@ test "a message that can be traced pins nothing else" with scenarios {
     Nothing was saved. With --write, this rewrites 1 file and repairs 1 literal.
     `
 
-  with_module([("m/main.go", code)], "main.Move,1000\nmain.Item,500\n", () => {
-    expect run_command("m live.csv") == CommandResult { stdout: "{expected}\n" }
+  with_module([("m/main.go", code)], "type,count\nmain.Move,1000\nmain.Item,500\n", () => {
+    expect run_command("m live.csv") == printed(expected)
   })
 }
 
@@ -466,8 +485,8 @@ test "any other reason is shown before the possibility of being encoded" with sc
     There's nothing to reorder.
     `
 
-  with_module([("m/main.go", code)], "", () => {
-    expect run_command("m live.csv") == CommandResult { stdout: "{expected}\n" }
+  with_module([("m/main.go", code)], "type,count\n", () => {
+    expect run_command("m live.csv") == printed(expected)
   })
 }
 
@@ -530,9 +549,9 @@ test "a struct that's passed as a dependency's unnamed struct doesn't block the 
       ("m/vendor/example.com/dep/dep.go", dependency),
       ("m/main.go", code),
     ],
-    "main.T,1000\nmain.Item,500\n",
+    "type,count\nmain.T,1000\nmain.Item,500\n",
     () => {
-      expect run_command("m live.csv --write") == CommandResult { stdout: "{expected}\n" }
+      expect run_command("m live.csv --write") == printed(expected)
     },
   )
 }
@@ -563,8 +582,8 @@ test "a literal in an array's length moves with its field" with scenarios {
     Rewrote 1 file, and repaired 0 literals.
     `
 
-  with_module([("m/main.go", code)], "main.U,1000\n", () => {
-    expect run_command("m live.csv --write") == CommandResult { stdout: "{expected}\n" }
+  with_module([("m/main.go", code)], "type,count\nmain.U,1000\n", () => {
+    expect run_command("m live.csv --write") == printed(expected)
     expect read_file("m/main.go")
         ?.contains("\tB [len([1]P\{\{3, 4}})]int64\n\tA [len([1]P\{\{1, 2}})]byte\n\tC byte\n")
       == true
@@ -617,10 +636,8 @@ test "a row for a generic struct counts toward what it stores" with scenarios {
 
   with_module(
     [("m/main.go", code)],
-    "main.Slot[main.Item],1000000\nmain.Item,500\nmain.Move,10000\nmain.Slot[int64],100\n",
-    () => {
-      expect run_command("m live.csv") == CommandResult { stdout: "{expected}\n" }
-    },
+    "type,count\nmain.Slot[main.Item],1000000\nmain.Item,500\nmain.Move,10000\nmain.Slot[int64],100\n",
+    () => { expect run_command("m live.csv") == printed(expected) },
   )
 }
 
@@ -676,10 +693,8 @@ test "so does one for an instance that only generic code makes" with scenarios {
 
   with_module(
     [("m/w/w.go", library), ("m/main.go", code)],
-    "\"w.Entry[int32,m/w.Item]\",1000\n\"m/w.Entry[int32,m/w.Item]\",500\n\"w.Entry[int32,m/w.Gone]\",7\n",
-    () => {
-      expect run_command("m live.csv") == CommandResult { stdout: "{expected}\n" }
-    },
+    "type,count\n\"w.Entry[int32,m/w.Item]\",1000\n\"m/w.Entry[int32,m/w.Item]\",500\n\"w.Entry[int32,m/w.Gone]\",7\n",
+    () => { expect run_command("m live.csv") == printed(expected) },
   )
 }
 
@@ -700,8 +715,8 @@ test "a fixed generic struct keeps its contents in an instance that only the tab
     `
 
   row = each("w.Packet[m.Item]", "w.Slot[m.Packet[m.Item]]", "w.Packet[m.Slot[m.Item]]")
-  with_module([("m/w.go", code)], "{row},5\n", () => {
-    expect run_command("m live.csv") == CommandResult { stdout: "{expected}\n" }
+  with_module([("m/w.go", code)], "type,count\n{row},5\n", () => {
+    expect run_command("m live.csv") == printed(expected)
   })
 }
 
@@ -745,12 +760,10 @@ test "--heap ranks the changes by what the allocator gets back" with scenarios {
     Nothing was saved. With --write, this rewrites 1 file and repairs 0 literals.
     `
 
-  with_table(
+  with_module(
     [("m/main.go", code)],
     "type,count\nmain.Player,1000000\nmain.Mob,600000\nmain.Spark,1001\n",
-    () => {
-      expect run_command("--heap m live.csv") == CommandResult { stdout: "{expected}\n" }
-    },
+    () => { expect run_command("--heap m live.csv") == printed(expected) },
   )
 }
 
@@ -788,12 +801,10 @@ test "--heap costs each row by itself, in batches" with scenarios {
     Nothing was saved. With --write, this rewrites 1 file and repairs 0 literals.
     `
 
-  with_table(
+  with_module(
     [("m/main.go", code)],
     "type,count,batch\nmain.Player,250,100\nmain.Player,10,\nmain.Player,2000,1000\nmain.Slot[main.Player],5,1\n",
-    () => {
-      expect run_command("--heap m live.csv") == CommandResult { stdout: "{expected}\n" }
-    },
+    () => { expect run_command("--heap m live.csv") == printed(expected) },
   )
 }
 
@@ -842,12 +853,10 @@ test "--heap allows for the header of a large object with pointers" with scenari
     Nothing was saved. With --write, this rewrites 1 file and repairs 0 literals.
     `
 
-  with_table(
+  with_module(
     [("m/main.go", code)],
     "type,count\nmain.Chunk,1000\nmain.Zone,3000\nmain.Room,2000\n",
-    () => {
-      expect run_command("--heap m live.csv") == CommandResult { stdout: "{expected}\n" }
-    },
+    () => { expect run_command("--heap m live.csv") == printed(expected) },
   )
 }
 
@@ -864,7 +873,7 @@ test "a batch of 0 stops --heap, and is ignored without it" with scenarios {
     func main() {}
     `
 
-  with_table([("m/main.go", code)], "type,count,batch\nmain.Item,10,0\n", () => {
+  with_module([("m/main.go", code)], "type,count,batch\nmain.Item,10,0\n", () => {
     expect run_command("--heap --write m live.csv")
       == refusal(1, "live.csv: batch: has to be at least 1, on line 2")
     expect read_file("m/main.go") == code
@@ -938,14 +947,17 @@ test "--min-saving rewrites only what pays, and a later run can do the rest" wit
     Nothing was saved. With --write, this rewrites 1 file and repairs 1 literal.
     `
 
-  with_module([("m/item.go", item), ("m/main.go", code)], "main.Item,1\nmain.Chest,999\n", () => {
-    expect run_command("--write --min-saving 8000 m live.csv")
-      == CommandResult { stdout: "{expected}\n" }
-    expect read_file("m/item.go")?.contains("Item\{Cursed: false, Weight: 2, Count: 1}") == true
-    expect read_file("m/main.go") == code
-    expect run_command("--min-saving 0 m live.csv") == CommandResult { stdout: "{the_rest}\n" }
-    expect read_file("m/main.go") == code
-  })
+  with_module(
+    [("m/item.go", item), ("m/main.go", code)],
+    "type,count\nmain.Item,1\nmain.Chest,999\n",
+    () => {
+      expect run_command("--write --min-saving 8000 m live.csv") == printed(expected)
+      expect read_file("m/item.go")?.contains("Item\{Cursed: false, Weight: 2, Count: 1}") == true
+      expect read_file("m/main.go") == code
+      expect run_command("--min-saving 0 m live.csv") == printed(the_rest)
+      expect read_file("m/main.go") == code
+    },
+  )
 }
 
 test "a change with no credit stays if its holder needs it" with scenarios {
@@ -1007,9 +1019,8 @@ test "a change with no credit stays if its holder needs it" with scenarios {
     Nothing was saved. With --write, this rewrites 1 file and repairs 0 literals.
     `
 
-  with_table([("m/main.go", code)], "type,count\nmain.Mob,1000\nmain.Shot,500\n", () => {
-    expect run_command("--heap --min-saving 1 m live.csv")
-      == CommandResult { stdout: "{expected}\n" }
+  with_module([("m/main.go", code)], "type,count\nmain.Mob,1000\nmain.Shot,500\n", () => {
+    expect run_command("--heap --min-saving 1 m live.csv") == printed(expected)
   })
 }
 
@@ -1046,13 +1057,13 @@ test "a holder may need reordering once what it stores is dropped" with scenario
     Nothing was saved. With --write, this rewrites 1 file and repairs 0 literals.
     `
 
-  with_table([("m/main.go", code)], "type,count\nmain.Aim,10\nmain.Turret,1000\n", () => {
-    expect run_command("--min-saving 100 m live.csv") == CommandResult { stdout: "{expected}\n" }
+  with_module([("m/main.go", code)], "type,count\nmain.Aim,10\nmain.Turret,1000\n", () => {
+    expect run_command("--min-saving 100 m live.csv") == printed(expected)
   })
 }
 
 test "a minimum saving that isn't a whole number is refused" with scenarios {
-  with_game(() => {
+  with_module(game, game_counts, () => {
     result = run_command("m live.csv --write --min-saving {each("-1", "1.5", "8K", "")}")
     expect result.exit_code == 2 and result.stdout == "" and result.stderr.contains("--min-saving")
     expect read_file("m/game.go") == types
@@ -1060,11 +1071,11 @@ test "a minimum saving that isn't a whole number is refused" with scenarios {
 }
 
 test "nothing is written if no change pays" with scenarios {
-  with_game(() => {
+  with_module(game, game_counts, () => {
     result = run_command("m live.csv --write --min-saving 99999999999999999999")
     expect result.exit_code == 0 and result.stdout.ends_with("There's nothing to reorder.\n")
     expect result.stdout.count("under the minimum saving") == 2
-    expect read_file("m/game.go") == types and read_file("m/spawn/spawn.go") == spawn
+    expect are_unchanged(game)
   })
 }
 
@@ -1072,6 +1083,9 @@ test "nothing is written if no change pays" with scenarios {
 fn loose_file(package_name: Str, name: Str, mark: Str = "") -> Text {
   "package {package_name}\n\n{mark}type {name} struct \{\n\tA bool\n\tB int64\n\tC bool\n}\n"
 }
+
+const world_file = loose_file("world", "Item")
+const phys_file = loose_file("phys", "Body")
 
 const uses_both = `
   package main
@@ -1087,15 +1101,13 @@ const uses_both = `
   func main() {}
   `
 
-fn with_third_party(scene: fn()) {
-  item = loose_file("world", "Item")
-  body = loose_file("phys", "Body")
-  with_module(
-    [("m/world/world.go", item), ("m/third_party/phys/phys.go", body), ("m/main.go", uses_both)],
-    "world.Item,1000\nphys.Body,5000\n",
-    scene,
-  )
-}
+const third_party: [(Str, Str)] = [
+  ("m/world/world.go", world_file),
+  ("m/third_party/phys/phys.go", phys_file),
+  ("m/main.go", uses_both),
+]
+
+const third_party_counts = "type,count\nworld.Item,1000\nphys.Body,5000\n"
 
 test "an excluded struct is left alone, and its objects stay in the total" with scenarios {
   expected = `
@@ -1112,9 +1124,8 @@ test "an excluded struct is left alone, and its objects stay in the total" with 
     Nothing was saved. With --write, this rewrites 2 files and repairs 1 literal.
     `
 
-  with_third_party(() => {
-    expect run_command("--exclude third_party m live.csv")
-      == CommandResult { stdout: "{expected}\n" }
+  with_module(third_party, third_party_counts, () => {
+    expect run_command("--exclude third_party m live.csv") == printed(expected)
   })
 }
 
@@ -1141,9 +1152,8 @@ test "--write keeps out of an excluded folder, but not one whose name begins the
     ("m/third/deep/b.go", b),
     ("m/third_party/c.go", c),
   ]
-  with_module(files, "third.A,10\ndeep.B,20\nparty.C,30\n", () => {
-    expect run_command("--write --exclude ./third/ m live.csv")
-      == CommandResult { stdout: "{expected}\n" }
+  with_module(files, "type,count\nthird.A,10\ndeep.B,20\nparty.C,30\n", () => {
+    expect run_command("--write --exclude ./third/ m live.csv") == printed(expected)
     expect read_file("m/third/a.go") == a and read_file("m/third/deep/b.go") == b
     expect read_file("m/third_party/c.go") == c.replace("A bool\n\tB int64", "B int64\n\tA bool")
   })
@@ -1199,8 +1209,8 @@ test "an excluded struct shrinks with its contents, and its holder sees that siz
     ("m/shop/shop.go", shop),
     ("m/world/world.go", world),
   ]
-  with_module(files, "shop.Bag,100\nworld.Hero,10\n", () => {
-    expect run_command("--exclude shop m live.csv") == CommandResult { stdout: "{expected}\n" }
+  with_module(files, "type,count\nshop.Bag,100\nworld.Hero,10\n", () => {
+    expect run_command("--exclude shop m live.csv") == printed(expected)
   })
 }
 
@@ -1221,13 +1231,13 @@ test "an excluded folder is shown after a mark, and before the minimum saving" w
     Nothing was saved. With --write, this rewrites 1 file and repairs 0 literals.
     `
 
-  with_module([], "a.Wire,1000\nb.Rare,1\nc.Few,2\nd.Many,500\n", () => {
+  with_module([], "type,count\na.Wire,1000\nb.Rare,1\nc.Few,2\nd.Many,500\n", () => {
     write_file("m/a/a.go", loose_file("a", "Wire", "//padtrim:fixed\n"))
     write_file("m/b/b.go", loose_file("b", "Rare"))
     write_file("m/c/c.go", loose_file("c", "Few"))
     write_file("m/d/d.go", loose_file("d", "Many"))
     expect run_command("--heap --min-saving 100 --exclude a --exclude b m live.csv")
-      == CommandResult { stdout: "{expected}\n" }
+      == printed(expected)
   })
 }
 
@@ -1240,11 +1250,13 @@ test "a dot excludes the whole module" with scenarios {
     There's nothing to reorder.
     `
 
-  (item, body) = (loose_file("world", "Item"), loose_file("phys", "Body"))
-  files: List<(Str, Str)> = [("m/world/world.go", item), ("m/third_party/phys/phys.go", body)]
-  with_module(files, "world.Item,1000\nphys.Body,5000\n", () => {
-    expect run_command("--write --exclude . m live.csv") == CommandResult { stdout: "{expected}\n" }
-    expect files.all(((path, text)) => read_file(path) == text)
+  files: List<(Str, Str)> = [
+    ("m/world/world.go", world_file),
+    ("m/third_party/phys/phys.go", phys_file),
+  ]
+  with_module(files, third_party_counts, () => {
+    expect run_command("--write --exclude . m live.csv") == printed(expected)
+    expect are_unchanged(files)
   })
 }
 
@@ -1257,11 +1269,11 @@ test "a bad folder is named, and nothing is saved" with scenarios {
     ("", "it's empty"),
   )
 
-  with_third_party(() => {
+  with_module(third_party, third_party_counts, () => {
     write_file("m/docs/notes.txt", "")
     expect run_command("{each("--write ", "")}--exclude '{folder}' m live.csv")
       == refusal(2, "--exclude \"{folder}\": {problem}")
-    expect read_file("m/world/world.go") == loose_file("world", "Item")
+    expect read_file("m/world/world.go") == world_file
     expect read_file("m/main.go") == uses_both
   })
 }
@@ -1279,12 +1291,11 @@ test "a struct that an excluded file builds by position waits until that names i
   by_position =
     "package a\nimport \"m/world\"\nvar _=world.Item\{true,1,false}\nvar _=world.Item\{true,2,true}"
   by_name = `package a; import "m/world"; var _=world.Item{A:true,B:1}`
-  with_third_party(() => {
+  with_module(third_party, third_party_counts, () => {
     write_file("m/third_party/a_test.go", by_position)
-    expect run_command("-w --exclude third_party m live.csv")
-      == CommandResult { stdout: "{expected}\n" }
+    expect run_command("-w --exclude third_party m live.csv") == printed(expected)
     expect read_file("m/third_party/a_test.go") == by_position
-    expect read_file("m/world/world.go") == loose_file("world", "Item")
+    expect read_file("m/world/world.go") == world_file
 
     write_file("m/third_party/a_test.go", by_name)
     expect run_command("-w --exclude third_party m live.csv").stdout
@@ -1294,7 +1305,7 @@ test "a struct that an excluded file builds by position waits until that names i
 }
 
 test "--help describes --exclude" with scenarios {
-  with_game(() => {
+  with_module(game, game_counts, () => {
     expect run_command("--help").stdout.contains("--exclude FOLDER    edit nothing in or below")
   })
 }
@@ -1302,7 +1313,7 @@ test "--help describes --exclude" with scenarios {
 test "a change isn't worth what it would save with an excluded holder reordered" with scenarios {
   // Mob goes from 80 heap bytes to 64 only if both structs are reordered.
   mob = `package mob; import "m/base"; type Mob struct { a bool; x base.Stat; p [5]int64; c bool }`
-  with_module([("m/mob/mob.go", mob)], "mob.Mob,1000\n", () => {
+  with_module([("m/mob/mob.go", mob)], "type,count\nmob.Mob,1000\n", () => {
     write_file("m/base/base.go", loose_file("base", "Stat"))
     command = "--heap --min-saving 1 m live.csv"
     expect run_command(command).stdout.contains("saves 16,000 of 80,000 heap bytes")
@@ -1315,7 +1326,7 @@ test "a change isn't worth what it would save with an excluded holder reordered"
       There's nothing to reorder.
       `
 
-    expect run_command("{command} --exclude mob") == CommandResult { stdout: "{expected}\n" }
+    expect run_command("{command} --exclude mob") == printed(expected)
   })
 }
 
@@ -1343,13 +1354,13 @@ fn expect_only_item_rewritten(files: [(Str, Str)], kept: Str, left_alone: Str, l
 
   total = "Reordering 1 struct saves 8,000 of {live_bytes} live bytes."
   report = "{changes}\n\n{left_alone}\n\n{total}\n"
-  with_module(files, "main.Item,1000\n{kept},500\n", () => {
+  with_module(files, "type,count\nmain.Item,1000\n{kept},500\n", () => {
     write_file("m/item.go", item_file)
     preview = "Nothing was saved. With --write, this rewrites 1 file and repairs 1 literal."
-    expect run_command("m live.csv") == CommandResult { stdout: "{report}{preview}\n" }
+    expect run_command("m live.csv") == printed("{report}{preview}")
     expect run_command("--write m live.csv")
-      == CommandResult { stdout: "{report}Rewrote 1 file, and repaired 1 literal.\n" }
-    expect files.all(((path, text)) => read_file(path) == text)
+      == printed("{report}Rewrote 1 file, and repaired 1 literal.")
+    expect are_unchanged(files)
     expect read_file("m/item.go")?.contains("Item\{A: true, B: 7, C: false}") == true
   })
 }
@@ -1578,10 +1589,10 @@ test "a linked folder that has a literal, or that the module imports, is refused
 
   item = `package world; type Item struct { A int8; B int64; C int8 }`
   files = [("m/world/w.go", item), ("m/main.go", importer), ("elsewhere/tool.go", uses_world)]
-  with_module(files, "", () => {
+  with_module(files, "type,count\n", () => {
     file_details.make_symlink("../elsewhere", "m/tool")
     expect run_command("{each("--write ", "")}m live.csv")
       == refusal(2, "m/tool: it's a symbolic link, which isn't followed")
-    expect files.all(((path, text)) => read_file(path) == text)
+    expect are_unchanged(files)
   })
 }
