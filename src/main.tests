@@ -31,6 +31,30 @@ fn are_unchanged(files: [(Str, Str)]) -> Bool {
   files.all(((path, text)) => read_file(path) == text)
 }
 
+// Makes a file with a blank line between its parts, and a line for each import.
+fn go_file(package_name: Str, imports: [Str], declarations: [Str]) -> Text {
+  lines = imports.map(path => "\t\"{path}\"\n").join("")
+  block = if imports.is_empty() { "" } else { "import (\n{lines})\n\n" }
+  "package {package_name}\n\n{block}{declarations.join("\n\n")}"
+}
+
+// Item and Move could each go from 24 bytes to 16.
+const item_type = `
+  type Item struct {
+    Cursed bool
+    Weight int64
+    Count  uint8
+  }
+  `
+
+const move_type = `
+  type Move struct {
+    Kind uint8
+    Tick int64
+    Dir  uint8
+  }
+  `
+
 const types = `
   package game
 
@@ -233,27 +257,7 @@ test "bad input is refused with a reason" with scenarios {
 }
 
 test "a message that's queued for an encoder keeps its layout" with scenarios {
-  code = `
-    package main
-
-    import (
-      "encoding/binary"
-      "fmt"
-      "os"
-    )
-
-    type Move struct {
-      Kind uint8
-      Tick int64
-      Dir  uint8
-    }
-
-    type Item struct {
-      Cursed bool
-      Weight int64
-      Count  uint8
-    }
-
+  rest = `
     type Player struct {
       Online bool
       Name   string
@@ -269,6 +273,8 @@ test "a message that's queued for an encoder keeps its layout" with scenarios {
       fmt.Println(loot.Weight, Player{Name: "ann"})
     }
     `
+
+  code = go_file("main", ["encoding/binary", "fmt", "os"], [move_type, item_type, rest])
 
   expected = `
     Rank  Struct       Live  Size  New size  Bytes saved  Declared at
@@ -297,31 +303,14 @@ test "a message that's queued for an encoder keeps its layout" with scenarios {
 }
 
 test "a message that's sent through an interface's method keeps its contents" with scenarios {
-  code = `
-    package main
-
-    import (
-      "encoding/binary"
-      "os"
-    )
-
-    type Move struct {
-      Kind uint8
-      Tick int64
-      Dir  uint8
-    }
-
+  frame = `
     type Frame struct {
       Seq  int64
       Last Move
     }
+    `
 
-    type Item struct {
-      Cursed bool
-      Weight int64
-      Count  uint8
-    }
-
+  rest = `
     type Sender interface{ Send(message any) }
 
     type conn int
@@ -333,6 +322,8 @@ test "a message that's sent through an interface's method keeps its contents" wi
       out.Send(&Frame{7, Move{1, 2, 3}})
     }
     `
+
+  code = go_file("main", ["encoding/binary", "os"], [move_type, frame, item_type, rest])
 
   expected = `
     Rank  Struct     Live  Size  New size  Bytes saved  Declared at
@@ -354,27 +345,7 @@ test "a message that's sent through an interface's method keeps its contents" wi
 }
 
 test "a batch of messages pins whatever else could be in it" with scenarios {
-  code = `
-    package main
-
-    import (
-      "encoding/binary"
-      "fmt"
-      "os"
-    )
-
-    type Move struct {
-      Kind uint8
-      Tick int64
-      Dir  uint8
-    }
-
-    type Item struct {
-      Cursed bool
-      Weight int64
-      Count  uint8
-    }
-
+  rest = `
     type Stats struct {
       Ready bool
       Kills int
@@ -390,6 +361,8 @@ test "a batch of messages pins whatever else could be in it" with scenarios {
       fmt.Println(Item{true, 5, 6}, Stats{true, 8, 9})
     }
     `
+
+  code = go_file("main", ["encoding/binary", "fmt", "os"], [move_type, item_type, rest])
 
   expected = `
     Rank  Struct      Live  Size  New size  Bytes saved  Declared at
@@ -412,27 +385,7 @@ test "a batch of messages pins whatever else could be in it" with scenarios {
 }
 
 test "a message that can be traced pins nothing else" with scenarios {
-  code = `
-    package main
-
-    import (
-      "encoding/binary"
-      "fmt"
-      "os"
-    )
-
-    type Move struct {
-      Kind uint8
-      Tick int64
-      Dir  uint8
-    }
-
-    type Item struct {
-      Cursed bool
-      Weight int64
-      Count  uint8
-    }
-
+  rest = `
     func send(message any) { binary.Write(os.Stdout, binary.BigEndian, message) }
 
     func main() {
@@ -440,6 +393,8 @@ test "a message that can be traced pins nothing else" with scenarios {
       fmt.Println(Item{true, 5, 6})
     }
     `
+
+  code = go_file("main", ["encoding/binary", "fmt", "os"], [move_type, item_type, rest])
 
   expected = `
     Rank  Struct     Live  Size  New size  Bytes saved  Declared at
@@ -504,29 +459,21 @@ test "a struct that's passed as a dependency's unnamed struct doesn't block the 
     }
     `
 
-  code = `
-    package main
-
-    import (
-      "example.com/dep"
-    )
-
+  twin = `
     type T struct {
       A uint8
       B int64
       C uint8
     }
+    `
 
-    type Item struct {
-      Cursed bool
-      Weight int64
-      Count  uint8
-    }
-
+  rest = `
     func main() {
       println(dep.Send(T{1, 2, 3}), Item{true, 5, 6}.Count)
     }
     `
+
+  code = go_file("main", ["example.com/dep"], [twin, item_type, rest])
 
   expected = `
     Rank  Struct     Live  Size  New size  Bytes saved  Declared at
@@ -591,21 +538,7 @@ test "a literal in an array's length moves with its field" with scenarios {
 }
 
 test "a row for a generic struct counts toward what it stores" with scenarios {
-  code = `
-    package main
-
-    type Move struct {
-      Kind uint8
-      Tick int64
-      Dir  uint8
-    }
-
-    type Item struct {
-      Cursed bool
-      Weight int64
-      Count  uint8
-    }
-
+  rest = `
     type Slot[X any] struct {
       Value X
       Epoch int64
@@ -617,6 +550,8 @@ test "a row for a generic struct counts toward what it stores" with scenarios {
 
     func main() {}
     `
+
+  code = go_file("main", [], [move_type, item_type, rest])
 
   expected = `
     Rank  Struct          Live  Size  New size  Bytes saved  Declared at
@@ -642,15 +577,7 @@ test "a row for a generic struct counts toward what it stores" with scenarios {
 }
 
 test "so does one for an instance that only generic code makes" with scenarios {
-  library = `
-    package w
-
-    type Item struct {
-      Cursed bool
-      Weight int64
-      Count  uint8
-    }
-
+  rest = `
     type Entry[K, V any] struct {
       Key    K
       Values [2]V
@@ -660,6 +587,8 @@ test "so does one for an instance that only generic code makes" with scenarios {
 
     func (c *Cache[K, V]) Grow() { c.rows = append(c.rows, new(Entry[K, V])) }
     `
+
+  library = go_file("w", [], [item_type, rest])
 
   code = `
     package main
@@ -720,16 +649,17 @@ test "a fixed generic struct keeps its contents in an instance that only the tab
   })
 }
 
+// It could go from 48 bytes to 40, which are in one size class.
+const player_type = `
+  type Player struct {
+    Online bool
+    Stats  [4]int64
+    Away   bool
+  }
+  `
+
 test "--heap ranks the changes by what the allocator gets back" with scenarios {
-  code = `
-    package main
-
-    type Player struct {
-      Online bool
-      Stats  [4]int64
-      Away   bool
-    }
-
+  rest = `
     type Mob struct {
       Alive bool
       Pos   [3]int64
@@ -744,6 +674,8 @@ test "--heap ranks the changes by what the allocator gets back" with scenarios {
 
     func main() {}
     `
+
+  code = go_file("main", [], [player_type, rest])
 
   expected = `
     Rank  Struct            Live  Size  New size  Bytes saved  Declared at
@@ -768,15 +700,7 @@ test "--heap ranks the changes by what the allocator gets back" with scenarios {
 }
 
 test "--heap costs each row by itself, in batches" with scenarios {
-  code = `
-    package main
-
-    type Player struct {
-      Online bool
-      Stats  [4]int64
-      Away   bool
-    }
-
+  rest = `
     type Slot[T any] struct {
       Value T
       Gen   int64
@@ -786,6 +710,8 @@ test "--heap costs each row by itself, in batches" with scenarios {
 
     func main() {}
     `
+
+  code = go_file("main", [], [player_type, rest])
 
   expected = `
     Rank  Struct        Live  Size  New size  Bytes saved  Declared at
@@ -861,17 +787,7 @@ test "--heap allows for the header of a large object with pointers" with scenari
 }
 
 test "a batch of 0 stops --heap, and is ignored without it" with scenarios {
-  code = `
-    package main
-
-    type Item struct {
-      Cursed bool
-      Weight int64
-      Count  uint8
-    }
-
-    func main() {}
-    `
+  code = go_file("main", [], [item_type, `func main() {}`])
 
   with_module([("m/main.go", code)], "type,count,batch\nmain.Item,10,0\n", () => {
     expect run_command("--heap --write m live.csv")
@@ -882,17 +798,7 @@ test "a batch of 0 stops --heap, and is ignored without it" with scenarios {
 }
 
 test "--min-saving rewrites only what pays, and a later run can do the rest" with scenarios {
-  item = `
-    package main
-
-    type Item struct {
-      Cursed bool
-      Weight int64
-      Count  uint8
-    }
-
-    var sword = Item{false, 2, 1}
-    `
+  item = go_file("main", [], [item_type, `var sword = Item{false, 2, 1}`])
 
   code = `
     package main
@@ -1330,18 +1236,6 @@ test "a change isn't worth what it would save with an excluded holder reordered"
   })
 }
 
-const item_file = `
-  package main
-
-  type Item struct {
-    A bool
-    B int64
-    C bool
-  }
-
-  var item = Item{true, 7, false}
-  `
-
 // Of `files` and item.go, only item.go may change. There are 500 of the struct `kept`.
 fn expect_only_item_rewritten(files: [(Str, Str)], kept: Str, left_alone: Str, live_bytes: Str) {
   changes = `
@@ -1355,7 +1249,7 @@ fn expect_only_item_rewritten(files: [(Str, Str)], kept: Str, left_alone: Str, l
   total = "Reordering 1 struct saves 8,000 of {live_bytes} live bytes."
   report = "{changes}\n\n{left_alone}\n\n{total}\n"
   with_module(files, "type,count\nmain.Item,1000\n{kept},500\n", () => {
-    write_file("m/item.go", item_file)
+    write_file("m/item.go", loose_file("main", "Item") + "\nvar item = Item\{true, 7, false}")
     preview = "Nothing was saved. With --write, this rewrites 1 file and repairs 1 literal."
     expect run_command("m live.csv") == printed("{report}{preview}")
     expect run_command("--write m live.csv")
@@ -1413,7 +1307,7 @@ test "a struct keeps its bytes if a package that's wholly outside the build enco
 
   expect_header_kept(
     [
-      ("m/main.go", "package main\n\n{header_type}\n\n{records_header}\n"),
+      ("m/main.go", go_file("main", [], [header_type, records_header])),
       ("m/off.go", without_replay),
       ("m/on.go", with_replay),
       ("m/wire/wire.go", wire),
@@ -1423,12 +1317,8 @@ test "a struct keeps its bytes if a package that's wholly outside the build enco
 }
 
 const fixed_packet = `
-  package main
-
   //padtrim:fixed
   type Packet[T any] struct{ Body T }
-
-  HEADER
 
   func wrap[T any](v T) Packet[T] { return Packet[T]{Body: v} }
   `
@@ -1447,7 +1337,7 @@ test "a fixed generic struct keeps its contents in an instance that only a tag's
 
   expect_header_kept(
     [
-      ("m/main.go", "{fixed_packet.replace("HEADER", header_type)}\n\n{records_header}\n"),
+      ("m/main.go", go_file("main", [], [fixed_packet, header_type, records_header])),
       ("m/off.go", without_replay),
       ("m/on.go", with_replay),
     ],
@@ -1472,7 +1362,7 @@ test "and in one that another target makes, without ever naming the contents" wi
 
   expect_header_kept(
     [
-      ("m/main.go", "{fixed_packet.replace("HEADER", header_type)}\n\n{rest}\n"),
+      ("m/main.go", go_file("main", [], [fixed_packet, header_type, rest])),
       ("m/trace_windows.go", for_windows),
     ],
     "marked as fixed (main.go:4)",
@@ -1528,40 +1418,23 @@ test "a struct keeps its bytes if a variable from C is cast to it" with scenario
     var region = C.region()
     `
 
-  code = `
-    package main
-
-    import (
-      "fmt"
-      "unsafe"
-    )
-
-    HEADER
-
+  rest = `
     func main() {
       h := (*Header)(unsafe.Pointer(region))
       fmt.Println(h.Kind, h.Seq, h.Flag)
     }
     `
 
+  code = go_file("main", ["fmt", "unsafe"], [header_type, rest])
+
   expect_header_kept(
-    [("m/c.go", from_c), ("m/main.go", code.replace("HEADER", header_type))],
+    [("m/c.go", from_c), ("m/main.go", code)],
     "named in a file that uses C or isn't in this build (main.go:15)",
   )
 }
 
 test "and if it's encoded by a handler whose key in a map is from C" with scenarios {
-  code = `
-    package main
-
-    import (
-      "bytes"
-      "encoding/binary"
-      "fmt"
-    )
-
-    HEADER
-
+  rest = `
     var b bytes.Buffer
     var order = binary.BigEndian
     var send = map[int]func(Header){KeyW: func(h Header) { binary.Write(&b, order, h) }}
@@ -1575,8 +1448,10 @@ test "and if it's encoded by a handler whose key in a map is from C" with scenar
     }
     `
 
+  code = go_file("main", ["bytes", "encoding/binary", "fmt"], [header_type, rest])
+
   expect_header_kept(
-    [("m/keys.go", keys_from_c), ("m/main.go", code.replace("HEADER", header_type))],
+    [("m/keys.go", keys_from_c), ("m/main.go", code)],
     "named in a file that uses C or isn't in this build (main.go:17)",
   )
 }
