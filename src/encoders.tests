@@ -336,7 +336,7 @@ test "a library can't carry a struct to an encoder unnoticed" {
     == []
 }
 
-test "nor can a file for another target, even if it never names the struct" {
+test "another target's file can't carry a struct to an encoder unnoticed, even without naming it" {
   ways: List<(Text, Text)> = [
     ("", `func f() { encode(m) }`),
     (`var c chan any; func f() { encode(<-c) }`, `func g() { c <- m }`),

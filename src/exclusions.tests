@@ -103,13 +103,13 @@ test "a struct keeps its order if an excluded file builds it by position, but it
   expect fate_of("T", excluding_far(own, far)) == :moved(size: 16)
 }
 
-test "any other use in an excluded file needs no edit, so it keeps nothing" {
+test "a use in an excluded file that needs no edit doesn't keep a struct's order" {
   use = each(`var _ = own.T{A: true, B: 1}`, `var _ = own.T{}`, `type U own.T`)
   own = "type T {loose}; var _ = T\{true, 1, true}"
   expect fate_of("T", excluding_far(own, "import \"game/own\"; {use}")) == :moved(size: 16)
 }
 
-test "any other reason is shown first, even a holder's or a precaution" {
+test "any other reason is shown before an excluded folder, even a holder's or a precaution" {
   lost = `func f(c chan any) { c <- #{}; binary.Append(nil, nil, <-c) }`
   (code, reason) = each(
     ("type W far.T //padtrim:fixed", Reason.marked),

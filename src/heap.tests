@@ -9,12 +9,12 @@ test "an allocation takes the smallest class that holds it" {
   expect one(each(plain, pointed), size) == taken
 }
 
-test "a large one takes whole pages, and has no header" {
+test "a large allocation takes whole pages, and has no header" {
   (size, taken) = each((32_761, 32_768), (32_768, 32_768), (32_769, 40_960), (40_960, 40_960))
   expect one(each(plain, pointed, pointed_32), size) == taken
 }
 
-test "one with pointers gains a header, from a size that depends on the target" {
+test "an allocation with pointers gains a header, from a size that depends on the target" {
   expect [512, 568, 576].map(size => one(pointed, Size(size))) == [some(512), some(576), some(640)]
   expect [128, 136, 144].map(size => one(pointed_32, Size(size)))
     == [some(128), some(144), some(160)]

@@ -69,7 +69,7 @@ test "a link is passed over if it leads nowhere, or to no code outside the modul
   expect refused(files, [("m/link", target), ("art/back", "../m/cmd"), ("art/up", "..")]) == ""
 }
 
-test "and if the code behind it is another module's, or has nothing to do with this one" {
+test "a link is passed over if its code is another module's, or has nothing to do with this one" {
   files: List<(Str, Str)> = each(
     [("out/go.mod", "module other"), ("out/deep/a.go", uses_world)],
     [("out/a.go", `package tool // It doesn't import "game/world".`)],

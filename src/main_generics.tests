@@ -41,7 +41,7 @@ test "a row for a generic struct counts toward what it stores" with scenarios {
   )
 }
 
-test "so does one for an instance that only generic code makes" with scenarios {
+test "a row counts even for an instance that only generic code makes" with scenarios {
   rest = `
     type Entry[K, V any] struct {
       Key    K

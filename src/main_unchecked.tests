@@ -120,7 +120,8 @@ test "a fixed generic struct keeps its contents in an instance that only a tag's
   )
 }
 
-test "and in one that another target makes, without ever naming the contents" with scenarios {
+test "a fixed generic struct keeps contents that another target gives it without naming them"
+    with scenarios {
   rest = `
     func latest() Header { return Header{Kind: 1, Seq: 2, Flag: 3} }
 
@@ -199,7 +200,7 @@ test "a struct keeps its bytes if a variable from C is cast to it" with scenario
   )
 }
 
-test "and if it's encoded by a handler whose key in a map is from C" with scenarios {
+test "a struct keeps its bytes if it's encoded under a map key from C" with scenarios {
   rest = `
     var b bytes.Buffer
     var order = binary.BigEndian

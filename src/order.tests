@@ -56,7 +56,7 @@ test "no order of the groups is smaller than the one that's found" (samples: Lis
   expect_smallest(samples.map(sample => sample.slot()))
 }
 
-test "the same holds for structs that are crowded with groups" {
+test "the order that's found is the smallest even for structs that are crowded with groups" {
   var rng = random.new(1)
   for _ in 0..300 {
     expect_smallest(List.filled_by(9, _ => {

@@ -140,7 +140,7 @@ fn tangled_code(edit rng: random.Rng) -> Text {
   declarations.join("\n")
 }
 
-test "so are they where each drop changes the worth of many others" {
+test "the drops are the rule's even where each changes the worth of many others" {
   set_time_limit(120s)
   var rng = random.new(7)
   for _ in 0..300 {

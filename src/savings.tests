@@ -89,7 +89,7 @@ test "each credit and count matches a plain model's, and no change costs memory"
   }
 }
 
-test "so does each credit in heap bytes" {
+test "each credit in heap bytes matches a plain model's" {
   var rng = random.new(5)
   for _ in 0..100 {
     survey = survey_of(module_with(random_code(edit rng)))

@@ -192,7 +192,7 @@ test "a struct that another build encodes is left alone, whichever folders that 
   expect layouts_that_fail(each(givers), each(encoders)) == []
 }
 
-test "so is one that's already in an interface when another package gives it to the encoder" {
+test "a struct is left alone if another build's encoder gets it already in an interface" {
   giver = Part { declarations: `func Get() any { return world.Latest() }`, use: "@Get()" }
   expect layouts_that_fail(giver, each(encoders)) == []
 }
@@ -273,7 +273,7 @@ fn beside_built(code: Str, unbuilt: [Text]) -> List<Source> {
   module_of(files.map(((path, text)) => (path[..], text[..])))
 }
 
-test "one that it gives to this build's generic code has the reason that it has in that build" {
+test "a struct that another build gives to built generic code has that build's reason" {
   (giver, taker) = (each(givers), each(generic_takers))
   call = "func run() \{ {taker.use.replace("#", giver.use).replace("@", "")} }"
   sources = each(
@@ -497,7 +497,7 @@ const uses_beside_c: List<(Text, Text)> = [
   ),
 ]
 
-test "so does what's done with a value or a call whose type depends on C" {
+test "a struct is left alone if its bytes are used through a value or a call that depends on C" {
   all = "func (Conn) all() []world.Header \{ return nil }"
   missed = uses_beside_c.filter(((declarations, statements)) => [from_go, from_c].any(names => {
     not keeps_only_header(run_beside(names, "{all}\n{declarations}", statements))

@@ -55,7 +55,7 @@ test "nothing is saved if a file was edited or added since the module was read" 
   expect on_disk() == edited
 }
 
-test "nor if a link to more of the module's code was added" {
+test "nothing is saved if a link to more of the module's code was added since it was read" {
   sources = on_disk()
   Fs.files["out/tool.go"] = `package tool; import "game"; var _ = game.A{7, 8, 9}`.bytes
   file_details.make_symlink("../out", "m/tool")
