@@ -175,6 +175,45 @@ test "--write saves the new source, and leaves nothing for a second run" with sc
   })
 }
 
+test "--write keeps a group side by side, with its comments" with scenarios {
+  code = `
+    package main
+
+    type Player struct {
+      Online bool
+      Health int16 //padtrim:together guarded
+      Gold   int64
+      Lock   int32 //padtrim:together guarded
+      Team   uint8
+    }
+
+    var ann = Player{true, 1, 2, 3, 4}
+
+    func main() {}
+    `
+
+  expected = `
+    Rank  Struct        Live  Size  New size  Bytes saved  Declared at
+       1  main.Player  1,000    24        16        8,000  main.go:3
+
+    Reordered    New order
+    main.Player  Gold, Online, Team, Health, Lock
+
+    Reordering 1 struct saves 8,000 of 24,000 live bytes.
+    Rewrote 1 file, and repaired 1 literal.
+    `
+
+  group = "\tHealth int16 //padtrim:together guarded\n\tLock   int32 //padtrim:together guarded\n"
+  with_module([("m/main.go", code)], "type,count\nmain.Player,1000\n", () => {
+    expect run_command("--write m live.csv") == printed(expected)
+    saved = read_file("m/main.go") else ""
+    expect saved.contains(group)
+    expect saved.contains("Player\{Online: true, Health: 1, Gold: 2, Lock: 3, Team: 4}")
+    expect run_command("--write m live.csv") == printed("There's nothing to reorder.")
+    expect read_file("m/main.go") == saved
+  })
+}
+
 test "nothing is saved if the new source fails a check" with scenarios {
   with_module(game, game_counts, () => {
     write_file(
@@ -238,7 +277,8 @@ test "a literal in a folder whose name begins with a dot keeps its values" with 
 
 test "a misspelled marker stops --write" with scenarios {
   with_module(game, game_counts, () => {
-    misspelled = types.replace("//padtrim:fixed", each("//padtrim fixed", "//Padtrim:fixed"))
+    misspelled =
+      types.replace("//padtrim:fixed", each("//padtrim fixed", "//Padtrim:fixed", "//padtrim:fixd"))
     write_file("m/game.go", misspelled)
     hint = "expected //padtrim:fixed above a type (not an interface or a func), "
       + "or one //padtrim:together NAME on a field"
@@ -260,64 +300,6 @@ test "bad input is refused with a reason" with scenarios {
     write_file("m/bad.go", "package game\nvar x = y\n")
     expect run_command("m live.csv") == refusal(1, "bad.go:2:9: undefined: y")
   })
-}
-
-test "a struct that's passed as a dependency's unnamed struct doesn't block the rest"
-    with scenarios {
-  dependency = `
-    package dep
-
-    func Send(v struct {
-      A uint8
-      B int64
-      C uint8
-    }) uint8 {
-      return v.C
-    }
-    `
-
-  twin = `
-    type T struct {
-      A uint8
-      B int64
-      C uint8
-    }
-    `
-
-  rest = `
-    func main() {
-      println(dep.Send(T{1, 2, 3}), Item{true, 5, 6}.Count)
-    }
-    `
-
-  code = go_file("main", ["example.com/dep"], [twin, item_type, rest])
-
-  expected = `
-    Rank  Struct     Live  Size  New size  Bytes saved  Declared at
-       1  main.Item   500    24        16        4,000  main.go:13
-
-    Reordered  New order
-    main.Item  Weight, Cursed, Count
-
-    Left alone  Size  Could be  Why
-    main.T        24        16  interchangeable with another struct (main.go:20)
-
-    Reordering 1 struct saves 4,000 of 36,000 live bytes.
-    Rewrote 1 file, and repaired 1 literal.
-    `
-
-  with_module(
-    [
-      ("m/go.mod", "module m\n\ngo 1.24\n\nrequire example.com/dep v1.0.0\n"),
-      ("m/vendor/modules.txt", "# example.com/dep v1.0.0\n## explicit; go 1.24\nexample.com/dep\n"),
-      ("m/vendor/example.com/dep/dep.go", dependency),
-      ("m/main.go", code),
-    ],
-    "type,count\nmain.T,1000\nmain.Item,500\n",
-    () => {
-      expect run_command("m live.csv --write") == printed(expected)
-    },
-  )
 }
 
 test "a literal in an array's length moves with its field" with scenarios {

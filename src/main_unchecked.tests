@@ -1,6 +1,6 @@
 // The command on modules with code that go/types doesn't check.
 import server/scenarios { read_file, run_command, write_file }
-import ./main { are_unchanged, go_file, loose_file, printed, with_module }
+import ./main { are_unchanged, go_file, item_type, loose_file, printed, with_module }
 
 // Of `files` and item.go, only item.go may change. There are 500 of the struct `kept`.
 fn expect_only_item_rewritten(files: [(Str, Str)], kept: Str, left_alone: Str, live_bytes: Str) {
@@ -221,4 +221,46 @@ test "a struct keeps its bytes if it's encoded under a map key from C" with scen
     [("m/keys.go", keys_from_c), ("m/main.go", code)],
     "named in a file that uses C or isn't in this build (main.go:17)",
   )
+}
+
+test "a file's literals are repaired in its own build, and keep their struct in any other"
+    with scenarios {
+  cheats = `
+    //go:build debug
+
+    package main
+
+    var cheats = []*Item{{true, 7, 1}, {Weight: 9}}
+    `
+
+  in_build = `
+    Rank  Struct      Live  Size  New size  Bytes saved  Declared at
+       1  main.Item  1,000    24        16        8,000  main.go:3
+
+    Reordered  New order
+    main.Item  Weight, Cursed, Count
+
+    Reordering 1 struct saves 8,000 of 24,000 live bytes.
+    Nothing was saved. With --write, this rewrites 3 files and repairs 2 literals.
+    `
+
+  outside_build = `
+    Left alone  Size  Could be  Why
+    main.Item     24        16  named in a file that uses C or isn't in this build (cheat_windows.go:5)
+
+    There's nothing to reorder.
+    `
+
+  code = go_file("main", [], [item_type, `func main() {}`])
+  files: List<(Str, Str)> = [
+    ("m/main.go", code),
+    ("m/main_test.go", "package main\n\nvar sample = Item\{false, 1, 2}\n"),
+    ("m/cheat_windows.go", cheats),
+  ]
+
+  with_module(files, "type,count\nmain.Item,1000\n", () => {
+    expect run_command("--os windows --tags debug m live.csv") == printed(in_build)
+    expect run_command("--write --os windows m live.csv") == printed(outside_build)
+    expect are_unchanged(files)
+  })
 }

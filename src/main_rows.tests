@@ -1,6 +1,50 @@
-// The command's reports on rows for instances of generic structs.
+// The command's reports on the kinds of type that a row may name.
 import server/scenarios { run_command }
-import ./main { go_file, item_type, move_type, printed, with_module }
+import ./main { are_unchanged, go_file, item_type, move_type, printed, with_module }
+
+test "a row may name a struct by its import path or its function, but not by a pointer"
+    with scenarios {
+  code = `
+    package world
+
+    type Slot struct {
+      ID  int64
+      End struct{}
+    }
+
+    func Spawn() {
+      type job struct {
+        Done bool
+        At   int32
+        Late bool
+      }
+      _ = job{true, 1, false}
+    }
+    `
+
+  expected = `
+    Rank  Struct            Live  Size  New size  Bytes saved  Declared at
+       1  world.Spawn.job  2,000    12         8        8,000  game/world/world.go:9
+       2  world.Slot         500    16         8        4,000  game/world/world.go:3
+
+    Reordered        New order
+    world.Spawn.job  At, Done, Late
+    world.Slot       End, ID
+
+    In the table, but not a struct of this module
+    *world.Slot
+
+    Reordering 2 structs saves 12,000 of 32,000 live bytes.
+    Nothing was saved. With --write, this rewrites 1 file and repairs 1 literal.
+    `
+
+  files = [("m/game/world/world.go", code)]
+  rows = "type,count\nworld.Slot,300\nm/game/world.Slot,200\nworld.Spawn.job,2000\n*world.Slot,7\n"
+  with_module(files, rows, () => {
+    expect run_command("m live.csv") == printed(expected)
+    expect are_unchanged(files)
+  })
+}
 
 test "a row for a generic struct counts toward what it stores" with scenarios {
   rest = `
