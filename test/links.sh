@@ -1,11 +1,21 @@
 #!/bin/sh
-# Has the go command judge which links to folders matter. A module is refused if it imports a package
-# behind one, or if Go builds one there as the module's own and that imports the module. Any other
-# link makes no difference to the report.
+# Runs the built program on modules that have symbolic links, to files and to folders.
 set -eu
 export GOROOT="$(go env GOROOT)" GOCACHE="$PWD/cache"
 echo type,count > live.csv
 
+# A Go file that's a link can't be skipped, since it may have a literal to repair.
+cp -R "$(dirname "$0")/../examples/arena" arena
+ln -s ../main.go arena/world/linked.go
+code=0
+"$PROGRAM" arena arena/live.csv 2> error || code=$?
+test "$code" = 2
+grep -q linked.go error
+
+# The go command judges which links to folders matter. A module is refused if it imports a package
+# behind one, or if Go builds one there as the module's own and that imports the module. Any other
+# link makes no difference to the report.
+#
 # $1 is the link, and $2 the package's folder behind it, which imports $3. $4 is a folder behind the
 # link that has a go.mod, and $5 is true if the module imports the package.
 judge() {

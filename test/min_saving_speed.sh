@@ -1,5 +1,5 @@
 #!/bin/sh
-# Runs the built program with both options on modules of 30,000 structs, most of which are dropped.
+# Times --heap with --min-saving on modules of 30,000 structs, most of which are dropped.
 # It should take about as long as with neither, so three times as long is far past any noise.
 set -eu
 export GOROOT="$(go env GOROOT)"

@@ -30,10 +30,3 @@ grep -q '^world.Snapshot .*encoded in the order of its fields' report
 
 "$PROGRAM" arena arena/live.csv | grep -q "nothing to reorder"
 "$PROGRAM" --os windows --arch 386 original arena/live.csv | grep -q '^Reordering 3 structs'
-
-# A Go file that's a link can't be skipped, since it may have a literal to repair.
-ln -s ../main.go original/world/linked.go
-code=0
-"$PROGRAM" original arena/live.csv 2> error || code=$?
-test "$code" = 2
-grep -q linked.go error
