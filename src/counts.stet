@@ -1,13 +1,7 @@
-// Reads the table of how many objects of each type are alive.
-import csv
-import ./golang { Survey }
-import ./heap { Batch, Count }
-
-data Row { name: Text, count: Count }
-Row is csv.Csv { name as "type" }
-
-data BatchedRow { name: Text, count: Count, batch: Batch? }
-BatchedRow is csv.Csv { name as "type" }
+// Counts the table's rows toward the structs that they name.
+import ./golang { Struct, Survey }
+import ./heap
+import ./live_table { BadTable, Count, Row }
 
 pub data Census {
   live: List<Count>,  // For each of the survey's structs, without the copies inside other structs.
@@ -28,64 +22,52 @@ pub spec fn Census.bytes_by_rule(self, index: Int, size: Size) -> Int {
   objects.rows.sum(row => heap.bytes_by_rule(row, objects.kind, size))
 }
 
-pub data BadTable { message: Text }
-
-// Returns the names that have type arguments, which a survey has to look for. A table that can't be
-// read has none, and census_of says what's wrong with it.
-pub fn instance_names(text: Str) -> List<Text> {
-  rows = csv.decode<Row>(text, ',') catch _ { return [] }
-  Set.of(rows.filter(row => row.name.has('[')).map(row => copy row.name.trim())).keys()
-}
-
-// Rows for the same type add up, so the rows of a whole fleet can go in one table. The bytes of all
-// the live objects are checked here to fit in an Int, and no saving can be more than that.
+// Rows for the same type add up, so the rows of a whole fleet can go in one table.
 pub fn census_of(text: Str, survey: Survey, is_heap: Bool = false) -> Census {
-  rows = read_rows(text, is_heap) catch e { fail BadTable { message: "{e}" } }
   names = Names.of(survey)
-  var live = List.filled(survey.structs.size, Count(0)), unknown = Set<Text>(), total_bytes = 0
-  var objects = survey.structs.map(each => {
-    kind = heap.Kind { has_pointers: each.has_pointers, pointer_size: survey.pointer_size }
-    heap.Objects { kind, rows: [] }
-  })
-
-  for row in rows {
+  var tally = Tally.new(survey, is_heap), unknown = Set<Text>()
+  for row in live_table.read_rows(text, reads_batches: is_heap) {
     name = row.name.trim()
-    at = names.find(name) else {
-      _ = unknown.add(name)
-      continue
-    }
-
-    size = survey.structs[at].size
-    batches = heap.Row { count: row.count, batch: row.batch else 1 }
-    objects[at].rows.push(batches)
-    bytes = (if is_heap {
-      heap.row_bytes(batches, objects[at].kind, size)
+    if names.find(name) is some(index) {
+      tally.add(row, index, survey.structs[index].size)
     } else {
-      row.count.checked_mul(size)
-    }) else fail too_many(name)
-
-    total_bytes = total_bytes.checked_add(bytes) else fail too_many(name)
-    live[at] = live[at].checked_add(row.count) else fail too_many(name)
+      unknown.add(name)
+    }
   }
 
-  Census { live, heap: if is_heap { objects } else { none }, unknown_names: unknown.keys() }
+  Census { live: tally.live, heap: tally.heap, unknown_names: unknown.keys() }
 }
 
-// Any table has to make sense without its batches, since that's how instance_names reads it.
-fn read_rows(text: Str, has_batches: Bool) -> List<BatchedRow> {
-  rows = csv.decode<Row>(text, ',')
-  if not has_batches {
-    return rows.map(row => BatchedRow { name: row.name, count: row.count, batch: none })
+// The rows so far. Their bytes are checked to fit in an Int, and no saving can be more than that.
+type Tally { live: List<Count>, heap: List<heap.Objects>?, bytes: Int = 0 }
+
+fn Tally.new(survey: Survey, is_heap: Bool) -> Tally {
+  Tally {
+    live: List.filled(survey.structs.size, Count(0)),
+    heap: if is_heap { survey.structs.map(each => no_objects(each, survey)) } else { none },
+  }
+}
+
+fn no_objects(subject: Struct, survey: Survey) -> heap.Objects {
+  kind = heap.Kind { has_pointers: subject.has_pointers, pointer_size: survey.pointer_size }
+  heap.Objects { kind, rows: [] }
+}
+
+// `index` and `size` are those of the row's struct.
+fn Tally.add(edit self, row: Row, index: Size, size: Size) {
+  added = if edit @heap is some(objects) {
+    objects[index].rows.push(row)
+    heap.row_bytes(row, objects[index].kind, size)
+  } else {
+    row.count.checked_mul(size)
   }
 
-  csv.decode<BatchedRow>(text, ',', csv.RecordOptions {
-    allow_missing: ["batch"],
-    trim_cells: true,
-  })
+  @bytes = @bytes.checked_add(added else fail too_many(row)) else fail too_many(row)
+  @live[index] = @live[index].checked_add(row.count) else fail too_many(row)
 }
 
-fn too_many(name: Str) -> BadTable {
-  BadTable { message: "with {name}, the counts come to more than 2^63 objects or bytes" }
+fn too_many(row: Row) -> BadTable {
+  BadTable { message: "with {row.name.trim()}, the counts come to more than 2^63 objects or bytes" }
 }
 
 // For each spelling, the structs that it may mean, with their full names.

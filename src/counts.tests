@@ -1,3 +1,4 @@
+import ./live_table { instance_names }
 import ./samples { module_of, survey_of }
 
 // The structs are a/world.Player, a/world.Item, b/world.Item and b/world.Empty, in that order.

@@ -1,10 +1,5 @@
 // How many bytes Go's allocator hands out for a struct's objects.
-
-pub type Count = Int where it >= 0, "can't be negative"
-pub type Batch = Int where it >= 1, "has to be at least 1"
-
-// One row of the table: `count` objects, of which `batch` share each allocation.
-pub data Row { count: Count, batch: Batch }
+import ./live_table { Row }
 
 // All that the allocator needs to know of a struct, but for its size.
 pub data Kind { has_pointers: Bool, pointer_size: Size }
@@ -49,8 +44,9 @@ pub fn row_bytes(row: Row, kind: Kind, size: Size) -> Int? {
   claim if result is some(bytes) { bytes >= row.count * size }
 
   if row.count == 0 or size == 0 { return 0 }
-  allocations = row.count.ceil_div(row.batch)
-  wanted = try row.batch.checked_mul(size)
+  batch = row.batch else 1
+  allocations = row.count.ceil_div(batch)
+  wanted = try batch.checked_mul(size)
   if wanted < tiny_block and not kind.has_pointers {
     return allocations.ceil_div(tiny_block / wanted).checked_mul(tiny_block)
   }
@@ -73,8 +69,9 @@ fn allocation_bytes(wanted: Int, kind: Kind) -> Int? {
 
 // The allocator's rule, for claims to use. It shares only the list of classes with the code above.
 pub spec fn bytes_by_rule(row: Row, kind: Kind, size: Size) -> Int {
-  allocations = row.count.ceil_div(row.batch)
-  bytes = row.batch * size
+  batch = row.batch else 1
+  allocations = row.count.ceil_div(batch)
+  bytes = batch * size
   if bytes == 0 { return 0 }
   if bytes < 16 and not kind.has_pointers { return allocations.ceil_div(16 / bytes) * 16 }
   allocations * allocation_by_rule(bytes, kind)

@@ -7,6 +7,7 @@ import settings
 import ./counts
 import ./exclusions { BadFolder, Exclusions }
 import ./golang { Checker, Source, Survey, Target }
+import ./live_table
 import ./plan { Outcome }
 import ./pruning { Minimum }
 import ./report
@@ -118,7 +119,7 @@ spec fn is_as_asked(excluded: Exclusions) -> Bool {
 fn run(options: Options) {
   var checker = open_checker(options)
   counts_text = io.read_text(options.counts.path())
-  checker.look_for(counts.instance_names(counts_text))
+  checker.look_for(live_table.instance_names(counts_text))
   root = options.module.path()
   folder = if options.write { io.Folder.open_to_edit(root) } else { io.Folder.open_to_read(root) }
   _lock = folder.lock(shared: not options.write)
@@ -150,7 +151,7 @@ fn main() -> u8 {
   run(options) catch failure {
     return match failure {
       glue.LibraryError(e) => report_error(1, e.message)
-      counts.BadTable(e) => report_error(1, "{options.counts}: {e.message}")
+      live_table.BadTable(e) => report_error(1, "{options.counts}: {e.message}")
       verify.BrokenPromise(e) => report_error(3, "nothing was changed, because {e.message}")
       BadFolder(e) => report_error(2, "--exclude \"{e.folder}\": {e.problem}")
       settings.Invalid(e) => report_error(2, "{e}")

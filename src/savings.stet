@@ -1,8 +1,8 @@
 // Works out how many bytes each reordering saves, over all the live objects.
 import ./counts { Census }
 import ./golang { Survey }
-import ./heap { Count }
 import ./layout
+import ./live_table { Count }
 import ./plan { Outcome, size_given, slots_of }
 import ./verify
 
