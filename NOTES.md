@@ -28,7 +28,7 @@ None.
 - `//padtrim:fixed` on a pointer, slice, map or channel type fixes the struct that it leads to. On an interface or a func type it's an error.
 - Markers are read only in this module, and not in its dependencies.
 - A line of a comment counts as a misspelled marker if it begins like one, but for its case, its punctuation or a wrong letter. On a type or a field, a marker that comes after other words counts as misplaced. To mention a marker there, put it in double quotes or backticks.
-- A `structs.HostLayout` field, or a blank field that takes up space, counts as a mark of fixed layout. The table `Reason` in src/golang.stet lists every reason to leave a struct alone.
+- A `structs.HostLayout` field, or a blank field that takes up space, counts as a mark of fixed layout. The table `Reason` in src/reasons.stet lists every reason to leave a struct alone.
 - The structs inside one that's left alone are left alone too, unless the only reason is generated code, a conversion, an interchangeable struct, a value for a blank field or an excluded folder.
 - An unsafe pointer protects the first struct that it leads to, through any pointers, slices, maps and channels. The pointers in that struct are followed only if it goes straight to a system call, or is cast straight to another type that has pointers. An encoder's known argument and assembly code protect all that they can reach.
 - An encoder's argument is lost if a value could come by a way that isn't followed, even if none does. So it's lost once its slice or its address is handed to other code, apart from fmt and log.

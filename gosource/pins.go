@@ -7,7 +7,7 @@ import (
 	"sync"
 )
 
-// A Reason is the name of a case of Reason in src/golang.stet, which describes it.
+// A Reason is the name of a case of Reason in src/reasons.stet, which describes it.
 type Reason string
 
 const (

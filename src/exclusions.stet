@@ -1,5 +1,6 @@
 // The folders that --exclude keeps out of.
-import ./golang { Pin, Source, Struct, StructLiteral, Survey }
+import ./golang { Source, Struct, StructLiteral, Survey }
+import ./reasons { Pin }
 
 pub data BadFolder { folder: Text, problem: Text }
 

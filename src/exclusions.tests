@@ -1,4 +1,4 @@
-import ./golang { Reason }
+import ./reasons { Reason }
 import ./samples { fate_of, module_of, survey_of }
 
 const paths: List<Text> = [

@@ -2,6 +2,7 @@
 package main
 
 import (
+	"cmp"
 	"fmt"
 	"go/format"
 	"go/token"
@@ -177,8 +178,9 @@ func (s *surveyor) pinsOf(t *types.Struct) []Pin {
 	for reason, pos := range s.pins[t] {
 		pins = append(pins, Pin{Reason: Reason(reason), Place: s.placeOf(pos)})
 	}
-	reasons := ReasonCases()
-	slices.SortFunc(pins, func(a, b Pin) int { return slices.Index(reasons, a.Reason) - slices.Index(reasons, b.Reason) })
+
+	// This only keeps a map's random order out of the survey. reasons.stet chooses the pin to show.
+	slices.SortFunc(pins, func(a, b Pin) int { return cmp.Compare(a.Reason, b.Reason) })
 	return pins
 }
 

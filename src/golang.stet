@@ -2,13 +2,12 @@
 import glue
 import grants
 import ./layout { Alignment }
+import ./reasons { Pin, Place }
 
 // A file of the module, with its path from the module's root.
 pub data Source { path: Text, contents: List<u8> }
 
 pub data Target { os: Text, arch: Text, tags: List<Text> }
-
-pub data Place { path: Text, line: Size }
 
 pub data TypeName { import_path: Text, package_name: Text, name: Text }
 
@@ -31,45 +30,12 @@ pub data Declaration {
   field_ends: List<Size>,  // Fields that are declared together, as in `x, y int`, share an end.
 }
 
-// Why a struct can't be reordered. Where its bytes matter, and not just the order of its own
-// fields, the structs that it stores can't be either. possibly_encoded is only a precaution, so it
-// comes last of those that Go finds. exclusions.stet adds the two after it.
-pub table Reason    | fixes_contents: Bool | description: Str {
-  marked            | true                 | "marked as fixed"
-  host_layout       | true                 | "marked with structs.HostLayout"
-  padded_by_hand    | true                 | "padded by hand"
-  unsafe_access     | true                 | "reached through package unsafe"
-  measured          | true                 | "measured for a constant or a global"
-  encoded           | true                 | "encoded in the order of its fields"
-  assembly          | true                 | "passed to a function with no Go body"
-  atomic_counter    | true                 | "laid out for a 64-bit atomic operation"
-  unchecked         | true                 | "named in a file that uses C or isn't in this build"
-  generated         | false                | "declared, or built by position, in generated code"
-  converted         | false                | "converted to or from another struct"
-  twinned           | false                | "interchangeable with another struct"
-  blank_value       | false                | "built by position, with a value for a blank field"
-  possibly_encoded  | true                 | "possibly encoded in the order of its fields"
-  excluded          | false                | "in an excluded folder"
-  built_in_excluded | false                | "built by position in an excluded folder"
-}
-
-// Only these six are about how or where a struct is written. Any other reason, even one that's
-// added later, means that something reads its bytes, which would move if a struct inside it
-// changed.
-claim every reason: Reason {
-  reason.fixes_contents
-    == (reason is not :generated | :converted | :twinned | :blank_value | :excluded
-      | :built_in_excluded)
-}
-
-pub data Pin { reason: Reason, place: Place }
-
 pub data Struct {
   names: List<TypeName>,  // After `type B A`, both name the same struct.
   size: Size,
   has_pointers: Bool,  // As the runtime sees them, at any depth.
   fields: List<Field>,
-  pins: List<Pin>,            // In the order of their reasons.
+  pins: List<Pin>,            // At most one for each reason.
   declaration: Declaration?,  // An unnamed struct or an instance of a generic one has none.
 }
 
@@ -128,5 +94,3 @@ pub port Go {
 pub fn TypeName.full(self) -> Text { "{@import_path}.{@name}" }
 
 pub fn TypeName.short(self) -> Text { "{@package_name}.{@name}" }
-
-pub fn Place.text(self) -> Text { "{@path}:{@line}" }

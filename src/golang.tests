@@ -1,5 +1,6 @@
 // What Go's survey finds: sizes, imports, markers and pins. The pins for encoders and for unchecked
 // code are tested in encoders.tests and unchecked.tests.
+import ./reasons { Reason }
 import ./samples {
   error_of, fates, index_of, module_of, module_using, module_with, pinned, struct_named, survey_of,
   twins,

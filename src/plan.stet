@@ -1,8 +1,9 @@
 // Decides what happens to each struct, working outward so that each sees the new sizes of the
 // structs that it stores.
-import ./golang { Field, Pin, Reason, Struct, Survey }
+import ./golang { Field, Struct, Survey }
 import ./layout { Slot }
 import ./order { has_each_field_once, keeps_groups, tighter_order }
+import ./reasons { Pin, pin_for_contents, pin_to_show, surer_of }
 
 pub type Decision =
   | already_tight
@@ -58,7 +59,8 @@ pub fn plan(survey: Survey, dropped: Set<Size> = Set()) -> List<Outcome> {
   fixed = fixing_pins(survey)
   var outcomes = List<Outcome>(), sizes = List<Size>()
   for at, each in survey.structs {
-    outcome = decide(each, slots_of(each, sizes), pin_to_show(each, fixed[at]), dropped.has(at))
+    pin = pin_to_show(each.pins, fixed[at])
+    outcome = decide(each, slots_of(each, sizes), pin, dropped.has(at))
     sizes.push(outcome.size)
     outcomes.push(outcome)
   }
@@ -71,22 +73,8 @@ pub fn free_structs(survey: Survey) -> List<Bool> {
   fixed = fixing_pins(survey)
   List.filled_by(fixed.size, at => {
     survey.structs[at].declaration is not none
-      and pin_to_show(survey.structs[at], fixed[at]) is none
+      and pin_to_show(survey.structs[at].pins, fixed[at]) is none
   })
-}
-
-// A struct's own pin comes before one that it gets from a holder, unless that one is surer.
-fn pin_to_show(subject: Struct, fixing: Pin?) -> Pin? {
-  own = subject.pins.first() else return fixing
-  if fixing is some(other) and is_surer(other, own) { other } else { own }
-}
-
-fn is_surer(pin: Pin, other: Pin) -> Bool { sureness(pin.reason) > sureness(other.reason) }
-
-table sureness(reason: Reason) -> Int {
-  :excluded or :built_in_excluded => 0  // These hold only for this run.
-  :possibly_encoded               => 1  // This is only a precaution.
-  else                            => 2
 }
 
 fn decide(subject: Struct, take slots: List<Slot>, pin: Pin?, is_dropped: Bool) -> Outcome {
@@ -128,7 +116,7 @@ fn fixing_pins(survey: Survey) -> List<Pin?> {
     }
   }
 
-  var fixed = survey.structs.map(each => own_fixing_pin(each))
+  var fixed = survey.structs.map(each => pin_for_contents(each.pins))
   for at, each in reverse survey.structs {
     invariant every done in at..fixed.size {
       if fixed[done] is not none { are_contents_fixed(survey.structs[done].fields, fixed) }
@@ -148,9 +136,7 @@ fn fix_contents(fields: [Field], pin: Pin, edit fixed: List<Pin?>) {
 
   for field in fields {
     nested = field.nested else continue
-    if fixed[nested.index] is not some(earlier) or is_surer(pin, earlier) {
-      fixed[nested.index] = pin
-    }
+    fixed[nested.index] = surer_of(fixed[nested.index], pin)
   }
 }
 
@@ -162,10 +148,6 @@ spec fn has_fixed_holder(survey: Survey, fixed: [Pin?], index: Int) -> Bool {
 
 spec fn is_stored_in(fields: [Field], index: Int) -> Bool {
   any field in fields { field.nested is some(nested) and nested.index == index }
-}
-
-fn own_fixing_pin(subject: Struct) -> Pin? {
-  subject.pins.first_where(pin => pin.reason.fixes_contents)
 }
 
 spec fn are_contents_fixed(fields: [Field], fixed: [Pin?]) -> Bool {

@@ -1,4 +1,4 @@
-import ./golang { Reason }
+import ./reasons { Reason }
 import ./samples { index_of, module_of, module_with, survey_of }
 
 // Describes what happens to each named struct, as in "T 16 reordered b a c".

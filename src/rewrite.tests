@@ -1,5 +1,6 @@
 import random
 import ./plan
+import ./reasons
 import ./samples { module_with, random_code }
 
 fn rewritten(sources: [Source], arch: Str = "amd64") -> List<Source> {
@@ -156,7 +157,7 @@ test "a module still compiles, wherever its struct meets a dependency's unnamed 
 
   expect samples.struct_named(samples.survey_of(rewritten(sources)), "Free").size == 16
   expect samples.struct_named(samples.survey_of(sources), "T").pins
-    == [golang.Pin { reason: :twinned, place: golang.Place { path: "game.go", line: 5 } }]
+    == [reasons.Pin { reason: :twinned, place: reasons.Place { path: "game.go", line: 5 } }]
 }
 
 test "a dependency's unnamed struct pins nothing unless that part is used and could match" {

@@ -1,8 +1,9 @@
 // Helpers for tests that work on small Go modules.
 import grants
 import random
-import ./golang { Checker, Reason, Source, Struct, Survey, Target }
+import ./golang { Checker, Source, Struct, Survey, Target }
 import ./plan
+import ./reasons { Reason }
 
 // The folders in testdata/ stand in for Go's library and module cache. The scripts use the real
 // ones.
