@@ -2,8 +2,8 @@
 // module, but padtrim can't edit it. This is the only code that follows a link, and it only reads.
 import io
 import system
+import ./file_names { file_name, is_go_file }
 import ./golang { Go, Source }
-import ./workspace { file_name, is_go_file }
 
 // Returns the first link that has a package that the module imports, or a file that would be the
 // module's own and imports one of its packages. `links` are paths from `root`.

@@ -1,5 +1,6 @@
 // The module's files on disk.
 import io
+import ./file_names { file_name, is_source }
 import ./golang { Source }
 import ./links
 import ./rewrite { Rewrite }
@@ -68,13 +69,4 @@ fn save_repairs(folder: io.Folder, changes: Rewrite) {
 
 fn save_moves(folder: io.Folder, changes: Rewrite) {
   for file in changes.reordered { folder.save(file.path, file.contents) }
-}
-
-pub fn file_name(path: Str) -> Str { path.cut_last('/').1 else path }
-
-fn is_source(name: Str) -> Bool { name == "go.mod" or is_go_file(name) }
-
-// Go ignores files whose names begin with a dot or an underscore.
-pub fn is_go_file(name: Str) -> Bool {
-  name.ends_with(".go") and not name.starts_with(".") and not name.starts_with("_")
 }
