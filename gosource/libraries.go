@@ -6,7 +6,6 @@ import (
 	"go/build"
 	"go/types"
 	"os"
-	"path"
 	"path/filepath"
 	"slices"
 	"strings"
@@ -42,9 +41,9 @@ func (loader *Loader) importStandard(importPath string) (*types.Package, error) 
 }
 
 // importDependency imports a package that's neither the module's own nor a standard one.
-func (l *load) importDependency(importPath string) (*types.Package, error) {
+func (l *load) importDependency(importPath string, providers []provider) (*types.Package, error) {
 	return once(l.dependencies, importPath, func() (*types.Package, error) {
-		sources, err := l.findDependency(importPath)
+		sources, err := l.readDependency(providers)
 		if errors.Is(err, os.ErrNotExist) {
 			return nil, errors.New(`it isn't vendored or in the module cache. Try "go mod vendor"`)
 		} else if err != nil {
@@ -54,13 +53,11 @@ func (l *load) importDependency(importPath string) (*types.Package, error) {
 	})
 }
 
-func (l *load) findDependency(importPath string) (folder, error) {
-	if sources := l.folders[path.Join("vendor", importPath)]; sources != nil {
-		return sources, nil
-	}
-	for _, provider := range l.manifest.providers(importPath) {
-		if provider.version == "" {
-			if sources := l.folders[path.Join(provider.path, provider.dir)]; sources != nil {
+// readDependency returns a package's files from the first provider that has any.
+func (l *load) readDependency(providers []provider) (folder, error) {
+	for _, provider := range providers {
+		if dir, ok := provider.folder(); ok {
+			if sources := l.folders[dir]; sources != nil {
 				return sources, nil
 			}
 			continue
@@ -127,11 +124,6 @@ func readFolder(dir string) (folder, error) {
 		return nil, os.ErrNotExist
 	}
 	return sources, nil
-}
-
-func looksStandard(importPath string) bool {
-	first, _, _ := strings.Cut(importPath, "/")
-	return !strings.Contains(first, ".")
 }
 
 func usesC(file *ast.File) bool {

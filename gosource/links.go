@@ -22,7 +22,7 @@ func MissingFolders(sources map[string][]byte) ([]string, error) {
 	}
 	missing := map[string]bool{}
 	for _, importPath := range t.ownImports(sources) {
-		for _, dir := range t.placesFor(importPath) {
+		for _, dir := range t.searchFor(importPath).folders() {
 			if t.folders[dir] != nil {
 				break
 			}
@@ -43,7 +43,7 @@ func Importers(sources, others map[string][]byte) ([]string, error) {
 	}
 	var found []string
 	for name, importPath := range t.ownImports(others) {
-		if dir, ok := below(t.manifest.module, importPath); ok && t.folders[dir] != nil && t.isOwn(dir) {
+		if dir, ok := below(t.manifest.module, importPath); ok && t.hasOwnCode(dir) {
 			found = append(found, name)
 		}
 	}
@@ -65,21 +65,4 @@ func (t tree) ownImports(files map[string][]byte) iter.Seq2[string, string] {
 			}
 		}
 	}
-}
-
-// placesFor returns the folders below the module's root where a package may be, in Go's order.
-func (t tree) placesFor(importPath string) []string {
-	providers := t.manifest.providers(importPath)
-	if dir, ok := below(t.manifest.module, importPath); ok && providers == nil {
-		return []string{dir}
-	} else if looksStandard(importPath) && providers == nil {
-		return nil
-	}
-	places := []string{path.Join("vendor", importPath)}
-	for _, provider := range providers {
-		if provider.version == "" {
-			places = append(places, path.Join(provider.path, provider.dir))
-		}
-	}
-	return places
 }

@@ -51,30 +51,6 @@ type File struct {
 	isJoined bool             // It isn't built, but could share a program with a file that is.
 }
 
-// A folder holds the source of each of its Go files, by path.
-type folder map[string][]byte
-
-// A tree has a module's go.mod files and Go files, by their paths from its root.
-type tree struct {
-	manifest manifest
-	folders  map[string]folder
-	sources  map[string][]byte
-}
-
-func newTree(sources map[string][]byte) (tree, error) {
-	folders := map[string]folder{}
-	for name, source := range sources {
-		if dir := path.Dir(name); strings.HasSuffix(name, ".go") {
-			if folders[dir] == nil {
-				folders[dir] = folder{}
-			}
-			folders[dir][name] = source
-		}
-	}
-	manifest, err := parseManifest(sources["go.mod"])
-	return tree{manifest, folders, sources}, err
-}
-
 // A load is one call of Load.
 type load struct {
 	*Loader
@@ -250,26 +226,6 @@ func (l *load) checkAll() error {
 	return nil
 }
 
-// isOwn is false for a vendored folder, or one that belongs to a module inside this one.
-func (t tree) isOwn(dir string) bool {
-	for ; dir != "."; dir = path.Dir(dir) {
-		if _, hasManifest := t.sources[dir+"/go.mod"]; hasManifest || path.Dir(dir) == "vendor" {
-			return false
-		}
-	}
-	return true
-}
-
-// The go command builds these folders only if they're imported.
-func (l *load) isHiddenFromPatterns(dir string) bool {
-	if l.manifest.ignores(dir) || strings.Contains(dir, "/vendor/") {
-		return true
-	}
-	return slices.ContainsFunc(strings.Split(dir, "/"), func(name string) bool {
-		return name == "testdata" || strings.HasPrefix(name, "_") || strings.HasPrefix(name, ".") && name != "."
-	})
-}
-
 func (l *load) checkOwn(dir string) (*types.Package, error) {
 	if known := l.own[dir]; known != nil {
 		if !known.types.Complete() {
@@ -313,13 +269,14 @@ func (l *load) addFiles(own *ownPackage, files []*File) error {
 
 // Import makes a load a types.Importer.
 func (l *load) Import(importPath string) (*types.Package, error) {
-	if dir, ok := below(l.manifest.module, importPath); ok && l.folders[dir] != nil && l.isOwn(dir) {
-		return l.checkOwn(dir)
-	}
-	if looksStandard(importPath) && len(l.manifest.providers(importPath)) == 0 {
+	switch search := l.searchFor(importPath); {
+	case search.mayBeOwn && l.hasOwnCode(search.ownFolder):
+		return l.checkOwn(search.ownFolder)
+	case search.providers == nil:
 		return l.importStandard(importPath)
+	default:
+		return l.importDependency(importPath, search.providers)
 	}
-	return l.importDependency(importPath)
 }
 
 // parseFolder parses the files that are built for the target.
@@ -354,14 +311,6 @@ func syntaxOf(files []*File) []*ast.File {
 		syntax = append(syntax, file.Syntax)
 	}
 	return syntax
-}
-
-// below returns the folder of a package within a module.
-func below(module, importPath string) (string, bool) {
-	if importPath == module {
-		return ".", true
-	}
-	return strings.CutPrefix(importPath, module+"/")
 }
 
 // Position ignores //line comments, since it has to point into the real file.

@@ -24,6 +24,9 @@ type provider struct {
 	dir string
 }
 
+// folder returns the package's folder from the module's root, unless it's in the module cache.
+func (p provider) folder() (string, bool) { return path.Join(p.path, p.dir), p.version == "" }
+
 func parseManifest(source []byte) (manifest, error) {
 	m := manifest{replacements: map[moduleVersion]moduleVersion{}}
 	for _, words := range directives(string(source)) {
