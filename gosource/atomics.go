@@ -79,23 +79,6 @@ func (p *pinner) addressedBy(expr ast.Expr) *types.Var {
 	return nil
 }
 
-// variableAt returns the variable or field that an expression is, or is an item of, or else nil.
-func (p *pinner) variableAt(expr ast.Expr) *types.Var {
-	switch expr := ast.Unparen(expr).(type) {
-	case *ast.Ident:
-		if variable, ok := p.Info.ObjectOf(expr).(*types.Var); ok {
-			return variable.Origin()
-		}
-	case *ast.SelectorExpr:
-		return p.variableAt(expr.Sel)
-	case *ast.IndexExpr:
-		if t := p.Info.TypeOf(expr.X); t != nil && is[*types.Array](t.Underlying()) {
-			return p.variableAt(expr.X)
-		}
-	}
-	return nil
-}
-
 func mayBe64Bit(t types.Type) bool {
 	if array, ok := t.Underlying().(*types.Array); ok {
 		return mayBe64Bit(array.Elem())

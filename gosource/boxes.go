@@ -47,18 +47,6 @@ func (b *boxFinder) putEach(targets []types.Type, values []ast.Expr) {
 	}
 }
 
-// valueTypes returns the type of each value, or of each result if there's one call that has several.
-func (m *Module) valueTypes(values []ast.Expr) []types.Type {
-	var found []types.Type
-	for _, value := range values {
-		if results, ok := m.Info.TypeOf(value).(*types.Tuple); ok {
-			return typesOf(results)
-		}
-		found = append(found, m.Info.TypeOf(value))
-	}
-	return found
-}
-
 func (b *boxFinder) visit(node ast.Node) {
 	typeOf := b.Info.TypeOf
 	switch node := node.(type) {

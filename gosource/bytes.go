@@ -7,7 +7,6 @@ import (
 	"go/token"
 	"go/types"
 	"slices"
-	"strings"
 )
 
 func (p *pinner) pinByteUses(file *File) {
@@ -71,11 +70,6 @@ func (p *pinner) pinCall(call *ast.CallExpr) {
 	}
 }
 
-func isSystemCall(function types.Object) bool {
-	name := qualifiedName(function)
-	return strings.HasPrefix(name, "syscall.") || strings.HasPrefix(name, "golang.org/x/sys/")
-}
-
 func (p *pinner) pinCast(call *ast.CallExpr) {
 	from, to := p.Info.TypeOf(call.Args[0]), p.Info.TypeOf(call.Fun)
 	if isUnsafePointer(to) {
@@ -91,16 +85,6 @@ func (p *pinner) pinCast(call *ast.CallExpr) {
 			p.pinLayout(to, everything, Unsafe, call.Pos())
 		}
 	}
-}
-
-// unconverted returns the x in A(B(x)), and whether one of the conversions is to unsafe.Pointer.
-func (p *pinner) unconverted(expr ast.Expr) (ast.Expr, bool) {
-	call, ok := ast.Unparen(expr).(*ast.CallExpr)
-	if !ok || !p.Info.Types[call.Fun].IsType() {
-		return ast.Unparen(expr), false
-	}
-	inner, isUnsafe := p.unconverted(call.Args[0])
-	return inner, isUnsafe || isUnsafePointer(p.Info.TypeOf(call.Fun))
 }
 
 // leadsOn is true of a pointer to something that may have pointers of its own.
@@ -172,33 +156,4 @@ func (p *pinner) containers(expr ast.Expr) []*types.Struct {
 		return found
 	}
 	return nil
-}
-
-// callee returns the function that a call names, or nil.
-func (p *pinner) callee(call *ast.CallExpr) types.Object {
-	switch function := ast.Unparen(call.Fun).(type) {
-	case *ast.Ident:
-		return p.Info.Uses[function]
-	case *ast.SelectorExpr:
-		if p.Info.Selections[function] == nil {
-			return p.Info.Uses[function.Sel]
-		}
-	}
-	return nil
-}
-
-func qualifiedName(object types.Object) string {
-	if object == nil || object.Pkg() == nil {
-		return ""
-	}
-	return object.Pkg().Path() + "." + object.Name()
-}
-
-func isUnsafePointer(t types.Type) bool {
-	return t != nil && t.Underlying() == types.Typ[types.UnsafePointer]
-}
-
-func is[T any](value any) bool {
-	_, ok := value.(T)
-	return ok
 }

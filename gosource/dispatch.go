@@ -4,6 +4,7 @@ package gosource
 
 import (
 	"go/types"
+	"maps"
 	"slices"
 )
 
@@ -63,4 +64,12 @@ func (d dispatch) mayPass(method *types.Func, at int) bool {
 	}
 	return slices.ContainsFunc(d.called[method.Id()], fits) ||
 		slices.ContainsFunc(d.declared[method.Id()], isAlike) && slices.ContainsFunc(d.receivers, hasMethod)
+}
+
+func (m *Module) findExpressionTypes() []types.Type {
+	found := map[types.Type]bool{}
+	for _, expr := range m.Info.Types {
+		found[expr.Type] = true
+	}
+	return slices.Collect(maps.Keys(found))
 }

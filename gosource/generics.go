@@ -52,7 +52,7 @@ func (p *pinner) pinUnbuiltGenerics() {
 // addDemands adds the reasons that an unbuilt generic declaration gives to keep its arguments' layout.
 // An encoder isn't among them, since there its argument counts as lost.
 func addDemands(declaration passage, demands map[Reason]token.Pos) {
-	if slices.ContainsFunc(importPaths(declaration.Syntax), func(path string) bool { return path == "C" || path == "unsafe" }) {
+	if declaration.imports("C") || declaration.imports("unsafe") {
 		keepFirst(demands, Unchecked, declaration.syntax.Pos())
 	}
 	for node := range ast.Preorder(declaration.syntax) {
@@ -75,27 +75,4 @@ func addDemands(declaration passage, demands map[Reason]token.Pos) {
 			}
 		}
 	}
-}
-
-// isGeneric is true of a generic function or type, and of a method of such a type.
-func isGeneric(declaration ast.Node) bool {
-	switch declaration := declaration.(type) {
-	case *ast.FuncDecl:
-		receiver := declaration.Recv
-		return declaration.Type.TypeParams != nil || receiver != nil && (has[*ast.IndexExpr](receiver) || has[*ast.IndexListExpr](receiver))
-	case *ast.GenDecl:
-		return slices.ContainsFunc(declaration.Specs, func(spec ast.Spec) bool {
-			return is[*ast.TypeSpec](spec) && spec.(*ast.TypeSpec).TypeParams != nil
-		})
-	}
-	return false
-}
-
-func typeParameters(object types.Object) []*types.TypeParam {
-	if is[*types.Func](object) || is[*types.TypeName](object) {
-		if generic, ok := object.Type().(interface{ TypeParams() *types.TypeParamList }); ok {
-			return slices.Collect(generic.TypeParams().TypeParams())
-		}
-	}
-	return nil
 }

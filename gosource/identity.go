@@ -9,7 +9,6 @@ import (
 	"go/types"
 	"maps"
 	"slices"
-	"strings"
 )
 
 // pinOrder pins only t's own order, which can change only if t is declared in the module.
@@ -96,33 +95,7 @@ func (p *pinner) libraryTwins() map[string]token.Pos {
 	return twins
 }
 
-// partsInUse returns the types that a use of t is also a use of. A field or a method is used only
-// where it's named or given a value.
-func partsInUse(t types.Type) []types.Type {
-	var parts []types.Type
-	if !is[*types.Struct](t.Underlying()) {
-		parts = components(t)
-	}
-	if named, ok := t.(*types.Named); ok {
-		parts = slices.AppendSeq(parts, named.TypeArgs().Types())
-	}
-	if generic, ok := t.(interface{ TypeParams() *types.TypeParamList }); ok {
-		for parameter := range generic.TypeParams().TypeParams() {
-			parts = append(parts, parameter.Constraint())
-		}
-	}
-
-	// One use of a generic function has nothing to do with another's type arguments.
-	return slices.DeleteFunc(parts, func(part types.Type) bool { return is[*types.TypeParam](part) })
-}
-
 func isUnexported(field *types.Var) bool { return !field.Exported() }
-
-func keepFirst[K comparable](places map[K]token.Pos, key K, pos token.Pos) {
-	if first, ok := places[key]; !ok || pos < first {
-		places[key] = pos
-	}
-}
 
 // Go converts between two structs only if their fields are in the same order.
 func (p *pinner) pinConverted(call *ast.CallExpr) {
@@ -153,46 +126,4 @@ func (p *pinner) pinUnrepairable(literal *ast.CompositeLit, isGenerated bool) {
 			p.pinOrder(t, BlankValue, literal.Pos())
 		}
 	}
-}
-
-// IsPositional is true for a struct literal that has values but no field names.
-func IsPositional(literal *ast.CompositeLit) bool {
-	return len(literal.Elts) > 0 && !is[*ast.KeyValueExpr](literal.Elts[0])
-}
-
-// possibleStructs returns the struct that t is or points to. A type parameter may allow several.
-func possibleStructs(t types.Type) []*types.Struct {
-	var found []*types.Struct
-	seen := map[types.Type]bool{}
-	var visit func(t types.Type)
-	visit = func(t types.Type) {
-		if t == nil || seen[t.Underlying()] {
-			return
-		}
-		seen[t.Underlying()] = true
-		switch t := t.Underlying().(type) {
-		case *types.Struct:
-			found = append(found, t)
-		case *types.Pointer:
-			visit(t.Elem())
-		case *types.Interface:
-			for embedded := range t.EmbeddedTypes() {
-				visit(embedded)
-			}
-		case *types.Union:
-			for term := range t.Terms() {
-				visit(term.Type())
-			}
-		}
-	}
-	visit(t)
-	return found
-}
-
-func fieldNames(t *types.Struct) string {
-	var names []string
-	for field := range t.Fields() {
-		names = append(names, field.Name())
-	}
-	return strings.Join(names, " ")
 }

@@ -2,7 +2,6 @@ package gosource
 
 import (
 	"errors"
-	"go/ast"
 	"go/build"
 	"go/types"
 	"os"
@@ -78,7 +77,7 @@ func (loader *Loader) checkLibrary(importPath string, context build.Context, sou
 		return nil, err
 	}
 	files = slices.DeleteFunc(files, func(file *File) bool {
-		return strings.HasSuffix(file.Path, "_test.go") || !context.CgoEnabled && usesC(file.Syntax)
+		return strings.HasSuffix(file.Path, "_test.go") || !context.CgoEnabled && file.usesCgo()
 	})
 	if len(files) == 0 {
 		return nil, errors.New("it has no files for this target")
@@ -124,10 +123,6 @@ func readFolder(dir string) (folder, error) {
 		return nil, os.ErrNotExist
 	}
 	return sources, nil
-}
-
-func usesC(file *ast.File) bool {
-	return slices.ContainsFunc(file.Imports, func(spec *ast.ImportSpec) bool { return spec.Path.Value == `"C"` })
 }
 
 // The module cache writes a capital as "!" and the small letter.

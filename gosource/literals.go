@@ -34,6 +34,11 @@ func (m *Module) Literals() []Literal {
 	return found
 }
 
+// IsPositional is true for a struct literal that has values but no field names.
+func IsPositional(literal *ast.CompositeLit) bool {
+	return len(literal.Elts) > 0 && !is[*ast.KeyValueExpr](literal.Elts[0])
+}
+
 // A field that's embedded or blank is told from the others by its type.
 func (m *Module) fieldsOn(path nodePath) string {
 	fields := ""

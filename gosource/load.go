@@ -135,7 +135,7 @@ func (l *load) addUnchecked() {
 	}
 	for _, file := range l.module.Files {
 		l.setSurroundings(file, built)
-		if usesC(file.Syntax) {
+		if file.usesCgo() {
 			l.module.Unchecked = append(l.module.Unchecked, file)
 		}
 	}
@@ -315,28 +315,3 @@ func syntaxOf(files []*File) []*ast.File {
 
 // Position ignores //line comments, since it has to point into the real file.
 func (m *Module) Position(pos token.Pos) token.Position { return m.Fset.PositionFor(pos, false) }
-
-// packagesOf returns the files' packages, and all that those import at any depth, by their import paths.
-func packagesOf(files ...*File) map[string]*types.Package {
-	found := map[string]*types.Package{}
-	var add func(pkg *types.Package)
-	add = func(pkg *types.Package) {
-		if found[pkg.Path()] == nil {
-			found[pkg.Path()] = pkg
-			for _, imported := range pkg.Imports() {
-				add(imported)
-			}
-		}
-	}
-	for _, file := range files {
-		add(file.Package)
-	}
-	return found
-}
-
-// imports is true if any of the module's files imports the package, even one that isn't checked.
-func (m *Module) imports(importPath string) bool {
-	return slices.ContainsFunc(slices.Concat(m.Files, m.Unchecked), func(file *File) bool {
-		return slices.Contains(importPaths(file.Syntax), importPath)
-	})
-}

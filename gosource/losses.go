@@ -278,11 +278,3 @@ func (t *trace) checkTwins() {
 		}
 	}
 }
-
-func (m *Module) findExpressionTypes() []types.Type {
-	found := map[types.Type]bool{}
-	for _, expr := range m.Info.Types {
-		found[expr.Type] = true
-	}
-	return slices.Collect(maps.Keys(found))
-}

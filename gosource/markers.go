@@ -126,16 +126,6 @@ func groupName(words []string) string {
 	return strings.TrimRight(name, ".,:;")
 }
 
-func comments(groups ...*ast.CommentGroup) []*ast.Comment {
-	var all []*ast.Comment
-	for _, group := range groups {
-		if group != nil {
-			all = append(all, group.List...)
-		}
-	}
-	return all
-}
-
 // Groups returns, for each field, the position of the first one that it has to stay with.
 func (markers Markers) Groups(body *ast.FieldList) []int {
 	var groups []int

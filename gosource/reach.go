@@ -80,56 +80,6 @@ func (p *pinner) actual(all ...types.Type) []types.Type {
 	return p.reachable(func(types.Type) []types.Type { return nil }, all...)
 }
 
-// elements returns what t points to or is a collection of, or the types that a constraint allows.
-func elements(t types.Type) []types.Type {
-	var found []types.Type
-	switch t := t.Underlying().(type) {
-	case *types.Map:
-		found = append(found, t.Key(), t.Elem())
-	case interface{ Elem() types.Type }:
-		found = append(found, t.Elem())
-	case *types.Interface:
-		found = slices.Collect(t.EmbeddedTypes())
-	case *types.Union:
-		for term := range t.Terms() {
-			found = append(found, term.Type())
-		}
-	}
-	return found
-}
-
-func fieldTypes(t *types.Struct) []types.Type {
-	var found []types.Type
-	for field := range t.Fields() {
-		found = append(found, field.Type())
-	}
-	return found
-}
-
-// contents returns what a value of type t stores or leads to.
-func contents(t types.Type) []types.Type {
-	if t, ok := t.Underlying().(*types.Struct); ok {
-		return fieldTypes(t)
-	}
-	return elements(t)
-}
-
-// components returns the types that t is made from, apart from its methods.
-func components(t types.Type) []types.Type {
-	if t, ok := t.Underlying().(*types.Signature); ok {
-		return append(typesOf(t.Params()), typesOf(t.Results())...)
-	}
-	return contents(t)
-}
-
-func typesOf(list *types.Tuple) []types.Type {
-	var found []types.Type
-	for variable := range list.Variables() {
-		found = append(found, variable.Type())
-	}
-	return found
-}
-
 // typeArguments returns what each type parameter may stand for, in the source or in a live instance.
 func (m *Module) typeArguments(live []Instance) map[types.Type][]types.Type {
 	arguments := map[types.Type][]types.Type{}

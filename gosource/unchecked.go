@@ -9,7 +9,6 @@ import (
 	"go/token"
 	"go/types"
 	"slices"
-	"strconv"
 	"strings"
 )
 
@@ -36,7 +35,7 @@ func (p *pinner) pinUncheckedBytes() {
 	for _, file := range p.Unchecked {
 		if file.canReadBytes() && (file.Package != nil || file.isJoined) {
 			reach := stored
-			if slices.Contains(importPaths(file.Syntax), asn1Encoder) { // It goes into a struct's slices.
+			if file.imports(asn1Encoder) { // It goes into a struct's slices.
 				reach = everything
 			}
 			if file.isJoined {
@@ -116,15 +115,6 @@ func writtenFieldNames(syntax *ast.StructType) string {
 	return strings.Join(names, " ")
 }
 
-func importPaths(file *ast.File) []string {
-	var paths []string
-	for _, spec := range file.Imports {
-		importPath, _ := strconv.Unquote(spec.Path.Value)
-		paths = append(paths, importPath)
-	}
-	return paths
-}
-
 func (file *File) canReadBytes() bool {
 	return slices.ContainsFunc(importPaths(file.Syntax), func(importPath string) bool {
 		return importPath == "C" || importPath == "unsafe" || strings.HasPrefix(importPath, "encoding/")
@@ -150,16 +140,6 @@ func namesUsed(top ast.Node, readsBytes bool) []*ast.Ident {
 		return true
 	})
 	return names
-}
-
-// has is true if there's a T at or below the node.
-func has[T ast.Node](top ast.Node) bool {
-	for node := range ast.Preorder(top) {
-		if is[T](node) {
-			return true
-		}
-	}
-	return false
 }
 
 // pinBuildable pins the structs that a literal of a type can build without naming them, as

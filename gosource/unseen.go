@@ -10,7 +10,6 @@ import (
 	"go/types"
 	"path"
 	"slices"
-	"strconv"
 	"strings"
 )
 
@@ -115,7 +114,7 @@ func (t *trace) isNamedUnseen(object types.Object) bool {
 func (code passage) firstEncoding(encoder string) token.Pos {
 	var functions []string
 	for _, spec := range code.Syntax.Imports {
-		if importPath, _ := strconv.Unquote(spec.Path.Value); importPath == encoder {
+		if importPathOf(spec) == encoder {
 			name := path.Base(encoder)
 			if spec.Name != nil {
 				name = spec.Name.Name
