@@ -31,9 +31,9 @@ func (file *File) usesCgo() bool {
 	return slices.ContainsFunc(file.Syntax.Imports, func(spec *ast.ImportSpec) bool { return spec.Path.Value == `"C"` })
 }
 
-// imports is true if any of the module's files imports the package, even one that isn't checked.
+// imports is true if any of the module's files imports the package, even an unbuilt one.
 func (m *Module) imports(importPath string) bool {
-	return slices.ContainsFunc(slices.Concat(m.Files, m.Unchecked), func(file *File) bool {
+	return slices.ContainsFunc(slices.Concat(m.Files, m.joinedFiles, m.detachedFiles), func(file *File) bool {
 		return file.imports(importPath)
 	})
 }

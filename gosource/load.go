@@ -32,23 +32,19 @@ type Module struct {
 	Fset  *token.FileSet
 	Sizes types.Sizes
 	Info  *types.Info
-	Files []*File // Sorted by path.
+	Files []*File // Those that are built for the target, sorted by path.
 
-	// The files that aren't built for the target, and those that import "C", which are in Files too
-	// but are only partly checked.
-	Unchecked []*File
-
+	uncheckedFiles
 	dependencies map[string]*types.Package // The imports that are neither its own nor standard.
 }
 
 type File struct {
 	Path    string
 	Syntax  *ast.File
-	Package *types.Package
+	Package *types.Package // An unbuilt file has none.
 
-	folders  []string         // Its own folder, and those of the module's that it imports.
-	visible  []*types.Package // The packages that are built from those folders.
-	isJoined bool             // It isn't built, but could share a program with a file that is.
+	folders []string         // Its own folder, and those of the module's that it imports.
+	visible []*types.Package // The packages that are built from those folders.
 }
 
 // A load is one call of Load.
@@ -120,85 +116,9 @@ func (loader *Loader) Load(sources map[string][]byte) (*Module, error) {
 		return nil, err
 	}
 	slices.SortFunc(l.module.Files, func(a, b *File) int { return strings.Compare(a.Path, b.Path) })
-	l.addUnchecked()
+	l.module.uncheckedFiles = l.findUncheckedFiles()
 	l.module.dependencies = l.dependencies
 	return l.module, nil
-}
-
-func (l *load) addUnchecked() {
-	isAdded, built := map[string]bool{}, map[string][]*types.Package{}
-	for _, file := range l.module.Files {
-		isAdded[file.Path] = true
-		if dir := path.Dir(file.Path); !slices.Contains(built[dir], file.Package) {
-			built[dir] = append(built[dir], file.Package)
-		}
-	}
-	for _, file := range l.module.Files {
-		l.setSurroundings(file, built)
-		if file.usesCgo() {
-			l.module.Unchecked = append(l.module.Unchecked, file)
-		}
-	}
-	add := func(name string) {
-		if !isAdded[name] {
-			// A template or a test's input needn't be valid Go, and gives what can be parsed of it.
-			syntax, _ := parser.ParseFile(l.fset, name, l.sources[name], parseMode|parser.AllErrors)
-			file := &File{Path: name, Syntax: syntax}
-			l.setSurroundings(file, built)
-			l.module.Unchecked, isAdded[name] = append(l.module.Unchecked, file), true
-		}
-	}
-	for _, name := range slices.Sorted(maps.Keys(l.sources)) {
-		if strings.HasSuffix(name, ".go") && !isAdded[name] && l.mayUseModule(name) {
-			add(name)
-		}
-	}
-	l.join(add)
-}
-
-// join finds the unbuilt files that imports connect to a built one, in either direction and at any
-// remove. It adds the other files of their folders, which may never mention the module.
-func (l *load) join(add func(name string)) {
-	joined := map[string]bool{}
-	isJoined := func(dir string) bool { return joined[dir] }
-	for before := -1; before < len(joined); {
-		before = len(joined)
-		for _, file := range l.module.Unchecked {
-			file.isJoined = file.Package == nil && (len(file.visible) > 0 || slices.ContainsFunc(file.folders, isJoined))
-			for _, dir := range file.folders {
-				if file.isJoined && !joined[dir] && l.isOwn(dir) {
-					joined[dir] = true
-					for _, name := range slices.Sorted(maps.Keys(l.folders[dir])) {
-						add(name)
-					}
-				}
-			}
-		}
-	}
-}
-
-func (l *load) setSurroundings(file *File, built map[string][]*types.Package) {
-	file.folders = []string{path.Dir(file.Path)}
-	file.visible = slices.Clone(built[path.Dir(file.Path)])
-	for _, importPath := range importPaths(file.Syntax) {
-		if dir, ok := below(l.manifest.module, importPath); ok && l.folders[dir] != nil {
-			file.folders = append(file.folders, dir)
-			if built[dir] != nil {
-				file.visible = append(file.visible, l.own[dir].types)
-			}
-		}
-	}
-}
-
-// mayUseModule is false for most of vendor/ or of a cache, which never mention this module, and for
-// another checkout of it, as in .worktrees/, whose imports mean its own packages.
-func (l *load) mayUseModule(name string) bool {
-	for dir := path.Dir(name); dir != "."; dir = path.Dir(dir) {
-		if inner, _ := parseManifest(l.sources[dir+"/go.mod"]); inner.module == l.manifest.module {
-			return false
-		}
-	}
-	return l.own[path.Dir(name)] != nil || bytes.Contains(l.sources[name], []byte(l.manifest.module))
 }
 
 // Tests may import packages that import their own, so they're added once every package is whole.

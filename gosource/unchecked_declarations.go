@@ -65,10 +65,7 @@ func receiverName(function *ast.FuncDecl) string {
 func (m *Module) findDeclarations() map[declaredName][]declaration {
 	found := map[declaredName][]declaration{}
 	add := func(name declaredName, d declaration) { found[name] = append(found[name], d) }
-	for _, file := range m.Unchecked {
-		if !file.isJoined {
-			continue
-		}
+	for _, file := range m.joinedFiles {
 		folder := path.Dir(file.Path)
 		for _, d := range declarationsIn(file) {
 			switch {

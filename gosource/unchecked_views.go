@@ -12,12 +12,6 @@ import (
 	"slices"
 )
 
-// A passage is a part of a file, or the whole of one.
-type passage struct {
-	*File
-	syntax ast.Node
-}
-
 // isSkipped is true of a part of a built file, where names have been looked up in their scopes.
 func (code passage) isSkipped() bool { return code.Package != nil && code.syntax != code.Syntax }
 

@@ -32,10 +32,8 @@ type untypedValue struct {
 
 func (p *pinner) findUnseen() []unseenPassage {
 	var found []unseenPassage
-	for _, file := range p.Unchecked {
-		if file.isJoined {
-			found = append(found, p.examine(passage{file, file.Syntax}, declarationsIn(file)))
-		}
+	for _, file := range p.joinedFiles {
+		found = append(found, p.examine(passage{file, file.Syntax}, declarationsIn(file)))
 	}
 	for _, part := range p.skipped {
 		found = append(found, p.examine(part.passage, nil))
