@@ -23,7 +23,7 @@ func (p *pinner) findBoxed() []types.Type {
 			b.visit(node)
 		}
 	}
-	return p.withUnseenBoxes(b.found)
+	return p.withHiddenBoxes(b.found)
 }
 
 func isBox(t types.Type) bool {
@@ -146,4 +146,25 @@ func (b *boxFinder) visitReturns(body *ast.BlockStmt, function types.Type) {
 		}
 		return !is[*ast.FuncLit](node)
 	})
+}
+
+// withHiddenBoxes adds the types that unchecked code, a dependency or reflection may put in an interface.
+func (p *pinner) withHiddenBoxes(boxed []types.Type) []types.Type {
+	for _, code := range p.unchecked.allAccess() {
+		boxed = append(boxed, code.inferable...)
+	}
+	for name, instance := range p.Info.Instances {
+		if from := p.Info.Uses[name].Pkg().Path(); from == "reflect" || p.dependencies[from] != nil {
+			boxed = slices.AppendSeq(boxed, instance.TypeArgs.Types())
+		}
+	}
+	if p.imports("reflect") && p.unchecked.passagesNaming["Interface"] != nil {
+		return p.reachable(contents, boxed...)
+	}
+	for _, selection := range p.Info.Selections {
+		if qualifiedName(selection.Obj()) == "reflect.Interface" {
+			return p.reachable(contents, boxed...)
+		}
+	}
+	return boxed
 }

@@ -40,7 +40,7 @@ func (p *pinner) findDispatch() dispatch {
 	}
 
 	receivers := slices.Clone(p.boxed())
-	for _, arguments := range p.arguments {
+	for _, arguments := range p.typeArguments {
 		receivers = append(receivers, arguments...)
 	}
 	d.receivers = p.actual(receivers...)

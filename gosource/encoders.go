@@ -83,7 +83,9 @@ func (p *pinner) encodingsIn(call *ast.CallExpr) []encoding {
 // pinEncoded removes each variable from untraced as it comes to it.
 func (p *pinner) pinEncoded(value ast.Expr, pos token.Pos, untraced sources) {
 	p.pinLayout(p.Info.TypeOf(value), everything, Encoded, pos)
-	p.pinObtainable(p.skippedAt(value), everything)
+	if code := p.unchecked.accessOfValue(value); code != nil {
+		p.unchecked.pinObtainable(p, code, everything)
+	}
 	if !isTraced(p.Info.TypeOf(value)) {
 		return
 	}

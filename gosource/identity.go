@@ -22,7 +22,7 @@ func (p *pinner) pinOrder(t *types.Struct, reason Reason, pos token.Pos) {
 }
 
 func (p *pinner) pinOrderUses() {
-	twins := p.uncheckedTwins()
+	twins := p.unchecked.twins(p.pins.placesOf(Unchecked))
 	maps.Copy(twins, p.libraryTwins())
 	for _, file := range p.Files {
 		isGenerated := ast.IsGenerated(file.Syntax)

@@ -35,9 +35,9 @@ func (p *pinner) firstLoss(encoder string, encodings []encoding, given sources) 
 	}
 	byCall := func(a, b encoding) int { return int(a.call - b.call) }
 	for _, e := range slices.SortedFunc(slices.Values(encodings), byCall) {
-		if e.encoder == encoder && p.gainsInterface {
+		if e.encoder == encoder && p.unchecked.redeclared.gainsInterface {
 			t.loseCall(e.call)
-		} else if e.encoder == encoder && (t.hidesType(e.t) || t.mayGiveInterface(t.skippedAt(e.value))) {
+		} else if e.encoder == encoder && (t.hidesType(e.t) || t.hidesInterface(e.value)) {
 			t.follow(e.value, e.call)
 		}
 	}
@@ -56,7 +56,7 @@ func (p *pinner) firstLoss(encoder string, encodings []encoding, given sources) 
 		t.checkTwins()
 		t.checkReflection()
 	}
-	t.checkUnseen()
+	t.checkUnchecked()
 	return t.firstLost
 }
 
@@ -66,7 +66,7 @@ func (t *trace) loseCall(call token.Pos) {
 	}
 }
 
-// lose is for variables that may get a value unseen, whether or not the trace came to them.
+// lose is for variables that may get a value unnoticed, whether or not the trace came to them.
 func (t *trace) lose(variables ...*types.Var) {
 	for _, variable := range variables {
 		if call, ok := t.variables[variable.Origin()]; ok {
@@ -111,7 +111,7 @@ func (t *trace) follow(value ast.Expr, call token.Pos) {
 		t.variables[variable], earlier = call, t.given[variable]
 	}
 	for _, source := range earlier {
-		if t.hidesType(t.Info.TypeOf(source)) || t.mayGiveInterface(t.skippedAt(source)) {
+		if t.hidesType(t.Info.TypeOf(source)) || t.hidesInterface(source) {
 			t.follow(source, call)
 		}
 	}
@@ -184,7 +184,7 @@ func (t *trace) check(path nodePath) {
 	case *ast.FuncDecl:
 		if function, ok := t.Info.Defs[node.Name].(*types.Func); ok {
 			t.loseAll(function.Signature().Results())
-			if t.names[function.Name()] && t.isNamedUnseen(function) {
+			if t.names[function.Name()] && t.isNamedUnchecked(function) {
 				t.loseAll(function.Signature().Params())
 			}
 			if function.Signature().Recv() != nil {
@@ -275,6 +275,28 @@ func (t *trace) checkTwins() {
 	for _, fields := range twins {
 		if slices.ContainsFunc(fields, func(field *types.Var) bool { return !t.variables[field].IsValid() }) {
 			t.lose(fields...)
+		}
+	}
+}
+
+// A decoder that's given a pointer in an interface can set the exported fields behind it.
+func (t *trace) checkReflection() {
+	if !t.imports("reflect") && !t.imports("encoding/gob") && len(t.dependencies) == 0 {
+		return
+	}
+	var pointers []types.Type
+	for _, boxed := range t.actual(t.boxed()...) {
+		if !is[*types.Struct](boxed.Underlying()) {
+			pointers = append(pointers, boxed)
+		}
+	}
+	for _, reached := range t.reachable(contents, pointers...) {
+		if holder, ok := reached.Underlying().(*types.Struct); ok {
+			for field := range holder.Fields() {
+				if field.Exported() {
+					t.lose(field)
+				}
+			}
 		}
 	}
 }

@@ -1,7 +1,6 @@
 package gosource
 
 import (
-	"go/ast"
 	"go/token"
 	"go/types"
 	"sync"
@@ -30,23 +29,29 @@ const (
 // Pins holds the reasons to leave each struct as it is, with the first place where each applies.
 type Pins map[*types.Struct]map[Reason]token.Pos
 
+// structPlaces has a place for each of some structs.
+type structPlaces map[*types.Struct]token.Pos
+
+// placesOf returns the structs that have been pinned for a reason so far.
+func (pins Pins) placesOf(reason Reason) structPlaces {
+	places := structPlaces{}
+	for t, reasons := range pins {
+		if pos, ok := reasons[reason]; ok {
+			places[t] = pos
+		}
+	}
+	return places
+}
+
 type pinner struct {
 	*Module
-	declared     map[*types.Struct]TypeDeclaration
-	arguments    map[types.Type][]types.Type    // What each type parameter may stand for.
-	declarations map[declaredName][]declaration // Those of the files outside the build.
-	skipped      []skippedPart
-	meanings     map[*ast.Ident]types.Object // Of the names in those parts.
-	unseen       []unseenPassage
-	unseenAt     map[ast.Node]unseenPassage // The same, by their syntax.
-	unseenNames  map[string][]passage       // And by each of their names.
-	untyped      untypedValue
+	declared map[*types.Struct]TypeDeclaration
+	typeArguments
+	unchecked    *uncheckedCode
 	pins         Pins
 	visited      map[visit]token.Pos
 	interchanged map[string]bool // The fieldNames of the structs that may turn into others.
 	fixedSizes   map[types.Type]bool
-
-	gainsInterface bool // Something is an interface in another build, and not in this one.
 
 	// These are found once, if they're needed.
 	boxed           func() []types.Type
@@ -55,24 +60,22 @@ type pinner struct {
 }
 
 func (m *Module) FindPins(declared map[*types.Struct]TypeDeclaration, markers Markers, live []Instance) Pins {
+	checked := m.findTypeArguments(live)
+	unchecked := m.findUncheckedCode(checked)
 	p := &pinner{
-		Module:       m,
-		declared:     declared,
-		arguments:    m.typeArguments(live),
-		declarations: m.findDeclarations(),
-		pins:         Pins{},
-		visited:      map[visit]token.Pos{},
-		interchanged: map[string]bool{},
-		fixedSizes:   map[types.Type]bool{},
+		Module:        m,
+		declared:      declared,
+		typeArguments: checked,
+		unchecked:     unchecked,
+		pins:          Pins{},
+		visited:       map[visit]token.Pos{},
+		interchanged:  map[string]bool{},
+		fixedSizes:    map[types.Type]bool{},
 	}
 	p.boxed = sync.OnceValue(p.findBoxed)
 	p.expressionTypes, p.dispatch = sync.OnceValue(m.findExpressionTypes), sync.OnceValue(p.findDispatch)
-	p.skipped = m.findSkipped()
-	p.meanings = m.lookUpSkipped(p.skipped)
-	p.unseen = p.findUnseen()
-	p.indexUnseen()
-	p.pinUncheckedNames() // A literal has to name its type, so this needs no unseen arguments.
-	p.addUnseenArguments()
+	unchecked.pinNames(p) // A literal has to name its type, so this needs no inferred arguments.
+	p.typeArguments = unchecked.allArguments()
 	clear(p.visited)
 
 	for _, object := range markers.Fixed {
@@ -82,7 +85,7 @@ func (m *Module) FindPins(declared map[*types.Struct]TypeDeclaration, markers Ma
 		p.pinByteUses(file)
 	}
 	p.pinCounterHolders()
-	p.pinUncheckedBytes()
+	unchecked.pinBytes(p)
 	p.pinOrderUses()
 	p.pinEncoderArguments() // This needs p.interchanged.
 	return p.pins

@@ -5,7 +5,6 @@ package gosource
 import (
 	"go/token"
 	"go/types"
-	"slices"
 )
 
 // A reach says how far a pin goes. Each includes the one before.
@@ -50,65 +49,7 @@ func (p *pinner) pinLayout(t types.Type, reach reach, reason Reason, pos token.P
 			next = elements(t)
 		}
 	}
-	for _, inner := range append(next, p.arguments[types.Unalias(t)]...) {
+	for _, inner := range append(next, p.typeArguments[types.Unalias(t)]...) {
 		p.pinLayout(inner, reach, reason, pos)
 	}
-}
-
-// reachable returns the starts and the types that next leads to from them, at any depth. In place of
-// a type parameter, it returns what that may stand for.
-func (p *pinner) reachable(next func(types.Type) []types.Type, starts ...types.Type) []types.Type {
-	var found []types.Type
-	seen := map[types.Type]bool{nil: true} // A type that comes from C is nil.
-	for pending := slices.Clone(starts); len(pending) > 0; pending = pending[1:] {
-		t := types.Unalias(pending[0])
-		if seen[t] {
-			continue
-		}
-		seen[t] = true
-		if is[*types.TypeParam](t) {
-			pending = append(pending, p.arguments[t]...)
-		} else {
-			found, pending = append(found, t), append(pending, next(t)...)
-		}
-	}
-	return found
-}
-
-// actual returns the types, with what each type parameter may stand for in its place.
-func (p *pinner) actual(all ...types.Type) []types.Type {
-	return p.reachable(func(types.Type) []types.Type { return nil }, all...)
-}
-
-// typeArguments returns what each type parameter may stand for, in the source or in a live instance.
-func (m *Module) typeArguments(live []Instance) map[types.Type][]types.Type {
-	arguments := map[types.Type][]types.Type{}
-	for _, instance := range live {
-		for _, part := range instance.parts {
-			for parameter := range part.TypeParams().TypeParams() {
-				arguments[parameter] = append(arguments[parameter], part.TypeArgs().At(parameter.Index()))
-			}
-		}
-	}
-	for name, instance := range m.Info.Instances {
-		if generic, ok := m.Info.Uses[name].Type().(interface{ TypeParams() *types.TypeParamList }); ok {
-			for at := range generic.TypeParams().Len() {
-				parameter := generic.TypeParams().At(at)
-				arguments[parameter] = append(arguments[parameter], instance.TypeArgs.At(at))
-			}
-		}
-	}
-
-	// A method has parameters of its own, which stand for those of its receiver's type.
-	for _, object := range m.Info.Defs {
-		if name, ok := object.(*types.TypeName); ok && is[*types.Named](name.Type()) {
-			receiver := name.Type().(*types.Named)
-			for method := range receiver.Methods() {
-				for parameter := range method.Signature().RecvTypeParams().TypeParams() {
-					arguments[parameter] = append(arguments[parameter], receiver.TypeParams().At(parameter.Index()))
-				}
-			}
-		}
-	}
-	return arguments
 }

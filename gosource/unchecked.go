@@ -32,3 +32,26 @@ type passage struct {
 	*File
 	syntax ast.Node
 }
+
+// uncheckedCode has all that's known of a module's unchecked code.
+type uncheckedCode struct {
+	*viewer
+	skipped        []skippedPart
+	joinedAccess   []*access
+	skippedAccess  []*access
+	accessAt       map[ast.Node]*access // For each skipped part, by its syntax.
+	passagesNaming map[string][]passage // The joined files and skipped parts that have each name.
+	untyped        untypedValue
+	redeclared     redeclarations
+}
+
+func (m *Module) findUncheckedCode(checked typeArguments) *uncheckedCode {
+	skipped := m.findSkipped()
+	u := &uncheckedCode{
+		viewer:  &viewer{m, checked, m.findDeclarations(), m.lookUpSkipped(skipped)},
+		skipped: skipped,
+	}
+	u.findAccess()
+	u.redeclared = u.findRedeclarations()
+	return u
+}

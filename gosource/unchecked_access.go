@@ -1,6 +1,6 @@
 package gosource
 
-// This file lists the code that the type checker didn't see, with what each piece of it can get.
+// This file finds what each joined file and each skipped part has access to.
 
 import (
 	"cmp"
@@ -11,9 +11,8 @@ import (
 	"slices"
 )
 
-// An unseenPassage is a skipped part of a built file, or else a file that's outside the build and
-// could share a program with one that's in it.
-type unseenPassage struct {
+// An access has what a joined file or a skipped part can get hold of.
+type access struct {
 	passage
 	names      map[string]bool          // Those that go/types didn't see.
 	obtainable map[types.Type]token.Pos // The types of the values that it can get.
@@ -27,87 +26,94 @@ type unseenPassage struct {
 type untypedValue struct {
 	types    map[types.Type]token.Pos // What it may be.
 	standIn  types.Type
-	isPinned [everything + 1]bool
+	isPinned [everything + 1]bool // For each reach, so that the types are gone through just once.
 }
 
-func (p *pinner) findUnseen() []unseenPassage {
-	var found []unseenPassage
-	for _, file := range p.joinedFiles {
-		found = append(found, p.examine(passage{file, file.Syntax}, declarationsIn(file)))
+func (u *uncheckedCode) findAccess() {
+	for _, file := range u.joinedFiles {
+		u.joinedAccess = append(u.joinedAccess, u.accessOfJoined(file))
 	}
-	for _, part := range p.skipped {
-		found = append(found, p.examine(part.passage, nil))
+	for _, part := range u.skipped {
+		values, inferred := u.viewOfSkipped(part, ofValues), u.viewOfSkipped(part, ofInferable)
+		u.skippedAccess = append(u.skippedAccess, newAccess(part.passage, values, inferred))
 	}
+	u.addUntyped()
 
-	p.untyped.types = p.untypedValues(found)
-	p.untyped.standIn = p.standInFor(slices.Collect(maps.Keys(p.untyped.types)))
-	mayBeInterface := hasInterface(p.untyped.types)
-	for at, code := range found {
+	u.accessAt, u.passagesNaming = map[ast.Node]*access{}, map[string][]passage{}
+	for _, code := range u.skippedAccess {
+		u.accessAt[code.syntax] = code
+	}
+	for _, code := range u.allAccess() {
+		for name := range code.names {
+			u.passagesNaming[name] = append(u.passagesNaming[name], code.passage)
+		}
+	}
+}
+
+func (u *uncheckedCode) allAccess() []*access { return slices.Concat(u.joinedAccess, u.skippedAccess) }
+
+func newAccess(code passage, values, inferred *view) *access {
+	return &access{
+		passage:    code,
+		names:      values.names,
+		obtainable: values.types(),
+		inferable:  slices.Collect(maps.Keys(inferred.types())),
+		parameters: inferred.parameters,
+		demands:    inferred.demands,
+	}
+}
+
+// The type parameters of a joined file's own declarations stand for all that this build's do.
+func (u *uncheckedCode) accessOfJoined(file *File) *access {
+	values, inferred := u.viewOfFile(file, ofValues), u.viewOfFile(file, ofInferable)
+	var own []types.Type
+	for _, d := range declarationsIn(file) {
+		for _, parameter := range typeParameters(d.builtAs(cmp.Or(d.receiver, d.name))) {
+			own = append(own, parameter)
+			for _, argument := range u.checkedArguments.actual(parameter) {
+				inferred.mentions = append(inferred.mentions, mention{argument, d.syntax.Pos()})
+			}
+		}
+	}
+	found := newAccess(passage{file, file.Syntax}, values, inferred)
+	found.inferable = append(found.inferable, own...)
+	return found
+}
+
+// addUntyped gives the untyped value to each passage that can get a value with no type.
+func (u *uncheckedCode) addUntyped() {
+	u.untyped = untypedValue{types: u.untypedValues(), standIn: newStandIn()}
+	mayBeInterface := hasInterface(u.untyped.types)
+	for _, code := range u.allAccess() {
 		if slices.ContainsFunc(slices.Collect(maps.Keys(code.obtainable)), isUnknown) {
-			found[at].hasUntyped, found[at].inferable = true, append(code.inferable, p.untyped.standIn)
+			code.hasUntyped, code.inferable = true, append(code.inferable, u.untyped.standIn)
 			if mayBeInterface {
 				code.obtainable[anyType] = code.syntax.Pos()
 			}
 		}
 	}
-	return found
-}
-
-func (p *pinner) indexUnseen() {
-	p.unseenAt, p.unseenNames = map[ast.Node]unseenPassage{}, map[string][]passage{}
-	for _, code := range p.unseen {
-		p.unseenAt[code.syntax] = code
-		for name := range code.names {
-			p.unseenNames[name] = append(p.unseenNames[name], code.passage)
-		}
-	}
-}
-
-// The type parameters of an unbuilt file's own declarations stand for all that this build's do.
-func (p *pinner) examine(code passage, own []declaration) unseenPassage {
-	values, all := p.viewOf(code, false), p.viewOf(code, true)
-	var inferable []types.Type
-	for _, d := range own {
-		for _, parameter := range typeParameters(d.builtAs(cmp.Or(d.receiver, d.name))) {
-			inferable = append(inferable, parameter)
-			for _, argument := range p.actual(parameter) {
-				all.mentions = append(all.mentions, mention{argument, d.syntax.Pos()})
-			}
-		}
-	}
-	inferable = slices.AppendSeq(inferable, maps.Keys(all.types()))
-	return unseenPassage{code, values.names, values.types(), inferable, false, all.parameters, all.demands}
 }
 
 // untypedValues returns what a value that has no type may be, if it isn't C's own. That's whatever
-// goes into an expression where a Go type is lost, or any unseen code can get from there.
-func (p *pinner) untypedValues(unseen []unseenPassage) map[types.Type]token.Pos {
-	v := p.newView(true)
-	for _, part := range p.skipped {
+// goes into an expression where a Go type is lost, or unchecked code can get from there.
+func (u *uncheckedCode) untypedValues() map[types.Type]token.Pos {
+	v := u.newView(ofInferable)
+	for _, part := range u.skipped {
 		ast.Inspect(part.syntax, func(node ast.Node) bool {
-			if p.losesType(node) {
-				v.add(passage{part.File, node}, token.NoPos)
+			if u.losesType(node) {
+				v.addSkipped(node)
 			}
-			return !p.isChecked(node) && !p.losesType(node)
+			return !u.isChecked(node) && !u.losesType(node)
 		})
 	}
-	for _, code := range unseen {
+	for _, code := range u.allAccess() {
 		maps.Copy(v.names, code.names)
 	}
 	return v.types()
 }
 
-// pinObtainable pins all that a passage can get.
-func (p *pinner) pinObtainable(code unseenPassage, reach reach) {
-	p.pinEach(code.obtainable, reach)
-	if code.hasUntyped && !p.untyped.isPinned[reach] {
-		p.untyped.isPinned[reach] = true
-		p.pinEach(p.untyped.types, reach)
-	}
-}
-
-// skippedAt returns the skipped part that a value is, or else one that can get nothing.
-func (p *pinner) skippedAt(value ast.Expr) unseenPassage { return p.unseenAt[ast.Unparen(value)] }
+// accessOfValue returns that of the skipped part that a value is, or nil if the value is checked.
+func (u *uncheckedCode) accessOfValue(value ast.Expr) *access { return u.accessAt[ast.Unparen(value)] }
 
 func hasInterface(found map[types.Type]token.Pos) bool {
 	for t := range found {

@@ -1,17 +1,16 @@
 package gosource
 
-// This file finds what the files outside the build declare, and what this build has in its place.
+// This file finds what the joined files declare, and what this build has in its place.
 
 import (
 	"go/ast"
 	"go/token"
 	"go/types"
-	"maps"
 	"path"
 	"slices"
 )
 
-// A declaration is one at the top level of a file outside the build.
+// A declaration is one at the top level of a joined file.
 type declaration struct {
 	passage
 	name     string
@@ -120,33 +119,47 @@ func (d declaration) namesake() types.Object {
 	return nil
 }
 
-// pinRedeclared pins what the built code would get in another build, and doesn't in this one. That
+// redeclarations has what the built code would get in another build, and doesn't in this one. That
 // code was checked with this build's declarations, so it isn't known what it would do with them.
-func (p *pinner) pinRedeclared(file *File) {
-	all := declarationsIn(file)
-	for _, d := range all {
-		all = append(all, d.fields()...)
-	}
-	for _, d := range all {
-		namesake := d.namesake()
-		if namesake == nil {
-			continue
+type redeclarations struct {
+	gained         map[types.Type]token.Pos
+	gainsInterface bool // Something is an interface in another build, and not in this one.
+}
+
+func (from *viewer) findRedeclarations() redeclarations {
+	found := redeclarations{gained: map[types.Type]token.Pos{}}
+	for _, file := range from.joinedFiles {
+		all := declarationsIn(file)
+		for _, d := range all {
+			all = append(all, d.fields()...)
 		}
-		v := p.newView(false)
-		v.enter(d, token.NoPos)
-		there := v.types()
-		v.mentions = []mention{{namesake.Type(), namesake.Pos()}}
-		here := v.types()
-		if hasInterface(there) && !hasInterface(here) && !is[*types.Struct](namesake.Type().Underlying()) {
-			p.gainsInterface = true
-		}
-		if is[*types.TypeName](namesake) { // It may store its arguments there.
-			for _, parameter := range typeParameters(namesake) {
-				p.pinLayout(parameter, stored, Unchecked, d.syntax.Pos())
+		for _, d := range all {
+			if namesake := d.namesake(); namesake != nil {
+				found.add(d, namesake, from.newView(ofValues))
 			}
-			continue
 		}
-		maps.DeleteFunc(there, func(t types.Type, _ token.Pos) bool { return here[t].IsValid() })
-		p.pinEach(there, stored)
+	}
+	return found
+}
+
+// add takes an empty view.
+func (found *redeclarations) add(d declaration, namesake types.Object, v *view) {
+	v.enter(d, token.NoPos)
+	there := v.types()
+	v.mentions = []mention{{namesake.Type(), namesake.Pos()}}
+	here := v.types()
+	if hasInterface(there) && !hasInterface(here) && !is[*types.Struct](namesake.Type().Underlying()) {
+		found.gainsInterface = true
+	}
+	if is[*types.TypeName](namesake) { // It may store its arguments there.
+		for _, parameter := range typeParameters(namesake) {
+			keepFirst(found.gained, types.Type(parameter), d.syntax.Pos())
+		}
+		return
+	}
+	for t, pos := range there {
+		if !here[t].IsValid() {
+			keepFirst(found.gained, t, pos)
+		}
 	}
 }

@@ -7,49 +7,41 @@ import (
 	"go/ast"
 	"go/token"
 	"go/types"
+	"maps"
 	"slices"
 )
 
-// addUnseenArguments lets the type parameters that such code uses stand for those types.
-func (p *pinner) addUnseenArguments() {
-	for _, code := range p.unseen {
+// allArguments returns the checked code's type arguments together with those.
+func (u *uncheckedCode) allArguments() typeArguments {
+	all := maps.Clone(u.checkedArguments)
+	all[u.untyped.standIn] = slices.Collect(maps.Keys(u.untyped.types))
+	for _, code := range u.allAccess() {
 		if len(code.parameters) == 0 {
 			continue
 		}
 
 		// An interface would have an encoder's argument count as lost, so it takes a value of one.
 		arguments := slices.DeleteFunc(slices.Clone(code.inferable), func(t types.Type) bool {
-			return !is[*types.TypeParam](t) && slices.ContainsFunc(p.reachable(elements, t), types.IsInterface)
+			return !is[*types.TypeParam](t) && slices.ContainsFunc(all.reachable(elements, t), types.IsInterface)
 		})
 		if hasInterface(code.obtainable) {
 			arguments = append(arguments, anyType)
 		}
-		standIn := p.standInFor(arguments)
+		standIn := newStandIn()
+		all[standIn] = arguments
 		for parameter := range code.parameters {
-			p.arguments[parameter] = append(p.arguments[parameter], standIn)
+			all[parameter] = append(all[parameter], standIn)
 		}
 	}
+	return all
 }
 
-// standInFor makes a type parameter that stands for any of these types.
-func (p *pinner) standInFor(arguments []types.Type) types.Type {
-	standIn := types.NewTypeParam(types.NewTypeName(token.NoPos, nil, "_", nil), anyType)
-	p.arguments[standIn] = arguments
-	return standIn
+// A stand-in is a type parameter that's made up, so that one list of arguments can be shared.
+func newStandIn() types.Type {
+	return types.NewTypeParam(types.NewTypeName(token.NoPos, nil, "_", nil), anyType)
 }
 
-// pinUnbuiltGenerics does as much for generic code that's itself outside the build.
-func (p *pinner) pinUnbuiltGenerics() {
-	for _, code := range p.unseen {
-		for reason, pos := range code.demands {
-			for _, t := range code.inferable {
-				p.pinLayout(t, stored, reason, pos)
-			}
-		}
-	}
-}
-
-// addDemands adds the reasons that an unbuilt generic declaration gives to keep its arguments' layout.
+// addDemands adds the reasons that a joined file's generic code gives to keep its arguments' layout.
 // An encoder isn't among them, since there its argument counts as lost.
 func addDemands(declaration passage, demands map[Reason]token.Pos) {
 	if declaration.imports("C") || declaration.imports("unsafe") {

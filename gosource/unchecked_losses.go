@@ -1,8 +1,6 @@
 package gosource
 
-// This file allows for what happens to interface values out of the type checker's sight: in
-// reflection, in a dependency's functions, in the files that aren't built for the target, and in
-// the code that can't be checked without C.
+// This file allows for what unchecked code could do with an encoder's arguments.
 
 import (
 	"go/ast"
@@ -13,95 +11,62 @@ import (
 	"strings"
 )
 
-// withUnseenBoxes adds the types that such code may put in an interface.
-func (p *pinner) withUnseenBoxes(boxed []types.Type) []types.Type {
-	for _, code := range p.unseen {
-		boxed = append(boxed, code.inferable...)
-	}
-	for name, instance := range p.Info.Instances {
-		if from := p.Info.Uses[name].Pkg().Path(); from == "reflect" || p.dependencies[from] != nil {
-			boxed = slices.AppendSeq(boxed, instance.TypeArgs.Types())
-		}
-	}
-	if p.imports("reflect") && p.unseenNames["Interface"] != nil {
-		return p.reachable(contents, boxed...)
-	}
-	for _, selection := range p.Info.Selections {
-		if qualifiedName(selection.Obj()) == "reflect.Interface" {
-			return p.reachable(contents, boxed...)
-		}
-	}
-	return boxed
-}
-
-// A decoder that's given a pointer in an interface can set the exported fields behind it.
-func (t *trace) checkReflection() {
-	if !t.imports("reflect") && !t.imports("encoding/gob") && len(t.dependencies) == 0 {
-		return
-	}
-	var pointers []types.Type
-	for _, boxed := range t.actual(t.boxed()...) {
-		if !is[*types.Struct](boxed.Underlying()) {
-			pointers = append(pointers, boxed)
-		}
-	}
-	for _, reached := range t.reachable(contents, pointers...) {
-		if holder, ok := reached.Underlying().(*types.Struct); ok {
-			for field := range holder.Fields() {
-				if field.Exported() {
-					t.lose(field)
-				}
-			}
-		}
-	}
-}
-
-// Unseen code may call or assign to whatever it names, and may call the encoder itself.
-func (t *trace) checkUnseen() {
+// Unchecked code may call or assign to whatever it names, and may call the encoder itself.
+func (t *trace) checkUnchecked() {
 	for holder, pins := range t.pins {
 		if pins[Unchecked].IsValid() { // A literal can set its fields without naming them.
 			t.lose(slices.Collect(holder.Fields())...)
 		}
 	}
 	for variable := range t.variables {
-		if t.isNamedUnseen(variable) {
+		if t.isNamedUnchecked(variable) {
 			t.lose(variable)
 		}
 	}
-	givesInterface := map[string]bool{} // By folder, for the files outside the build.
-	for _, code := range t.unseen {
-		if !code.isSkipped() && t.mayGiveInterface(code) {
+	t.checkUncheckedCalls()
+}
+
+// A call of the encoder is lost if an interface could get to it, or if it's in a joined file's generic code.
+func (t *trace) checkUncheckedCalls() {
+	givesInterface := map[string]bool{} // By folder.
+	for _, code := range t.unchecked.joinedAccess {
+		if t.mayGiveInterface(code) {
 			givesInterface[path.Dir(code.Path)] = true
 		}
 	}
-	for _, code := range t.unseen {
-		if code.isSkipped() {
-			if pos := code.firstEncoding(t.encoder); pos.IsValid() && t.mayGiveInterface(code) {
+	for _, file := range t.joinedFiles {
+		for _, top := range file.Syntax.Decls {
+			if pos := (passage{file, top}).firstEncoding(t.encoder); pos.IsValid() && (isGeneric(top) || givesInterface[path.Dir(file.Path)]) {
 				t.loseCall(pos)
 			}
-			continue
 		}
-		for _, top := range code.Syntax.Decls {
-			if pos := (passage{code.File, top}).firstEncoding(t.encoder); pos.IsValid() && (isGeneric(top) || givesInterface[path.Dir(code.Path)]) {
-				t.loseCall(pos)
-			}
+	}
+	for _, code := range t.unchecked.skippedAccess {
+		if pos := code.firstEncoding(t.encoder); pos.IsValid() && t.mayGiveInterface(code) {
+			t.loseCall(pos)
 		}
 	}
 }
 
+// hidesInterface is true of a value that's a skipped part, and may be an interface.
+func (t *trace) hidesInterface(value ast.Expr) bool {
+	code := t.unchecked.accessOfValue(value)
+	return code != nil && t.mayGiveInterface(code)
+}
+
 // encoding/asn1 also looks into a struct's interfaces.
-func (t *trace) mayGiveInterface(code unseenPassage) bool {
+func (t *trace) mayGiveInterface(code *access) bool {
 	for known := range code.obtainable {
 		if is[*types.Struct](known.Underlying()) && t.hidesType(known) {
 			return true
 		}
 	}
-	return hasInterface(code.obtainable) || t.encoder == asn1Encoder && code.hasUntyped && t.hidesType(t.untyped.standIn)
+	return hasInterface(code.obtainable) || t.encoder == asn1Encoder && code.hasUntyped && t.hidesType(t.unchecked.untyped.standIn)
 }
 
-func (t *trace) isNamedUnseen(object types.Object) bool {
+func (t *trace) isNamedUnchecked(object types.Object) bool {
 	isMember := object.Parent() == nil // It's a field or a method, so it needs no import.
-	return slices.ContainsFunc(t.unseenNames[object.Name()], func(code passage) bool {
+	return slices.ContainsFunc(t.unchecked.passagesNaming[object.Name()], func(code passage) bool {
 		if isMember || object.Parent() == object.Pkg().Scope() {
 			return slices.Contains(code.visible, object.Pkg()) || isMember && object.Exported()
 		}

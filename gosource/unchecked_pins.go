@@ -10,53 +10,72 @@ import (
 	"strings"
 )
 
-// pinUncheckedNames pins the structs that such code could build by position.
-func (p *pinner) pinUncheckedNames() {
-	for _, file := range p.allUncheckedFiles() {
-		for _, name := range namesUsed(file.Syntax, file.canReadBytes()) {
+// pinNames pins the structs that it could build by position.
+func (u *uncheckedCode) pinNames(p *pinner) {
+	for _, file := range u.allUncheckedFiles() {
+		namesIn := namesOutsideSignatures
+		if file.canReadBytes() { // It may get at a parameter's bytes.
+			namesIn = allNames
+		}
+		for _, name := range namesIn(file.Syntax) {
 			for _, pkg := range file.visible {
 				p.pinBuildable(pkg.Scope().Lookup(name.Name), name.Pos())
 			}
-			p.pinBuildable(p.Info.Uses[name], name.Pos())
+			p.pinBuildable(u.Info.Uses[name], name.Pos())
 		}
 	}
-	for _, part := range p.skipped {
+	for _, part := range u.skipped {
 		p.pinLayout(part.within, nearest, Unchecked, part.syntax.Pos())
-		for _, name := range namesUsed(part.syntax, false) {
-			p.pinBuildable(p.meanings[name], name.Pos())
+		for _, name := range namesOutsideSignatures(part.syntax) {
+			p.pinBuildable(u.meanings[name], name.Pos())
 		}
 	}
 }
 
-// pinUncheckedBytes pins those whose bytes it could depend on.
-func (p *pinner) pinUncheckedBytes() {
-	for _, file := range p.cgoFiles {
-		p.pinEach(p.viewOf(passage{file, file.Syntax}, false).types(), file.reachOfBytes())
+// pinBytes pins those whose bytes it could depend on.
+func (u *uncheckedCode) pinBytes(p *pinner) {
+	for _, file := range u.cgoFiles {
+		p.pinEach(u.viewOfFile(file, ofValues).types(), file.reachOfBytes())
 	}
-	for _, file := range p.joinedFiles {
-		if file.canReadBytes() {
-			p.pinObtainable(p.unseenAt[file.Syntax], file.reachOfBytes())
-		}
-		p.pinRedeclared(file)
-	}
-	for _, code := range p.unseen {
-		if code.isSkipped() {
-			p.pinSkippedBytes(code)
+	for _, code := range u.joinedAccess {
+		if code.canReadBytes() {
+			u.pinObtainable(p, code, code.reachOfBytes())
 		}
 	}
-	p.pinUnbuiltGenerics()
+	p.pinEach(u.redeclared.gained, stored)
+	for _, code := range u.skippedAccess {
+		u.pinSkippedBytes(p, code)
+	}
+
+	// A joined file's generic code may be given any type that could be inferred where it's used.
+	for _, code := range u.allAccess() {
+		for reason, pos := range code.demands {
+			for _, t := range code.inferable {
+				p.pinLayout(t, stored, reason, pos)
+			}
+		}
+	}
 }
 
 // A skipped part is judged by what it names, and not by what its file imports.
-func (p *pinner) pinSkippedBytes(code unseenPassage) {
-	for _, name := range namesUsed(code.syntax, true) {
-		switch object := p.meanings[name]; {
+func (u *uncheckedCode) pinSkippedBytes(p *pinner, code *access) {
+	for _, name := range allNames(code.syntax) {
+		switch object := u.meanings[name]; {
 		case object == nil:
 		case encoderOf(object) == asn1Encoder, is[*types.Func](object) && isSystemCall(object):
-			p.pinObtainable(code, everything)
+			u.pinObtainable(p, code, everything)
 		case encoderOf(object) != "", object.Pkg() == types.Unsafe, isUnsafePointer(object.Type()):
-			p.pinObtainable(code, stored)
+			u.pinObtainable(p, code, stored)
 		}
+	}
+}
+
+// pinObtainable pins all that a passage can get.
+func (u *uncheckedCode) pinObtainable(p *pinner, code *access, reach reach) {
+	p.pinEach(code.obtainable, reach)
+	if code.hasUntyped && !u.untyped.isPinned[reach] {
+		u.untyped.isPinned[reach] = true
+		p.pinEach(u.untyped.types, reach)
 	}
 }
 
@@ -66,14 +85,12 @@ func (p *pinner) pinEach(found map[types.Type]token.Pos, reach reach) {
 	}
 }
 
-// uncheckedTwins returns the fieldNames of each struct that unchecked code declares or names. The
-// code may convert a value to one of them, without ever naming the value's own type.
-func (p *pinner) uncheckedTwins() map[string]token.Pos {
+// twins returns the fieldNames of each struct that unchecked code declares, or that it has pinned.
+// The code may convert a value to one of them, without ever naming the value's own type.
+func (u *uncheckedCode) twins(pinned structPlaces) map[string]token.Pos {
 	twins := map[string]token.Pos{}
-	for t, pins := range p.pins {
-		if pos, ok := pins[Unchecked]; ok {
-			keepFirst(twins, fieldNames(t), pos)
-		}
+	for t, pos := range pinned {
+		keepFirst(twins, fieldNames(t), pos)
 	}
 	addWritten := func(top ast.Node) {
 		for node := range ast.Preorder(top) {
@@ -82,10 +99,10 @@ func (p *pinner) uncheckedTwins() map[string]token.Pos {
 			}
 		}
 	}
-	for _, file := range p.allUncheckedFiles() {
+	for _, file := range u.allUncheckedFiles() {
 		addWritten(file.Syntax)
 	}
-	for _, part := range p.skipped {
+	for _, part := range u.skipped {
 		addWritten(part.syntax)
 	}
 	return twins
@@ -120,10 +137,20 @@ func (file *File) reachOfBytes() reach {
 	return stored
 }
 
-// namesUsed leaves out the names in a function's signature, as a literal has to name its type
-// again. That doesn't hold for a file that may get at a parameter's bytes, or for a generic
-// receiver, which gives new names to its type parameters.
-func namesUsed(top ast.Node, readsBytes bool) []*ast.Ident {
+func allNames(top ast.Node) []*ast.Ident {
+	var names []*ast.Ident
+	ast.Inspect(top, func(node ast.Node) bool {
+		if name, ok := node.(*ast.Ident); ok {
+			names = append(names, name)
+		}
+		return true
+	})
+	return names
+}
+
+// namesOutsideSignatures leaves out the names in a function's signature, as a literal has to name its
+// type again. That doesn't hold for a generic receiver, which gives new names to its type parameters.
+func namesOutsideSignatures(top ast.Node) []*ast.Ident {
 	var names []*ast.Ident
 	signatures := map[*ast.FieldList]bool{}
 	ast.Inspect(top, func(node ast.Node) bool {
@@ -132,7 +159,7 @@ func namesUsed(top ast.Node, readsBytes bool) []*ast.Ident {
 			signatures[node.Recv] = node.Recv != nil && !isGeneric(node)
 			signatures[node.Type.Params], signatures[node.Type.Results] = node.Body != nil, node.Body != nil
 		case *ast.FieldList:
-			return readsBytes || !signatures[node] || has[*ast.CompositeLit](node)
+			return !signatures[node] || has[*ast.CompositeLit](node)
 		case *ast.Ident:
 			names = append(names, node)
 		}

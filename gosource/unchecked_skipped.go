@@ -11,8 +11,8 @@ import (
 	"slices"
 )
 
-// A skippedPart is an expression that has no type, or a statement that stores a value in one. It's
-// as large as it can be, though there may be checked expressions within it.
+// A skippedPart is a node that lacks a type. It's as large as it can be, though there may be checked
+// expressions within it.
 type skippedPart struct {
 	passage
 	within types.Type // If it's a literal that leaves its type out, that of the literal around it.
@@ -32,11 +32,11 @@ func (m *Module) findSkipped() []skippedPart {
 		inspectPaths(file.Syntax, func(path nodePath) {
 			isInPart = isInPart[:len(path)-1]
 			isInside := len(isInPart) > 0 && isInPart[len(isInPart)-1]
-			isSkipped := m.isSkipped(path.node())
-			if isSkipped && !isInside {
+			lacksType := m.lacksType(path.node())
+			if lacksType && !isInside {
 				found = append(found, skippedPart{passage{file, path.node()}, m.impliedBy(path)})
 			}
-			isInPart = append(isInPart, isSkipped || isInside && !m.isChecked(path.node()))
+			isInPart = append(isInPart, lacksType || isInside && !m.isChecked(path.node()))
 		})
 	}
 	return found
@@ -55,7 +55,8 @@ func (m *Module) impliedBy(path nodePath) types.Type {
 
 func isUnknown(t types.Type) bool { return t == nil || t.Underlying() == types.Typ[types.Invalid] }
 
-func (m *Module) isSkipped(node ast.Node) bool {
+// lacksType is true of an expression that has no type, and of a statement that stores a value in one.
+func (m *Module) lacksType(node ast.Node) bool {
 	switch node := node.(type) {
 	case *ast.Ident:
 		switch object := m.Info.Uses[node].(type) {
@@ -66,13 +67,13 @@ func (m *Module) isSkipped(node ast.Node) bool {
 			return isUnknown(object.Type())
 		}
 	case *ast.AssignStmt:
-		return slices.ContainsFunc(node.Lhs, func(target ast.Expr) bool { return m.isSkipped(ast.Unparen(target)) })
+		return slices.ContainsFunc(node.Lhs, func(target ast.Expr) bool { return m.lacksType(ast.Unparen(target)) })
 	case *ast.SendStmt:
-		return m.isSkipped(ast.Unparen(node.Chan))
+		return m.lacksType(ast.Unparen(node.Chan))
 	case *ast.CallExpr:
 		return isUnknown(m.Info.TypeOf(node)) || m.lacksInstance(node.Fun) || slices.ContainsFunc(node.Args, m.lacksInstance)
 	case *ast.SelectorExpr:
-		return m.isSkipped(node.Sel)
+		return m.lacksType(node.Sel)
 	case *ast.BasicLit, *ast.Ellipsis, *ast.FuncType, *ast.KeyValueExpr, *ast.ParenExpr:
 		// These needn't have a type of their own.
 	case *ast.TypeAssertExpr:
@@ -86,7 +87,7 @@ func (m *Module) isSkipped(node ast.Node) bool {
 // isChecked is true of an expression whose type is known, though those of its parts may not be.
 func (m *Module) isChecked(node ast.Node) bool {
 	expr, ok := node.(ast.Expr)
-	return ok && !isUnknown(m.Info.Types[expr].Type) && !m.isSkipped(expr) && !m.lacksInstance(expr)
+	return ok && !isUnknown(m.Info.Types[expr].Type) && !m.lacksType(expr) && !m.lacksInstance(expr)
 }
 
 // losesType is true of an expression that has no type though it may have one in Go, such as [N]T,
@@ -94,11 +95,11 @@ func (m *Module) isChecked(node ast.Node) bool {
 func (m *Module) losesType(node ast.Node) bool {
 	switch node := node.(type) {
 	case *ast.ArrayType:
-		return m.Info.TypeOf(node) != nil && m.isSkipped(node)
+		return m.Info.TypeOf(node) != nil && m.lacksType(node)
 	case *ast.CallExpr:
-		return isUnknown(m.Info.TypeOf(node)) && !m.isSkipped(ast.Unparen(node.Fun))
+		return isUnknown(m.Info.TypeOf(node)) && !m.lacksType(ast.Unparen(node.Fun))
 	case *ast.TypeAssertExpr:
-		return m.isSkipped(node)
+		return m.lacksType(node)
 	}
 	return false
 }

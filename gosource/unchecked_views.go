@@ -1,7 +1,7 @@
 package gosource
 
-// This file finds what code that isn't type-checked can get hold of. It goes by names, and follows
-// them through the declarations of the other files outside the build.
+// This file finds what a passage of unchecked code can get hold of. It goes by names, and follows them
+// through the declarations of the joined files.
 
 import (
 	"cmp"
@@ -12,18 +12,31 @@ import (
 	"slices"
 )
 
-// isSkipped is true of a part of a built file, where names have been looked up in their scopes.
-func (code passage) isSkipped() bool { return code.Package != nil && code.syntax != code.Syntax }
+// A viewer has what it takes to follow a name.
+type viewer struct {
+	*Module
+	checkedArguments typeArguments
+	declarations     map[declaredName][]declaration // Those of the joined files.
+	meanings         map[*ast.Ident]types.Object    // Of the names in the skipped parts.
+}
+
+// A viewKind says which types a view takes in.
+type viewKind int
+
+const (
+	ofValues    viewKind = iota // Those of the values that the passage can get.
+	ofInferable                 // Those, and any others that Go could infer there as type arguments.
+)
 
 // A view has what a passage refers to, itself or by way of those declarations.
 type view struct {
-	*pinner
-	infers   bool // It takes in the types that Go could infer, and not just those of values.
+	*viewer
+	kind     viewKind
 	names    map[string]bool
 	mentions []mention
 	entered  map[ast.Node]bool
 
-	// If it infers, these come from the generic code that it uses.
+	// In a view ofInferable, these come from the generic code that the passage uses.
 	parameters map[*types.TypeParam]bool // Of the code that's built.
 	demands    map[Reason]token.Pos      // Of the code that isn't.
 }
@@ -36,10 +49,10 @@ type mention struct {
 
 var anyType = types.Universe.Lookup("any").Type()
 
-func (p *pinner) newView(infers bool) *view {
+func (from *viewer) newView(kind viewKind) *view {
 	return &view{
-		pinner:     p,
-		infers:     infers,
+		viewer:     from,
+		kind:       kind,
 		names:      map[string]bool{},
 		entered:    map[ast.Node]bool{},
 		parameters: map[*types.TypeParam]bool{},
@@ -47,16 +60,36 @@ func (p *pinner) newView(infers bool) *view {
 	}
 }
 
-func (p *pinner) viewOf(code passage, infers bool) *view {
-	v := p.newView(infers)
-	v.add(code, token.NoPos)
+func (from *viewer) viewOfFile(file *File, kind viewKind) *view {
+	v := from.newView(kind)
+	v.addByNames(passage{file, file.Syntax}, token.NoPos)
 	return v
 }
 
-// Within a declaration, via is the name that led to it.
-func (v *view) add(code passage, via token.Pos) {
+func (from *viewer) viewOfSkipped(part skippedPart, kind viewKind) *view {
+	v := from.newView(kind)
+	v.addSkipped(part.syntax)
+	return v
+}
+
+// addByNames takes each name for anything that it could mean. Within a declaration, via is the name
+// that led to it.
+func (v *view) addByNames(code passage, via token.Pos) {
 	ast.Inspect(code.syntax, func(node ast.Node) bool {
-		if code.isSkipped() && v.isChecked(node) {
+		switch node := node.(type) {
+		case *ast.InterfaceType:
+			v.mentions = append(v.mentions, mention{anyType, cmp.Or(via, node.Pos())})
+		case *ast.Ident:
+			v.addName(code.File, node.Name, cmp.Or(via, node.Pos()))
+		}
+		return true
+	})
+}
+
+// addSkipped is for a skipped part or a piece of one, whose names have been looked up in their scopes.
+func (v *view) addSkipped(syntax ast.Node) {
+	ast.Inspect(syntax, func(node ast.Node) bool {
+		if v.isChecked(node) {
 			for _, t := range v.valueTypes([]ast.Expr{node.(ast.Expr)}) {
 				v.mentions = append(v.mentions, mention{t, node.Pos()})
 			}
@@ -64,13 +97,9 @@ func (v *view) add(code passage, via token.Pos) {
 		}
 		switch node := node.(type) {
 		case *ast.InterfaceType:
-			v.mentions = append(v.mentions, mention{anyType, cmp.Or(via, node.Pos())})
+			v.mentions = append(v.mentions, mention{anyType, node.Pos()})
 		case *ast.Ident:
-			if code.isSkipped() {
-				v.addLookedUp(node)
-			} else {
-				v.addName(code.File, node.Name, cmp.Or(via, node.Pos()))
-			}
+			v.addLookedUp(node)
 		}
 		return true
 	})
@@ -126,7 +155,7 @@ func (v *view) addMember(name string, pos token.Pos) {
 func (v *view) addObject(object types.Object, pos token.Pos) {
 	v.mentions = append(v.mentions, mention{object.Type(), pos})
 	parameters := typeParameters(object)
-	if !v.infers || len(parameters) == 0 || v.parameters[parameters[0]] {
+	if v.kind != ofInferable || len(parameters) == 0 || v.parameters[parameters[0]] {
 		return
 	}
 	for _, parameter := range parameters {
@@ -134,7 +163,7 @@ func (v *view) addObject(object types.Object, pos token.Pos) {
 	}
 
 	// Go infers the T of interface{ Next() T } from a method that the caller never names.
-	for _, part := range v.reachable(partsInUse, object.Type()) {
+	for _, part := range v.checkedArguments.reachable(partsInUse, object.Type()) {
 		if part, ok := part.Underlying().(*types.Interface); ok {
 			for method := range part.Methods() {
 				v.addMember(method.Name(), pos)
@@ -150,15 +179,15 @@ func (v *view) enter(d declaration, via token.Pos) {
 	}
 	v.entered[d.syntax] = true
 	switch function, isFunction := d.syntax.(*ast.FuncDecl); {
-	case v.infers && isGeneric(d.syntax):
+	case v.kind == ofInferable && isGeneric(d.syntax):
 		addDemands(d.passage, v.demands)
-		v.add(d.passage, via)
+		v.addByNames(d.passage, via)
 	case !isFunction:
-		v.add(d.passage, via)
-	case v.infers:
-		v.add(passage{d.File, function.Type}, via)
+		v.addByNames(d.passage, via)
+	case v.kind == ofInferable:
+		v.addByNames(passage{d.File, function.Type}, via)
 	case function.Type.Results != nil:
-		v.add(passage{d.File, function.Type.Results}, via)
+		v.addByNames(passage{d.File, function.Type.Results}, via)
 	}
 }
 
@@ -203,11 +232,11 @@ func (v *view) stepsFrom(t types.Type) []types.Type {
 		}
 	case *types.Signature:
 		next = append(next, typesOf(t.Results())...)
-		if v.infers {
+		if v.kind == ofInferable {
 			next = append(next, typesOf(t.Params())...)
 		}
 	}
-	if named, ok := types.Unalias(t).(*types.Named); ok && v.infers {
+	if named, ok := types.Unalias(t).(*types.Named); ok && v.kind == ofInferable {
 		next = slices.AppendSeq(next, named.TypeArgs().Types())
 	}
 	for _, owner := range []types.Type{types.Unalias(t), t.Underlying()} {

@@ -554,7 +554,7 @@ test "a name from C costs nothing where the struct is checked, or is only read" 
   ) == []
 }
 
-test "unseen code protects what encoding/asn1 or reflection leads to from a struct" {
+test "unchecked code protects what encoding/asn1 or reflection leads to from a struct" {
   (imported, statement) = each(
     ("encoding/asn1", `asn1.Marshal(bag)`),
     ("encoding/asn1", `asn1.Marshal(envelope)`),
