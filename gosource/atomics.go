@@ -30,22 +30,22 @@ func (p *pinner) pinCounterHolders() {
 }
 
 // If an operation is handed its pointer, that may be any 64-bit field whose address is taken.
-func (p *pinner) findCounters() counters {
+func (m *Module) findCounters() counters {
 	found, addressed, isAnyHanded := counters{}, counters{}, false
-	for _, file := range p.Files {
+	for _, file := range m.Files {
 		for node := range ast.Preorder(file.Syntax) {
 			switch node := node.(type) {
 			case *ast.CallExpr:
-				if name := qualifiedName(p.callee(node)); strings.HasPrefix(name, "sync/atomic.") && strings.HasSuffix(name, "64") {
-					address, _ := p.unconverted(node.Args[0])
-					if variable := p.addressedBy(address); variable != nil {
+				if name := qualifiedName(m.callee(node)); strings.HasPrefix(name, "sync/atomic.") && strings.HasSuffix(name, "64") {
+					address, _ := m.unconverted(node.Args[0])
+					if variable := m.addressedBy(address); variable != nil {
 						found[variable] = node.Pos()
 					} else {
 						isAnyHanded = true
 					}
 				}
 			case ast.Expr:
-				if variable := p.addressedBy(node); variable != nil && mayBe64Bit(variable.Type()) {
+				if variable := m.addressedBy(node); variable != nil && mayBe64Bit(variable.Type()) {
 					addressed[variable] = node.Pos()
 				}
 			}
@@ -58,17 +58,17 @@ func (p *pinner) findCounters() counters {
 }
 
 // addressedBy returns the variable or field n, given &s.n, s.n[:] or s.n.Method, and otherwise nil.
-func (p *pinner) addressedBy(expr ast.Expr) *types.Var {
+func (m *Module) addressedBy(expr ast.Expr) *types.Var {
 	switch expr := expr.(type) {
 	case *ast.UnaryExpr:
 		if expr.Op == token.AND {
-			return p.variableAt(expr.X)
+			return m.variableAt(expr.X)
 		}
 	case *ast.SliceExpr:
-		return p.variableAt(expr.X)
+		return m.variableAt(expr.X)
 	case *ast.SelectorExpr:
-		if method := p.Info.Selections[expr]; method != nil && method.Kind() == types.MethodVal {
-			receiver, t := p.variableAt(expr.X), method.Recv()
+		if method := m.Info.Selections[expr]; method != nil && method.Kind() == types.MethodVal {
+			receiver, t := m.variableAt(expr.X), method.Recv()
 			for _, embedded := range method.Index()[:len(method.Index())-1] {
 				field := possibleStructs(t)[0].Field(embedded)
 				receiver, t = field.Origin(), field.Type()

@@ -11,19 +11,19 @@ import (
 )
 
 type boxFinder struct {
-	*pinner
+	*flows
 	found []types.Type
 }
 
 // findBoxed returns the types of those values.
-func (p *pinner) findBoxed() []types.Type {
-	b := &boxFinder{pinner: p}
-	for _, file := range p.Files {
+func (f *flows) findBoxed() []types.Type {
+	b := &boxFinder{flows: f}
+	for _, file := range f.Files {
 		for node := range ast.Preorder(file.Syntax) {
 			b.visit(node)
 		}
 	}
-	return p.withHiddenBoxes(b.found)
+	return f.withHiddenBoxes(b.found)
 }
 
 func isBox(t types.Type) bool {
@@ -149,21 +149,21 @@ func (b *boxFinder) visitReturns(body *ast.BlockStmt, function types.Type) {
 }
 
 // withHiddenBoxes adds the types that unchecked code, a dependency or reflection may put in an interface.
-func (p *pinner) withHiddenBoxes(boxed []types.Type) []types.Type {
-	for _, code := range p.unchecked.allAccess() {
+func (f *flows) withHiddenBoxes(boxed []types.Type) []types.Type {
+	for _, code := range f.unchecked.allAccess() {
 		boxed = append(boxed, code.inferable...)
 	}
-	for name, instance := range p.Info.Instances {
-		if from := p.Info.Uses[name].Pkg().Path(); from == "reflect" || p.dependencies[from] != nil {
+	for name, instance := range f.Info.Instances {
+		if from := f.Info.Uses[name].Pkg().Path(); from == "reflect" || f.dependencies[from] != nil {
 			boxed = slices.AppendSeq(boxed, instance.TypeArgs.Types())
 		}
 	}
-	if p.imports("reflect") && p.unchecked.passagesNaming["Interface"] != nil {
-		return p.reachable(contents, boxed...)
+	if f.imports("reflect") && f.unchecked.passagesNaming["Interface"] != nil {
+		return f.reachable(contents, boxed...)
 	}
-	for _, selection := range p.Info.Selections {
+	for _, selection := range f.Info.Selections {
 		if qualifiedName(selection.Obj()) == "reflect.Interface" {
-			return p.reachable(contents, boxed...)
+			return f.reachable(contents, boxed...)
 		}
 	}
 	return boxed

@@ -132,20 +132,20 @@ func (p *pinner) pinContainers(address ast.Expr, reason Reason) {
 }
 
 // containers returns the structs in whose own bytes an expression such as &a.b[2].c lies.
-func (p *pinner) containers(expr ast.Expr) []*types.Struct {
+func (m *Module) containers(expr ast.Expr) []*types.Struct {
 	switch expr := ast.Unparen(expr).(type) {
 	case *ast.UnaryExpr:
-		return p.containers(expr.X)
+		return m.containers(expr.X)
 	case *ast.IndexExpr:
-		if t := p.Info.TypeOf(expr.X); t != nil && is[*types.Array](t.Underlying()) {
-			return p.containers(expr.X)
+		if t := m.Info.TypeOf(expr.X); t != nil && is[*types.Array](t.Underlying()) {
+			return m.containers(expr.X)
 		}
 	case *ast.SelectorExpr:
-		selection := p.Info.Selections[expr]
+		selection := m.Info.Selections[expr]
 		if selection == nil || selection.Kind() != types.FieldVal {
 			return nil
 		}
-		found, t := p.containers(expr.X), selection.Recv()
+		found, t := m.containers(expr.X), selection.Recv()
 		for _, index := range selection.Index() {
 			if pointer, ok := t.Underlying().(*types.Pointer); ok {
 				found, t = nil, pointer.Elem()

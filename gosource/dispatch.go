@@ -15,9 +15,9 @@ type dispatch struct {
 	receivers []types.Type                  // What's put in an interface or is a type argument.
 }
 
-func (p *pinner) findDispatch() dispatch {
+func (f *flows) findDispatch() dispatch {
 	d := dispatch{called: map[string][]*types.Interface{}, declared: map[string][]*types.Signature{}}
-	for _, selection := range p.Info.Selections {
+	for _, selection := range f.Info.Selections {
 		if method, ok := selection.Obj().(*types.Func); ok && method.Signature().Recv() != nil {
 			if owner, ok := method.Signature().Recv().Type().Underlying().(*types.Interface); ok {
 				d.called[method.Id()] = append(d.called[method.Id()], owner)
@@ -25,13 +25,13 @@ func (p *pinner) findDispatch() dispatch {
 		}
 	}
 
-	known := slices.Clone(p.expressionTypes())
-	for _, pkg := range packagesOf(p.Files...) {
+	known := slices.Clone(f.expressionTypes())
+	for _, pkg := range packagesOf(f.Files...) {
 		for _, name := range pkg.Scope().Names() {
 			known = append(known, pkg.Scope().Lookup(name).Type())
 		}
 	}
-	for _, t := range p.reachable(components, known...) {
+	for _, t := range f.reachable(components, known...) {
 		if t, ok := t.Underlying().(*types.Interface); ok {
 			for method := range t.Methods() {
 				d.declared[method.Id()] = append(d.declared[method.Id()], method.Signature())
@@ -39,11 +39,11 @@ func (p *pinner) findDispatch() dispatch {
 		}
 	}
 
-	receivers := slices.Clone(p.boxed())
-	for _, arguments := range p.typeArguments {
+	receivers := slices.Clone(f.boxed())
+	for _, arguments := range f.typeArguments {
 		receivers = append(receivers, arguments...)
 	}
-	d.receivers = p.actual(receivers...)
+	d.receivers = f.actual(receivers...)
 	return d
 }
 

@@ -40,39 +40,32 @@ type encoding struct {
 	t       types.Type
 }
 
-func (p *pinner) pinEncoderArguments() {
-	given := sources{}
-	var encodings []encoding
-	for _, file := range p.Files {
+// encodings has each of those in the checked code, and the sources through which they're traced.
+type encodings struct {
+	all   []encoding
+	given sources
+}
+
+func (m *Module) findEncodings() encodings {
+	found := encodings{given: sources{}}
+	for _, file := range m.Files {
 		for node := range ast.Preorder(file.Syntax) {
-			p.addSources(node, given)
-			if call, ok := node.(*ast.CallExpr); ok && encoderOf(p.callee(call)) != "" {
-				encodings = append(encodings, p.encodingsIn(call)...)
+			m.addSources(node, found.given)
+			if call, ok := node.(*ast.CallExpr); ok && encoderOf(m.callee(call)) != "" {
+				found.all = append(found.all, m.encodingsIn(call)...)
 			}
 		}
 	}
-	untraced := maps.Clone(given)
-	for _, e := range encodings {
-		p.pinLayout(e.t, everything, Encoded, e.call)
-		p.pinEncoded(e.value, e.call, untraced)
-	}
-	for encoder := range encoders {
-		if !p.imports(encoder) {
-			continue
-		}
-		if call := p.firstLoss(encoder, encodings, given); call.IsValid() {
-			p.pinPossiblyEncoded(encoder, call)
-		}
-	}
+	return found
 }
 
-func (p *pinner) encodingsIn(call *ast.CallExpr) []encoding {
+func (m *Module) encodingsIn(call *ast.CallExpr) []encoding {
 	var found []encoding
-	callee := p.callee(call)
+	callee := m.callee(call)
 	parameters := callee.Type().(*types.Signature).Params()
 
 	// Arguments are missing if they come from a call to C.
-	for at, t := range p.valueTypes(call.Args) {
+	for at, t := range m.valueTypes(call.Args) {
 		if at < parameters.Len() && isAny(parameters.At(at).Type()) {
 			found = append(found, encoding{encoderOf(callee), call.Pos(), call.Args[min(at, len(call.Args)-1)], t})
 		}
@@ -80,22 +73,30 @@ func (p *pinner) encodingsIn(call *ast.CallExpr) []encoding {
 	return found
 }
 
-// pinEncoded removes each variable from untraced as it comes to it.
-func (p *pinner) pinEncoded(value ast.Expr, pos token.Pos, untraced sources) {
-	p.pinLayout(p.Info.TypeOf(value), everything, Encoded, pos)
-	if code := p.unchecked.accessOfValue(value); code != nil {
-		p.unchecked.pinObtainable(p, code, everything)
+// pinEncodings pins the structs in each argument, and in each value that it's traced back to.
+func (p *pinner) pinEncodings(found encodings, unchecked *uncheckedCode) {
+	untraced := maps.Clone(found.given) // Each variable is removed as the trace comes to it.
+	var pin func(value ast.Expr, call token.Pos)
+	pin = func(value ast.Expr, call token.Pos) {
+		p.pinLayout(p.Info.TypeOf(value), everything, Encoded, call)
+		if code := unchecked.accessOfValue(value); code != nil {
+			unchecked.pinObtainable(p, code, everything)
+		}
+		if !isTraced(p.Info.TypeOf(value)) {
+			return
+		}
+		earlier, variable := p.stepBack(value)
+		if variable != nil {
+			earlier = untraced[variable]
+			delete(untraced, variable)
+		}
+		for _, source := range earlier {
+			pin(source, call)
+		}
 	}
-	if !isTraced(p.Info.TypeOf(value)) {
-		return
-	}
-	earlier, variable := p.stepBack(value)
-	if variable != nil {
-		earlier = untraced[variable]
-		delete(untraced, variable)
-	}
-	for _, source := range earlier {
-		p.pinEncoded(source, pos, untraced)
+	for _, e := range found.all {
+		p.pinLayout(e.t, everything, Encoded, e.call)
+		pin(e.value, e.call)
 	}
 }
 
@@ -104,10 +105,10 @@ func isTraced(t types.Type) bool {
 }
 
 // stepBack returns the expressions or the variable that a value comes from, if that's followed.
-func (p *pinner) stepBack(value ast.Expr) ([]ast.Expr, *types.Var) {
+func (m *Module) stepBack(value ast.Expr) ([]ast.Expr, *types.Var) {
 	switch value := ast.Unparen(value).(type) {
 	case *ast.CallExpr:
-		if p.Info.Types[value.Fun].IsType() {
+		if m.Info.Types[value.Fun].IsType() {
 			return value.Args, nil
 		}
 	case *ast.UnaryExpr:
@@ -119,16 +120,16 @@ func (p *pinner) stepBack(value ast.Expr) ([]ast.Expr, *types.Var) {
 	case *ast.CompositeLit:
 		return value.Elts, nil
 	}
-	return nil, p.variableAt(value)
+	return nil, m.variableAt(value)
 }
 
 // pinPossiblyEncoded pins the structs that are put in an interface, and that the encoder accepts.
-func (p *pinner) pinPossiblyEncoded(encoder string, call token.Pos) {
+func (p *pinner) pinPossiblyEncoded(encoder string, call token.Pos, boxed []types.Type) {
 	type step struct {
 		t        types.Type
 		isStored bool // It's inside a declared struct, so the planner will pin it.
 	}
-	seen := map[step]bool{}
+	seen, fixedSizes := map[step]bool{}, map[types.Type]bool{}
 	var pin func(t types.Type, isStored bool)
 	pin = func(t types.Type, isStored bool) {
 		if seen[step{t, isStored}] {
@@ -138,7 +139,7 @@ func (p *pinner) pinPossiblyEncoded(encoder string, call token.Pos) {
 		for _, t := range p.actual(t) {
 			switch t := t.Underlying().(type) {
 			case *types.Struct:
-				if encoder == binaryEncoder && !p.hasFixedSize(t) {
+				if encoder == binaryEncoder && !p.hasFixedSize(t, fixedSizes) {
 					continue
 				}
 				if !isStored {
@@ -157,33 +158,33 @@ func (p *pinner) pinPossiblyEncoded(encoder string, call token.Pos) {
 			}
 		}
 	}
-	for _, t := range p.boxed() {
+	for _, t := range boxed {
 		pin(t, false)
 	}
 }
 
-// hasFixedSize is true of what encoding/binary calls a fixed-size value.
-func (p *pinner) hasFixedSize(t types.Type) bool {
-	if answer, ok := p.fixedSizes[t]; ok {
+// hasFixedSize is true of what encoding/binary calls a fixed-size value. It keeps its answers in known.
+func (arguments typeArguments) hasFixedSize(t types.Type, known map[types.Type]bool) bool {
+	if answer, ok := known[t]; ok {
 		return answer
 	}
-	p.fixedSizes[t] = true // An argument may hold its own parameter, as in Box[Box[T]].
-	p.fixedSizes[t] = slices.ContainsFunc(p.actual(t), func(t types.Type) bool {
+	known[t] = true // An argument may hold its own parameter, as in Box[Box[T]].
+	known[t] = slices.ContainsFunc(arguments.actual(t), func(t types.Type) bool {
 		switch t := t.Underlying().(type) {
 		case *types.Basic:
 			isSizedByTarget := t.Kind() == types.Int || t.Kind() == types.Uint || t.Kind() == types.Uintptr
 			return t.Info()&(types.IsBoolean|types.IsNumeric) != 0 && !isSizedByTarget || t.Kind() == types.Invalid // From C.
 		case *types.Array:
-			return p.hasFixedSize(t.Elem())
+			return arguments.hasFixedSize(t.Elem(), known)
 		case *types.Struct:
-			return !slices.ContainsFunc(fieldTypes(t), func(field types.Type) bool { return !p.hasFixedSize(field) })
+			return !slices.ContainsFunc(fieldTypes(t), func(field types.Type) bool { return !arguments.hasFixedSize(field, known) })
 		}
 		return false
 	})
-	return p.fixedSizes[t]
+	return known[t]
 }
 
-func (p *pinner) addSources(node ast.Node, given sources) {
+func (m *Module) addSources(node ast.Node, given sources) {
 	add := func(variable *types.Var, value ast.Expr) {
 		if variable != nil {
 			given[variable.Origin()] = append(given[variable.Origin()], value)
@@ -192,26 +193,26 @@ func (p *pinner) addSources(node ast.Node, given sources) {
 	switch node := node.(type) {
 	case *ast.AssignStmt:
 		for at, value := range node.Rhs {
-			add(p.variableAt(node.Lhs[at]), value)
+			add(m.variableAt(node.Lhs[at]), value)
 		}
 	case *ast.ValueSpec:
 		for at, value := range node.Values {
-			add(p.variableAt(node.Names[at]), value)
+			add(m.variableAt(node.Names[at]), value)
 		}
 	case *ast.RangeStmt:
-		add(p.variableAt(node.Value), node.X)
+		add(m.variableAt(node.Value), node.X)
 	case *ast.CompositeLit:
-		if structs := possibleStructs(p.Info.TypeOf(node)); len(structs) == 1 {
+		if structs := possibleStructs(m.Info.TypeOf(node)); len(structs) == 1 {
 			for at, value := range node.Elts {
 				if keyed, ok := value.(*ast.KeyValueExpr); ok {
-					add(p.variableAt(keyed.Key), keyed.Value)
+					add(m.variableAt(keyed.Key), keyed.Value)
 				} else {
 					add(structs[0].Field(at), value)
 				}
 			}
 		}
 	case *ast.CallExpr:
-		if function := p.Info.Types[node.Fun]; function.IsValue() && is[*types.Signature](function.Type) {
+		if function := m.Info.Types[node.Fun]; function.IsValue() && is[*types.Signature](function.Type) {
 			parameters := function.Type.(*types.Signature).Params()
 			for at, value := range node.Args {
 				add(parameters.At(min(at, parameters.Len()-1)), value) // The last may be variadic.

@@ -13,16 +13,24 @@ import (
 
 // pinOrder pins only t's own order, which can change only if t is declared in the module.
 func (p *pinner) pinOrder(t *types.Struct, reason Reason, pos token.Pos) {
-	if reason == Converted || reason == Twinned {
-		p.interchanged[fieldNames(t)] = true
-	}
 	if _, isDeclared := p.declared[t]; isDeclared {
 		p.record(t, reason, pos)
 	}
 }
 
-func (p *pinner) pinOrderUses() {
-	twins := p.unchecked.twins(p.pins.placesOf(Unchecked))
+// interchanges has the fieldNames of the structs that may turn into others.
+type interchanges map[string]bool
+
+// pinOrderUses takes the structs that have been pinned for unchecked code.
+func (p *pinner) pinOrderUses(unchecked *uncheckedCode, uncheckedPins structPlaces) interchanges {
+	interchanged := interchanges{}
+	pinInterchanged := func(structs []*types.Struct, reason Reason, pos token.Pos) {
+		for _, t := range structs {
+			interchanged[fieldNames(t)] = true
+			p.pinOrder(t, reason, pos)
+		}
+	}
+	twins := unchecked.twins(uncheckedPins)
 	maps.Copy(twins, p.libraryTwins())
 	for _, file := range p.Files {
 		isGenerated := ast.IsGenerated(file.Syntax)
@@ -39,24 +47,29 @@ func (p *pinner) pinOrderUses() {
 					p.pinOrder(t, Generated, node.Pos())
 				}
 			case *ast.CallExpr:
-				p.pinConverted(node)
+				pinInterchanged(p.convertedBy(node), Converted, node.Pos())
 			case *ast.CompositeLit:
-				p.pinUnrepairable(node, isGenerated)
+				if structs := possibleStructs(p.Info.TypeOf(node)); len(structs) > 1 {
+					pinInterchanged(structs, Twinned, node.Pos())
+				} else if len(structs) == 1 && IsPositional(node) {
+					p.pinUnrepairable(structs[0], node.Pos(), isGenerated)
+				}
 			}
 			return true
 		})
 	}
 
 	for names := range twins {
-		p.interchanged[names] = true
+		interchanged[names] = true
 	}
 
 	// A value of an unnamed struct type can be assigned to its twin with no conversion in sight.
 	for t := range p.declared {
-		if pos, ok := twins[fieldNames(t)]; ok && pos != p.pins[t][Unchecked] { // It isn't its own twin.
+		if pos, ok := twins[fieldNames(t)]; ok && pos != uncheckedPins[t] { // It isn't its own twin.
 			p.pinOrder(t, Twinned, pos)
 		}
 	}
+	return interchanged
 }
 
 // libraryTwins returns the fieldNames of each unnamed struct in the parts of libraries that the
@@ -97,33 +110,28 @@ func (p *pinner) libraryTwins() map[string]token.Pos {
 
 func isUnexported(field *types.Var) bool { return !field.Exported() }
 
-// Go converts between two structs only if their fields are in the same order.
-func (p *pinner) pinConverted(call *ast.CallExpr) {
-	if !p.Info.Types[call.Fun].IsType() || len(call.Args) != 1 {
-		return
+// convertedBy returns the structs that a call converts to or from another. Go does that only if their
+// fields are in the same order.
+func (m *Module) convertedBy(call *ast.CallExpr) []*types.Struct {
+	if !m.Info.Types[call.Fun].IsType() || len(call.Args) != 1 {
+		return nil
 	}
-	for _, from := range possibleStructs(p.Info.TypeOf(call.Args[0])) {
-		for _, to := range possibleStructs(p.Info.TypeOf(call.Fun)) {
+	var found []*types.Struct
+	for _, from := range possibleStructs(m.Info.TypeOf(call.Args[0])) {
+		for _, to := range possibleStructs(m.Info.TypeOf(call.Fun)) {
 			if from != to {
-				p.pinOrder(from, Converted, call.Pos())
-				p.pinOrder(to, Converted, call.Pos())
+				found = append(found, from, to)
 			}
 		}
 	}
+	return found
 }
 
-// A literal is repaired by adding its fields' names, which isn't always possible or lasting.
-func (p *pinner) pinUnrepairable(literal *ast.CompositeLit, isGenerated bool) {
-	structs := possibleStructs(p.Info.TypeOf(literal))
-	for _, t := range structs {
-		switch {
-		case len(structs) > 1:
-			p.pinOrder(t, Twinned, literal.Pos())
-		case !IsPositional(literal):
-		case isGenerated:
-			p.pinOrder(t, Generated, literal.Pos())
-		case slices.ContainsFunc(slices.Collect(t.Fields()), func(f *types.Var) bool { return f.Name() == "_" }):
-			p.pinOrder(t, BlankValue, literal.Pos())
-		}
+// A positional literal is repaired by adding its fields' names, which isn't always possible or lasting.
+func (p *pinner) pinUnrepairable(t *types.Struct, literal token.Pos, isGenerated bool) {
+	if isGenerated {
+		p.pinOrder(t, Generated, literal)
+	} else if slices.ContainsFunc(slices.Collect(t.Fields()), func(f *types.Var) bool { return f.Name() == "_" }) {
+		p.pinOrder(t, BlankValue, literal)
 	}
 }

@@ -9,11 +9,48 @@ import (
 	"go/types"
 	"maps"
 	"slices"
+	"sync"
 )
+
+// flows has what's known of how values get around the module. It pins nothing.
+type flows struct {
+	*Module
+	typeArguments
+	unchecked     *uncheckedCode
+	interchanged  interchanges
+	uncheckedPins structPlaces
+
+	// These are found once, if they're needed.
+	boxed           func() []types.Type
+	expressionTypes func() []types.Type
+	dispatch        func() dispatch
+}
+
+func (m *Module) newFlows(arguments typeArguments, unchecked *uncheckedCode, interchanged interchanges, uncheckedPins structPlaces) *flows {
+	f := &flows{Module: m, typeArguments: arguments, unchecked: unchecked, interchanged: interchanged, uncheckedPins: uncheckedPins}
+	f.boxed = sync.OnceValue(f.findBoxed)
+	f.expressionTypes = sync.OnceValue(m.findExpressionTypes)
+	f.dispatch = sync.OnceValue(f.findDispatch)
+	return f
+}
+
+// firstLosses returns, for each encoder that has a call whose argument is lost, the first such call.
+func (f *flows) firstLosses(found encodings) map[string]token.Pos {
+	losses := map[string]token.Pos{}
+	for encoder := range encoders {
+		if !f.imports(encoder) {
+			continue
+		}
+		if call := f.firstLoss(encoder, found); call.IsValid() {
+			losses[encoder] = call
+		}
+	}
+	return losses
+}
 
 // A trace has what one encoder's arguments are traced to.
 type trace struct {
-	*pinner
+	*flows
 	encoder   string
 	given     sources
 	values    map[ast.Expr]bool
@@ -24,25 +61,25 @@ type trace struct {
 }
 
 // firstLoss returns the first call of the encoder whose argument is lost, or NoPos.
-func (p *pinner) firstLoss(encoder string, encodings []encoding, given sources) token.Pos {
+func (f *flows) firstLoss(encoder string, found encodings) token.Pos {
 	t := &trace{
-		pinner:    p,
+		flows:     f,
 		encoder:   encoder,
-		given:     given,
+		given:     found.given,
 		values:    map[ast.Expr]bool{},
 		variables: map[*types.Var]token.Pos{},
 		defined:   map[types.Object]bool{},
 	}
 	byCall := func(a, b encoding) int { return int(a.call - b.call) }
-	for _, e := range slices.SortedFunc(slices.Values(encodings), byCall) {
-		if e.encoder == encoder && p.unchecked.redeclared.gainsInterface {
+	for _, e := range slices.SortedFunc(slices.Values(found.all), byCall) {
+		if e.encoder == encoder && f.unchecked.redeclared.gainsInterface {
 			t.loseCall(e.call)
 		} else if e.encoder == encoder && (t.hidesType(e.t) || t.hidesInterface(e.value)) {
 			t.follow(e.value, e.call)
 		}
 	}
 	t.names = t.namesOfInterest()
-	for _, file := range p.Files {
+	for _, file := range f.Files {
 		inspectPaths(file.Syntax, t.check)
 	}
 	for variable := range t.variables {

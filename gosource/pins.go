@@ -3,7 +3,6 @@ package gosource
 import (
 	"go/token"
 	"go/types"
-	"sync"
 )
 
 // A Reason is the name of a case of Reason in src/reasons.stet, which describes it.
@@ -43,40 +42,16 @@ func (pins Pins) placesOf(reason Reason) structPlaces {
 	return places
 }
 
-type pinner struct {
-	*Module
-	declared map[*types.Struct]TypeDeclaration
-	typeArguments
-	unchecked    *uncheckedCode
-	pins         Pins
-	visited      map[visit]token.Pos
-	interchanged map[string]bool // The fieldNames of the structs that may turn into others.
-	fixedSizes   map[types.Type]bool
-
-	// These are found once, if they're needed.
-	boxed           func() []types.Type
-	expressionTypes func() []types.Type
-	dispatch        func() dispatch
-}
-
+// FindPins runs each analysis in turn. One that needs another's results gets them as arguments.
 func (m *Module) FindPins(declared map[*types.Struct]TypeDeclaration, markers Markers, live []Instance) Pins {
-	checked := m.findTypeArguments(live)
+	pins, checked := Pins{}, m.findTypeArguments(live)
 	unchecked := m.findUncheckedCode(checked)
-	p := &pinner{
-		Module:        m,
-		declared:      declared,
-		typeArguments: checked,
-		unchecked:     unchecked,
-		pins:          Pins{},
-		visited:       map[visit]token.Pos{},
-		interchanged:  map[string]bool{},
-		fixedSizes:    map[types.Type]bool{},
-	}
-	p.boxed = sync.OnceValue(p.findBoxed)
-	p.expressionTypes, p.dispatch = sync.OnceValue(m.findExpressionTypes), sync.OnceValue(p.findDispatch)
-	unchecked.pinNames(p) // A literal has to name its type, so this needs no inferred arguments.
-	p.typeArguments = unchecked.allArguments()
-	clear(p.visited)
+
+	// A literal has to name its type, so the type arguments that unchecked code could infer don't
+	// count for this step. They do for all the rest.
+	unchecked.pinNames(m.newPinner(pins, declared, checked))
+	all := unchecked.allArguments()
+	p := m.newPinner(pins, declared, all)
 
 	for _, object := range markers.Fixed {
 		p.pinLayout(object.Type(), nearest, Marked, object.Pos())
@@ -86,14 +61,18 @@ func (m *Module) FindPins(declared map[*types.Struct]TypeDeclaration, markers Ma
 	}
 	p.pinCounterHolders()
 	unchecked.pinBytes(p)
-	p.pinOrderUses()
-	p.pinEncoderArguments() // This needs p.interchanged.
-	return p.pins
-}
 
-func (p *pinner) record(t *types.Struct, reason Reason, pos token.Pos) {
-	if p.pins[t] == nil {
-		p.pins[t] = map[Reason]token.Pos{}
+	// Unchecked code may convert a value to any struct that the steps above have pinned for it.
+	interchanged := p.pinOrderUses(unchecked, pins.placesOf(Unchecked))
+
+	// An encoder's argument may be a skipped part, so this pins more for unchecked code.
+	encodings := m.findEncodings()
+	p.pinEncodings(encodings, unchecked)
+
+	// A traced field may get a value from an interchanged struct's field, or from unchecked code.
+	flows := m.newFlows(all, unchecked, interchanged, pins.placesOf(Unchecked))
+	for encoder, call := range flows.firstLosses(encodings) {
+		p.pinPossiblyEncoded(encoder, call, flows.boxed())
 	}
-	keepFirst(p.pins[t], reason, pos)
+	return pins
 }

@@ -16,10 +16,31 @@ const (
 	everything              // Through the pointers in structs too.
 )
 
+// A pinner adds to Pins. It passes over a type that it has already been through, so its type arguments
+// mustn't change.
+type pinner struct {
+	*Module
+	typeArguments
+	declared map[*types.Struct]TypeDeclaration
+	pins     Pins
+	visited  map[visit]token.Pos
+}
+
 type visit struct {
 	t      types.Type
 	reach  reach
 	reason Reason
+}
+
+func (m *Module) newPinner(pins Pins, declared map[*types.Struct]TypeDeclaration, arguments typeArguments) *pinner {
+	return &pinner{Module: m, typeArguments: arguments, declared: declared, pins: pins, visited: map[visit]token.Pos{}}
+}
+
+func (p *pinner) record(t *types.Struct, reason Reason, pos token.Pos) {
+	if p.pins[t] == nil {
+		p.pins[t] = map[Reason]token.Pos{}
+	}
+	keepFirst(p.pins[t], reason, pos)
 }
 
 // pinLayout pins the structs within reach of t. A type parameter stands for its arguments, so if

@@ -13,10 +13,8 @@ import (
 
 // Unchecked code may call or assign to whatever it names, and may call the encoder itself.
 func (t *trace) checkUnchecked() {
-	for holder, pins := range t.pins {
-		if pins[Unchecked].IsValid() { // A literal can set its fields without naming them.
-			t.lose(slices.Collect(holder.Fields())...)
-		}
+	for holder := range t.uncheckedPins { // A literal can set its fields without naming them.
+		t.lose(slices.Collect(holder.Fields())...)
 	}
 	for variable := range t.variables {
 		if t.isNamedUnchecked(variable) {
